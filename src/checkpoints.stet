@@ -1,0 +1,153 @@
+// Reads and verifies a checkpoint. Its numbers are little-endian.
+import cursor { Cursor }
+import io
+import ./jobs { Candidate, Job }
+
+const lucas_lehmer_magic: u32 = 0x2c73_30a8
+
+// Everything before the first residue fits in this many bytes.
+const header_bytes = 1024
+
+// A residue can have hundreds of megabytes, so it's summed in pieces of this size.
+const piece_bytes = 1 << 18
+
+pub table Flaw        | description: Str {
+  cut_short           | "it's cut short"
+  wrong_checksum      | "its checksum is wrong"
+  impossible_value    | "it holds an impossible value"
+  extra_bytes         | "it has bytes after its end"
+  unsupported_version | "its version isn't supported"
+}
+
+pub type Condition = valid(iteration: u32) | damaged(Flaw)
+
+// `checksum` is the one stored in the file. It shows that even a damaged file has been rewritten.
+pub data Checkpoint { job: Job, checksum: u32, condition: Condition }
+
+// A file is `unidentified` if it's marked as a checkpoint, but doesn't tell which job it's for.
+pub type Contents = checkpoint(Checkpoint) | unidentified(Flaw) | other
+
+data Header {
+  job: Job,
+  iteration: u32,
+  checksum: u32,
+  sum_of_fields: u32,
+  size: Size,
+  max_residues: Int,
+}
+
+// Reads the fields that the checksum covers, and adds them up.
+type Fields { input: Cursor, sum: u32 = 0 }
+
+fn Fields.word(edit self) -> u32 {
+  word = @input.le32()
+  @sum = @sum +% word
+  word
+}
+
+fn candidate_of(k: F64, b: u32, n: u32, c: u32) -> Candidate? {
+  if k != k.floor() { return none }
+  Candidate {
+    k: try jobs.Multiplier.of(try k.to_int()),
+    b: try jobs.Base.of(b),
+    n: try jobs.Exponent.of(n),
+    c: i32.wrap(c),
+  }
+}
+
+// Returns none if the bytes aren't marked as a checkpoint.
+fn parse_header(bytes: [u8]) -> Header? {
+  magic = try bytes.le32(0)
+  if magic != lucas_lehmer_magic { return none }
+
+  var input = cursor.new(bytes)
+  _ = input.bytes(4)
+  version = input.le32()
+  candidate = candidate_of(F64.from_bits(input.le64()), input.le32(), input.le32(), input.le32())
+    else fail Flaw.impossible_value
+
+  // The stage and the percentage are outside the checksum, so they aren't trusted for progress.
+  _ = input.bytes(20)
+  checksum = input.le32()
+
+  var fields = Fields { input }
+  _error_count = fields.word()
+  iteration = fields.word()
+  test = read_lucas_lehmer(edit fields, version)
+
+  Header {
+    job: Job { candidate, test },
+    iteration,
+    checksum,
+    sum_of_fields: fields.sum,
+    size: fields.input.position(),
+    max_residues: 1,
+  }
+}
+
+fn read_lucas_lehmer(edit fields: Fields, version: u32) -> jobs.Test {
+  if version != 1 { fail Flaw.unsupported_version }
+  _shift_count = fields.word()
+  :lucas_lehmer
+}
+
+fn sum_words(bytes: [u8]) -> u32 {
+  require bytes.size % 4 == 0
+
+  var sum: u32 = 0
+  for at in 0..bytes.size by 4 {
+    sum = sum +% (bytes.le32(at) else panic("the words are whole"))
+  }
+
+  sum
+}
+
+// Adds up the `count` words at offset `at`, and moves past them.
+fn sum_file_words(file: io.File, edit at: Int, count: u32) -> u32 {
+  end = at + 4 * Int(count)
+  var sum: u32 = 0
+  while at < end {
+    piece = file.read_exact(at, min(end - at, piece_bytes)) else fail Flaw.cut_short
+    sum = sum +% sum_words(piece)
+    at += piece.size
+  }
+
+  sum
+}
+
+// Fails with a Flaw unless the rest of the file is whole residues that match the checksum.
+fn verify(file: io.File, size: Size, header: Header) {
+  var at: Int = header.size, sum = header.sum_of_fields
+  for _ in 0..header.max_residues {
+    length = file.read_exact(at, 4)?.le32(0) else fail Flaw.cut_short
+    at += 4
+
+    // A crash can leave zeros after the candidate, and those would match a checksum of zero.
+    if length == 0 { fail Flaw.impossible_value }
+
+    // The format counts a residue's length twice.
+    sum = sum +% length +% length +% sum_file_words(file, edit at, length)
+    if at == size { break }
+  }
+
+  if at != size { fail Flaw.extra_bytes }
+  if sum != header.checksum { fail Flaw.wrong_checksum }
+  if header.iteration > header.job.candidate.max_iteration() { fail Flaw.impossible_value }
+}
+
+// Damage is part of the result. This only fails if the file can't be read.
+pub fn examine(file: io.File) -> Contents fails io.Error {
+  size = file.size()
+  start = file.read_exact(0, min(size, header_bytes)) else fail file.error(:changed)
+  parsed = parse_header(start) catch e {
+    return match e {
+      Flaw(flaw) => :unidentified(flaw)
+      cursor.Error(_) => :unidentified(:cut_short)
+    }
+  }
+
+  header = parsed else return :other
+  var condition = Condition.valid(header.iteration)
+  verify(file, size, header) catch Flaw(flaw) { condition = :damaged(flaw) }
+  :checkpoint(Checkpoint { job: header.job, checksum: header.checksum, condition })
+}

@@ -1,0 +1,78 @@
+import system { FakeDisk }
+import ./samples { lucas_lehmer_file, mersenne }
+
+with Fs, Disk, FileInfo, FileControl = FakeDisk.new()
+
+fn contents_of(bytes: [u8]) -> Contents {
+  Fs.write_file("file", bytes)
+  examine(io.open("file"))
+}
+
+fn condition_of(bytes: [u8]) -> Condition? {
+  if contents_of(bytes) is :checkpoint(checkpoint) { checkpoint.condition } else { none }
+}
+
+fn is_valid(bytes: [u8]) -> Bool { condition_of(bytes) is some(:valid(_)) }
+
+fn each_sample() -> List<u8> { lucas_lehmer_file(9941, 500) }
+
+test "a Lucas-Lehmer checkpoint gives its job and its iteration" {
+  job = Job { candidate: mersenne(9941), test: :lucas_lehmer }
+  expect contents_of(lucas_lehmer_file(9941, 500, [10, 20]))
+    == :checkpoint(Checkpoint { job, checksum: 539, condition: :valid(500) })
+}
+
+test "any residue is valid with its own checksum" (first: u32, rest: List<u32>, iteration: u16) {
+  expect condition_of(lucas_lehmer_file(86243, iteration, [first] + rest)) == :valid(iteration)
+}
+
+test "a residue is summed across pieces" {
+  words = List.filled_by(piece_bytes / 4 + each(-1, 0, 1), i => u32.wrap(i * 2_654_435_761))
+  expect is_valid(lucas_lehmer_file(3_021_377, 9, words))
+}
+
+test "any flipped bit from the checksum on is noticed" {
+  sample = each_sample()
+  for at in 48..sample.size {
+    var file = copy sample
+    file[at] ^= 1 << (at % 8)
+    expect not is_valid(file)
+  }
+}
+
+test "a file that's cut anywhere isn't valid" {
+  file = each_sample()
+  for size in 0..file.size { expect not is_valid(file[..size]) }
+}
+
+test "no damaged byte changes the iteration that's believed" (position: u16, byte: u8) {
+  var file = each_sample()
+  file[Int(position) % file.size] = byte
+  if condition_of(file) is some(:valid(iteration)) { expect iteration == 500 }
+}
+
+test "each kind of damage is named" {
+  file = lucas_lehmer_file(9941, 500)
+  expect condition_of(file[..file.size - 1]) == :damaged(:cut_short)
+  expect condition_of(file[..file.size - 1] + [1]) == :damaged(:wrong_checksum)
+  expect condition_of(file + [0]) == :damaged(:extra_bytes)
+  expect condition_of(lucas_lehmer_file(9941, 9943)) == :damaged(:impossible_value)
+  expect contents_of(file[..30]) == :unidentified(:cut_short)
+  expect contents_of(file[..4] + [2] + file[5..]) == :unidentified(:unsupported_version)
+}
+
+test "zeros after the candidate don't pass as a checksum of zero" {
+  expect condition_of(lucas_lehmer_file(9941, 500)[..28] + List.filled(40, u8(0)))
+    == :damaged(:impossible_value)
+}
+
+test "k has to be a positive whole number" {
+  k = each(0.0, -1.0, 1.5, 1e300, F64.infinity(), F64.from_bits(0x7ff8 << 48))
+  file = lucas_lehmer_file(9941, 500)
+  expect contents_of(concat([file[..8], k.bits().le_bytes(), file[16..]]))
+    == :unidentified(:impossible_value)
+}
+
+test "other files aren't checkpoints" {
+  expect contents_of(each("", "ab", "Test=9941,70,1\n")) == :other
+}

@@ -1,0 +1,16 @@
+// What a job is: one test of one candidate number. Only checkpoints of equal jobs are compared.
+
+// Checkpoints store k as a double, which holds every whole number up to 2^53.
+pub type Multiplier = Int where 1 <= it <= 1 << 53
+pub type Base = Int where 2 <= it <= 0xffff_ffff
+pub type Exponent = Int where 1 <= it <= 0xffff_ffff
+
+// The number k * b^n + c.
+pub data Candidate { k: Multiplier, b: Base, n: Exponent, c: i32 }
+
+pub type Test = lucas_lehmer
+
+pub data Job { candidate: Candidate, test: Test }
+
+// A test takes about one iteration for each bit of its candidate, and never more than this.
+pub fn Candidate.max_iteration(self) -> Int { @k.bit_width() + @n * (@b - 1).bit_width() }
