@@ -4,6 +4,7 @@ import io
 import ./jobs { Candidate, Job }
 
 const lucas_lehmer_magic: u32 = 0x2c73_30a8
+const prp_magic: u32 = 0x87f2_a91b
 
 // Everything before the first residue fits in this many bytes.
 const header_bytes = 1024
@@ -45,6 +46,15 @@ fn Fields.word(edit self) -> u32 {
   word
 }
 
+fn Fields.skip_words(edit self, count: Int) {
+  for _ in 0..count { _ = @word() }
+}
+
+// Text is summed by its bytes.
+fn Fields.skip_text(edit self, size: Int) {
+  for byte in @input.bytes(size) { @sum = @sum +% u32(byte) }
+}
+
 fn candidate_of(k: F64, b: u32, n: u32, c: u32) -> Candidate? {
   if k != k.floor() { return none }
   Candidate {
@@ -58,7 +68,7 @@ fn candidate_of(k: F64, b: u32, n: u32, c: u32) -> Candidate? {
 // Returns none if the bytes aren't marked as a checkpoint.
 fn parse_header(bytes: [u8]) -> Header? {
   magic = try bytes.le32(0)
-  if magic != lucas_lehmer_magic { return none }
+  if magic != lucas_lehmer_magic and magic != prp_magic { return none }
 
   var input = cursor.new(bytes)
   _ = input.bytes(4)
@@ -73,7 +83,13 @@ fn parse_header(bytes: [u8]) -> Header? {
   var fields = Fields { input }
   _error_count = fields.word()
   iteration = fields.word()
-  test = read_lucas_lehmer(edit fields, version)
+
+  // A PRP test may save three more residues for its own error checks.
+  (test, max_residues) = if magic == prp_magic {
+    (read_prp(edit fields, version), 4)
+  } else {
+    (read_lucas_lehmer(edit fields, version), 1)
+  }
 
   Header {
     job: Job { candidate, test },
@@ -81,7 +97,7 @@ fn parse_header(bytes: [u8]) -> Header? {
     checksum,
     sum_of_fields: fields.sum,
     size: fields.input.position(),
-    max_residues: 1,
+    max_residues,
   }
 }
 
@@ -89,6 +105,33 @@ fn read_lucas_lehmer(edit fields: Fields, version: u32) -> jobs.Test {
   if version != 1 { fail Flaw.unsupported_version }
   _shift_count = fields.word()
   :lucas_lehmer
+}
+
+// Each version adds fields after those of the one before.
+fn read_prp(edit fields: Fields, version: u32) -> jobs.Test {
+  if version is not 1..=7 { fail Flaw.unsupported_version }
+
+  var base: u32 = 3, residue_type: u32 = 1
+  if version >= 2 {
+    base = fields.word()
+    fields.skip_words(2)  // the shift count, and an option for powers of two
+  }
+
+  if version >= 3 {
+    residue_type = fields.word()
+    fields.skip_words(7)  // the state of the error check
+  }
+
+  if version >= 5 {
+    fields.skip_words(3)  // the proof's power, its hash length, and the test's result
+    has_long_residue = fields.word() != 0
+    if has_long_residue { fields.skip_text(512) }
+    fields.skip_text(16)  // the final residue's low 64 bits, in hex
+  }
+
+  if version >= 6 { fields.skip_words(2) }  // more settings of the proof
+  if version >= 7 { fields.skip_words(1) }  // the proof's version
+  :prp(base, residue_type)
 }
 
 fn sum_words(bytes: [u8]) -> u32 {

@@ -1,5 +1,5 @@
 import system { FakeDisk }
-import ./samples { lucas_lehmer_file, mersenne }
+import ./samples { lucas_lehmer_file, mersenne, prp_file }
 
 with Fs, Disk, FileInfo, FileControl = FakeDisk.new()
 
@@ -14,7 +14,13 @@ fn condition_of(bytes: [u8]) -> Condition? {
 
 fn is_valid(bytes: [u8]) -> Bool { condition_of(bytes) is some(:valid(_)) }
 
-fn each_sample() -> List<u8> { lucas_lehmer_file(9941, 500) }
+fn each_sample() -> List<u8> {
+  each(
+    lucas_lehmer_file(9941, 500),
+    prp_file(mersenne(9941), 500),
+    prp_file(mersenne(9941), 500, residues: 4, is_finished: true),
+  )
+}
 
 test "a Lucas-Lehmer checkpoint gives its job and its iteration" {
   job = Job { candidate: mersenne(9941), test: :lucas_lehmer }
@@ -75,4 +81,21 @@ test "k has to be a positive whole number" {
 
 test "other files aren't checkpoints" {
   expect contents_of(each("", "ab", "Test=9941,70,1\n")) == :other
+}
+
+test "a PRP checkpoint of each version gives its exact job" {
+  candidate = Candidate { k: 21181, b: 2, n: 40_000, c: 1 }
+  version = u32(each(1..8))
+  file = prp_file(candidate, 1234, base: 5, residue_type: 4, version: version, residues: each(1..5))
+  test = jobs.Test.prp(if version < 2 { 3 } else { 5 }, if version < 3 { 1 } else { 4 })
+  expect contents_of(file) is :checkpoint(checkpoint)
+    and checkpoint.job == Job { candidate, test }
+    and checkpoint.condition == :valid(1234)
+}
+
+test "the samples are valid until they're damaged" { expect is_valid(each_sample()) }
+
+test "an unknown PRP version isn't guessed at" {
+  expect contents_of(prp_file(mersenne(9941), 500, version: each(0, 8)))
+    == :unidentified(:unsupported_version)
 }

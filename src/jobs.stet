@@ -8,7 +8,8 @@ pub type Exponent = Int where 1 <= it <= 0xffff_ffff
 // The number k * b^n + c.
 pub data Candidate { k: Multiplier, b: Base, n: Exponent, c: i32 }
 
-pub type Test = lucas_lehmer
+// A probable-prime test can't be resumed with another base or residue type.
+pub type Test = lucas_lehmer | prp(base: u32, residue_type: u32)
 
 pub data Job { candidate: Candidate, test: Test }
 

@@ -42,3 +42,32 @@ pub fn lucas_lehmer_file(
   body.add_residue(residue)
   file_of(0x2c7330a8, 1, mersenne(n), body)
 }
+
+pub fn prp_file(
+  candidate: Candidate,
+  iteration: u32,
+  base: u32 = 3,
+  residue_type: u32 = 1,
+  version: u32 = 7,
+  residues: Int = 2,
+  is_finished: Bool = false,
+) -> List<u8> {
+  var body = Body {}
+  body.add_words([0, iteration])
+  if version >= 2 { body.add_words([base, 5, 1]) }
+  if version >= 3 {
+    body.add_words([residue_type, 1, 22, 6, 1000, 0, 1000, 1_000_000])
+  }
+
+  if version >= 5 {
+    body.add_words([8, 64, 0, if is_finished { 1 } else { 0 }])
+    hex = "A".repeat(if is_finished { 528 } else { 16 })
+    body.bytes.extend(hex)
+    body.sum += 65 * hex.size
+  }
+
+  if version >= 6 { body.add_words([1, 1]) }
+  if version >= 7 { body.add_words([2]) }
+  for i in 0..residues { body.add_residue([0xffff_fff0, u32(i + 1)]) }
+  file_of(0x87f2a91b, version, candidate, body)
+}
