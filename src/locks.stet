@@ -1,0 +1,68 @@
+// The kernel's list of locks. Reading it says who holds a file without touching the file's lock.
+import io
+
+// A file as the kernel's list names it.
+pub data FileId { device: Device, inode: u64 }
+pub data Device { major: u64, minor: u64 }
+
+// Splits a device number from stat, whose two parts Linux interleaves.
+pub fn Device.of_stat(number: Int) -> Device {
+  bits = u64.wrap(number)
+  Device {
+    major: ((bits >> 8) & 0xfff) | ((bits >> 32) & 0xffff_f000),
+    minor: (bits & 0xff) | ((bits >> 12) & 0xffff_ff00),
+  }
+}
+
+// `process` is the one that took the lock. The kernel doesn't give it for an OFD or a remote lock.
+pub data HeldLock { file: FileId, process: Int? }
+
+pub data LockList { held: List<HeldLock> = [] }
+
+pub data UnknownLine { file: Text, line: Text }
+
+pub UnknownLine is Shown {
+  fn text(self) -> LogLine { "can't understand this line of {@file}: {@line}" }
+}
+
+// Reads a name such as fe:00:9977949, whose device is in hex and whose inode is in decimal.
+fn parse_file_id(text: Str) -> FileId? {
+  [major, minor, inode] = text.split(':').list() else return none
+  device = Device { major: try parse_hex(major), minor: try parse_hex(minor) }
+  FileId { device, inode: try inode.to_u64() }
+}
+
+fn parse_hex(text: Str) -> u64? { u64.of(try text.parse_digits(16)) }
+
+// A line that isn't understood fails the whole list, since skipping it could hide a running job.
+pub fn LockList.parse(text: Str) -> LockList {
+  var list = LockList {}
+  for line in text.lines() {
+    unknown = UnknownLine { file: "/proc/locks", line }
+    match line.words().list() {
+      // A process that's waiting for a lock doesn't hold it.
+      [_, "->", ..] => {}
+      // File servers take these to cache a file, so they say nothing about a job.
+      [_, "LEASE" | "DELEG", ..] => {}
+      [_, "POSIX" | "FLOCK" | "OFDLCK", _, _, pid, id, _, _] => {
+        file = parse_file_id(id) else fail unknown
+        process = pid.to_int() else fail unknown
+        list.held.push(HeldLock { file, process: if process > 0 { process } else { none } })
+      }
+      else => fail unknown
+    }
+  }
+
+  list
+}
+
+pub fn read_list() -> LockList { LockList.parse(io.read_text("/proc/locks")) }
+
+pub fn LockList.locks_on(self, file: FileId) -> List<HeldLock> {
+  claim every lock in result { @held.has(lock) and lock.file == file }
+  claim every lock in @held {
+    if lock.file == file { result.has(lock) }
+  }
+
+  @held.filter(lock => lock.file == file)
+}
