@@ -1,4 +1,5 @@
-// Writes checkpoints for the tests. It shares no code with the reader.
+// Writes checkpoints and lock lists for the tests. It shares no code with their readers.
+import io
 import ./jobs { Candidate }
 
 pub fn mersenne(n: jobs.Exponent) -> Candidate { Candidate { k: 1, b: 2, n, c: -1 } }
@@ -70,4 +71,11 @@ pub fn prp_file(
   if version >= 7 { body.add_words([2]) }
   for i in 0..residues { body.add_residue([0xffff_fff0, u32(i + 1)]) }
   file_of(0x87f2a91b, version, candidate, body)
+}
+
+// The line of /proc/locks that says that the process holds this file.
+pub fn lock_line(path: Path, process: Int) -> Text {
+  stat = io.stat(path) else panic("the test made this file")
+  device = "{(stat.device / 256).hex(2)}:{(stat.device % 256).hex(2)}"
+  "1: FLOCK  ADVISORY  WRITE {process} {device}:{stat.inode} 0 EOF\n"
 }

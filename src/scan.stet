@@ -1,0 +1,96 @@
+// One pass over the folders. It records what's there, and judges no job.
+import io
+import system
+import ./checkpoints { Checkpoint, Flaw }
+import ./locks { Device, FileId, HeldLock, LockList }
+import ./names
+
+pub data CheckpointFile { name: Text, path: Text, checkpoint: Checkpoint }
+pub data UnidentifiedFile { path: Text, flaw: Flaw }
+
+// A file that's locked, or is named like a lock file. With no holders, it's a leftover.
+pub data LockFile { name: Text, holders: List<HeldLock> }
+
+// What one pass saw directly in one folder.
+pub data FolderScan {
+  checkpoints: List<CheckpointFile> = [],
+  unidentified: List<UnidentifiedFile> = [],
+  lock_files: List<LockFile> = [],
+  errors: List<io.Error> = [],
+}
+
+// The folders in which a pass saw anything, by path.
+pub type Pass = Map<Text, FolderScan>
+
+type Scanner { lock_list: LockList, visited: Set<FileId> = Set(), folders: Pass = Map() }
+
+fn id_of(stat: system.Stat) -> FileId {
+  FileId { device: Device.of_stat(stat.device), inode: u64.wrap(stat.inode) }
+}
+
+fn FolderScan.add_error(edit self, error: io.Error) {
+  // A running job renames and removes its files at any time.
+  if error.reason is not :missing { @errors.push(error) }
+}
+
+fn FolderScan.add_contents(edit self, folder: io.Folder, name: Str) {
+  path = folder.name_of(name)
+  match checkpoints.examine(folder.open(name)) {
+    :checkpoint(checkpoint) => @checkpoints.push(CheckpointFile { name, path, checkpoint })
+    :unidentified(flaw) => @unidentified.push(UnidentifiedFile { path, flaw })
+    :other => if names.looks_like_checkpoint(name) {
+      @unidentified.push(UnidentifiedFile { path, flaw: :no_header })
+    }
+  }
+}
+
+fn Scanner.scan_file(self, folder: io.Folder, entry: io.Entry, edit seen: FolderScan) {
+  holders = @lock_list.locks_on(id_of(entry.stat))
+  is_lock_file = names.looks_like_lock(entry.name)
+  if is_lock_file or not holders.is_empty() {
+    seen.lock_files.push(LockFile { name: entry.name, holders })
+  }
+
+  // A lock file isn't even opened.
+  if not is_lock_file { seen.add_contents(folder, entry.name) }
+}
+
+fn Scanner.scan_subfolder(edit self, parent: io.Folder, name: Str) {
+  @scan_tree(parent.subfolder(name)) catch error {
+    @folders.get_or_insert(parent.name_of(name), FolderScan {}).add_error(error)
+  }
+}
+
+fn Scanner.scan_tree(edit self, folder: io.Folder) fails io.Error {
+  // A folder that's reached twice isn't a duplicate of itself.
+  stat = folder.stat() else fail folder.error("", :missing)
+  if @visited.has(id_of(stat)) { return }
+  @visited.add(id_of(stat))
+
+  var seen = FolderScan {}
+  holders = @lock_list.locks_on(id_of(stat))
+  if not holders.is_empty() { seen.lock_files.push(LockFile { name: ".", holders }) }
+
+  entries = folder.list()
+  for entry in entries {
+    if entry.stat.kind is :file {
+      @scan_file(folder, entry, edit seen) catch error { seen.add_error(error) }
+    } else if entry.stat.kind is :link
+        and (names.looks_like_lock(entry.name) or names.looks_like_checkpoint(entry.name)) {
+      // Links aren't followed, but this one may hide a held lock or a checkpoint.
+      seen.add_error(folder.error(entry.name, :link))
+    }
+  }
+
+  if seen != (FolderScan {}) { @folders[folder.name] = seen }
+  for entry in entries {
+    if entry.stat.kind is :folder { @scan_subfolder(folder, entry.name) }
+  }
+}
+
+// Fails if the lock list or one of the roots can't be read. Errors below a root are recorded.
+pub fn make_pass(roots: [io.Folder]) -> Pass {
+  var scanner = Scanner { lock_list: locks.read_list() }
+  for root in roots { scanner.scan_tree(root) }
+  scanner.folders
+}

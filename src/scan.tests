@@ -1,0 +1,73 @@
+import file_details
+import system { FakeDisk }
+import ./samples { lock_line, lucas_lehmer_file }
+
+fn work_disk() -> FakeDisk {
+  var disk = FakeDisk.new()
+  disk.write_file("/proc/locks", "")
+  disk.write_file("work/a/p9941", lucas_lehmer_file(9941, 500))
+  disk.write_file("work/a/lockfile", "4242\n")
+  disk.write_file("work/a/worktodo.txt", "Test=9941\n")
+  disk.write_file("work/old/b/renamed.dat", lucas_lehmer_file(9941, 700))
+  disk
+}
+
+with Fs, Disk, FileInfo, FileControl = work_disk()
+
+fn scan_work() -> Pass { make_pass([io.Folder.open_to_read("work")]) }
+
+fn checkpoint_paths(pass: Pass) -> List<Text> {
+  pass.values().flat_map(folder => folder.checkpoints.map(file => file.path))
+}
+
+test "checkpoints are found at any depth, whatever their names" {
+  expect checkpoint_paths(scan_work()) == ["work/a/p9941", "work/old/b/renamed.dat"]
+}
+
+test "a folder that's named twice, or by a link, is scanned once" {
+  file_details.make_symlink("work", "alias")
+  pass = make_pass([
+    io.Folder.open_to_read("work/a"),
+    io.Folder.open_to_read("work"),
+    io.Folder.open_to_read("alias"),
+  ])
+  expect checkpoint_paths(pass) == ["work/a/p9941", "work/old/b/renamed.dat"]
+}
+
+test "a lock file is only held if the kernel lists it" {
+  expect scan_work()["work/a"].lock_files == [LockFile { name: "lockfile", holders: [] }]
+  Fs.write_file("/proc/locks", lock_line("work/a/lockfile", 77))
+  expect scan_work()["work/a"].lock_files[0].holders.map(lock => lock.process) == [77]
+}
+
+test "a lock on any other file, or on the folder, is seen too" {
+  name = each("p9941", "worktodo.txt", ".")
+  Fs.write_file("/proc/locks", lock_line(system.any_path("work/a/{name}"), 77))
+  folder = scan_work()["work/a"]
+  expect folder.lock_files.filter(file => file.holders.size == 1).map(file => file.name) == [name]
+  expect folder.checkpoints.size == 1
+}
+
+test "an emptied checkpoint is noticed by its name" {
+  Fs.write_file("work/a/p9941.bu", "")
+  expect scan_work()["work/a"].unidentified
+    == [UnidentifiedFile { path: "work/a/p9941.bu", flaw: :no_header }]
+}
+
+test "what can't be read is recorded, and the pass goes on" {
+  file_details.chmod(each("work/a/p9941", "work/a"), 0)
+  pass = scan_work()
+  expect pass["work/a"].errors.map(error => error.reason) == [:denied]
+  expect checkpoint_paths(pass) == ["work/old/b/renamed.dat"]
+}
+
+test "links aren't followed, and one that may hide a lock is recorded" {
+  file_details.make_symlink("/here/work", "work/a/loop")
+  file_details.make_symlink("/tmp/held", "work/a/run.lock")
+  expect scan_work()["work/a"].errors == [io.Error { path: "work/a/run.lock", reason: :link }]
+}
+
+test "there's no pass without the lock list" {
+  Fs.denied = ["/proc/locks"]
+  expect scan_work() fails io.Error { reason: :denied, .. }
+}
