@@ -1,6 +1,8 @@
 // Writes checkpoints and lock lists for the tests. It shares no code with their readers.
 import io
-import ./jobs { Candidate }
+import ./checkpoints { Checkpoint, Condition }
+import ./jobs { Candidate, Job }
+import ./scan { CheckpointFile }
 
 pub fn mersenne(n: jobs.Exponent) -> Candidate { Candidate { k: 1, b: 2, n, c: -1 } }
 
@@ -78,4 +80,10 @@ pub fn lock_line(path: Path, process: Int) -> Text {
   stat = io.stat(path) else panic("the test made this file")
   device = "{(stat.device / 256).hex(2)}:{(stat.device % 256).hex(2)}"
   "1: FLOCK  ADVISORY  WRITE {process} {device}:{stat.inode} 0 EOF\n"
+}
+
+// A checkpoint as a pass records it. It's damaged if it has no iteration.
+pub fn scanned_file(name: Str, job: Job, iteration: u32?) -> CheckpointFile {
+  condition: Condition = if iteration is some(at) { :valid(at) } else { :damaged(:wrong_checksum) }
+  CheckpointFile { name, path: name, checkpoint: Checkpoint { job, checksum: 1, condition } }
 }

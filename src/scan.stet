@@ -6,6 +6,12 @@ import ./locks { Device, FileId, HeldLock, LockList }
 import ./names
 
 pub data CheckpointFile { name: Text, path: Text, checkpoint: Checkpoint }
+
+// Returns none for a damaged checkpoint.
+pub fn CheckpointFile.iteration(self) -> u32? {
+  if @checkpoint.condition is :valid(iteration) { iteration } else { none }
+}
+
 pub data UnidentifiedFile { path: Text, flaw: Flaw }
 
 // A file that's locked, or is named like a lock file. With no holders, it's a leftover.

@@ -1,0 +1,137 @@
+// Decides whether a job is being worked on in one folder, from what the two passes saw there.
+import ./jobs { Job }
+import ./names
+import ./scan { CheckpointFile, FolderScan, LockFile }
+
+// A job that's in several folders takes the first of these that it has in any of them.
+pub type Activity = running | unknown | stalled | abandoned
+
+pub table Verdict | activity: Activity | reason: Str {
+  advanced        | :running           | "a checkpoint advanced"
+  started         | :running           | "it saved its first valid checkpoint"
+  stuck           | :stalled           | "a lock is held, but no checkpoint advanced"
+  idle            | :abandoned         | "no lock is held, and no checkpoint advanced"
+  released        | :unknown           | "its lock was released during the survey"
+  changed         | :unknown           | "its checkpoints changed without advancing"
+  unreadable      | :unknown           | "part of the folder couldn't be read"
+}
+
+type Progress = advanced | first_saved | unreadable | changed | unchanged
+type LockState = held | released | free
+
+table verdict_of(progress: Progress, lock: LockState) -> Verdict {
+  _            | :released => :released
+  :advanced    | _         => :advanced
+  :unreadable  | _         => :unreadable
+  :first_saved | :held     => :started
+  :first_saved | :free     => :changed
+  :changed     | _         => :changed
+  :unchanged   | :held     => :stuck
+  :unchanged   | :free     => :idle
+}
+
+pub fn files_of(job: Job, folder: FolderScan) -> List<CheckpointFile> {
+  folder.checkpoints.filter(file => file.checkpoint.job == job)
+}
+
+// A lock that's named after a checkpoint is for that job. Any other is for the whole folder.
+fn covers(lock: LockFile, job: Job, folder: FolderScan) -> Bool {
+  stem = names.stem(lock.name)
+  stem.is_empty()
+    or folder.checkpoints.all(file => names.stem(file.name) != stem)
+    or folder.checkpoints.any(file => file.checkpoint.job == job and names.stem(file.name) == stem)
+}
+
+pub fn lock_files_of(job: Job, folder: FolderScan) -> List<LockFile> {
+  folder.lock_files.filter(lock => covers(lock, job, folder))
+}
+
+fn is_locked(job: Job, folder: FolderScan) -> Bool {
+  folder.lock_files.any(lock => not lock.holders.is_empty() and covers(lock, job, folder))
+}
+
+fn lock_state(job: Job, first: FolderScan, second: FolderScan) -> LockState {
+  if is_locked(job, second) { :held } else if is_locked(job, first) { :released } else { :free }
+}
+
+fn is_ahead(file: CheckpointFile, other: CheckpointFile) -> Bool {
+  file.iteration() is some(ahead) and other.iteration() is some(behind) and ahead > behind
+}
+
+fn progress_of(job: Job, first: FolderScan, second: FolderScan) -> Progress {
+  earlier = files_of(job, first)
+  later = files_of(job, second)
+  is_complete = first.errors.is_empty() and second.errors.is_empty()
+  if is_complete and later == earlier { return :unchanged }
+
+  // Comparing by name notices a restarted job that's still behind an old backup.
+  if later.any(now => earlier.any(then => then.name == now.name and is_ahead(now, then))) {
+    return :advanced
+  }
+
+  // A file that looks new or gone may only have been unreadable.
+  if not is_complete { return :unreadable }
+
+  valid = earlier.filter(then => then.iteration() is not none)
+  has_new_best =
+    later.any(now => now.iteration() is not none and valid.all(then => is_ahead(now, then)))
+  if not has_new_best { :changed } else if valid.is_empty() { :first_saved } else { :advanced }
+}
+
+spec fn has_only_leftover_locks(folder: FolderScan) -> Bool {
+  every lock in folder.lock_files { lock.holders.size == 0 }
+}
+
+spec fn got_further(job: Job, first: FolderScan, second: FolderScan) -> Bool {
+  any now in second.checkpoints {
+    any then in first.checkpoints {
+      now.checkpoint.job == job
+        and then.checkpoint.job == job
+        and now.checkpoint.condition is :valid(ahead)
+        and then.checkpoint.condition is :valid(behind)
+        and ahead > behind
+    }
+  }
+}
+
+spec fn stood_still(job: Job, first: FolderScan, second: FolderScan) -> Bool {
+  first.errors.size == 0
+    and second.errors.size == 0
+    and first.checkpoints.filter(file => file.checkpoint.job == job)
+      == second.checkpoints.filter(file => file.checkpoint.job == job)
+}
+
+// Every lock that's held is named after another job's checkpoint, and after none of this job's.
+spec fn only_others_are_locked(job: Job, folder: FolderScan) -> Bool {
+  every lock in folder.lock_files {
+    if lock.holders.size > 0 {
+      (any file in folder.checkpoints { names.stem(file.name) == names.stem(lock.name) })
+        and every file in folder.checkpoints {
+          if file.checkpoint.job == job { names.stem(file.name) != names.stem(lock.name) }
+        }
+    }
+  }
+}
+
+pub fn judge(job: Job, first: FolderScan, second: FolderScan) -> Verdict {
+  // With no lock that's really held, a job isn't stalled, and only progress makes it running.
+  claim if has_only_leftover_locks(second) { result.activity is not :stalled }
+  claim if has_only_leftover_locks(second) and result.activity is :running {
+    got_further(job, first, second)
+  }
+
+  // A job is only abandoned if nothing speaks against that, and leftover lock files don't.
+  claim if result.activity is :abandoned {
+    stood_still(job, first, second)
+      and only_others_are_locked(job, first)
+      and only_others_are_locked(job, second)
+  }
+
+  claim if stood_still(job, first, second)
+      and has_only_leftover_locks(first)
+      and has_only_leftover_locks(second) {
+    result.activity is :abandoned
+  }
+
+  verdict_of(progress_of(job, first, second), lock_state(job, first, second))
+}
