@@ -15,3 +15,24 @@ pub data Job { candidate: Candidate, test: Test }
 
 // A test takes about one iteration for each bit of its candidate, and never more than this.
 pub fn Candidate.max_iteration(self) -> Int { @k.bit_width() + @n * (@b - 1).bit_width() }
+
+// About how many iterations the whole test takes.
+pub fn Candidate.approximate_bits(self) -> F64 { F64(@k).log2() + F64(@n) * F64(@b).log2() }
+
+pub Candidate is Shown {
+  fn text(self) -> Text {
+    if @k == 1 and @b == 2 and @c == -1 { return "M{@n}" }
+    multiplier = if @k == 1 { "" } else { "{@k}*" }
+    sign = if @c < 0 { "" } else { "+" }
+    "{multiplier}{@b}^{@n}{sign}{@c}"
+  }
+}
+
+pub Job is Shown {
+  fn text(self) -> Text {
+    match @test {
+      :lucas_lehmer => "{@candidate} Lucas-Lehmer"
+      :prp(base, residue_type) => "{@candidate} PRP (base {base}, residue type {residue_type})"
+    }
+  }
+}

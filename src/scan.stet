@@ -50,15 +50,31 @@ fn FolderScan.add_contents(edit self, folder: io.Folder, name: Str) {
   }
 }
 
-fn Scanner.scan_file(self, folder: io.Folder, entry: io.Entry, edit seen: FolderScan) {
-  holders = @lock_list.locks_on(id_of(entry.stat))
-  is_lock_file = names.looks_like_lock(entry.name)
-  if is_lock_file or not holders.is_empty() {
-    seen.lock_files.push(LockFile { name: entry.name, holders })
-  }
+fn Scanner.scan_file(self, folder: io.Folder, name: Str, stat: system.Stat, edit seen: FolderScan) {
+  holders = @lock_list.locks_on(id_of(stat))
+  is_lock_file = names.looks_like_lock(name)
+  if is_lock_file or not holders.is_empty() { seen.lock_files.push(LockFile { name, holders }) }
 
   // A lock file isn't even opened.
-  if not is_lock_file { seen.add_contents(folder, entry.name) }
+  if not is_lock_file { seen.add_contents(folder, name) }
+}
+
+fn Scanner.scan_entry(
+  self,
+  folder: io.Folder,
+  name: Str,
+  edit seen: FolderScan,
+  edit subfolders: List<Text>,
+) {
+  stat = folder.stat(name) else return
+  match stat.kind {
+    :file => @scan_file(folder, name, stat, edit seen)
+    :folder => subfolders.push(name)
+    // Links aren't followed, but this one may hide a held lock or a checkpoint.
+    :link if names.looks_like_lock(name) or names.looks_like_checkpoint(name) =>
+      fail folder.error(name, :link)
+    else => {}
+  }
 }
 
 fn Scanner.scan_subfolder(edit self, parent: io.Folder, name: Str) {
@@ -77,21 +93,14 @@ fn Scanner.scan_tree(edit self, folder: io.Folder) fails io.Error {
   holders = @lock_list.locks_on(id_of(stat))
   if not holders.is_empty() { seen.lock_files.push(LockFile { name: ".", holders }) }
 
-  entries = folder.list()
-  for entry in entries {
-    if entry.stat.kind is :file {
-      @scan_file(folder, entry, edit seen) catch error { seen.add_error(error) }
-    } else if entry.stat.kind is :link
-        and (names.looks_like_lock(entry.name) or names.looks_like_checkpoint(entry.name)) {
-      // Links aren't followed, but this one may hide a held lock or a checkpoint.
-      seen.add_error(folder.error(entry.name, :link))
-    }
+  // Each name is looked up by itself, so that one bad entry, such as a dead mount, hides no others.
+  var subfolders = List<Text>()
+  for name in folder.list_names() {
+    @scan_entry(folder, name, edit seen, edit subfolders) catch error { seen.add_error(error) }
   }
 
-  if seen != (FolderScan {}) { @folders[folder.name] = seen }
-  for entry in entries {
-    if entry.stat.kind is :folder { @scan_subfolder(folder, entry.name) }
-  }
+  if seen != FolderScan {} { @folders[folder.name] = seen }
+  for name in subfolders { @scan_subfolder(folder, name) }
 }
 
 // Fails if the lock list or one of the roots can't be read. Errors below a root are recorded.

@@ -1,0 +1,100 @@
+// These tests run the real main on a simulated machine.
+import server/scenarios { CommandResult, main_host, run_command, start_command, wait, write_file }
+import ./jobs { Candidate }
+import ./samples { lucas_lehmer_file, prp_file }
+
+fn with_tool(scene: fn()) {
+  scenarios.run(main, autostart: false, files: [("/proc/locks", ""), ("work/notes", "")], scene)
+}
+
+test "the report of abandoned work" with scenarios {
+  with_tool(() => {
+    write_file("work/a/p9941", lucas_lehmer_file(9941, 9000)[..70])
+    write_file("work/a/p9941.bu", lucas_lehmer_file(9941, 8000))
+    write_file("work/a/p9941.bu2", "")
+    write_file("work/a/lockfile", "1\n")
+    wait(1h)
+    write_file("work/b/p9941", lucas_lehmer_file(9941, 100))
+    write_file("work/b/p7_500_1", prp_file(Candidate { k: 7, b: 2, n: 500, c: 1 }, 40) + [0])
+
+    result = run_command("work")
+    expect result.exit_code == 0
+    expect result.stdout == """
+      7*2^500+1 PRP (base 3, residue type 1): abandoned
+        No valid checkpoint was found.
+        work/b: abandoned (no lock is held, and no checkpoint advanced)
+          p7_500_1: damaged, it's cut short
+
+      M9941 Lucas-Lehmer: abandoned, duplicated in 2 folders
+        Resume from work/a/p9941.bu, at iteration 8,000 (80.4%).
+        work/a: abandoned (no lock is held, and no checkpoint advanced)
+          p9941: damaged, it's cut short
+          p9941.bu: iteration 8,000 (80.4%)
+          lockfile: leftover lock file, not held
+        work/b: abandoned (no lock is held, and no checkpoint advanced)
+          p9941: iteration 100 (1.0%)
+
+      Checkpoints whose job can't be told:
+        work/a/p9941.bu2: it has no checkpoint header
+
+      2 jobs: 0 running, 0 unknown, 0 stalled, 2 abandoned; 1 duplicated.
+
+      """
+  })
+}
+
+test "the default wait sees a job that saves every half hour" with scenarios {
+  (iteration, advice) = each(
+    (200, "Resume from work/old/p9941, at iteration 500 (5.0%); stop the running copy first."),
+    (600, "Leave it running; its best checkpoint is work/new/p9941, at iteration 600 (6.0%)."),
+  )
+  with_tool(() => {
+    write_file("work/new/p9941", lucas_lehmer_file(9941, 100))
+    write_file("work/old/p9941", lucas_lehmer_file(9941, 500))
+    process = start_command("work")
+    wait(30m)
+    write_file("work/new/p9941", lucas_lehmer_file(9941, u32(iteration)))
+    expect process.wait_for_exit(2m) == 0
+    expect process.stdout().lines()[..2]
+      == ["M9941 Lucas-Lehmer: running, duplicated in 2 folders", "  {advice}"]
+  })
+}
+
+test "with no checkpoints, there's nothing to wait for" with scenarios {
+  with_tool(() => {
+    process = start_command("work")
+    expect process.wait_for_exit(1s) == 0
+    expect process.stdout()
+      == "0 jobs: 0 running, 0 unknown, 0 stalled, 0 abandoned; 0 duplicated.\n"
+  })
+}
+
+test "an unreadable file makes the survey incomplete" with scenarios {
+  with_tool(() => {
+    write_file("work/p9941", lucas_lehmer_file(9941, 200))
+    write_file("work/p9941.bu", lucas_lehmer_file(9941, 100))
+    main_host().edit_disk(disk => { disk.denied = ["work/p9941"] })
+    result = run_command("-w 1s work")
+    expect result.exit_code == 1
+    expect result.stdout.starts_with("M9941 Lucas-Lehmer: unknown\n")
+    expect result.stderr.count("couldn't read \"work/p9941\"") == 1
+  })
+}
+
+test "a file's name can't add a line to the report" with scenarios {
+  with_tool(() => {
+    write_file("work/x\nforged", lucas_lehmer_file(9941, 200))
+    expect run_command("-w 1s work").stdout.contains("Resume from work/x\u{fffd}forged, at")
+  })
+}
+
+test "there's no report after a bad command line, or without the lock list" with scenarios {
+  with_tool(() => {
+    expect run_command(each("", "-w 0s work", "-w soon work"))
+      is CommandResult { exit_code: 2, stdout: "", .. }
+    expect run_command("work gone")
+      == CommandResult { exit_code: 2, stderr: "prime-survey: \"gone\": no such file or folder\n" }
+    write_file("/proc/locks", "nonsense\n")
+    expect run_command("work") is CommandResult { exit_code: 2, stdout: "", .. }
+  })
+}

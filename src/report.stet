@@ -1,0 +1,92 @@
+// Words the findings for a person.
+import printf
+import ./activity { Activity }
+import ./scan { CheckpointFile, LockFile, UnidentifiedFile }
+import ./survey { Finding, Location }
+
+fn describe_condition(file: CheckpointFile) -> Text {
+  match file.checkpoint.condition {
+    :valid(iteration) => {
+      // This rounds down, so that unfinished work doesn't show as 100%.
+      permille =
+        (1000.0 * F64(iteration) / file.checkpoint.job.candidate.approximate_bits()).floor()
+      "iteration {Int(iteration).with_commas()} ({(permille / 10.0).to_fixed(1)}%)"
+    }
+    :damaged(flaw) => "damaged, {flaw.description}"
+  }
+}
+
+fn describe_lock(lock: LockFile) -> Text {
+  if lock.holders.is_empty() { return "leftover lock file, not held" }
+  holders = lock.holders.map(held => if held.process is some(id) {
+    "process {id}"
+  } else {
+    "an unnamed process"
+  })
+
+  "locked by {Set.of(holders).keys().join(", ")}"
+}
+
+fn location_lines(location: Location) -> List<Text> {
+  var lines: List<Text> = [
+    "  {location.folder}: {location.verdict.activity.name} ({location.verdict.reason})",
+  ]
+  for file in location.checkpoints { lines.push("    {file.name}: {describe_condition(file)}") }
+  for lock in location.lock_files { lines.push("    {lock.name}: {describe_lock(lock)}") }
+  lines
+}
+
+// Resuming beside a live process would do the work twice, so the advice says what's in the way.
+table caution(activity: Activity) -> Str {
+  :running   => "; stop the running copy first"
+  :unknown   => "; check that it isn't running first"
+  :stalled   => "; check the process that holds the lock first"
+  :abandoned => ""
+}
+
+fn advice(finding: Finding) -> Text {
+  best = finding.best else return "No valid checkpoint was found"
+  place = "{best.path}, at {describe_condition(best)}"
+  is_running_from_best = finding.locations.any(
+    at => at.verdict.activity is :running
+      and at.checkpoints.any(file => file.iteration() == best.iteration())
+  )
+  if is_running_from_best { return "Leave it running; its best checkpoint is {place}" }
+  "Resume from {place}{caution(finding.activity())}"
+}
+
+fn finding_lines(finding: Finding) -> List<Text> {
+  duplicated = if finding.is_duplicated() {
+    ", duplicated in {finding.folder_count()} folders"
+  } else {
+    ""
+  }
+
+  heading: List<Text> = [
+    "{finding.job}: {finding.activity().name}{duplicated}",
+    "  {advice(finding)}.",
+  ]
+  heading + finding.locations.flat_map(location_lines) + [""]
+}
+
+fn summary(findings: [Finding]) -> Text {
+  counts =
+    Activity.all.map(kind => "{findings.count(finding => finding.activity() == kind)} {kind.name}")
+  duplicated = findings.count(finding => finding.is_duplicated())
+  "{findings.size.with_noun("job", "jobs")}: {counts.join(", ")}; {duplicated} duplicated."
+}
+
+pub fn render(findings: [Finding], unidentified: [UnidentifiedFile]) -> Text {
+  in_order = findings.sorted_by(finding => (Int(finding.activity()), finding.job.candidate.n))
+  var lines = in_order.flat_map(finding_lines)
+  if not unidentified.is_empty() {
+    lines.push("Checkpoints whose job can't be told:")
+    for file in unidentified { lines.push("  {file.path}: {file.flaw.description}") }
+    lines.push("")
+  }
+
+  lines.push(summary(findings))
+
+  // A file's name mustn't be able to add a line, or to drive the terminal.
+  lines.map(line => "{printf.replace_control_chars(line)}\n").join("")
+}
