@@ -1,0 +1,77 @@
+#!/usr/bin/env python3
+"""Surveys folders whose locks are really held, and watches the survey's system calls."""
+import fcntl
+import os
+import re
+import shutil
+import struct
+import subprocess
+
+from fixtures import expect_lines, save, survey, write
+
+me = os.getpid()
+
+
+def open_lock(path):
+    write(path, b"%d\n" % me)
+    return os.open(path, os.O_RDWR)
+
+
+save("work/running/p521", 521, 100)
+fcntl.flock(open_lock("work/running/run.lock"), fcntl.LOCK_EX)
+
+save("work/posix/p607", 607, 100)
+fcntl.lockf(open_lock("work/posix/boinc_lockfile"), fcntl.LOCK_EX)
+
+save("work/ofd/p1279", 1279, 100)
+whole_file = struct.pack("hhqqq", fcntl.F_WRLCK, 0, 0, 0, 0)
+fcntl.fcntl(open_lock("work/ofd/p1279.lock"), fcntl.F_OFD_SETLK, whole_file)
+
+save("work/folder/p2203", 2203, 100)
+fcntl.flock(os.open("work/folder", os.O_RDONLY), fcntl.LOCK_EX)
+
+# This lock file is open, and names a live process, but nobody holds it.
+save("work/leftover/p2281", 2281, 100)
+open_lock("work/leftover/mprime.pid")
+
+# The furthest valid checkpoint is the oldest file, and a damaged one claims to be further still.
+save("work/old/p2281.bu", 2281, 2000)
+os.utime("work/old/p2281.bu", (0, 0))
+os.utime("work/leftover/p2281", (2**32, 2**32))
+save("work/old/p2281", 2281, 2200)
+os.pwrite(os.open("work/old/p2281", os.O_WRONLY), b"rot", 100)
+
+# None of these may hang or stop the survey.
+os.mkfifo("work/old/pipe")
+os.symlink("..", "work/old/loop")
+save(b"work/caf\xe9/p3217", 3217, 100)
+
+can_trace = shutil.which("strace") and subprocess.run(["strace", "-o", "calls", "true"]).returncode == 0
+report = survey(
+    meanwhile=lambda: save("work/running/p521", 521, 200),
+    wrapper=["strace", "-f", "-o", "calls"] if can_trace else [],
+)
+expect_lines(
+    report,
+    "M521 Lucas-Lehmer: running",
+    f"run.lock: locked by process {me}",
+    "M607 Lucas-Lehmer: stalled",
+    f"boinc_lockfile: locked by process {me}",
+    "M1279 Lucas-Lehmer: stalled",
+    "p1279.lock: locked by an unnamed process",
+    "M2203 Lucas-Lehmer: stalled",
+    "M2281 Lucas-Lehmer: abandoned, duplicated in 2 folders",
+    "mprime.pid: leftover lock file, not held",
+    "Resume from work/old/p2281.bu, at iteration 2,000 (87.6%).",
+    "p2281: damaged, its checksum is wrong",
+    "M3217 Lucas-Lehmer: abandoned",
+    "6 jobs: 1 running, 0 unknown, 3 stalled, 2 abandoned; 1 duplicated.",
+)
+
+if can_trace:
+    calls = open("calls").read()
+    assert re.search(r"open.*p2281\.bu", calls)
+    forbidden = r"flock\(|F_(OFD_)?[GS]ETLK|F_SETLEASE|open.*(O_WRONLY|O_RDWR|O_CREAT|\.lock|lockfile|\.pid)"
+    assert not re.search(forbidden, calls), re.search(forbidden, calls)
+else:
+    print("strace doesn't work here, so the system calls weren't checked")
