@@ -58,11 +58,29 @@ pub fn LockList.parse(text: Str) -> LockList {
 
 pub fn read_list() -> LockList { LockList.parse(io.read_text("/proc/locks")) }
 
-pub fn LockList.locks_on(self, file: FileId) -> List<HeldLock> {
-  claim every lock in result { @held.has(lock) and lock.file == file }
+// `ids` are the names that the list may have for one file.
+pub fn LockList.locks_on(self, ids: [FileId]) -> List<HeldLock> {
+  claim every lock in result { @held.has(lock) and ids.has(lock.file) }
   claim every lock in @held {
-    if lock.file == file { result.has(lock) }
+    if ids.has(lock.file) { result.has(lock) }
   }
 
-  @held.filter(lock => lock.file == file)
+  @held.filter(lock => ids.has(lock.file))
+}
+
+// Each mount's device, by the mount's id. The lock list names a file by this device, while stat
+// gives a different one on a Btrfs subvolume and on some overlays.
+pub type Mounts = Map<Int, Device>
+
+fn parse_mount(line: Str) -> (Int, Device)? {
+  [id, _, device, ..] = line.words().list() else return none
+  [major, minor] = device.split(':').list() else return none
+  (try id.to_int(), Device { major: try major.to_u64(), minor: try minor.to_u64() })
+}
+
+pub fn read_mounts() -> Mounts {
+  // A mount point's name can hold any bytes.
+  text = io.read("/proc/self/mountinfo").utf8_lossy()
+  Map.of(text.lines(), line => parse_mount(line)
+    else fail UnknownLine { file: "/proc/self/mountinfo", line })
 }

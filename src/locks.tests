@@ -1,7 +1,7 @@
 const lock_file = FileId { device: Device { major: 259, minor: 26 }, inode: 4711 }
 
 fn holders(text: Str) -> List<Int?> {
-  LockList.parse(text).locks_on(lock_file).map(lock => lock.process)
+  LockList.parse(text).locks_on([lock_file]).map(lock => lock.process)
 }
 
 test "each kind of lock is held" {

@@ -4,7 +4,12 @@ import ./jobs { Candidate }
 import ./samples { lucas_lehmer_file, prp_file }
 
 fn with_tool(scene: fn()) {
-  scenarios.run(main, autostart: false, files: [("/proc/locks", ""), ("work/notes", "")], scene)
+  scenarios.run(
+    main,
+    autostart: false,
+    files: [("/proc/locks", ""), ("/proc/self/mountinfo", ""), ("work/notes", "")],
+    scene,
+  )
 }
 
 test "the report of abandoned work" with scenarios {

@@ -1,6 +1,7 @@
 // One pass over the folders. It records what's there, and judges no job.
 import io
 import system
+import unix { FileInfo }
 import ./checkpoints { Checkpoint, Flaw }
 import ./locks { Device, FileId, HeldLock, LockList }
 import ./names
@@ -28,58 +29,78 @@ pub data FolderScan {
 // The folders in which a pass saw anything, by path.
 pub type Pass = Map<Text, FolderScan>
 
-type Scanner { lock_list: LockList, visited: Set<FileId> = Set(), folders: Pass = Map() }
-
-fn id_of(stat: system.Stat) -> FileId {
-  FileId { device: Device.of_stat(stat.device), inode: u64.wrap(stat.inode) }
-}
-
 fn FolderScan.add_error(edit self, error: io.Error) {
   // A running job renames and removes its files at any time.
   if error.reason is not :missing { @errors.push(error) }
 }
 
-fn FolderScan.add_contents(edit self, folder: io.Folder, name: Str) {
-  path = folder.name_of(name)
-  match checkpoints.examine(folder.open(name)) {
-    :checkpoint(checkpoint) => @checkpoints.push(CheckpointFile { name, path, checkpoint })
-    :unidentified(flaw) => @unidentified.push(UnidentifiedFile { path, flaw })
+fn id_of(stat: system.Stat) -> FileId {
+  FileId { device: Device.of_stat(stat.device), inode: u64.wrap(stat.inode) }
+}
+
+// The scan of one folder, while it's under way.
+type Visit {
+  folder: read io.Folder,
+  lock_list: read LockList,
+  mount_device: Device?,
+  seen: FolderScan = FolderScan {},
+  subfolders: List<Text> = [],
+}
+
+// The names that the lock list may have for a file in this folder.
+fn Visit.ids_of(self, stat: system.Stat) -> List<FileId> {
+  id = id_of(stat)
+  if @mount_device is some(device) { [id, FileId { ..id, device }] } else { [id] }
+}
+
+fn Visit.note_locks(edit self, name: Str, stat: system.Stat) {
+  holders = @lock_list.locks_on(@ids_of(stat))
+  if names.looks_like_lock(name) or not holders.is_empty() {
+    @seen.lock_files.push(LockFile { name, holders })
+  }
+}
+
+fn Visit.note_contents(edit self, name: Str) {
+  path = @folder.name_of(name)
+  match checkpoints.examine(@folder.open(name)) {
+    :checkpoint(checkpoint) => @seen.checkpoints.push(CheckpointFile { name, path, checkpoint })
+    :unidentified(flaw) => @seen.unidentified.push(UnidentifiedFile { path, flaw })
     :other => if names.looks_like_checkpoint(name) {
-      @unidentified.push(UnidentifiedFile { path, flaw: :no_header })
+      @seen.unidentified.push(UnidentifiedFile { path, flaw: :no_header })
     }
   }
 }
 
-fn Scanner.scan_file(self, folder: io.Folder, name: Str, stat: system.Stat, edit seen: FolderScan) {
-  holders = @lock_list.locks_on(id_of(stat))
-  is_lock_file = names.looks_like_lock(name)
-  if is_lock_file or not holders.is_empty() { seen.lock_files.push(LockFile { name, holders }) }
-
-  // A lock file isn't even opened.
-  if not is_lock_file { seen.add_contents(folder, name) }
-}
-
-fn Scanner.scan_entry(
-  self,
-  folder: io.Folder,
-  name: Str,
-  edit seen: FolderScan,
-  edit subfolders: List<Text>,
-) {
-  stat = folder.stat(name) else return
+fn Visit.note_entry(edit self, name: Str) {
+  stat = @folder.stat(name) else return
   match stat.kind {
-    :file => @scan_file(folder, name, stat, edit seen)
-    :folder => subfolders.push(name)
+    :file => {
+      @note_locks(name, stat)
+
+      // A lock file isn't even opened.
+      if names.looks_like_lock(name) { return }
+      @note_contents(name)
+    }
+    :folder => @subfolders.push(name)
     // Links aren't followed, but this one may hide a held lock or a checkpoint.
     :link if names.looks_like_lock(name) or names.looks_like_checkpoint(name) =>
-      fail folder.error(name, :link)
+      fail @folder.error(name, :link)
     else => {}
   }
 }
 
-fn Scanner.scan_subfolder(edit self, parent: io.Folder, name: Str) {
-  @scan_tree(parent.subfolder(name)) catch error {
-    @folders.get_or_insert(parent.name_of(name), FolderScan {}).add_error(error)
+type Scanner {
+  lock_list: LockList,
+  mounts: locks.Mounts,
+  visited: Set<FileId> = Set(),
+  folders: Pass = Map(),
+}
+
+fn Scanner.mount_device_of(self, folder: io.Folder) -> Device? {
+  match FileInfo.id_of(folder.handle) {
+    :ok(identity) => @mounts.get(identity.mount)
+    :unsupported => none  // before Linux 5.8
+    :failed(reason) => fail folder.error("", reason)
   }
 }
 
@@ -89,23 +110,26 @@ fn Scanner.scan_tree(edit self, folder: io.Folder) fails io.Error {
   if @visited.has(id_of(stat)) { return }
   @visited.add(id_of(stat))
 
-  var seen = FolderScan {}
-  holders = @lock_list.locks_on(id_of(stat))
-  if not holders.is_empty() { seen.lock_files.push(LockFile { name: ".", holders }) }
+  var visit = Visit { folder, lock_list: @lock_list, mount_device: @mount_device_of(folder) }
+  visit.note_locks(".", stat)
 
   // Each name is looked up by itself, so that one bad entry, such as a dead mount, hides no others.
-  var subfolders = List<Text>()
   for name in folder.list_names() {
-    @scan_entry(folder, name, edit seen, edit subfolders) catch error { seen.add_error(error) }
+    visit.note_entry(name) catch error { visit.seen.add_error(error) }
   }
 
+  Visit { seen, subfolders, .. } = take visit
   if seen != FolderScan {} { @folders[folder.name] = seen }
-  for name in subfolders { @scan_subfolder(folder, name) }
+  for name in subfolders {
+    @scan_tree(folder.subfolder(name)) catch error {
+      @folders.get_or_insert(folder.name_of(name), FolderScan {}).add_error(error)
+    }
+  }
 }
 
 // Fails if the lock list or one of the roots can't be read. Errors below a root are recorded.
 pub fn make_pass(roots: [io.Folder]) -> Pass {
-  var scanner = Scanner { lock_list: locks.read_list() }
+  var scanner = Scanner { lock_list: locks.read_list(), mounts: locks.read_mounts() }
   for root in roots { scanner.scan_tree(root) }
   scanner.folders
 }

@@ -5,6 +5,7 @@ import ./samples { lock_line, lucas_lehmer_file }
 fn work_disk() -> FakeDisk {
   var disk = FakeDisk.new()
   disk.write_file("/proc/locks", "")
+  disk.write_file("/proc/self/mountinfo", "31 1 0:35 /home /here rw - btrfs /dev/sda2 rw\n")
   disk.write_file("work/a/p9941", lucas_lehmer_file(9941, 500))
   disk.write_file("work/a/lockfile", "4242\n")
   disk.write_file("work/a/worktodo.txt", "Test=9941\n")
@@ -70,4 +71,18 @@ test "links aren't followed, and one that may hide a lock is recorded" {
 test "there's no pass without the lock list" {
   Fs.denied = ["/proc/locks"]
   expect scan_work() fails io.Error { reason: :denied, .. }
+}
+
+test "on Btrfs, a lock is listed under the mount's device and not the subvolume's" {
+  FileInfo.id_of.answer_next(:ok(unix.FileIdentity { mount: 31, created: none }))
+  inode = io.stat("work/a/lockfile")?.inode else panic("the test made this file")
+  Fs.write_file(
+    "/proc/locks",
+    """
+      1: FLOCK  ADVISORY  WRITE 77 00:23:{inode} 0 EOF
+      2: FLOCK  ADVISORY  WRITE 78 00:35:{inode} 0 EOF
+      """,
+  )
+  pass = make_pass([io.Folder.open_to_read("work/a")])
+  expect pass["work/a"].lock_files[0].holders.map(lock => lock.process) == [77]
 }
