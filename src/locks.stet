@@ -17,7 +17,8 @@ pub fn Device.of_stat(number: Int) -> Device {
 // `process` is the one that took the lock. The kernel doesn't give it for an OFD or a remote lock.
 pub data HeldLock { file: FileId, process: Int? }
 
-pub data LockList { held: List<HeldLock> = [] }
+// `leased` are the files with a write lease, which even opening them to read would break.
+pub data LockList { held: List<HeldLock> = [], leased: Set<FileId> = Set() }
 
 pub data UnknownLine { file: Text, line: Text }
 
@@ -43,6 +44,8 @@ pub fn LockList.parse(text: Str) -> LockList {
       // A process that's waiting for a lock doesn't hold it.
       [_, "->", ..] => {}
       // File servers take these to cache a file, so they say nothing about a job.
+      [_, "LEASE" | "DELEG", _, "WRITE", _, id, ..] =>
+        list.leased.add(parse_file_id(id) else fail unknown)
       [_, "LEASE" | "DELEG", ..] => {}
       [_, "POSIX" | "FLOCK" | "OFDLCK", _, _, pid, id, _, _] => {
         file = parse_file_id(id) else fail unknown

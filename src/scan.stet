@@ -79,6 +79,7 @@ fn Visit.note_entry(edit self, name: Str) {
 
       // A lock file isn't even opened.
       if names.looks_like_lock(name) { return }
+      if @ids_of(stat).any(id => @lock_list.leased.has(id)) { fail @folder.error(name, :busy) }
       @note_contents(name)
     }
     :folder => @subfolders.push(name)
