@@ -70,9 +70,10 @@ fn finding_lines(finding: Finding) -> List<Text> {
 }
 
 fn summary(findings: [Finding]) -> Text {
-  counts =
-    Activity.all.map(kind => "{findings.count(finding => finding.activity() == kind)} {kind.name}")
-  duplicated = findings.count(finding => finding.is_duplicated())
+  counts = Activity.all.map(
+    kind => "{findings.count(finding => finding.activity() == kind).with_commas()} {kind.name}"
+  )
+  duplicated = findings.count(finding => finding.is_duplicated()).with_commas()
   "{findings.size.with_noun("job", "jobs")}: {counts.join(", ")}; {duplicated} duplicated."
 }
 
