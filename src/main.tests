@@ -103,3 +103,18 @@ test "there's no report after a bad command line, or without the lock list" with
     expect run_command("work") is CommandResult { exit_code: 2, stdout: "", .. }
   })
 }
+
+test "of two running copies, only the one that's ahead should go on" with scenarios {
+  with_tool(() => {
+    for folder in ["a", "b"] {
+      write_file("work/{folder}/p9941", lucas_lehmer_file(9941, 100))
+    }
+
+    process = start_command("-w 10s work")
+    wait(5s)
+    write_file("work/a/p9941", lucas_lehmer_file(9941, 200))
+    write_file("work/b/p9941", lucas_lehmer_file(9941, 300))
+    expect process.wait_for_exit(1m) == 0
+    expect process.stdout().contains("Leave it running in work/b, and stop the others;")
+  })
+}

@@ -47,12 +47,13 @@ table caution(activity: Activity) -> Str {
 fn advice(finding: Finding) -> Text {
   best = finding.best else return "No valid checkpoint was found"
   place = "{best.path}, at {describe_condition(best)}"
-  is_running_from_best = finding.locations.any(
-    at => at.verdict.activity is :running
-      and at.checkpoints.any(file => file.iteration() == best.iteration())
-  )
-  if is_running_from_best { return "Leave it running; its best checkpoint is {place}" }
-  "Resume from {place}{caution(finding.activity())}"
+  running = finding.locations.filter(at => at.verdict.activity is :running)
+  leader = running.first_where(
+    at => at.checkpoints.any(file => file.iteration() == best.iteration())
+  ) else return "Resume from {place}{caution(finding.activity())}"
+
+  others = if running.size > 1 { " in {leader.folder}, and stop the others" } else { "" }
+  "Leave it running{others}; its best checkpoint is {place}"
 }
 
 fn finding_lines(finding: Finding) -> List<Text> {
