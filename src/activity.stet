@@ -61,7 +61,7 @@ fn is_ahead(file: CheckpointFile, other: CheckpointFile) -> Bool {
 fn progress_of(job: Job, first: FolderScan, second: FolderScan) -> Progress {
   earlier = files_of(job, first)
   later = files_of(job, second)
-  is_complete = first.errors.is_empty() and second.errors.is_empty()
+  is_complete = first.is_complete() and second.is_complete()
   if is_complete and later == earlier { return :unchanged }
 
   // Comparing by name notices a restarted job that's still behind an old backup.
@@ -94,9 +94,14 @@ spec fn got_further(job: Job, first: FolderScan, second: FolderScan) -> Bool {
   }
 }
 
+spec fn was_read_in_full(folder: FolderScan) -> Bool {
+  folder.errors.size == 0
+    and every file in folder.unidentified { file.flaw != :unsupported_version }
+}
+
 spec fn stood_still(job: Job, first: FolderScan, second: FolderScan) -> Bool {
-  first.errors.size == 0
-    and second.errors.size == 0
+  was_read_in_full(first)
+    and was_read_in_full(second)
     and first.checkpoints.filter(file => file.checkpoint.job == job)
       == second.checkpoints.filter(file => file.checkpoint.job == job)
 }

@@ -13,7 +13,7 @@ const header_bytes = 1024
 const piece_bytes = 1 << 18
 
 pub table Flaw        | description: Str {
-  no_header           | "it has no checkpoint header"
+  no_header           | "it has no Lucas-Lehmer or PRP header"
   cut_short           | "it's cut short"
   wrong_checksum      | "its checksum is wrong"
   impossible_value    | "it holds an impossible value"

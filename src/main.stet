@@ -43,9 +43,10 @@ fn run(options: Options) -> u8 {
   unidentified = second.values().flat_map(folder => folder.unidentified)
   io.with_stdout(add => add(report.render(survey.findings(first, second), unidentified)))
 
-  errors = (first.values() + second.values()).flat_map(folder => folder.errors)
+  scans = first.values() + second.values()
+  errors = scans.flat_map(folder => folder.errors)
   for error in Set.of(errors) { Log.line("prime-survey: couldn't read {error}") }
-  if errors.is_empty() { return 0 }
+  if scans.all(folder => folder.is_complete()) { return 0 }
   io.report(
     exit_incomplete,
     "prime-survey: the survey is incomplete, so there may be more jobs or better checkpoints",

@@ -40,7 +40,7 @@ test "the report of abandoned work" with scenarios {
           p9941: iteration 100 (1.0%)
 
       Checkpoints whose job can't be told:
-        work/a/p9941.bu2: it has no checkpoint header
+        work/a/p9941.bu2: it has no Lucas-Lehmer or PRP header
 
       2 jobs: 0 running, 0 unknown, 0 stalled, 2 abandoned; 1 duplicated.
 
@@ -116,5 +116,17 @@ test "of two running copies, only the one that's ahead should go on" with scenar
     write_file("work/b/p9941", lucas_lehmer_file(9941, 300))
     expect process.wait_for_exit(1m) == 0
     expect process.stdout().contains("Leave it running in work/b, and stop the others;")
+  })
+}
+
+test "a checkpoint of an unknown version keeps its folder from being called abandoned"
+    with scenarios {
+  with_tool(() => {
+    write_file("work/p9941", prp_file(samples.mersenne(9941), 200, version: 8))
+    write_file("work/p9941.bu", prp_file(samples.mersenne(9941), 100))
+    result = run_command("-w 1s work")
+    expect result.exit_code == 1
+    expect result.stdout.starts_with("M9941 PRP (base 3, residue type 1): unknown\n")
+    expect result.stdout.contains("work/p9941: its version isn't supported")
   })
 }

@@ -26,6 +26,11 @@ pub data FolderScan {
   errors: List<io.Error> = [],
 }
 
+// A checkpoint of an unknown version may be valid and advancing, just as an unreadable one may.
+pub fn FolderScan.is_complete(self) -> Bool {
+  @errors.is_empty() and @unidentified.all(file => file.flaw is not :unsupported_version)
+}
+
 // The folders in which a pass saw anything, by path.
 pub type Pass = Map<Text, FolderScan>
 
