@@ -11,3 +11,18 @@
 4. I'm never told to resume a damaged checkpoint, or to start over while there's a valid one.
 5. Work is never called abandoned if its lock is held, if it advanced, or if its folder couldn't be read in full.
 6. Every job in my folders is reported, and one that's in several folders is called duplicated.
+
+## Other rules
+- The exact candidate and test are k, b, n and c of k\*b^n+c, the kind of test, and for PRP its base and residue type.
+- Of equally far checkpoints, the first that's found is recommended: folders go in the order given, and names in byte order.
+- A checkpoint is also damaged if it's cut short, has extra bytes or an empty residue, or has an iteration that its candidate is too small for.
+- A held lock on any file in a folder, or on the folder, counts for every job there, unless it's named after a checkpoint (p9941.lock beside p9941). So a job that's queued behind a running one shows as stalled.
+- A process that's only waiting for a lock doesn't hold it, and a lock that nobody holds in either pass isn't seen.
+- Lock files are those whose name, or its last extension, is lock, lck or pid, or whose name ends in lockfile. They're never opened, so a process id in one means nothing.
+- A file that /proc/locks shows with a write lease isn't opened, since that would break the lease. It counts as unreadable, and so does a checkpoint of an unknown version.
+- Symbolic links below the given folders aren't followed. One that's named like a lock file or a checkpoint counts as unreadable. A folder that's reached twice is surveyed once.
+- Btrfs snapshots share inode numbers, so a snapshot of a held lock file looks held too.
+- A job in several folders takes the first of running, unknown, stalled and abandoned that it has in any. The report is in that order, and then by exponent.
+- A file that's named or marked as a checkpoint, but doesn't tell its job, is listed apart and never recommended.
+- If the first pass finds no checkpoint, the second follows at once.
+- If /proc/locks or /proc/self/mountinfo can't be read or understood, there's no report.
