@@ -3,6 +3,8 @@ import os
 import struct
 import subprocess
 
+from watchers import forbid_locks
+
 PROGRAM = os.environ["PROGRAM"]
 
 
@@ -33,13 +35,16 @@ def save(path, exponent, iteration):
 
 
 def survey(meanwhile=lambda: None, wait="2s", wrapper=(), exit_code=0):
-    """Surveys work/, calls `meanwhile` between the passes, and returns the report's lines."""
+    """Surveys work/, calls `meanwhile` between the passes, and returns the report's lines.
+
+    The survey is killed, and this fails, if it so much as tests a lock.
+    """
     process = subprocess.Popen(
         [*wrapper, PROGRAM, "--wait", wait, "work"],
-        stdout=subprocess.PIPE, stderr=subprocess.PIPE, encoding="utf-8",
+        stdout=subprocess.PIPE, stderr=subprocess.PIPE, encoding="utf-8", preexec_fn=forbid_locks,
     )
     first_line = process.stderr.readline()
-    assert "looking again" in first_line, first_line
+    assert "looking again" in first_line, first_line or f"it ended with {process.wait()}"
     meanwhile()
     report, errors = process.communicate(timeout=120)
     assert process.returncode == exit_code, (process.returncode, errors)

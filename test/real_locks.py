@@ -1,5 +1,5 @@
 #!/usr/bin/env python3
-"""Surveys folders whose locks are really held, and watches the survey's system calls."""
+"""Surveys folders whose locks are really held, and watches what the survey does to them."""
 import fcntl
 import os
 import re
@@ -8,6 +8,7 @@ import struct
 import subprocess
 
 from fixtures import expect_lines, save, survey, write
+from watchers import TreeWatcher
 
 me = os.getpid()
 
@@ -46,11 +47,29 @@ os.mkfifo("work/old/pipe")
 os.symlink("..", "work/old/loop")
 save(b"work/caf\xe9/p3217", 3217, 100)
 
+watcher = TreeWatcher("work")
+
+
+def expect_only_reads():
+    """Returns the paths that were opened since the last call."""
+    opened, changed = watcher.take()
+    assert not changed, changed
+    assert not any(path.endswith((".lock", "lockfile", ".pid")) for path in opened), opened
+    return opened
+
+
+def advance_one_job():
+    assert "work/old/p2281.bu" in expect_only_reads()
+    save("work/running/p521", 521, 200)
+    assert watcher.take()[1] == {"work/running/p521"}
+
+
 can_trace = shutil.which("strace") and subprocess.run(["strace", "-o", "calls", "true"]).returncode == 0
 report = survey(
-    meanwhile=lambda: save("work/running/p521", 521, 200),
+    meanwhile=advance_one_job,
     wrapper=["strace", "-f", "-o", "calls"] if can_trace else [],
 )
+expect_only_reads()
 expect_lines(
     report,
     "M521 Lucas-Lehmer: running",
@@ -68,10 +87,9 @@ expect_lines(
     "6 jobs: 1 running, 0 unknown, 3 stalled, 2 abandoned; 1 duplicated.",
 )
 
+# The watchers always run. Where strace works, it also sees a write outside work/.
 if can_trace:
     calls = open("calls").read()
     assert re.search(r"open.*p2281\.bu", calls)
     forbidden = r"flock\(|F_(OFD_)?[GS]ETLK|F_SETLEASE|open.*(O_WRONLY|O_RDWR|O_CREAT|\.lock|lockfile|\.pid)"
     assert not re.search(forbidden, calls), re.search(forbidden, calls)
-else:
-    print("strace doesn't work here, so the system calls weren't checked")
