@@ -47,6 +47,8 @@ pub fn lock_files_of(job: Job, folder: FolderScan) -> List<LockFile> {
 }
 
 fn is_locked(job: Job, folder: FolderScan) -> Bool {
+  claim result == has_held_lock(job, folder)
+
   folder.lock_files.any(lock => not lock.holders.is_empty() and covers(lock, job, folder))
 }
 
@@ -59,6 +61,16 @@ fn is_ahead(file: CheckpointFile, other: CheckpointFile) -> Bool {
 }
 
 fn progress_of(job: Job, first: FolderScan, second: FolderScan) -> Progress {
+  spec is_new_best =
+    was_read_in_full(first) and was_read_in_full(second) and passed_them_all(job, first, second)
+  claim (result is :unchanged) == stood_still(job, first, second)
+  claim (result is :first_saved) == (is_new_best and not has_valid_checkpoint(job, first))
+  claim if result is not :unchanged {
+    (result is :advanced)
+      == (advanced_in_place(job, first, second)
+        or (is_new_best and has_valid_checkpoint(job, first)))
+  }
+
   earlier = files_of(job, first)
   later = files_of(job, second)
   is_complete = first.is_complete() and second.is_complete()
@@ -118,7 +130,71 @@ spec fn only_others_are_locked(job: Job, folder: FolderScan) -> Bool {
   }
 }
 
+// Some lock is held that isn't named after other jobs' checkpoints alone.
+spec fn has_held_lock(job: Job, folder: FolderScan) -> Bool {
+  any lock in folder.lock_files {
+    stem = names.stem(lock.name)
+    lock.holders.size > 0
+      and if stem != "" and any file in folder.checkpoints { names.stem(file.name) == stem } {
+        any file in folder.checkpoints {
+          file.checkpoint.job == job and names.stem(file.name) == stem
+        }
+      }
+  }
+}
+
+spec fn has_valid_checkpoint(job: Job, folder: FolderScan) -> Bool {
+  any file in folder.checkpoints {
+    file.checkpoint.job == job and file.checkpoint.condition is :valid(_)
+  }
+}
+
+// A valid checkpoint is further on than the one that had its name.
+spec fn advanced_in_place(job: Job, first: FolderScan, second: FolderScan) -> Bool {
+  any now in second.checkpoints {
+    any then in first.checkpoints {
+      now.name == then.name
+        and now.checkpoint.job == job
+        and then.checkpoint.job == job
+        and now.checkpoint.condition is :valid(ahead)
+        and then.checkpoint.condition is :valid(behind)
+        and ahead > behind
+    }
+  }
+}
+
+// A valid checkpoint is further on than all that were valid before, if there were any.
+spec fn passed_them_all(job: Job, first: FolderScan, second: FolderScan) -> Bool {
+  any now in second.checkpoints {
+    now.checkpoint.job == job
+      and now.checkpoint.condition is :valid(ahead)
+      and every then in first.checkpoints {
+        if then.checkpoint.job == job and then.checkpoint.condition is :valid(behind) {
+          ahead > behind
+        }
+      }
+  }
+}
+
+// The table of states in README.md.
+pub spec fn activity_by_the_rules(job: Job, first: FolderScan, second: FolderScan) -> Activity {
+  is_held = has_held_lock(job, second)
+  if has_held_lock(job, first) and not is_held { return :unknown }
+  if stood_still(job, first, second) {
+    return if is_held { :stalled } else { :abandoned }
+  }
+
+  has_new_best = was_read_in_full(first)
+    and was_read_in_full(second)
+    and passed_them_all(job, first, second)
+    and (is_held or has_valid_checkpoint(job, first))
+  if has_new_best or advanced_in_place(job, first, second) { :running } else { :unknown }
+}
+
 pub fn judge(job: Job, first: FolderScan, second: FolderScan) -> Verdict {
+  // A job is only unknown if it meets none of the rules for running, stalled and abandoned.
+  claim result.activity == activity_by_the_rules(job, first, second)
+
   // With no lock that's really held, a job isn't stalled, and only progress makes it running.
   claim if has_only_leftover_locks(second) { result.activity is not :stalled }
   claim if has_only_leftover_locks(second) and result.activity is :running {

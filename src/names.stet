@@ -1,7 +1,12 @@
 // What a file's name suggests. A name never decides a checkpoint's job, or that a lock is held.
 
 // p9941, p9941.bu and p9941.lock have the same stem.
-pub fn stem(name: Str) -> Str { name.cut('.').0 }
+pub fn stem(name: Str) -> Str {
+  claim name.starts_with(result) and not result.has('.')
+  claim result == name or name.get(result.size) == '.'
+
+  name.cut('.').0
+}
 
 pub fn looks_like_lock(name: Str) -> Bool {
   name.ends_with("lockfile") or name.split('.').last() is some("lock" | "lck" | "pid")
