@@ -90,11 +90,11 @@ fn progress_of(job: Job, first: FolderScan, second: FolderScan) -> Progress {
   if not has_new_best { :changed } else if valid.is_empty() { :first_saved } else { :advanced }
 }
 
-spec fn has_only_leftover_locks(folder: FolderScan) -> Bool {
+pub spec fn has_only_leftover_locks(folder: FolderScan) -> Bool {
   every lock in folder.lock_files { lock.holders.size == 0 }
 }
 
-spec fn got_further(job: Job, first: FolderScan, second: FolderScan) -> Bool {
+pub spec fn got_further(job: Job, first: FolderScan, second: FolderScan) -> Bool {
   any now in second.checkpoints {
     any then in first.checkpoints {
       now.checkpoint.job == job
@@ -111,7 +111,7 @@ spec fn was_read_in_full(folder: FolderScan) -> Bool {
     and every file in folder.unidentified { file.flaw != :unsupported_version }
 }
 
-spec fn stood_still(job: Job, first: FolderScan, second: FolderScan) -> Bool {
+pub spec fn stood_still(job: Job, first: FolderScan, second: FolderScan) -> Bool {
   was_read_in_full(first)
     and was_read_in_full(second)
     and first.checkpoints.filter(file => file.checkpoint.job == job)
@@ -119,7 +119,7 @@ spec fn stood_still(job: Job, first: FolderScan, second: FolderScan) -> Bool {
 }
 
 // Every lock that's held is named after another job's checkpoint, and after none of this job's.
-spec fn only_others_are_locked(job: Job, folder: FolderScan) -> Bool {
+pub spec fn only_others_are_locked(job: Job, folder: FolderScan) -> Bool {
   every lock in folder.lock_files {
     if lock.holders.size > 0 {
       (any file in folder.checkpoints { names.stem(file.name) == names.stem(lock.name) })

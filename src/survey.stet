@@ -12,11 +12,17 @@ pub data Location {
 }
 
 pub data Finding { job: Job, locations: List<Location>, best: CheckpointFile? }
+  where locations.size > 0
 
 pub fn Finding.activity(self) -> Activity {
   // One abandoned copy doesn't make a job abandoned, or hide one that's running.
   claim (result is :abandoned) == @locations.all(at => at.verdict.activity is :abandoned)
   claim (result is :running) == @locations.any(at => at.verdict.activity is :running)
+
+  // Nor does a stalled copy hide one that may be running.
+  claim (result is :stalled)
+    == (@locations.any(at => at.verdict.activity is :stalled)
+      and @locations.all(at => at.verdict.activity is :stalled | :abandoned))
 
   liveliest =
     @locations.min_by(at => Int(at.verdict.activity)) else panic("a job is found in a folder")
@@ -25,7 +31,26 @@ pub fn Finding.activity(self) -> Activity {
 
 pub fn Finding.folder_count(self) -> Int { @locations.count(at => not at.checkpoints.is_empty()) }
 
-pub fn Finding.is_duplicated(self) -> Bool { @folder_count() > 1 }
+pub fn Finding.is_duplicated(self) -> Bool {
+  claim result == has_two_copies(@locations)
+
+  proof counts_copies(@locations)
+  @folder_count() > 1
+}
+
+spec fn has_two_copies(locations: [Location]) -> Bool {
+  any i in 0..locations.size {
+    any j in 0..i {
+      locations[i].checkpoints.size > 0 and locations[j].checkpoints.size > 0
+    }
+  }
+}
+
+proof fn counts_copies(locations: [Location]) {
+  claim (locations.count(at => not at.checkpoints.is_empty()) > 1) == has_two_copies(locations)
+
+  if locations.size > 0 { counts_copies(locations[..locations.size - 1]) }
+}
 
 // `best` is a valid checkpoint of this job that none of `files` is ahead of. It's only none if the
 // job has no valid checkpoint.
@@ -65,13 +90,73 @@ fn all_checkpoints(pass: Pass) -> List<CheckpointFile> {
   pass.values().flat_map(folder => folder.checkpoints)
 }
 
+spec fn seen_in(pass: Pass, folder: Text) -> FolderScan { pass.get(folder) else FolderScan {} }
+
+// The pass saw a checkpoint of this job in this folder, whether valid or damaged.
+spec fn saw(pass: Pass, job: Job, folder: Text) -> Bool {
+  any file in seen_in(pass, folder).checkpoints { file.checkpoint.job == job }
+}
+
+// Each location is a different folder that holds this job. Its state and its files are those of
+// this job in that folder, with the passes in this order.
+spec fn are_faithful(locations: [Location], job: Job, first: Pass, second: Pass) -> Bool {
+  locations.size > 0 and locations.all_distinct(at => at.folder) and every at in locations {
+    earlier = seen_in(first, at.folder)
+    later = seen_in(second, at.folder)
+    (saw(first, job, at.folder) or saw(second, job, at.folder))
+      and at.verdict == activity.judge(job, earlier, later)
+      and at.verdict.activity == activity.activity_by_the_rules(job, earlier, later)
+      and at.checkpoints == later.checkpoints.filter(file => file.checkpoint.job == job)
+  }
+}
+
+spec fn lists(locations: Map<Job, List<Location>>, job: Job, folder: Text) -> Bool {
+  locations.get(job) is some(found) and any at in found { at.folder == folder }
+}
+
 // A job whose files went away during the survey keeps its location, so that the report can say so.
 fn locate_jobs(first: Pass, second: Pass) -> Map<Job, List<Location>> {
+  claim every job, found in result { are_faithful(found, job, first, second) }
+  claim every job: Job {
+    every folder: Text {
+      if saw(first, job, folder) or saw(second, job, folder) { lists(result, job, folder) }
+    }
+  }
+
   var locations = Map<Job, List<Location>>()
-  for folder in Set.of(first.keys() + second.keys()) {
+  folders = Set.of(first.keys() + second.keys()).keys()
+  for folders_done, folder in folders {
+    invariant every job, found in locations { are_faithful(found, job, first, second) }
+    invariant every job: Job {
+      every other: Text {
+        lists(locations, job, other)
+          == (folders[..folders_done].has(other)
+            and (saw(first, job, other) or saw(second, job, other)))
+      }
+    }
+
+    spec before = locations
     earlier = first.get(folder) else FolderScan {}
     later = second.get(folder) else FolderScan {}
-    for job in jobs_of(earlier.checkpoints + later.checkpoints) {
+    present = jobs_of(earlier.checkpoints + later.checkpoints)
+    prove every job: Job {
+      present.has(job) == (saw(first, job, folder) or saw(second, job, folder))
+    }
+
+    prove not folders[..folders_done].has(folder)
+    for jobs_done, job in present {
+      invariant every each, found in locations { are_faithful(found, each, first, second) }
+      invariant every each: Job {
+        every other: Text {
+          lists(locations, each, other)
+            == if other == folder {
+              present[..jobs_done].has(each)
+            } else {
+              lists(before, each, other)
+            }
+        }
+      }
+
       locations.get_or_insert(job, []).push(Location {
         folder,
         verdict: activity.judge(job, earlier, later),
@@ -85,13 +170,67 @@ fn locate_jobs(first: Pass, second: Pass) -> Map<Job, List<Location>> {
 }
 
 fn jobs_of(files: [CheckpointFile]) -> List<Job> {
+  claim result.all_distinct(job => job)
+  claim every job: Job {
+    result.has(job) == any file in files { file.checkpoint.job == job }
+  }
+
   Set.of(files.map(file => file.checkpoint.job)).keys()
 }
 
 pub fn findings(first: Pass, second: Pass) -> List<Finding> {
+  // Every job that either pass saw is reported, once, with every folder that held it.
+  claim result.all_distinct(finding => finding.job)
+  claim every job: Job {
+    every folder: Text {
+      if saw(first, job, folder) or saw(second, job, folder) {
+        any finding in result {
+          finding.job == job and finding.locations.any(at => at.folder == folder)
+        }
+      }
+    }
+  }
+
+  claim every finding in result { are_faithful(finding.locations, finding.job, first, second) }
   claim every finding in result { is_best(finding.best, finding.job, all_checkpoints(second)) }
 
   files = all_checkpoints(second)
   locate_jobs(first, second)
     .map((job, locations) => Finding { job, locations, best: best_checkpoint(job, files) })
+}
+
+// A job is called duplicated just when the second pass saw it in two folders.
+pub proof fn duplicates_are_named(first: Pass, second: Pass, finding: Finding) {
+  require findings(first, second).has(finding)
+
+  claim finding.is_duplicated() == any one: Text {
+    any other: Text {
+      one != other and saw(second, finding.job, one) and saw(second, finding.job, other)
+    }
+  }
+}
+
+// If every lock file is a leftover, no job is stalled, and only real progress makes one running.
+pub proof fn leftover_locks_prove_nothing(first: Pass, second: Pass, finding: Finding) {
+  require findings(first, second).has(finding)
+  require every at in finding.locations {
+    activity.has_only_leftover_locks(seen_in(second, at.folder))
+  }
+
+  claim finding.activity() is not :stalled
+  claim if finding.activity() is :running {
+    any at in finding.locations {
+      activity.got_further(finding.job, seen_in(first, at.folder), seen_in(second, at.folder))
+    }
+  }
+}
+
+// A job isn't called abandoned if any folder that held it changed, was locked or wasn't all read.
+pub proof fn live_work_is_not_abandoned(first: Pass, second: Pass, finding: Finding, folder: Text) {
+  require findings(first, second).has(finding), finding.activity() is :abandoned
+  require saw(first, finding.job, folder) or saw(second, finding.job, folder)
+
+  claim activity.stood_still(finding.job, seen_in(first, folder), seen_in(second, folder))
+  claim activity.only_others_are_locked(finding.job, seen_in(first, folder))
+  claim activity.only_others_are_locked(finding.job, seen_in(second, folder))
 }
