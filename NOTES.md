@@ -15,6 +15,7 @@
 ## Other rules
 - The exact candidate and test are k, b, n and c of k\*b^n+c, the kind of test, and for PRP its base and residue type.
 - Of equally far checkpoints, the first that's found is recommended: folders go in the order given, and names in byte order.
+- "Leave it running" is only said of a copy that saved, between the passes, a checkpoint as far along as the best. A backup that was already in its folder, under any name, doesn't count.
 - A checkpoint is also damaged if it's cut short, has extra bytes or an empty residue, or has an iteration that its candidate is too small for.
 - A held lock on any file in a folder, or on the folder, counts for every job there, unless it's named after a checkpoint (p9941.lock beside p9941). So a job that's queued behind a running one shows as stalled.
 - A process that's only waiting for a lock doesn't hold it, and a lock that nobody holds in either pass isn't seen.

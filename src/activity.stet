@@ -60,6 +60,23 @@ fn is_ahead(file: CheckpointFile, other: CheckpointFile) -> Bool {
   file.iteration() is some(ahead) and other.iteration() is some(behind) and ahead > behind
 }
 
+// Comparing by name notices a restarted job that's still behind an old backup.
+fn is_ahead_of_namesake(file: CheckpointFile, earlier: [CheckpointFile]) -> Bool {
+  earlier.any(then => then.name == file.name and is_ahead(file, then))
+}
+
+// The checkpoints that show how far a running copy has got. Its folder may also hold old backups
+// that are further on, which it may have renamed as it saved.
+pub fn new_saves(job: Job, first: FolderScan, second: FolderScan) -> List<CheckpointFile> {
+  earlier = files_of(job, first)
+  unseen =
+    files_of(job, second).filter(now => earlier.all(then => then.checkpoint != now.checkpoint))
+  in_place = unseen.filter(now => is_ahead_of_namesake(now, earlier))
+
+  // A new name is weaker evidence, since the file may have been copied in, or unreadable before.
+  if in_place.is_empty() and first.is_complete() { unseen } else { in_place }
+}
+
 fn progress_of(job: Job, first: FolderScan, second: FolderScan) -> Progress {
   spec is_new_best =
     was_read_in_full(first) and was_read_in_full(second) and passed_them_all(job, first, second)
@@ -76,10 +93,7 @@ fn progress_of(job: Job, first: FolderScan, second: FolderScan) -> Progress {
   is_complete = first.is_complete() and second.is_complete()
   if is_complete and later == earlier { return :unchanged }
 
-  // Comparing by name notices a restarted job that's still behind an old backup.
-  if later.any(now => earlier.any(then => then.name == now.name and is_ahead(now, then))) {
-    return :advanced
-  }
+  if later.any(now => is_ahead_of_namesake(now, earlier)) { return :advanced }
 
   // A file that looks new or gone may only have been unreadable.
   if not is_complete { return :unreadable }

@@ -130,3 +130,57 @@ test "a checkpoint of an unknown version keeps its folder from being called aban
     expect result.stdout.contains("work/p9941: its version isn't supported")
   })
 }
+
+// Surveys a folder whose files change between the passes, and returns the line of advice.
+fn advice_after(earlier: [(Str, u32)], later: [(Str, u32)]) -> Text {
+  for (name, iteration) in earlier {
+    write_file("work/{name}", lucas_lehmer_file(9941, iteration))
+  }
+
+  process = start_command("-w 10s work")
+  wait(5s)
+  main_host().edit_disk(disk => { disk.denied = [] })
+  for (name, iteration) in later {
+    write_file("work/{name}", lucas_lehmer_file(9941, iteration))
+  }
+
+  _ = process.wait_for_exit(1m)
+  process.stdout().lines()[1].trim()
+}
+
+const resume_the_backup =
+  "Resume from work/p9941.bu2, at iteration 9,000 (90.5%); stop the running copy first."
+
+test "a job that started over isn't left running behind its own backup" with scenarios {
+  with_tool(() => {
+    expect advice_after([("p9941", 5), ("p9941.bu2", 9000)], [("p9941", 6)]) == resume_the_backup
+  })
+}
+
+test "a backup isn't the running copy's work because a save renamed it" with scenarios {
+  with_tool(() => {
+    expect advice_after(
+      [("p9941", 5), ("p9941.bu", 9000), ("p9941.bu2", 8000)],
+      [("p9941", 6), ("p9941.bu", 5), ("p9941.bu2", 9000)],
+    ) == resume_the_backup
+  })
+}
+
+test "nor because it was copied in, or became readable" with scenarios {
+  with_tool(() => {
+    if each(false, true) {
+      write_file("work/p9941.bu2", lucas_lehmer_file(9941, 9000))
+      main_host().edit_disk(disk => { disk.denied = ["work/p9941.bu2"] })
+    }
+
+    expect advice_after([("p9941", 5)], [("p9941", 6), ("p9941.bu2", 9000)]) == resume_the_backup
+  })
+}
+
+test "a job that's past its backups is left running, however it names its saves" with scenarios {
+  name = each("p9941", "p9941.003")
+  with_tool(() => {
+    expect advice_after([("p9941", 200), ("p9941.bu", 100)], [(name, 300), ("p9941.bu", 200)])
+      == "Leave it running; its best checkpoint is work/{name}, at iteration 300 (3.0%)."
+  })
+}

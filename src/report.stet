@@ -48,9 +48,8 @@ fn advice(finding: Finding) -> Text {
   best = finding.best else return "No valid checkpoint was found"
   place = "{best.path}, at {describe_condition(best)}"
   running = finding.locations.filter(at => at.verdict.activity is :running)
-  leader = running.first_where(
-    at => at.checkpoints.any(file => file.iteration() == best.iteration())
-  ) else return "Resume from {place}{caution(finding.activity())}"
+  leader = running.first_where(at => at.new_saves.any(file => file.iteration() == best.iteration()))
+    else return "Resume from {place}{caution(finding.activity())}"
 
   others = if running.size > 1 { " in {leader.folder}, and stop the others" } else { "" }
   "Leave it running{others}; its best checkpoint is {place}"

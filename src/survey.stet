@@ -8,6 +8,7 @@ pub data Location {
   folder: Text,
   verdict: Verdict,
   checkpoints: List<CheckpointFile>,
+  new_saves: List<CheckpointFile>,
   lock_files: List<LockFile>,
 }
 
@@ -161,6 +162,7 @@ fn locate_jobs(first: Pass, second: Pass) -> Map<Job, List<Location>> {
         folder,
         verdict: activity.judge(job, earlier, later),
         checkpoints: activity.files_of(job, later),
+        new_saves: activity.new_saves(job, earlier, later),
         lock_files: activity.lock_files_of(job, later),
       })
     }
