@@ -65,9 +65,30 @@ fn is_ahead_of_namesake(file: CheckpointFile, earlier: [CheckpointFile]) -> Bool
   earlier.any(then => then.name == file.name and is_ahead(file, then))
 }
 
+// The second pass saw this checkpoint of the job, and the first didn't, under any name.
+pub spec fn is_new(file: CheckpointFile, job: Job, first: FolderScan, second: FolderScan) -> Bool {
+  file.checkpoint.job == job
+    and second.checkpoints.has(file)
+    and every then in first.checkpoints { then.checkpoint != file.checkpoint }
+}
+
 // The checkpoints that show how far a running copy has got. Its folder may also hold old backups
 // that are further on, which it may have renamed as it saved.
 pub fn new_saves(job: Job, first: FolderScan, second: FolderScan) -> List<CheckpointFile> {
+  claim every file in result { is_new(file, job, first, second) }
+
+  // A job that saves over its checkpoint always gets the credit.
+  claim every now in second.checkpoints {
+    every then in first.checkpoints {
+      if is_new(now, job, first, second)
+          and then.name == now.name
+          and then.checkpoint.job == job
+          and is_ahead(now, then) {
+        result.has(now)
+      }
+    }
+  }
+
   earlier = files_of(job, first)
   unseen =
     files_of(job, second).filter(now => earlier.all(then => then.checkpoint != now.checkpoint))

@@ -5,6 +5,11 @@ import ./scan { CheckpointFile, LockFile, UnidentifiedFile }
 import ./survey { Finding, Location }
 
 fn describe_condition(file: CheckpointFile) -> Text {
+  claim match file.checkpoint.condition {
+    :valid(iteration) => result.starts_with("iteration {Int(iteration).with_commas()} (")
+    :damaged(_) => result.starts_with("damaged, ")
+  }
+
   match file.checkpoint.condition {
     :valid(iteration) => {
       // This rounds down, so that unfinished work doesn't show as 100%.
@@ -27,10 +32,16 @@ fn describe_lock(lock: LockFile) -> Text {
   "locked by {Set.of(holders).keys().join(", ")}"
 }
 
+fn location_heading(location: Location) -> Text {
+  claim result.starts_with("  {location.folder}: {location.verdict.activity.name} (")
+
+  "  {location.folder}: {location.verdict.activity.name} ({location.verdict.reason})"
+}
+
 fn location_lines(location: Location) -> List<Text> {
-  var lines: List<Text> = [
-    "  {location.folder}: {location.verdict.activity.name} ({location.verdict.reason})",
-  ]
+  claim result.first() == location_heading(location)
+
+  var lines: List<Text> = [location_heading(location)]
   for file in location.checkpoints { lines.push("    {file.name}: {describe_condition(file)}") }
   for lock in location.lock_files { lines.push("    {lock.name}: {describe_lock(lock)}") }
   lines
@@ -44,18 +55,53 @@ table caution(activity: Activity) -> Str {
   :abandoned => ""
 }
 
-fn advice(finding: Finding) -> Text {
-  best = finding.best else return "No valid checkpoint was found"
-  place = "{best.path}, at {describe_condition(best)}"
-  running = finding.locations.filter(at => at.verdict.activity is :running)
-  leader = running.first_where(at => at.new_saves.any(file => file.iteration() == best.iteration()))
-    else return "Resume from {place}{caution(finding.activity())}"
+claim every activity: Activity { caution(activity).is_empty() == (activity is :abandoned) }
 
-  others = if running.size > 1 { " in {leader.folder}, and stop the others" } else { "" }
+fn describe_place(file: CheckpointFile) -> Text {
+  claim result.starts_with("{file.path}, ") and result.ends_with(describe_condition(file))
+
+  "{file.path}, at {describe_condition(file)}"
+}
+
+fn advice(finding: Finding) -> Text {
+  claim (result == "No valid checkpoint was found") == (finding.best is none)
+
+  // Only the leader is left running, and its folder is named if another copy is running too.
+  claim result.starts_with("Leave it running") == (finding.leader() is not none)
+  claim if finding.leader() is some(leader)
+      and finding.locations.count(at => at.verdict.activity is :running) > 1 {
+    result.starts_with("Leave it running in {leader.folder}, and stop the others;")
+  }
+
+  // The checkpoint that's named is the best one.
+  claim if finding.best is some(best) {
+    if finding.leader() is none {
+      result == "Resume from {describe_place(best)}{caution(finding.activity())}"
+    } else {
+      result.ends_with("; its best checkpoint is {describe_place(best)}")
+    }
+  }
+
+  best = finding.best else return "No valid checkpoint was found"
+  place = describe_place(best)
+  leader = finding.leader() else return "Resume from {place}{caution(finding.activity())}"
+  running = finding.locations.count(at => at.verdict.activity is :running)
+  others = if running > 1 { " in {leader.folder}, and stop the others" } else { "" }
   "Leave it running{others}; its best checkpoint is {place}"
 }
 
 fn finding_lines(finding: Finding) -> List<Text> {
+  // The heading and the advice come first, and no folder is left out.
+  claim result.size >= 2 and result[1] == "  {advice(finding)}."
+  claim result.first()
+    == if finding.is_duplicated() {
+      "{finding.job}: {finding.activity().name}, duplicated in {finding.folder_count()} folders"
+    } else {
+      "{finding.job}: {finding.activity().name}"
+    }
+
+  claim every at in finding.locations { result.has(location_heading(at)) }
+
   duplicated = if finding.is_duplicated() {
     ", duplicated in {finding.folder_count()} folders"
   } else {

@@ -53,6 +53,27 @@ proof fn counts_copies(locations: [Location]) {
   if locations.size > 0 { counts_copies(locations[..locations.size - 1]) }
 }
 
+// This copy is running, and has itself saved a checkpoint that's as far along as `best`.
+spec fn keeps_up(at: Location, best: CheckpointFile) -> Bool {
+  at.verdict.activity is :running
+    and any file in at.new_saves { file.iteration() == best.iteration() }
+}
+
+// The copy that should be left running, if there is one.
+pub fn Finding.leader(self) -> read Location? {
+  claim (result is not none)
+    == (@best is some(best) and any at in @locations { keeps_up(at, best) })
+  claim if result is some(at) {
+    @locations.has(at) and @best is some(best) and keeps_up(at, best)
+  }
+
+  best = try @best
+  @locations.first_where(
+    at => at.verdict.activity is :running
+      and at.new_saves.any(file => file.iteration() == best.iteration())
+  )
+}
+
 // `best` is a valid checkpoint of this job that none of `files` is ahead of. It's only none if the
 // job has no valid checkpoint.
 spec fn is_best(best: CheckpointFile?, job: Job, files: [CheckpointFile]) -> Bool {
@@ -107,6 +128,7 @@ spec fn are_faithful(locations: [Location], job: Job, first: Pass, second: Pass)
     (saw(first, job, at.folder) or saw(second, job, at.folder))
       and at.verdict == activity.judge(job, earlier, later)
       and at.verdict.activity == activity.activity_by_the_rules(job, earlier, later)
+      and at.new_saves == activity.new_saves(job, earlier, later)
       and at.checkpoints == later.checkpoints.filter(file => file.checkpoint.job == job)
   }
 }
@@ -235,4 +257,16 @@ pub proof fn live_work_is_not_abandoned(first: Pass, second: Pass, finding: Find
   claim activity.stood_still(finding.job, seen_in(first, folder), seen_in(second, folder))
   claim activity.only_others_are_locked(finding.job, seen_in(first, folder))
   claim activity.only_others_are_locked(finding.job, seen_in(second, folder))
+}
+
+// A copy that's left running isn't redoing work: it has a new checkpoint that no other is ahead of.
+pub proof fn leader_is_not_behind(first: Pass, second: Pass, finding: Finding) {
+  require findings(first, second).has(finding)
+
+  claim if finding.leader() is some(at) {
+    any file in at.new_saves {
+      activity.is_new(file, finding.job, seen_in(first, at.folder), seen_in(second, at.folder))
+        and is_best(file, finding.job, all_checkpoints(second))
+    }
+  }
 }
