@@ -30,6 +30,29 @@ claim never uses FileControl.flock
 claim never uses FileInfo.has_writer_in
 
 fn run(options: Options) -> u8 {
+  // The findings are those of two passes, in the order in which they were made.
+  claim before survey.findings(earlier, later) {
+    passes = scan.make_pass.calls
+    passes.size == 2
+      and identical(passes[0].result, some(earlier))
+      and identical(passes[1].result, some(later))
+  }
+
+  // What's printed is the report of those findings, and nothing else.
+  claim before report.render(shown, _) {
+    last survey.findings returned found and identical(found, shown)
+  }
+
+  claim if succeeds {
+    last report.render returned text and io.printed() == text.bytes
+  }
+
+  // The exit code is 0 just when everything was read.
+  claim if succeeds {
+    (result == 0)
+      == every scan.make_pass(_) returned pass { pass.all((_, folder) => folder.is_complete()) }
+  }
+
   roots = options.folders.map(folder => io.Folder.open_to_read(folder.path()))
   first = scan.make_pass(roots)
   count = first.values().sum(folder => folder.checkpoints.size)

@@ -123,9 +123,17 @@ fn summary(findings: [Finding]) -> Text {
   "{findings.size.with_noun("job", "jobs")}: {counts.join(", ")}; {duplicated} duplicated."
 }
 
-pub fn render(findings: [Finding], unidentified: [UnidentifiedFile]) -> Text {
-  in_order = findings.sorted_by(finding => (Int(finding.activity()), finding.job.candidate.n))
-  var lines = in_order.flat_map(finding_lines)
+fn in_order(findings: [Finding]) -> List<Finding> {
+  claim is_permutation(result, findings)
+
+  findings.sorted_by(finding => (Int(finding.activity()), finding.job.candidate.n))
+}
+
+fn report_lines(findings: [Finding], unidentified: [UnidentifiedFile]) -> List<Text> {
+  // Every job's lines are there, once.
+  claim in_order(findings).flat_map(finding_lines).is_prefix_of(result)
+
+  var lines = in_order(findings).flat_map(finding_lines)
   if not unidentified.is_empty() {
     lines.push("Checkpoints whose job can't be told:")
     for file in unidentified { lines.push("  {file.path}: {file.flaw.description}") }
@@ -133,7 +141,16 @@ pub fn render(findings: [Finding], unidentified: [UnidentifiedFile]) -> Text {
   }
 
   lines.push(summary(findings))
+  lines
+}
 
-  // A file's name mustn't be able to add a line, or to drive the terminal.
-  lines.map(line => "{printf.replace_control_chars(line)}\n").join("")
+// A file's name mustn't be able to add a line, or to drive the terminal.
+fn safe_line(line: Str) -> Text { "{printf.replace_control_chars(line)}\n" }
+
+pub fn render(findings: [Finding], unidentified: [UnidentifiedFile]) -> Text {
+  claim result.bytes == report_lines(findings, unidentified).flat_map(line => safe_line(line).bytes)
+
+  var text = ""
+  for line in report_lines(findings, unidentified) { text.add(safe_line(line)) }
+  text
 }
