@@ -2,6 +2,7 @@
 import cursor { Cursor }
 import io
 import ./jobs { Candidate, Job }
+import ./layout { sum_of_residues, sum_of_words }
 
 const lucas_lehmer_magic: u32 = 0x2c73_30a8
 const prp_magic: u32 = 0x87f2_a91b
@@ -137,9 +138,12 @@ fn read_prp(edit fields: Fields, version: u32) -> jobs.Test {
 
 fn sum_words(bytes: [u8]) -> u32 {
   require bytes.size % 4 == 0
+  claim result == sum_of_words(bytes) % (1 << 32)
 
   var sum: u32 = 0
   for at in 0..bytes.size by 4 {
+    invariant sum == sum_of_words(bytes[..at]) % (1 << 32)
+
     sum = sum +% (bytes.le32(at) else panic("the words are whole"))
   }
 
@@ -148,10 +152,39 @@ fn sum_words(bytes: [u8]) -> u32 {
 
 // Adds up the `count` words at offset `at`, and moves past them.
 fn sum_file_words(file: io.File, edit at: Int, count: u32) -> u32 {
+  proved require at >= 0
+  claim if succeeds { at == old at + 4 * count }
+  claim every contents: List<u8> {
+    if io.holds(file.name, contents) and old at <= contents.size and not fails io.Error(_) {
+      if succeeds {
+        at <= contents.size and result == sum_of_words(contents[old at..at]) % (1 << 32)
+      } else {
+        old at + 4 * count > contents.size
+      }
+    }
+  }
+
   end = at + 4 * Int(count)
   var sum: u32 = 0
   while at < end {
+    invariant old at <= at <= end and (end - at) % 4 == 0
+    invariant every contents: List<u8> {
+      if io.holds(file.name, contents) and old at <= contents.size {
+        at <= contents.size and sum == sum_of_words(contents[old at..at]) % (1 << 32)
+      }
+    }
+
     piece = file.read_exact(at, min(end - at, piece_bytes)) else fail Flaw.cut_short
+    prove every contents: List<u8> {
+      if io.holds(file.name, contents) and old at <= contents.size {
+        at + piece.size <= contents.size
+          and sum_of_words(contents[old at..at + piece.size])
+            == sum_of_words(contents[old at..at]) + sum_of_words(piece)
+      }
+    } by {
+      layout.sum_splits(contents, old at, at, at + piece.size)
+    }
+
     sum = sum +% sum_words(piece)
     at += piece.size
   }
@@ -161,8 +194,30 @@ fn sum_file_words(file: io.File, edit at: Int, count: u32) -> u32 {
 
 // Fails with a Flaw unless the rest of the file is whole residues that match the checksum.
 fn verify(file: io.File, size: Size, header: Header) {
+  proved require header.max_residues > 0
+  claim every contents: List<u8> {
+    if io.holds(file.name, contents) and size == contents.size and not fails io.Error(_) {
+      succeeds
+        == (sum_of_residues(contents, header.size, header.max_residues) is some(rest)
+          and (header.sum_of_fields + rest) % (1 << 32) == header.checksum
+          and header.iteration <= header.job.candidate.max_iteration())
+    }
+  }
+
   var at: Int = header.size, sum = header.sum_of_fields
-  for _ in 0..header.max_residues {
+  for done in 0..header.max_residues {
+    invariant at >= 0 and (done == 0 or at != size)
+    invariant every contents: List<u8> {
+      if io.holds(file.name, contents) and size == contents.size {
+        whole = sum_of_residues(contents, header.size, header.max_residues)
+        match sum_of_residues(contents, at, header.max_residues - done) {
+          none => whole is none
+          some(rest) => whole is some(all)
+            and (header.sum_of_fields + all) % (1 << 32) == (sum + rest) % (1 << 32)
+        }
+      }
+    }
+
     length = file.read_exact(at, 4)?.le32(0) else fail Flaw.cut_short
     at += 4
 
