@@ -42,18 +42,42 @@ data Header {
 // Reads the fields that the checksum covers, and adds them up.
 type Fields { input: Cursor, sum: u32 = 0 }
 
+spec fn has_skipped(before: Cursor, after: Cursor, size: Int) -> Bool {
+  0 <= size <= before.rest.size
+    and after.rest == before.rest[size..]
+    and after.position() == before.position() + size
+}
+
+spec fn has_summed_words(before: Fields, after: Fields, size: Int) -> Bool {
+  has_skipped(before.input, after.input, size)
+    and after.sum == (before.sum + sum_of_words(before.input.rest[..size])) % (1 << 32)
+}
+
 fn Fields.word(edit self) -> u32 {
   word = @input.le32()
   @sum = @sum +% word
   word
 }
 
-fn Fields.skip_words(edit self, count: Int) {
-  for _ in 0..count { _ = @word() }
+fn Fields.skip_words(edit self, count: Size) {
+  claim succeeds == (4 * count <= old @input.rest.size)
+  claim if succeeds { has_summed_words(old self, self, 4 * count) }
+
+  for done in 0..count {
+    invariant has_summed_words(old self, self, 4 * done)
+
+    _ = @word()
+  }
 }
 
 // Text is summed by its bytes.
-fn Fields.skip_text(edit self, size: Int) {
+fn Fields.skip_text(edit self, size: Size) {
+  claim succeeds == (size <= old @input.rest.size)
+  claim if succeeds {
+    has_skipped(old @input, @input, size)
+      and @sum == (old @sum + (old @input.rest)[..size].sum()) % (1 << 32)
+  }
+
   for byte in @input.bytes(size) { @sum = @sum +% u32(byte) }
 }
 
@@ -67,8 +91,20 @@ fn candidate_of(k: F64, b: u32, n: u32, c: u32) -> Candidate? {
   }
 }
 
+spec fn is_header_of(bytes: [u8], header: Header) -> Bool {
+  layout.is_for(bytes, header.job)
+    and header.iteration == layout.iteration(bytes)
+    and header.checksum == layout.checksum(bytes)
+    and header.sum_of_fields == layout.sum_of_fields(bytes) % (1 << 32)
+    and header.size == layout.offsets(bytes).header_end
+    and header.max_residues == if layout.is_prp(bytes) { 4 } else { 1 }
+}
+
 // Returns none if the bytes aren't marked as a checkpoint.
 fn parse_header(bytes: [u8]) -> Header? {
+  claim (succeeds and result is not none) == layout.has_header(bytes)
+  claim if succeeds and result is some(header) { is_header_of(bytes, header) }
+
   magic = try bytes.le32(0)
   if magic != lucas_lehmer_magic and magic != prp_magic { return none }
 
@@ -85,6 +121,9 @@ fn parse_header(bytes: [u8]) -> Header? {
   var fields = Fields { input }
   _error_count = fields.word()
   iteration = fields.word()
+  prove bytes.size >= 60
+    and fields.input.rest == bytes[60..]
+    and fields.sum == sum_of_words(bytes[52..60]) % (1 << 32)
 
   // A PRP test may save three more residues for its own error checks.
   (test, max_residues) = if magic == prp_magic {
@@ -93,6 +132,16 @@ fn parse_header(bytes: [u8]) -> Header? {
     (read_lucas_lehmer(edit fields, version), 1)
   }
 
+  spec at = layout.offsets(bytes)
+  prove version == layout.word(bytes, 4) and layout.is_prp(bytes) == (magic == prp_magic)
+  prove at.header_end == bytes.size - fields.input.rest.size
+  prove 60 <= at.text_start <= at.text_end <= at.header_end
+  prove fields.sum
+    == (
+      sum_of_words(bytes[52..60]) + sum_of_words(bytes[60..at.text_start])
+        + bytes[at.text_start..at.text_end].sum() + sum_of_words(bytes[at.text_end..at.header_end])
+    ) % (1 << 32)
+  proof layout.sum_splits(bytes, 52, 60, at.text_start)
   Header {
     job: Job { candidate, test },
     iteration,
@@ -111,28 +160,71 @@ fn read_lucas_lehmer(edit fields: Fields, version: u32) -> jobs.Test {
 
 // Each version adds fields after those of the one before.
 fn read_prp(edit fields: Fields, version: u32) -> jobs.Test {
+  spec bytes = old fields.input.rest
+  claim if succeeds {
+    size = bytes.size - fields.input.rest.size
+    text_start = min(size, 60)
+    text_end = size - match version {
+      6 => 8
+      7 => 12
+      else => 0
+    }
+
+    0 <= text_start <= text_end <= size
+      and fields.sum
+        == (
+          old fields.sum + sum_of_words(bytes[..text_start]) + bytes[text_start..text_end].sum()
+            + sum_of_words(bytes[text_end..size])
+        ) % (1 << 32)
+  }
+
   if version is not 1..=7 { fail Flaw.unsupported_version }
 
   var base: u32 = 3, residue_type: u32 = 1
   if version >= 2 {
     base = fields.word()
     fields.skip_words(2)  // the shift count, and an option for powers of two
+    prove has_summed_words(old fields, fields, 12) by { layout.sum_splits(bytes, 0, 4, 12) }
   }
 
   if version >= 3 {
     residue_type = fields.word()
+    prove has_summed_words(old fields, fields, 16)
     fields.skip_words(7)  // the state of the error check
+    prove has_summed_words(old fields, fields, 44) by { layout.sum_splits(bytes, 0, 16, 44) }
   }
 
   if version >= 5 {
     fields.skip_words(3)  // the proof's power, its hash length, and the test's result
+    prove has_summed_words(old fields, fields, 56) by { layout.sum_splits(bytes, 0, 44, 56) }
     has_long_residue = fields.word() != 0
+    prove has_summed_words(old fields, fields, 60)
     if has_long_residue { fields.skip_text(512) }
     fields.skip_text(16)  // the final residue's low 64 bits, in hex
+    prove if has_long_residue {
+      bytes[60..588].sum() == bytes[60..572].sum() + bytes[572..588].sum()
+    }
+  }
+
+  spec after_text = fields
+  spec text_end = bytes.size - fields.input.rest.size
+  prove if version >= 5 {
+    60 <= text_end <= bytes.size
+      and fields.input.rest == bytes[text_end..]
+      and fields.sum
+        == (old fields.sum + sum_of_words(bytes[..60]) + bytes[60..text_end].sum()) % (1 << 32)
   }
 
   if version >= 6 { fields.skip_words(2) }  // more settings of the proof
+  prove has_summed_words(after_text, fields, if version >= 6 { 8 } else { 0 })
   if version >= 7 { fields.skip_words(1) }  // the proof's version
+  proof if version >= 7 { layout.sum_splits(after_text.input.rest, 0, 8, 12) }
+  prove has_summed_words(after_text, fields, match version {
+    6 => 8
+    7 => 12
+    else => 0
+  })
+
   :prp(base, residue_type)
 }
 
@@ -236,6 +328,29 @@ fn verify(file: io.File, size: Size, header: Header) {
 
 // Damage is part of the result. This only fails if the file can't be read.
 pub fn examine(file: io.File) -> Contents fails io.Error {
+  // A write would make `io.holds` false, and so the other claims empty.
+  claim never uses files except [files.read]
+
+  // Each file with a whole header is a checkpoint of the job that it names.
+  claim every contents: List<u8> {
+    if succeeds and io.holds(file.name, contents) {
+      (result is :checkpoint(_)) == layout.has_header(contents)
+        and if result is :checkpoint(found) { layout.is_for(contents, found.job) }
+    }
+  }
+
+  // It's valid just when it's intact and its iteration is possible, and then has that iteration.
+  claim every contents: List<u8> {
+    if succeeds and io.holds(file.name, contents) and result is :checkpoint(found) {
+      iteration = layout.iteration(contents)
+      if layout.is_intact(contents) and iteration <= found.job.candidate.max_iteration() {
+        found.condition == :valid(iteration)
+      } else {
+        found.condition is :damaged(_)
+      }
+    }
+  }
+
   size = file.size()
   start = file.read_exact(0, min(size, header_bytes)) else fail file.error(:changed)
   parsed = parse_header(start) catch e {

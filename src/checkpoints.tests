@@ -99,3 +99,14 @@ test "an unknown PRP version isn't guessed at" {
   expect contents_of(prp_file(mersenne(9941), 500, version: each(0, 8)))
     == :unidentified(:unsupported_version)
 }
+
+test "in any base, a finished test is valid, and one of twice the length isn't" (
+  k: jobs.Multiplier,
+  b: jobs.Base,
+  n: u16,
+) {
+  candidate = Candidate { k, b, n: Int(n) + 1, c: 1 }
+  bits = candidate.approximate_bits().ceil().to_int() else panic("the exponent is small")
+  expect is_valid(prp_file(candidate, u32(bits)))
+  expect condition_of(prp_file(candidate, u32(2 * bits + 1))) == :damaged(:impossible_value)
+}

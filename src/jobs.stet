@@ -14,7 +14,12 @@ pub type Test = lucas_lehmer | prp(base: u32, residue_type: u32)
 pub data Job { candidate: Candidate, test: Test }
 
 // A test takes about one iteration for each bit of its candidate, and never more than this.
-pub fn Candidate.max_iteration(self) -> Int { @k.bit_width() + @n * (@b - 1).bit_width() }
+pub fn Candidate.max_iteration(self) -> Int {
+  // In base 2, it's the number of bits in k * 2^n.
+  claim if @b == 2 { result > @n and (@k >> (result - @n - 1)) == 1 }
+
+  @k.bit_width() + @n * (@b - 1).bit_width()
+}
 
 // About how many iterations the whole test takes.
 pub fn Candidate.approximate_bits(self) -> F64 { F64(@k).log2() + F64(@n) * F64(@b).log2() }
