@@ -111,6 +111,11 @@ fn parse_header(bytes: [u8]) -> Header? {
   var input = cursor.new(bytes)
   _ = input.bytes(4)
   version = input.le32()
+
+  // This comes first, since another version may lay out the rest in another way.
+  latest: u32 = if magic == prp_magic { 7 } else { 1 }
+  if not (1 <= version <= latest) { fail Flaw.unsupported_version }
+
   candidate = candidate_of(F64.from_bits(input.le64()), input.le32(), input.le32(), input.le32())
     else fail Flaw.impossible_value
 
@@ -129,7 +134,7 @@ fn parse_header(bytes: [u8]) -> Header? {
   (test, max_residues) = if magic == prp_magic {
     (read_prp(edit fields, version), 4)
   } else {
-    (read_lucas_lehmer(edit fields, version), 1)
+    (read_lucas_lehmer(edit fields), 1)
   }
 
   spec at = layout.offsets(bytes)
@@ -152,14 +157,14 @@ fn parse_header(bytes: [u8]) -> Header? {
   }
 }
 
-fn read_lucas_lehmer(edit fields: Fields, version: u32) -> jobs.Test {
-  if version != 1 { fail Flaw.unsupported_version }
+fn read_lucas_lehmer(edit fields: Fields) -> jobs.Test {
   _shift_count = fields.word()
   :lucas_lehmer
 }
 
 // Each version adds fields after those of the one before.
 fn read_prp(edit fields: Fields, version: u32) -> jobs.Test {
+  proved require 1 <= version <= 7
   spec bytes = old fields.input.rest
   claim if succeeds {
     size = bytes.size - fields.input.rest.size
@@ -177,8 +182,6 @@ fn read_prp(edit fields: Fields, version: u32) -> jobs.Test {
             + sum_of_words(bytes[text_end..size])
         ) % (1 << 32)
   }
-
-  if version is not 1..=7 { fail Flaw.unsupported_version }
 
   var base: u32 = 3, residue_type: u32 = 1
   if version >= 2 {
@@ -348,6 +351,13 @@ pub fn examine(file: io.File) -> Contents fails io.Error {
       } else {
         found.condition is :damaged(_)
       }
+    }
+  }
+
+  // One of an unknown version is always reported as that, so its folder can't count as all read.
+  claim every contents: List<u8> {
+    if succeeds and io.holds(file.name, contents) {
+      (result is :unidentified(:unsupported_version)) == layout.has_unknown_version(contents)
     }
   }
 

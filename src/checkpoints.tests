@@ -110,3 +110,9 @@ test "in any base, a finished test is valid, and one of twice the length isn't" 
   expect is_valid(prp_file(candidate, u32(bits)))
   expect condition_of(prp_file(candidate, u32(2 * bits + 1))) == :damaged(:impossible_value)
 }
+
+test "an unknown version isn't judged by the layout of the known ones" {
+  rest = List.filled(each(0, 100), u8(0))
+  expect contents_of(each_sample()[..4] + [9, 0, 0, 0] + rest)
+    == :unidentified(:unsupported_version)
+}

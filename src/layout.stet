@@ -6,6 +6,9 @@
 //      8  k         24  c    52  error count                 and then the residues
 import ./jobs { Job }
 
+const lucas_lehmer_mark: u32 = 0x2c73_30a8
+const prp_mark: u32 = 0x87f2_a91b
+
 // The little-endian word at this offset.
 pub spec fn word(file: [u8], at: Int) -> u32 { file.le32(at) else 0 }
 
@@ -40,10 +43,16 @@ pub spec fn sum_of_residues(file: [u8], at: Int, most: Int) -> Int? {
 }
 
 pub spec fn is_lucas_lehmer(file: [u8]) -> Bool {
-  word(file, 0) == 0x2c73_30a8 and word(file, 4) == 1
+  word(file, 0) == lucas_lehmer_mark and word(file, 4) == 1
 }
 
-pub spec fn is_prp(file: [u8]) -> Bool { word(file, 0) == 0x87f2_a91b and 1 <= word(file, 4) <= 7 }
+pub spec fn is_prp(file: [u8]) -> Bool { word(file, 0) == prp_mark and 1 <= word(file, 4) <= 7 }
+
+pub spec fn has_unknown_version(file: [u8]) -> Bool {
+  file.size >= 8
+    and (word(file, 0) == lucas_lehmer_mark or word(file, 0) == prp_mark)
+    and not (is_lucas_lehmer(file) or is_prp(file))
+}
 
 // From offset 52, a header has words, then any text, and then any more words.
 pub spec data Offsets { text_start: Int, text_end: Int, header_end: Int }
