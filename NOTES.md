@@ -18,6 +18,7 @@
 - "Leave it running" is only said of a copy that saved, between the passes, a checkpoint as far along as the best. A backup that was already in its folder, under any name, doesn't count.
 - A checkpoint is also damaged if it's cut short, has extra bytes or an empty residue, or has an iteration that its candidate is too small for.
 - A held lock on any file in a folder, or on the folder, counts for every job there, unless it's named after a checkpoint (p9941.lock beside p9941). So a job that's queued behind a running one shows as stalled.
+- A pipe or a device can be locked like any file. A lock on a subfolder only counts for the folder above if it's named like a lock file.
 - A process that's only waiting for a lock doesn't hold it, and a lock that nobody holds in either pass isn't seen.
 - Lock files are those whose name, or its last extension, is lock, lck or pid, or whose name ends in lockfile. They're never opened, so a process id in one means nothing.
 - A file that /proc/locks shows with a write lease isn't opened, since that would break the lease. It counts as unreadable, and so does a checkpoint of an unknown version.

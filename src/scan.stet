@@ -87,11 +87,16 @@ fn Visit.note_entry(edit self, name: Str) {
       if @ids_of(stat).any(id => @lock_list.leased.has(id)) { fail @folder.error(name, :busy) }
       @note_contents(name)
     }
-    :folder => @subfolders.push(name)
+    :folder => {
+      // A lock on any other subfolder is only for the jobs inside it.
+      if names.looks_like_lock(name) { @note_locks(name, stat) }
+      @subfolders.push(name)
+    }
     // Links aren't followed, but this one may hide a held lock or a checkpoint.
-    :link if names.looks_like_lock(name) or names.looks_like_checkpoint(name) =>
+    :link => if names.looks_like_lock(name) or names.looks_like_checkpoint(name) {
       fail @folder.error(name, :link)
-    else => {}
+    }
+    :pipe | :socket | :char_device | :block_device | :unknown => @note_locks(name, stat)
   }
 }
 

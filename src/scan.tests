@@ -49,6 +49,23 @@ test "a lock on any other file, or on the folder, is seen too" {
   expect folder.checkpoints.size == 1
 }
 
+test "a lock file may be a pipe or a folder" {
+  if each(true, false) {
+    file_details.make_pipe("work/a/run.lock", 0x180)
+  } else {
+    io.make_folders("work/a/run.lock")
+  }
+
+  Fs.write_file("/proc/locks", lock_line("work/a/run.lock", 77))
+  expect scan_work()["work/a"].lock_files.map(file => (file.name, file.holders.size))
+    == [("lockfile", 0), ("run.lock", 1)]
+}
+
+test "a lock on a work folder isn't a lock in the folder above" {
+  Fs.write_file("/proc/locks", lock_line("work/a", 77))
+  expect not scan_work().has("work")
+}
+
 test "an emptied checkpoint is noticed by its name" {
   Fs.write_file("work/a/p9941.bu", "")
   expect scan_work()["work/a"].unidentified

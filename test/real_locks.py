@@ -31,6 +31,15 @@ fcntl.fcntl(open_lock("work/ofd/p1279.lock"), fcntl.F_OFD_SETLK, whole_file)
 save("work/folder/p2203", 2203, 100)
 fcntl.flock(os.open("work/folder", os.O_RDONLY), fcntl.LOCK_EX)
 
+save("work/pipe/p4253", 4253, 100)
+os.mkfifo("work/pipe/control")
+fcntl.flock(os.open("work/pipe/control", os.O_RDWR), fcntl.LOCK_EX)
+
+# These make /proc/locks far longer than one read of it returns.
+crowded = open_lock("elsewhere/database")
+for offset in range(0, 4000, 2):
+    fcntl.lockf(crowded, fcntl.LOCK_EX, 1, offset)
+
 # This lock file is open, and names a live process, but nobody holds it.
 save("work/leftover/p2281", 2281, 100)
 open_lock("work/leftover/mprime.pid")
@@ -84,7 +93,8 @@ expect_lines(
     "Resume from work/old/p2281.bu, at iteration 2,000 (87.6%).",
     "p2281: damaged, its checksum is wrong",
     "M3217 Lucas-Lehmer: abandoned",
-    "6 jobs: 1 running, 0 unknown, 3 stalled, 2 abandoned; 1 duplicated.",
+    "M4253 Lucas-Lehmer: stalled",
+    "7 jobs: 1 running, 0 unknown, 4 stalled, 2 abandoned; 1 duplicated.",
 )
 
 # The watchers always run. Where strace works, it also sees a write outside work/.
