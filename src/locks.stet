@@ -7,6 +7,14 @@ pub data Device { major: u64, minor: u64 }
 
 // Splits a device number from stat, whose two parts Linux interleaves.
 pub fn Device.of_stat(number: Int) -> Device {
+  // Joining them again, as makedev does, gives the number.
+  claim result.major < 1 << 32 and result.minor < 1 << 32
+  claim u64.wrap(number)
+    == result.minor % 256
+      + (result.major % 4096) * (1 << 8)
+      + (result.minor / 256) * (1 << 20)
+      + (result.major / 4096) * (1 << 44)
+
   bits = u64.wrap(number)
   Device {
     major: ((bits >> 8) & 0xfff) | ((bits >> 32) & 0xffff_f000),
@@ -26,8 +34,34 @@ pub UnknownLine is Shown {
   fn text(self) -> LogLine { "can't understand this line of {@file}: {@line}" }
 }
 
+spec fn spells(word: [u8], file: FileId) -> Bool {
+  parts = word.parts(':')
+  parts.size == 3
+    and value_of_digits(parts[0], 16) == file.device.major
+    and value_of_digits(parts[1], 16) == file.device.minor
+    and value_of_digits(parts[2], 10) == file.inode
+}
+
+// As in "1: FLOCK ADVISORY WRITE 77 fe:00:9977949 0 EOF". A waiter's second word is "->".
+spec fn shows_held(line: [u8], file: FileId) -> Bool {
+  words = line.word_list()
+  words.size > 5
+    and (words[1] == "POSIX" or words[1] == "FLOCK" or words[1] == "OFDLCK")
+    and spells(words[5], file)
+}
+
+spec fn shows_write_lease(line: [u8], file: FileId) -> Bool {
+  words = line.word_list()
+  words.size > 5
+    and (words[1] == "LEASE" or words[1] == "DELEG")
+    and words[3] == "WRITE"
+    and spells(words[5], file)
+}
+
 // Reads a name such as fe:00:9977949, whose device is in hex and whose inode is in decimal.
 fn parse_file_id(text: Str) -> FileId? {
+  claim if result is some(file) { spells(text, file) }
+
   [major, minor, inode] = text.split(':').list() else return none
   device = Device { major: try parse_hex(major), minor: try parse_hex(minor) }
   FileId { device, inode: try inode.to_u64() }
@@ -37,8 +71,25 @@ fn parse_hex(text: Str) -> u64? { u64.of(try text.parse_digits(16)) }
 
 // A line that isn't understood fails the whole list, since skipping it could hide a running job.
 pub fn LockList.parse(text: Str) -> LockList {
+  // A file counts as locked, or as leased, just when a line shows that it is.
+  claim if succeeds {
+    every file: FileId {
+      result.held.any(lock => lock.file == file) == text.lines().any(line => shows_held(line, file))
+        and result.leased.has(file) == text.lines().any(line => shows_write_lease(line, file))
+    }
+  }
+
   var list = LockList {}
-  for line in text.lines() {
+  lines = text.lines()
+  for done, line in lines {
+    invariant every file: FileId {
+      list.held.any(lock => lock.file == file) == lines[..done].any(each => shows_held(each, file))
+    }
+
+    invariant every file: FileId {
+      list.leased.has(file) == lines[..done].any(each => shows_write_lease(each, file))
+    }
+
     unknown = UnknownLine { file: "/proc/locks", line }
     match line.words().list() {
       // A process that's waiting for a lock doesn't hold it.

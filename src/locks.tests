@@ -10,6 +10,18 @@ test "each kind of lock is held" {
   expect holders("1: OFDLCK ADVISORY  WRITE -1 103:1a:4711 128 191\n") == [none]
 }
 
+test "any file's lock is read, beside a waiter and a lease" (major: u32, minor: u32, inode: u64) {
+  file = FileId { device: Device { major, minor }, inode }
+  id = "{Int(major).hex(2)}:{Int(minor).hex(2)}:{inode}"
+  text = """
+    1: FLOCK  ADVISORY  WRITE 7 {id} 0 EOF
+    1: -> FLOCK  ADVISORY  WRITE 8 {id} 0 EOF
+    2: LEASE  ACTIVE    WRITE 9 {id} 0 EOF
+    """
+  expect LockList.parse(text)
+    == LockList { held: [HeldLock { file, process: 7 }], leased: Set.of([file]) }
+}
+
 test "a lock on another file or another disk isn't this file's" {
   id = each(
     "103:1a:471",
