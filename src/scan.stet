@@ -77,6 +77,24 @@ fn Visit.note_contents(edit self, name: Str) {
 }
 
 fn Visit.note_entry(edit self, name: Str) {
+  // Neither a lock file nor a file that the list shows as leased is opened.
+  claim before io.Folder.open(_, opened) {
+    opened == name
+      and not names.looks_like_lock(name)
+      and last io.Folder.stat(_, name) returned some(stat)
+      and every id in old @lock_list.leased { not is_same_file(id, stat, old @mount_device) }
+  }
+
+  // Every other regular file is examined, whatever its name.
+  claim if succeeds {
+    any io.Folder.stat(_, asked) returned stat {
+      asked == name
+        and (stat?.kind != :file
+          or names.looks_like_lock(name)
+          or any checkpoints.examine(file) returned _ { file.name == @folder.name_of(name) })
+    }
+  }
+
   stat = @folder.stat(name) else return
   match stat.kind {
     :file => {
@@ -100,6 +118,92 @@ fn Visit.note_entry(edit self, name: Str) {
   }
 }
 
+// The lock list names a file by its inode, and either its own device or its mount's.
+spec fn is_same_file(id: FileId, stat: system.Stat, mount_device: Device?) -> Bool {
+  id.inode == u64.wrap(stat.inode)
+    and (id.device == Device.of_stat(stat.device) or mount_device == id.device)
+}
+
+spec fn has_holder(seen: FolderScan, name: Str, lock: HeldLock) -> Bool {
+  any file in seen.lock_files { file.name == name and file.holders.has(lock) }
+}
+
+// A lookup of this name found the file that the lock is on.
+spec fn was_found_locked(name: Str, lock: HeldLock, mount_device: Device?) -> Bool {
+  any io.Folder.stat(_, asked) returned some(stat) {
+    asked == name
+      and is_same_file(lock.file, stat, mount_device)
+      and stat.kind is not :link
+      and (stat.kind is not :folder or names.looks_like_lock(name))
+  }
+}
+
+// Returns what's directly in the folder, and the names of its subfolders.
+fn scan_folder(
+  folder: io.Folder,
+  own_stat: system.Stat,
+  lock_list: LockList,
+  mount_device: Device?,
+) -> (FolderScan, List<Text>) {
+  // A file's holders are just the locks that the list has on that file, whatever it's named.
+  claim if succeeds {
+    every name: Text {
+      every lock: HeldLock {
+        has_holder(result.0, name, lock)
+          == (lock_list.held.has(lock)
+            and (was_found_locked(name, lock, mount_device)
+              or (name == "." and is_same_file(lock.file, own_stat, mount_device))))
+      }
+    }
+  }
+
+  // The checkpoints are just those that `examine` found, each under the path that it was read from.
+  claim if succeeds {
+    every path: Text {
+      every checkpoint: Checkpoint {
+        result.0.checkpoints.any(file => file.path == path and file.checkpoint == checkpoint)
+          == any checkpoints.examine(file) returned :checkpoint(found) {
+            file.name == path and found == checkpoint
+          }
+      }
+    }
+  }
+
+  // No name is passed over, and a failure is only forgotten if its file has gone.
+  claim if succeeds {
+    any io.Folder.list_names(_, _) returned listed {
+      every name in listed { Visit.note_entry(_, name) called }
+    }
+  }
+
+  claim if succeeds {
+    every Visit.note_entry(_, _) failed error {
+      error.reason is :missing or result.0.errors.has(error)
+    }
+  }
+
+  // Nor is a checkpoint whose job can't be told, which may be of an unknown version.
+  claim if succeeds {
+    every checkpoints.examine(_) returned contents {
+      if contents is :unidentified(flaw) { result.0.unidentified.any(file => file.flaw == flaw) }
+    }
+  }
+
+  var visit = Visit { folder, lock_list, mount_device }
+  visit.note_locks(".", own_stat)
+
+  // Each name is looked up by itself, so that one bad entry, such as a dead mount, hides no others.
+  listed = folder.list_names()
+  for done, name in listed {
+    invariant every earlier in listed[..done] { Visit.note_entry(_, earlier) called }
+
+    visit.note_entry(name) catch error { visit.seen.add_error(error) }
+  }
+
+  Visit { seen, subfolders, .. } = take visit
+  (seen, subfolders)
+}
+
 type Scanner {
   lock_list: LockList,
   mounts: locks.Mounts,
@@ -121,15 +225,7 @@ fn Scanner.scan_tree(edit self, folder: io.Folder) fails io.Error {
   if @visited.has(id_of(stat)) { return }
   @visited.add(id_of(stat))
 
-  var visit = Visit { folder, lock_list: @lock_list, mount_device: @mount_device_of(folder) }
-  visit.note_locks(".", stat)
-
-  // Each name is looked up by itself, so that one bad entry, such as a dead mount, hides no others.
-  for name in folder.list_names() {
-    visit.note_entry(name) catch error { visit.seen.add_error(error) }
-  }
-
-  Visit { seen, subfolders, .. } = take visit
+  (seen, subfolders) = scan_folder(folder, stat, @lock_list, @mount_device_of(folder))
   if seen != FolderScan {} { @folders[folder.name] = seen }
   for name in subfolders {
     @scan_tree(folder.subfolder(name)) catch error {
