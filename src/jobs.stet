@@ -41,3 +41,10 @@ pub Job is Shown {
     }
   }
 }
+
+test "only 2^n-1 is written as a Mersenne number" {
+  expect "{Candidate { k: 1, b: 2, n: 7, c: -1 }}" == "M7"
+  expect "{Candidate { k: 3, b: 2, n: 7, c: -1 }}" == "3*2^7-1"
+  expect "{Candidate { k: 1, b: 3, n: 7, c: -1 }}" == "3^7-1"
+  expect "{Candidate { k: 1, b: 2, n: 7, c: 1 }}" == "2^7+1"
+}

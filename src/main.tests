@@ -184,3 +184,13 @@ test "a job that's past its backups is left running, however it names its saves"
       == "Leave it running; its best checkpoint is work/{name}, at iteration 300 (3.0%)."
   })
 }
+
+test "every folder that's named is surveyed, and a tie goes to the first" with scenarios {
+  with_tool(() => {
+    for folder in ["a", "b", "c"] { write_file("{folder}/p9941", lucas_lehmer_file(9941, 100)) }
+    expect run_command("-w 1s b c a b").stdout.lines()[..2] == [
+      "M9941 Lucas-Lehmer: abandoned, duplicated in 3 folders",
+      "  Resume from b/p9941, at iteration 100 (1.0%).",
+    ]
+  })
+}

@@ -103,3 +103,28 @@ test "on Btrfs, a lock is listed under the mount's device and not the subvolume'
   pass = make_pass([io.Folder.open_to_read("work/a")])
   expect pass["work/a"].lock_files[0].holders.map(lock => lock.process) == [77]
 }
+
+test "there's no pass without a mount table that's understood" {
+  Fs.write_file("/proc/self/mountinfo", each("31\n", "31 1 35 /\n", "x 1 0:35 /\n", "31 1 0:x /\n"))
+  expect scan_work() fails locks.UnknownLine { .. }
+}
+
+test "whichever call of the disk fails, the pass is unchanged, or fails, or says where it's short" {
+  Fs.write_file("/proc/locks", lock_line("work/a/lockfile", 77))
+  whole = scan_work()
+  var calls = 0
+  while Fs.failing_calls.is_empty() {
+    Fs.failing_calls = [calls]
+    calls += 1
+    pass = scan_work() catch _ { continue }
+    for path, folder in whole {
+      if pass.get(path) is some(seen) {
+        expect seen == folder or not seen.is_complete()
+      } else {
+        expect pass.any((above, seen) => path.starts_with("{above}/") and not seen.is_complete())
+      }
+    }
+  }
+
+  expect calls > 20
+}

@@ -1,0 +1,105 @@
+// These tests go from a disk to the report's words, which covers the walk that no proof follows.
+import io
+import system { FakeDisk }
+import ./samples { lock_line, lucas_lehmer_file }
+import ./jobs
+
+with Fs, Disk, FileInfo, FileControl = FakeDisk.new()
+
+// These are in byte order, which settles ties.
+const folders: List<Text> = ["work", "work/.hidden/a", "work/a", "work/a/lock"]
+const exponents: List<jobs.Exponent> = [521, 607]
+
+type Iteration = u32 where it <= 2
+
+// One job's only file in a folder, which is damaged in a pass where it has no iteration.
+data Saves { iterations: [Iteration?; 2] }
+
+// `is_held` is for each pass, and `saves` for each exponent.
+data WorkFolder { is_held: [Bool; 2], saves: [Saves?; 2] }
+
+fn pass_over(world: [WorkFolder; 4], pass: Int) -> scan.Pass {
+  var lock_list = ""
+  for index, folder in folders {
+    Fs.write_file("{folder}/run.lock", "77\n")
+    if world[index].is_held[pass] {
+      lock_list.add(lock_line(system.any_path("{folder}/run.lock"), 77))
+    }
+
+    for job, n in exponents {
+      saves = world[index].saves[job] else continue
+      file = if saves.iterations[pass] is some(at) {
+        lucas_lehmer_file(n, at)
+      } else {
+        lucas_lehmer_file(n, 500) + [0]
+      }
+
+      Fs.write_file("{folder}/p{n}", file)
+    }
+  }
+
+  Fs.write_file("/proc/locks", lock_list)
+  Fs.write_file("/proc/self/mountinfo", "")
+  scan.make_pass([io.Folder.open_to_read("work")])
+}
+
+fn report_of(world: [WorkFolder; 4]) -> Text {
+  render(survey.findings(pass_over(world, 0), pass_over(world, 1)), [])
+}
+
+fn model_state(saves: Saves, is_held: [Bool; 2]) -> Text {
+  match (saves.iterations[0], saves.iterations[1]) {
+    _ if is_held == [true, false] => "unknown"
+    (then, now) if then == now => if is_held[1] { "stalled" } else { "abandoned" }
+    (some(then), some(now)) if now > then => "running"
+    (none, some(_)) if is_held[1] => "running"
+    else => "unknown"
+  }
+}
+
+test "the report matches a simple model" (world: [WorkFolder; 4]) {
+  sections = report_of(world).split_text("\n\n").map(section => "{section}\n")
+  for job, n in exponents {
+    section = sections.filter(text => text.starts_with("M{n} ")).join("")
+    var states = List<Text>(), advice = "No valid checkpoint was found", furthest = -1
+    for index, folder in folders {
+      saves = world[index].saves[job] else continue
+      state = model_state(saves, world[index].is_held)
+      expect section.count("\n  {folder}: {state} (") == 1
+      states.push(state)
+      if saves.iterations[1] is some(at) and at > furthest {
+        furthest = at
+        advice = " {folder}/p{n}, at iteration {at} ("
+      }
+    }
+
+    expect section.count("\n  work") == states.size
+    state = ["running", "unknown", "stalled", "abandoned"].first_where(name => states.has(name))
+      else continue
+    duplicated = if states.size > 1 { ", duplicated in {states.size} folders" } else { "" }
+    expect section.lines()[0] == "M{n} Lucas-Lehmer: {state}{duplicated}"
+    expect section.lines()[1].contains(advice)
+    expect section.contains("Leave it running") == world.any(
+      folder => folder.saves[job] is some(saves)
+        and model_state(saves, folder.is_held) == "running"
+        and saves.iterations[1] is some(at)
+        and at == furthest
+    )
+  }
+}
+
+test "the report of a stalled job says who's in the way" {
+  var world = [WorkFolder { is_held: [false; 2], saves: [none; 2] }; 4]
+  world[2] = WorkFolder { is_held: [true; 2], saves: [Saves { iterations: [2, 2] }, none] }
+  expect report_of(world) == """
+    M521 Lucas-Lehmer: stalled
+      Resume from work/a/p521, at iteration 2 (0.3%); check the process that holds the lock first.
+      work/a: stalled (a lock is held, but no checkpoint advanced)
+        p521: iteration 2 (0.3%)
+        lock: leftover lock file, not held
+        run.lock: locked by process 77
+
+    1 job: 0 running, 0 unknown, 1 stalled, 0 abandoned; 0 duplicated.
+
+    """
+}
