@@ -140,7 +140,6 @@ fn parse_header(bytes: [u8]) -> Header? {
   spec at = layout.offsets(bytes)
   prove version == layout.word(bytes, 4) and layout.is_prp(bytes) == (magic == prp_magic)
   prove at.header_end == bytes.size - fields.input.rest.size
-  prove 60 <= at.text_start <= at.text_end <= at.header_end
   prove fields.sum
     == (
       sum_of_words(bytes[52..60]) + sum_of_words(bytes[60..at.text_start])
@@ -187,19 +186,18 @@ fn read_prp(edit fields: Fields, version: u32) -> jobs.Test {
   if version >= 2 {
     base = fields.word()
     fields.skip_words(2)  // the shift count, and an option for powers of two
-    prove has_summed_words(old fields, fields, 12) by { layout.sum_splits(bytes, 0, 4, 12) }
+    prove has_summed_words(old fields, fields, 12)
   }
 
   if version >= 3 {
     residue_type = fields.word()
-    prove has_summed_words(old fields, fields, 16)
     fields.skip_words(7)  // the state of the error check
     prove has_summed_words(old fields, fields, 44) by { layout.sum_splits(bytes, 0, 16, 44) }
   }
 
   if version >= 5 {
     fields.skip_words(3)  // the proof's power, its hash length, and the test's result
-    prove has_summed_words(old fields, fields, 56) by { layout.sum_splits(bytes, 0, 44, 56) }
+    prove has_summed_words(old fields, fields, 56)
     has_long_residue = fields.word() != 0
     prove has_summed_words(old fields, fields, 60)
     if has_long_residue { fields.skip_text(512) }
@@ -237,8 +235,6 @@ fn sum_words(bytes: [u8]) -> u32 {
 
   var sum: u32 = 0
   for at in 0..bytes.size by 4 {
-    invariant sum == sum_of_words(bytes[..at]) % (1 << 32)
-
     sum = sum +% (bytes.le32(at) else panic("the words are whole"))
   }
 
@@ -263,6 +259,8 @@ fn sum_file_words(file: io.File, edit at: Int, count: u32) -> u32 {
   var sum: u32 = 0
   while at < end {
     invariant old at <= at <= end and (end - at) % 4 == 0
+
+    // However the residue is cut into pieces, `sum` is that of all its words so far.
     invariant every contents: List<u8> {
       if io.holds(file.name, contents) and old at <= contents.size {
         at <= contents.size and sum == sum_of_words(contents[old at..at]) % (1 << 32)

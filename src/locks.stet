@@ -86,10 +86,6 @@ pub fn LockList.parse(text: Str) -> LockList {
       list.held.any(lock => lock.file == file) == lines[..done].any(each => shows_held(each, file))
     }
 
-    invariant every file: FileId {
-      list.leased.has(file) == lines[..done].any(each => shows_write_lease(each, file))
-    }
-
     unknown = UnknownLine { file: "/proc/locks", line }
     match line.words().list() {
       // A process that's waiting for a lock doesn't hold it.

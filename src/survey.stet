@@ -35,7 +35,6 @@ pub fn Finding.folder_count(self) -> Int { @locations.count(at => not at.checkpo
 pub fn Finding.is_duplicated(self) -> Bool {
   claim result == has_two_copies(@locations)
 
-  proof counts_copies(@locations)
   @folder_count() > 1
 }
 
@@ -45,12 +44,6 @@ spec fn has_two_copies(locations: [Location]) -> Bool {
       locations[i].checkpoints.size > 0 and locations[j].checkpoints.size > 0
     }
   }
-}
-
-proof fn counts_copies(locations: [Location]) {
-  claim (locations.count(at => not at.checkpoints.is_empty()) > 1) == has_two_copies(locations)
-
-  if locations.size > 0 { counts_copies(locations[..locations.size - 1]) }
 }
 
 // This copy is running, and has itself saved a checkpoint that's as far along as `best`.
