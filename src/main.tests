@@ -194,3 +194,16 @@ test "every folder that's named is surveyed, and a tie goes to the first" with s
     ]
   })
 }
+
+test "a file that the first pass caught half saved isn't listed as damaged" with scenarios {
+  with_tool(() => {
+    write_file("work/p9941.bu", lucas_lehmer_file(9941, 100))
+    write_file("work/p9941", "")
+    process = start_command("-w 10s work")
+    wait(5s)
+    write_file("work/p9941", lucas_lehmer_file(9941, 200))
+    expect process.wait_for_exit(1m) == 0
+    expect process.stdout().starts_with("M9941 Lucas-Lehmer: running\n")
+    expect not process.stdout().contains("can't be told")
+  })
+}

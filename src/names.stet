@@ -23,7 +23,9 @@ pub fn looks_like_checkpoint(name: Str) -> Bool {
 const digits = ascii_set("0123456789")
 
 test "names of lock files" {
-  expect looks_like_lock(each("lock", ".lock", "p9941.lock", "worktodo.txt.lck", "boinc_lockfile"))
+  expect looks_like_lock(
+    each("lock", ".lock", "p9941.lock", "worktodo.txt.lck", "boinc_lockfile", "mprime.pid")
+  )
   expect not looks_like_lock(each("clock", "lock.txt", "p9941"))
 }
 

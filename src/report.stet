@@ -125,6 +125,7 @@ fn summary(findings: [Finding]) -> Text {
 
 fn in_order(findings: [Finding]) -> List<Finding> {
   claim is_permutation(result, findings)
+  claim every i in 1..result.size { Int(result[i - 1].activity()) <= Int(result[i].activity()) }
 
   findings.sorted_by(finding => (Int(finding.activity()), finding.job.candidate.n))
 }

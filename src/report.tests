@@ -103,3 +103,11 @@ test "the report of a stalled job says who's in the way" {
 
     """
 }
+
+test "jobs are counted and ordered by their liveliest copy" {
+  var world = [WorkFolder { is_held: [false; 2], saves: [Saves { iterations: [1, 1] }; 2] }; 4]
+  world[3].saves[1] = Saves { iterations: [1, 2] }
+  lines = report_of(world).lines().map(line => copy line)
+  expect lines.first() == "M607 Lucas-Lehmer: running, duplicated in 4 folders"
+  expect lines.last() == "2 jobs: 1 running, 0 unknown, 0 stalled, 1 abandoned; 2 duplicated."
+}

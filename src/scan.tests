@@ -128,3 +128,14 @@ test "whichever call of the disk fails, the pass is unchanged, or fails, or says
 
   expect calls > 20
 }
+
+test "a folder whose mount can't be told isn't scanned as if it had no locks" {
+  FileInfo.id_of.answer_next(:failed(:denied))
+  expect scan_work() fails io.Error { reason: :denied, .. }
+}
+
+test "a file that has gone since the listing doesn't make its folder incomplete" {
+  var seen = FolderScan {}
+  seen.add_error(io.Error { path: "work/a/p9941.write", reason: :missing })
+  expect seen.is_complete()
+}

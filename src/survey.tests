@@ -59,3 +59,15 @@ test "a tie goes to the first that was found" {
   ])
   expect findings(pass, pass)[0].best?.name == "file0"
 }
+
+test "a job is shown with its own lock files, as the second pass saw them" {
+  first = pass_of([
+    Saved { folder: :a, job: 0, iteration: 5 },
+    Saved { folder: :a, job: 1, iteration: 5 },
+  ])
+  var second = copy first
+  second["a"].lock_files =
+    ["file0.lock", "file1.lock", "lock"].map(name => LockFile { name, holders: [] })
+  expect findings(first, second)[0].locations[0].lock_files.map(lock => lock.name)
+    == ["file0.lock", "lock"]
+}
