@@ -19,26 +19,46 @@ It reads /proc/locks and every checkpoint below the folders, waits, and reads th
 
 | A job is | when |
 |-|-|
-| running | a valid checkpoint advanced, or its first one appeared while a lock was held |
+| running | a valid checkpoint advanced and its lock wasn't released, or its first one appeared while a lock was held |
 | stalled | a lock is held, but its checkpoints didn't change |
 | abandoned | no lock was held in either pass, and its checkpoints didn't change |
 | unknown | its lock was released meanwhile, its checkpoints changed without advancing, or part of its folder couldn't be read |
 | duplicated, as well | it has checkpoints in more than one folder |
 
+A checkpoint has advanced if it's ahead of the one that had its name, or, in a folder that was read in full, ahead of all the job's earlier ones there.
+
 The exit code is 0 for a full survey, 1 if something couldn't be read, and 2 if there's no report. Run it on the machine that does the work, and outside any container, since /proc/locks doesn't list locks that are held elsewhere.
 
 ## Checkpoints
-It reads Lucas-Lehmer (version 1) and PRP (versions 1 to 7) save files in the layout of Prime95/mprime, whatever their names. Other work, such as P-1 and ECM, isn't surveyed. **The layout, in src/checkpoints.stet, was written from memory and has only been tried on files that the tests make.** So don't delete a file just because it's called damaged.
+It reads Lucas-Lehmer (version 1) and PRP (versions 1 to 7) save files in the layout of Prime95/mprime, whatever their names. Other work, such as P-1 and ECM, isn't surveyed. **The layout, in src/layout.stet, was written from memory and has only been tried on files that the tests make.** So don't delete a file just because it's called damaged.
 
 The checksum is a 32-bit sum of the iteration, the test's settings and the residues. It doesn't cover the candidate, so damage there can look like another job, and it can't show that the arithmetic was right.
 
 ## What's proved
-- The program's code takes no lock and changes no file. The compiler checks this, and a script also watches the built program's system calls.
+The compiler checks that the program takes no lock and changes no file. The rest is proved for runs that finish.
 
-Given what the two passes recorded:
-- The checkpoint that's chosen is valid, is for that exact candidate and test, and is as far along as any valid one in the second pass. One is chosen whenever there is one.
-- With only leftover lock files, a job is never stalled, and is only running if a valid checkpoint is ahead of one from the first pass. If its checkpoints didn't change and its folder was read in full, it's abandoned.
-- A job is only abandoned in a folder that was read in full, where its checkpoints didn't change, and where any held lock is named after another job. It's only abandoned as a whole if every copy is.
+**Checkpoints,** for a file that doesn't change while it's read:
+- It's called valid just when its header and residues are whole, nothing follows them, its checksum is right and its iteration is within its candidate's limit. Its job and iteration are then those in its bytes. One of an unknown version is always reported as that.
+- This is agreement with src/layout.stet, which may not be mprime's real layout. The limit on iterations is proved for base 2, and only tested for others.
+
+**Locks and folders:**
+- If the lock list is understood, a file counts as locked or write-leased just when a line of it says so. That real lists are understood is only tested.
+- In one folder's scan, a file's holders are just the listed locks with its inode, on its device or its mount's. A lock file is never opened, and nor is a file that the list showed as write-leased when the pass began.
+- Every other regular file there is examined, and the checkpoints recorded are just those found. A failure to read one is recorded, unless the file has gone.
+
+**The report,** given what the two passes recorded:
+- Every job is reported once, with each folder that held it in either pass, and no other. It's called duplicated just when the second pass saw it in two folders or more.
+- Its state in each folder is exactly the one in the table above, for that job, that folder and the passes in order. As a whole, it takes the first of running, unknown, stalled and abandoned that any copy has.
+- With only leftover lock files, a job is never stalled, and is only running if a valid checkpoint is ahead of one from the first pass.
+- A job is only abandoned if every folder that holds it was read in full, its checkpoints there didn't change, and any held lock there is named after another job.
+- The advice gives the path and iteration of a valid checkpoint for that exact candidate and test, which is as far along as any in the second pass. It says that there's none just when there's none. "Resume" comes with a caution unless the job is abandoned.
+- "Leave it running" is only said of a running copy with a checkpoint that's as far along as the best, and that the first pass didn't see in its folder.
+- What's printed is the report of the two passes, with each job's heading, advice and folders. The exit code is then 0 just when neither pass recorded anything as unread.
 
 ## What's only tested
-Finding the files, reading checkpoints and their checksums, reading /proc/locks and matching it to files, comparing file names, telling running from stalled, listing every job and its duplicates, and the report's words. The scripts in test/ use real flock, POSIX and OFD locks, a real lease, 6,000 checkpoints and one of 512 MiB. Btrfs's device numbers are only tested on a simulated disk.
+- Walking the given folders and their subfolders, each once, handing each scan the lock list and its mount's device, and keeping its result. A model test goes from a simulated disk to the report, and another test fails each disk call of a pass in turn. Btrfs's device numbers are only tested on that disk.
+- Which names look like lock files or checkpoints, the name that's kept with each checkpoint, what's done about links, and the wait between the passes.
+- Telling a running copy's own saves from a backup that was copied in meanwhile.
+- The rest of the report: the reasons, the lines for single files, the percentages, the counts, and replacing control characters as each line is printed.
+
+The scripts in test/ run the built program on real flock, POSIX and OFD locks, a real lease, a list of 2,000 locks, 6,000 checkpoints and one of 512 MiB. They run it under a seccomp filter that kills it at any lock call, and test/real_locks.py also watches by inotify that it changes nothing and opens no lock file. They fail if those can't be set up, and use strace as well where it works.
