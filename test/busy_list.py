@@ -1,30 +1,39 @@
 #!/usr/bin/env python3
-"""A lock that's held throughout is seen, while another program takes and drops locks of its own."""
+"""Whatever is held throughout is seen, while another program takes and drops locks of its own."""
 import contextlib
 import fcntl
 import multiprocessing
 import os
+import random
+import signal
+import sys
 import time
 
-from fixtures import expect_lines, save, survey
+from fixtures import expect_lines, save, survey, write
 
-# The kernel lists locks by processor, newest first. So these all go ahead of the jobs' locks.
+# The kernel lists locks by processor, newest first. So the neighbour's go ahead of the jobs'.
 PROCESSORS = os.sched_getaffinity(0)
 FIRST_PROCESSOR = {min(PROCESSORS)}
 
 
-def take_and_drop_locks():
+def new_file(path):
+    write(path, b"")
+    return os.open(path, os.O_RDWR)
+
+
+def take_and_drop_locks(count):
     os.sched_setaffinity(0, FIRST_PROCESSOR)
-    database = os.open("database", os.O_RDWR | os.O_CREAT)
+    database = new_file("elsewhere/database")
     deadline = time.monotonic() + 60
     while time.monotonic() < deadline:
-        fcntl.lockf(database, fcntl.LOCK_EX)
+        for index in range(count):
+            fcntl.lockf(database, fcntl.LOCK_EX, 1, 2 * index)
         fcntl.lockf(database, fcntl.LOCK_UN)
 
 
 @contextlib.contextmanager
-def busy_neighbour():
-    process = multiprocessing.get_context("fork").Process(target=take_and_drop_locks)
+def busy_neighbour(count):
+    process = multiprocessing.get_context("fork").Process(target=take_and_drop_locks, args=[count])
     process.start()
     try:
         yield
@@ -33,15 +42,27 @@ def busy_neighbour():
         process.join()
 
 
-os.sched_setaffinity(0, FIRST_PROCESSOR)
-for job in range(150):
+def add_job(job, take_lock):
+    os.sched_setaffinity(0, FIRST_PROCESSOR)
     save(f"work/{job}/save", 1000 + job, 5)
-    fcntl.flock(os.open(f"work/{job}/lock", os.O_RDWR | os.O_CREAT), fcntl.LOCK_EX)
-os.sched_setaffinity(0, PROCESSORS)
+    take_lock(new_file(f"work/{job}/lock"), fcntl.LOCK_EX)
+    if job % 3 == 0:
+        fcntl.fcntl(new_file(f"work/leased/{job}"), fcntl.F_SETLEASE, fcntl.F_WRLCK)
+    os.sched_setaffinity(0, PROCESSORS)
 
-with busy_neighbour():
-    for _ in range(30):
-        expect_lines(
-            survey(wait="1ms")[-1:],
-            "150 jobs: 0 running, 0 unknown, 150 stalled, 0 abandoned; 0 duplicated.",
-        )
+
+signal.signal(signal.SIGIO, lambda *_: sys.exit("the survey broke a lease"))
+
+draw = random.Random(1)
+jobs = 0
+for _ in range(10):
+    for _ in range(draw.randint(10, 40)):
+        add_job(jobs, draw.choice([fcntl.flock, fcntl.lockf]))
+        jobs += 1
+
+    with busy_neighbour(draw.choice([1, 2, 5, 20])):
+        for _ in range(6):
+            expect_lines(
+                survey(wait="1ms", exit_code=1)[-1:],
+                f"{jobs} jobs: 0 running, 0 unknown, {jobs} stalled, 0 abandoned; 0 duplicated.",
+            )
