@@ -42,7 +42,7 @@ The compiler checks that the program takes no lock and changes no file. The rest
 - This is agreement with src/layout.stet, which may not be mprime's real layout. The limit on iterations is proved for base 2, and only tested for others.
 
 **Locks and folders:**
-- If the lock list is understood, a file counts as locked or write-leased just when a line of it says so. That real lists are understood is only tested.
+- If the lock list is understood, a file counts as locked or write-leased just when a line of it says so. That real lists are read whole and understood is only tested. The kernel gives no snapshot of a long list, so a lock could be missed if others are being dropped by the dozen.
 - In one folder's scan, a file's holders are just the listed locks with its inode, on its device or its mount's. A lock file is never opened, and nor is a file that the list showed as write-leased when the pass began.
 - Every other regular file there is examined, and the checkpoints recorded are just those found. A failure to read one is recorded, unless the file has gone.
 
@@ -61,4 +61,4 @@ The compiler checks that the program takes no lock and changes no file. The rest
 - Telling a running copy's own saves from a backup that was copied in meanwhile.
 - The rest of the report: the reasons, the lines for single files, the percentages, the counts, and replacing control characters as each line is printed.
 
-The scripts in test/ run the built program on real flock, POSIX and OFD locks, a real lease, a list of 2,000 locks, 6,000 checkpoints and one of 512 MiB. They run it under a seccomp filter that kills it at any lock call, and test/real_locks.py also watches by inotify that it changes nothing and opens no lock file. They fail if those can't be set up, and use strace as well where it works.
+The scripts in test/ run the built program on real flock, POSIX and OFD locks, a real lease, a list of 2,000 locks, lists that keep changing, 6,000 checkpoints and one of 512 MiB. They run it under a seccomp filter that kills it at any lock call, and test/real_locks.py also watches by inotify that it changes nothing and opens no lock file. They fail if those can't be set up, and use strace as well where it works.

@@ -106,7 +106,30 @@ pub fn LockList.parse(text: Str) -> LockList {
   list
 }
 
-pub fn read_list() -> LockList { LockList.parse(io.read_text("/proc/locks")) }
+const page_bytes = 4096
+
+// Reads `first_piece` bytes of the list, and then the rest a page at a time.
+fn read_in_pieces(first_piece: Size) -> Text {
+  file = io.open("/proc/locks")
+  var bytes = List.filled(first_piece, u8(0)), done = 0
+  loop {
+    done += file.read_at(done, edit bytes[done..])
+    if done < bytes.size { return bytes[..done].utf8_lossy() }
+    bytes.grow_by(page_bytes, 0)
+  }
+}
+
+// The kernel gives at most a page of the list at once, and finds its place again by counting
+// locks. So if any program drops a lock between two pieces, a line at that seam is skipped. These
+// readings have their seams in different places, so what one skips, another has.
+pub fn read_list() -> LockList {
+  var lines = Set<Text>()
+  for quarters in 1..=4 {
+    for line in read_in_pieces(quarters * page_bytes / 4).lines() { lines.add(line) }
+  }
+
+  LockList.parse(lines.keys().join("\n"))
+}
 
 // `ids` are the names that the list may have for one file.
 pub fn LockList.locks_on(self, ids: [FileId]) -> List<HeldLock> {
