@@ -1,4 +1,6 @@
 // These tests run the real main on a simulated machine.
+import io
+import system
 import server/scenarios { CommandResult, main_host, run_command, start_command, wait, write_file }
 import ./jobs { Candidate }
 import ./samples { lucas_lehmer_file, prp_file }
@@ -205,5 +207,32 @@ test "a file that the first pass caught half saved isn't listed as damaged" with
     expect process.wait_for_exit(1m) == 0
     expect process.stdout().starts_with("M9941 Lucas-Lehmer: running\n")
     expect not process.stdout().contains("can't be told")
+  })
+}
+
+// Runs the survey, and changes the disk between its passes.
+fn survey_while(folders: Str, change: fn()) -> CommandResult {
+  process = start_command("-w 10s {folders}")
+  wait(5s)
+  change()
+  exit_code = process.wait_for_exit(1m) else panic("the survey ends")
+  CommandResult { exit_code, stdout: process.stdout(), stderr: process.stderr() }
+}
+
+fn move(from: Str, to: Str) {
+  main_host().run_function(() => {
+    io.rename(system.any_path(from), system.any_path(to)) catch _ { panic("it can be moved") }
+  })
+}
+
+test "a named folder that's replaced meanwhile is read as it is now" with scenarios {
+  with_tool(() => {
+    write_file("work/p9941", lucas_lehmer_file(9941, 9000))
+    result = survey_while("work", () => {
+      move("work", "work.old")
+      write_file("work/p9941", lucas_lehmer_file(9941, 5))
+    })
+
+    expect result.stdout.contains("Resume from work/p9941, at iteration 5 (")
   })
 }
