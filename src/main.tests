@@ -225,6 +225,12 @@ fn move(from: Str, to: Str) {
   })
 }
 
+fn remove(path: Str) {
+  main_host().run_function(() => {
+    io.remove_tree(system.any_path(path)) catch _ { panic("it can be removed") }
+  })
+}
+
 test "a named folder that's replaced meanwhile is read as it is now" with scenarios {
   with_tool(() => {
     write_file("work/p9941", lucas_lehmer_file(9941, 9000))
@@ -234,5 +240,39 @@ test "a named folder that's replaced meanwhile is read as it is now" with scenar
     })
 
     expect result.stdout.contains("Resume from work/p9941, at iteration 5 (")
+  })
+}
+
+type Fate = kept | moved_away | replaced | removed_and_restored | denied
+
+test "whatever befalls the named folders, the advice is for what's there at the end"
+    with scenarios {
+  fates = [("a", each(Fate.all)), ("b", each(Fate.all))]
+  with_tool(() => {
+    for (folder, _) in fates { write_file("{folder}/p9941", lucas_lehmer_file(9941, 500)) }
+
+    var readable = List<(Text, Int)>()
+    result = survey_while(
+      "a b",
+      () => for (folder, fate) in fates {
+        match fate {
+          :kept => readable.push((folder, 500))
+          :moved_away | :replaced => move(folder, "{folder}.old")
+          :removed_and_restored => remove(folder)
+          :denied => main_host().edit_disk(disk => disk.denied.push(folder))
+        }
+
+        if fate is :replaced | :removed_and_restored {
+          write_file("{folder}/p9941", lucas_lehmer_file(9941, 7))
+          readable.push((folder, 7))
+        }
+      },
+    )
+
+    expect result.exit_code == if readable.size == fates.size { 0 } else { 1 }
+    expect result.stdout.contains(match readable.max_by(((_, iteration)) => iteration) {
+      some((folder, iteration)) => "Resume from {folder}/p9941, at iteration {iteration} ("
+      none => "No valid checkpoint was found"
+    })
   })
 }
