@@ -53,7 +53,10 @@ fn run(options: Options) -> u8 {
       == every scan.make_pass(_) returned pass { pass.all((_, folder) => folder.is_complete()) }
   }
 
-  roots = options.folders.map(folder => io.Folder.open_to_read(folder.path()))
+  // A mistyped folder is refused before the long wait.
+  roots = options.folders.map(folder => folder.path())
+  for root in roots { _ = io.Folder.open_to_read(root) }
+
   first = scan.make_pass(roots)
   count = first.values().sum(folder => folder.checkpoints.size)
   if count > 0 {

@@ -1,5 +1,4 @@
 // These tests go from a disk to the report's words, which covers the walk that no proof follows.
-import io
 import system { FakeDisk }
 import ./samples { lock_line, lucas_lehmer_file }
 import ./jobs
@@ -40,7 +39,7 @@ fn pass_over(world: [WorkFolder; 4], pass: Int) -> scan.Pass {
 
   Fs.write_file("/proc/locks", lock_list)
   Fs.write_file("/proc/self/mountinfo", "")
-  scan.make_pass([io.Folder.open_to_read("work")])
+  scan.make_pass(["work"])
 }
 
 fn report_of(world: [WorkFolder; 4]) -> Text {

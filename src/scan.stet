@@ -234,9 +234,15 @@ fn Scanner.scan_tree(edit self, folder: io.Folder) fails io.Error {
   }
 }
 
-// Fails if the lock list or one of the roots can't be read. Errors below a root are recorded.
-pub fn make_pass(roots: [io.Folder]) -> Pass {
+// Fails if the lock list or the mount table can't be read. Any other error is recorded.
+pub fn make_pass(roots: [Path]) -> Pass {
   var scanner = Scanner { lock_list: locks.read_list(), mounts: locks.read_mounts() }
-  for root in roots { scanner.scan_tree(root) }
+  for root in roots {
+    scanner.scan_tree(io.Folder.open_to_read(root)) catch error {
+      // Unlike a subfolder, a root is missed if it has gone.
+      scanner.folders.get_or_insert(error.path, FolderScan {}).errors.push(error)
+    }
+  }
+
   scanner.folders
 }

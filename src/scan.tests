@@ -15,7 +15,7 @@ fn work_disk() -> FakeDisk {
 
 with Fs, Disk, FileInfo, FileControl = work_disk()
 
-fn scan_work() -> Pass { make_pass([io.Folder.open_to_read("work")]) }
+fn scan_work() -> Pass { make_pass(["work"]) }
 
 fn checkpoint_paths(pass: Pass) -> List<Text> {
   pass.values().flat_map(folder => folder.checkpoints.map(file => file.path))
@@ -28,9 +28,9 @@ test "checkpoints are found at any depth, whatever their names" {
 test "a folder that's named twice, or by a link, is scanned once" {
   file_details.make_symlink("work", "alias")
   pass = make_pass([
-    io.Folder.open_to_read("work/a"),
-    io.Folder.open_to_read("work"),
-    io.Folder.open_to_read("alias"),
+    "work/a",
+    "work",
+    "alias",
   ])
   expect checkpoint_paths(pass) == ["work/a/p9941", "work/old/b/renamed.dat"]
 }
@@ -100,7 +100,7 @@ test "on Btrfs, a lock is listed under the mount's device and not the subvolume'
       2: FLOCK  ADVISORY  WRITE 78 00:35:{inode} 0 EOF
       """,
   )
-  pass = make_pass([io.Folder.open_to_read("work/a")])
+  pass = make_pass(["work/a"])
   expect pass["work/a"].lock_files[0].holders.map(lock => lock.process) == [77]
 }
 
@@ -131,7 +131,8 @@ test "whichever call of the disk fails, the pass is unchanged, or fails, or says
 
 test "a folder whose mount can't be told isn't scanned as if it had no locks" {
   FileInfo.id_of.answer_next(:failed(:denied))
-  expect scan_work() fails io.Error { reason: :denied, .. }
+  expect scan_work().values()
+    == [FolderScan { errors: [io.Error { path: "work", reason: :denied }] }]
 }
 
 test "a file that has gone since the listing doesn't make its folder incomplete" {
