@@ -276,3 +276,31 @@ test "whatever befalls the named folders, the advice is for what's there at the 
     })
   })
 }
+
+test "an abandoned job isn't running because I copied its best checkpoint over a worse one"
+    with scenarios {
+  with_tool(() => {
+    write_file("work/a/p9941", lucas_lehmer_file(9941, 100))
+    write_file("work/b/p9941", lucas_lehmer_file(9941, 400))
+    result = survey_while("work", () => write_file("work/a/p9941", lucas_lehmer_file(9941, 400)))
+    expect result.stdout.lines()[0] == "M9941 Lucas-Lehmer: unknown, duplicated in 2 folders"
+  })
+}
+
+fn hold_lock(path: Str) {
+  write_file(path, "")
+  line = main_host().run_function(() => samples.lock_line(system.any_path(path), 77) catch _ {
+    panic("it was just written")
+  })
+
+  write_file("/proc/locks", line)
+}
+
+test "a stalled job isn't running because I renamed its folder" with scenarios {
+  with_tool(() => {
+    write_file("work/a/p9941", lucas_lehmer_file(9941, 100))
+    hold_lock("work/a/run.lock")
+    result = survey_while("work", () => move("work/a", "work/b"))
+    expect result.stdout.lines()[0] == "M9941 Lucas-Lehmer: unknown"
+  })
+}
