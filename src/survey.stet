@@ -242,6 +242,17 @@ pub proof fn leftover_locks_prove_nothing(first: Pass, second: Pass, finding: Fi
   }
 }
 
+// Moving, renaming and copying the checkpoints that I already had never makes a job look running.
+pub proof fn running_takes_new_work(first: Pass, second: Pass, finding: Finding) {
+  require findings(first, second).has(finding), finding.activity() is :running
+
+  claim any now in all_checkpoints(second) {
+    now.checkpoint.job == finding.job
+      and now.checkpoint.condition is :valid(_)
+      and every then in all_checkpoints(first) { then.checkpoint != now.checkpoint }
+  }
+}
+
 // A job isn't called abandoned if any folder that held it changed, was locked or wasn't all read.
 pub proof fn live_work_is_not_abandoned(first: Pass, second: Pass, finding: Finding, folder: Text) {
   require findings(first, second).has(finding), finding.activity() is :abandoned
