@@ -15,7 +15,7 @@
 ## Other rules
 - The exact candidate and test are k, b, n and c of k\*b^n+c, the kind of test, and for PRP its base and residue type.
 - Of equally far checkpoints, the first that's found is recommended: folders go in the order given, and names in byte order.
-- "Leave it running" is only said of a copy that saved, between the passes, a checkpoint as far along as the best. A backup that was already in its folder, under any name, doesn't count.
+- "Leave it running" is only said of a copy that saved, between the passes, a checkpoint as far along as the best. A backup that was already in any folder doesn't count.
 - A checkpoint is also damaged if it's cut short, has extra bytes or an empty residue, or has an iteration that its candidate is too small for.
 - A held lock on any file in a folder, or on the folder, counts for every job there, unless it's named after a checkpoint (p9941.lock beside p9941). So a job that's queued behind a running one shows as stalled.
 - A pipe or a device can be locked like any file. A lock on a subfolder only counts for the folder above if it's named like a lock file.
@@ -23,7 +23,7 @@
 - Lock files are those whose name, or its last extension, is lock, lck or pid, or whose name ends in lockfile. They're never opened, so a process id in one means nothing.
 - A file that /proc/locks shows with a write lease isn't opened, since that would break the lease. It counts as unreadable, and so does a checkpoint of an unknown version.
 - Symbolic links below the given folders aren't followed. One that's named like a lock file or a checkpoint counts as unreadable. A folder that's reached twice is surveyed once.
-- The passes are compared by path, so a locked job whose folder is renamed, or only comes into view, between them looks newly started.
+- The passes are compared by path, so a job whose folder is renamed between them is unknown, unless it holds a lock and has saved since. A locked job whose folder only comes into view looks newly started.
 - Btrfs snapshots share inode numbers, so a snapshot of a held lock file looks held too.
 - A job in several folders takes the first of running, unknown, stalled and abandoned that it has in any. The report is in that order, and then by exponent.
 - A file that's named or marked as a checkpoint, but doesn't tell its job, is listed apart and never recommended.

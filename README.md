@@ -25,7 +25,7 @@ It reads /proc/locks and every checkpoint below the folders, waits, and reads th
 | unknown | none of those holds: its lock was released meanwhile, its checkpoints changed without advancing, or part of its folder couldn't be read |
 | duplicated, as well | it has checkpoints in more than one folder |
 
-A checkpoint has advanced if it's ahead of the one that had its name, or, in a folder that was read in full, ahead of all the job's earlier ones there.
+A checkpoint has advanced if it's ahead of the one that had its name, or, in a folder that was read in full, ahead of all the job's earlier ones there. One that the first pass saw anywhere is no sign of work, since it may only have been moved or copied.
 
 The exit code is 0 for a full survey, 1 if something couldn't be read, and 2 if there's no report. Run it on the machine that does the work, and outside any container, since /proc/locks doesn't list locks that are held elsewhere.
 

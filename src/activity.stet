@@ -1,4 +1,5 @@
 // Decides whether a job is being worked on in one folder, from what the two passes saw there.
+import ./checkpoints { Checkpoint }
 import ./jobs { Job }
 import ./names
 import ./scan { CheckpointFile, FolderScan, LockFile }
@@ -15,6 +16,10 @@ pub table Verdict | activity: Activity | reason: Str {
   changed         | :unknown           | "its checkpoints changed without advancing"
   unreadable      | :unknown           | "part of the folder couldn't be read"
 }
+
+// The checkpoints that the first pass saw, in any folder. If one turns up under another name, it
+// may only have been moved or copied, so it's no sign of work.
+pub type Known = Set<Checkpoint>
 
 type Progress = advanced | first_saved | unreadable | changed | unchanged
 type LockState = held | released | free
@@ -65,22 +70,29 @@ fn is_ahead_of_namesake(file: CheckpointFile, earlier: [CheckpointFile]) -> Bool
   earlier.any(then => then.name == file.name and is_ahead(file, then))
 }
 
-// The second pass saw this checkpoint of the job, and the first didn't, under any name.
-pub spec fn is_new(file: CheckpointFile, job: Job, first: FolderScan, second: FolderScan) -> Bool {
-  file.checkpoint.job == job
-    and second.checkpoints.has(file)
-    and every then in first.checkpoints { then.checkpoint != file.checkpoint }
+// The second pass saw this checkpoint of the job, and the first didn't see it anywhere.
+pub spec fn is_new(file: CheckpointFile, job: Job, second: FolderScan, known: Known) -> Bool {
+  file.checkpoint.job == job and second.checkpoints.has(file) and not known.has(file.checkpoint)
+}
+
+fn unseen_files(job: Job, second: FolderScan, known: Known) -> List<CheckpointFile> {
+  second.checkpoints.filter(file => file.checkpoint.job == job and not known.has(file.checkpoint))
 }
 
 // The checkpoints that show how far a running copy has got. Its folder may also hold old backups
 // that are further on, which it may have renamed as it saved.
-pub fn new_saves(job: Job, first: FolderScan, second: FolderScan) -> List<CheckpointFile> {
-  claim every file in result { is_new(file, job, first, second) }
+pub fn new_saves(
+  job: Job,
+  first: FolderScan,
+  second: FolderScan,
+  known: Known,
+) -> List<CheckpointFile> {
+  claim every file in result { is_new(file, job, second, known) }
 
   // A job that saves over its checkpoint always gets the credit.
   claim every now in second.checkpoints {
     every then in first.checkpoints {
-      if is_new(now, job, first, second)
+      if is_new(now, job, second, known)
           and then.name == now.name
           and then.checkpoint.job == job
           and is_ahead(now, then) {
@@ -90,22 +102,22 @@ pub fn new_saves(job: Job, first: FolderScan, second: FolderScan) -> List<Checkp
   }
 
   earlier = files_of(job, first)
-  unseen =
-    files_of(job, second).filter(now => earlier.all(then => then.checkpoint != now.checkpoint))
+  unseen = unseen_files(job, second, known)
   in_place = unseen.filter(now => is_ahead_of_namesake(now, earlier))
 
   // A new name is weaker evidence, since the file may have been copied in, or unreadable before.
   if in_place.is_empty() and first.is_complete() { unseen } else { in_place }
 }
 
-fn progress_of(job: Job, first: FolderScan, second: FolderScan) -> Progress {
-  spec is_new_best =
-    was_read_in_full(first) and was_read_in_full(second) and passed_them_all(job, first, second)
+fn progress_of(job: Job, first: FolderScan, second: FolderScan, known: Known) -> Progress {
+  spec is_new_best = was_read_in_full(first)
+    and was_read_in_full(second)
+    and passed_them_all(job, first, second, known)
   claim (result is :unchanged) == stood_still(job, first, second)
   claim (result is :first_saved) == (is_new_best and not has_valid_checkpoint(job, first))
   claim if result is not :unchanged {
     (result is :advanced)
-      == (advanced_in_place(job, first, second)
+      == (advanced_in_place(job, first, second, known)
         or (is_new_best and has_valid_checkpoint(job, first)))
   }
 
@@ -114,14 +126,15 @@ fn progress_of(job: Job, first: FolderScan, second: FolderScan) -> Progress {
   is_complete = first.is_complete() and second.is_complete()
   if is_complete and later == earlier { return :unchanged }
 
-  if later.any(now => is_ahead_of_namesake(now, earlier)) { return :advanced }
+  unseen = unseen_files(job, second, known)
+  if unseen.any(now => is_ahead_of_namesake(now, earlier)) { return :advanced }
 
   // A file that looks new or gone may only have been unreadable.
   if not is_complete { return :unreadable }
 
   valid = earlier.filter(then => then.iteration() is not none)
   has_new_best =
-    later.any(now => now.iteration() is not none and valid.all(then => is_ahead(now, then)))
+    unseen.any(now => now.iteration() is not none and valid.all(then => is_ahead(now, then)))
   if not has_new_best { :changed } else if valid.is_empty() { :first_saved } else { :advanced }
 }
 
@@ -184,11 +197,12 @@ spec fn has_valid_checkpoint(job: Job, folder: FolderScan) -> Bool {
   }
 }
 
-// A valid checkpoint is further on than the one that had its name.
-spec fn advanced_in_place(job: Job, first: FolderScan, second: FolderScan) -> Bool {
+// A new, valid checkpoint is further on than the one that had its name.
+spec fn advanced_in_place(job: Job, first: FolderScan, second: FolderScan, known: Known) -> Bool {
   any now in second.checkpoints {
     any then in first.checkpoints {
       now.name == then.name
+        and not known.has(now.checkpoint)
         and now.checkpoint.job == job
         and then.checkpoint.job == job
         and now.checkpoint.condition is :valid(ahead)
@@ -198,11 +212,12 @@ spec fn advanced_in_place(job: Job, first: FolderScan, second: FolderScan) -> Bo
   }
 }
 
-// A valid checkpoint is further on than all that were valid before, if there were any.
-spec fn passed_them_all(job: Job, first: FolderScan, second: FolderScan) -> Bool {
+// A new, valid checkpoint is further on than all that were valid before, if there were any.
+spec fn passed_them_all(job: Job, first: FolderScan, second: FolderScan, known: Known) -> Bool {
   any now in second.checkpoints {
     now.checkpoint.job == job
       and now.checkpoint.condition is :valid(ahead)
+      and not known.has(now.checkpoint)
       and every then in first.checkpoints {
         if then.checkpoint.job == job and then.checkpoint.condition is :valid(behind) {
           ahead > behind
@@ -212,7 +227,12 @@ spec fn passed_them_all(job: Job, first: FolderScan, second: FolderScan) -> Bool
 }
 
 // The table of states in README.md.
-pub spec fn activity_by_the_rules(job: Job, first: FolderScan, second: FolderScan) -> Activity {
+pub spec fn activity_by_the_rules(
+  job: Job,
+  first: FolderScan,
+  second: FolderScan,
+  known: Known,
+) -> Activity {
   is_held = has_held_lock(job, second)
   if has_held_lock(job, first) and not is_held { return :unknown }
   if stood_still(job, first, second) {
@@ -221,19 +241,26 @@ pub spec fn activity_by_the_rules(job: Job, first: FolderScan, second: FolderSca
 
   has_new_best = was_read_in_full(first)
     and was_read_in_full(second)
-    and passed_them_all(job, first, second)
+    and passed_them_all(job, first, second, known)
     and (is_held or has_valid_checkpoint(job, first))
-  if has_new_best or advanced_in_place(job, first, second) { :running } else { :unknown }
+  if has_new_best or advanced_in_place(job, first, second, known) { :running } else { :unknown }
 }
 
-pub fn judge(job: Job, first: FolderScan, second: FolderScan) -> Verdict {
+pub fn judge(job: Job, first: FolderScan, second: FolderScan, known: Known) -> Verdict {
   // A job is only unknown if it meets none of the rules for running, stalled and abandoned.
-  claim result.activity == activity_by_the_rules(job, first, second)
+  claim result.activity == activity_by_the_rules(job, first, second, known)
 
   // With no lock that's really held, a job isn't stalled, and only progress makes it running.
   claim if has_only_leftover_locks(second) { result.activity is not :stalled }
   claim if has_only_leftover_locks(second) and result.activity is :running {
     got_further(job, first, second)
+  }
+
+  // Whatever is locked, it takes a new checkpoint to be running.
+  claim if result.activity is :running {
+    any now in second.checkpoints {
+      is_new(now, job, second, known) and now.checkpoint.condition is :valid(_)
+    }
   }
 
   // A job is only abandoned if nothing speaks against that, and leftover lock files don't.
@@ -249,5 +276,5 @@ pub fn judge(job: Job, first: FolderScan, second: FolderScan) -> Verdict {
     result.activity is :abandoned
   }
 
-  verdict_of(progress_of(job, first, second), lock_state(job, first, second))
+  verdict_of(progress_of(job, first, second, known), lock_state(job, first, second))
 }

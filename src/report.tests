@@ -9,7 +9,7 @@ with Fs, Disk, FileInfo, FileControl = FakeDisk.new()
 const folders: List<Text> = ["work", "work/.hidden/a", "work/a", "work/a/lock"]
 const exponents: List<jobs.Exponent> = [521, 607]
 
-type Iteration = u32 where it <= 2
+type Iteration = u32 where it <= 4
 
 // One job's only file in a folder, which is damaged in a pass where it has no iteration.
 data Saves { iterations: [Iteration?; 2] }
@@ -46,10 +46,13 @@ fn report_of(world: [WorkFolder; 4]) -> Text {
   render(survey.findings(pass_over(world, 0), pass_over(world, 1)), [])
 }
 
-fn model_state(saves: Saves, is_held: [Bool; 2]) -> Text {
+fn model_state(world: [WorkFolder; 4], job: Int, saves: Saves, is_held: [Bool; 2]) -> Text {
   match (saves.iterations[0], saves.iterations[1]) {
     _ if is_held == [true, false] => "unknown"
     (then, now) if then == now => if is_held[1] { "stalled" } else { "abandoned" }
+    (_, some(now))
+      if world.any(folder => folder.saves[job] is some(had) and had.iterations[0] == now) =>
+        "unknown"
     (some(then), some(now)) if now > then => "running"
     (none, some(_)) if is_held[1] => "running"
     else => "unknown"
@@ -63,7 +66,7 @@ test "the report matches a simple model" (world: [WorkFolder; 4]) {
     var states = List<Text>(), advice = "No valid checkpoint was found", furthest = -1
     for index, folder in folders {
       saves = world[index].saves[job] else continue
-      state = model_state(saves, world[index].is_held)
+      state = model_state(world, job, saves, world[index].is_held)
       expect section.count("\n  {folder}: {state} (") == 1
       states.push(state)
       if saves.iterations[1] is some(at) and at > furthest {
@@ -80,7 +83,7 @@ test "the report matches a simple model" (world: [WorkFolder; 4]) {
     expect section.lines()[1].contains(advice)
     expect section.contains("Leave it running") == world.any(
       folder => folder.saves[job] is some(saves)
-        and model_state(saves, folder.is_held) == "running"
+        and model_state(world, job, saves, folder.is_held) == "running"
         and saves.iterations[1] is some(at)
         and at == furthest
     )

@@ -1,5 +1,6 @@
 // Gathers each job's copies from every folder, and picks the checkpoint to resume.
-import ./activity { Activity, Verdict }
+import ./activity { Activity, Known, Verdict }
+import ./checkpoints { Checkpoint }
 import ./jobs { Job }
 import ./scan { CheckpointFile, FolderScan, LockFile, Pass }
 
@@ -105,6 +106,14 @@ fn all_checkpoints(pass: Pass) -> List<CheckpointFile> {
   pass.values().flat_map(folder => folder.checkpoints)
 }
 
+fn known_from(first: Pass) -> Known {
+  claim every checkpoint: Checkpoint {
+    result.has(checkpoint) == any file in all_checkpoints(first) { file.checkpoint == checkpoint }
+  }
+
+  Set.of(all_checkpoints(first).map(file => file.checkpoint))
+}
+
 spec fn seen_in(pass: Pass, folder: Text) -> FolderScan { pass.get(folder) else FolderScan {} }
 
 // The pass saw a checkpoint of this job in this folder, whether valid or damaged.
@@ -114,14 +123,20 @@ spec fn saw(pass: Pass, job: Job, folder: Text) -> Bool {
 
 // Each location is a different folder that holds this job. Its state and its files are those of
 // this job in that folder, with the passes in this order.
-spec fn are_faithful(locations: [Location], job: Job, first: Pass, second: Pass) -> Bool {
+spec fn are_faithful(
+  locations: [Location],
+  job: Job,
+  first: Pass,
+  second: Pass,
+  known: Known,
+) -> Bool {
   locations.size > 0 and locations.all_distinct(at => at.folder) and every at in locations {
     earlier = seen_in(first, at.folder)
     later = seen_in(second, at.folder)
     (saw(first, job, at.folder) or saw(second, job, at.folder))
-      and at.verdict == activity.judge(job, earlier, later)
-      and at.verdict.activity == activity.activity_by_the_rules(job, earlier, later)
-      and at.new_saves == activity.new_saves(job, earlier, later)
+      and at.verdict == activity.judge(job, earlier, later, known)
+      and at.verdict.activity == activity.activity_by_the_rules(job, earlier, later, known)
+      and at.new_saves == activity.new_saves(job, earlier, later, known)
       and at.checkpoints == later.checkpoints.filter(file => file.checkpoint.job == job)
   }
 }
@@ -131,8 +146,8 @@ spec fn lists(locations: Map<Job, List<Location>>, job: Job, folder: Text) -> Bo
 }
 
 // A job whose files went away during the survey keeps its location, so that the report can say so.
-fn locate_jobs(first: Pass, second: Pass) -> Map<Job, List<Location>> {
-  claim every job, found in result { are_faithful(found, job, first, second) }
+fn locate_jobs(first: Pass, second: Pass, known: Known) -> Map<Job, List<Location>> {
+  claim every job, found in result { are_faithful(found, job, first, second, known) }
   claim every job: Job {
     every folder: Text {
       if saw(first, job, folder) or saw(second, job, folder) { lists(result, job, folder) }
@@ -142,7 +157,7 @@ fn locate_jobs(first: Pass, second: Pass) -> Map<Job, List<Location>> {
   var locations = Map<Job, List<Location>>()
   folders = Set.of(first.keys() + second.keys()).keys()
   for folders_done, folder in folders {
-    invariant every job, found in locations { are_faithful(found, job, first, second) }
+    invariant every job, found in locations { are_faithful(found, job, first, second, known) }
     invariant every job: Job {
       every other: Text {
         lists(locations, job, other)
@@ -161,7 +176,7 @@ fn locate_jobs(first: Pass, second: Pass) -> Map<Job, List<Location>> {
 
     prove not folders[..folders_done].has(folder)
     for jobs_done, job in present {
-      invariant every each, found in locations { are_faithful(found, each, first, second) }
+      invariant every each, found in locations { are_faithful(found, each, first, second, known) }
       invariant every each: Job {
         every other: Text {
           lists(locations, each, other)
@@ -175,9 +190,9 @@ fn locate_jobs(first: Pass, second: Pass) -> Map<Job, List<Location>> {
 
       locations.get_or_insert(job, []).push(Location {
         folder,
-        verdict: activity.judge(job, earlier, later),
+        verdict: activity.judge(job, earlier, later, known),
         checkpoints: activity.files_of(job, later),
-        new_saves: activity.new_saves(job, earlier, later),
+        new_saves: activity.new_saves(job, earlier, later, known),
         lock_files: activity.lock_files_of(job, later),
       })
     }
@@ -208,11 +223,14 @@ pub fn findings(first: Pass, second: Pass) -> List<Finding> {
     }
   }
 
-  claim every finding in result { are_faithful(finding.locations, finding.job, first, second) }
+  claim every finding in result {
+    are_faithful(finding.locations, finding.job, first, second, known_from(first))
+  }
+
   claim every finding in result { is_best(finding.best, finding.job, all_checkpoints(second)) }
 
   files = all_checkpoints(second)
-  locate_jobs(first, second)
+  locate_jobs(first, second, known_from(first))
     .map((job, locations) => Finding { job, locations, best: best_checkpoint(job, files) })
 }
 
@@ -269,7 +287,7 @@ pub proof fn leader_is_not_behind(first: Pass, second: Pass, finding: Finding) {
 
   claim if finding.leader() is some(at) {
     any file in at.new_saves {
-      activity.is_new(file, finding.job, seen_in(first, at.folder), seen_in(second, at.folder))
+      activity.is_new(file, finding.job, seen_in(second, at.folder), known_from(first))
         and is_best(file, finding.job, all_checkpoints(second))
     }
   }
