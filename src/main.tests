@@ -304,3 +304,14 @@ test "a stalled job isn't running because I renamed its folder" with scenarios {
     expect result.stdout.lines()[0] == "M9941 Lucas-Lehmer: unknown"
   })
 }
+
+test "nor because the folder above it became readable" with scenarios {
+  with_tool(() => {
+    write_file("work/p11213", lucas_lehmer_file(11213, 100))
+    write_file("work/a/b/p9941", lucas_lehmer_file(9941, 100))
+    hold_lock("work/a/b/run.lock")
+    main_host().edit_disk(disk => { disk.denied = ["work/a"] })
+    result = survey_while("work", () => main_host().edit_disk(disk => { disk.denied = [] }))
+    expect result.stdout.lines()[0] == "M9941 Lucas-Lehmer: unknown"
+  })
+}
