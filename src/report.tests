@@ -113,3 +113,29 @@ test "jobs are counted and ordered by their liveliest copy" {
   expect lines.first() == "M607 Lucas-Lehmer: running, duplicated in 4 folders"
   expect lines.last() == "2 jobs: 1 running, 0 unknown, 0 stalled, 1 abandoned; 2 duplicated."
 }
+
+// Reports on a hung job and an abandoned one, once for each disk call that can fail in one pass.
+fn each_report_with_a_failure(check: fn(Str)) {
+  Fs.write_file("work/a/b/p521", lucas_lehmer_file(521, 5))
+  Fs.write_file("work/a/b/run.lock", "")
+  Fs.write_file("work/a/b/c/p607", lucas_lehmer_file(607, 5))
+  Fs.write_file("/proc/locks", lock_line("work/a/b/run.lock", 77))
+  Fs.write_file("/proc/self/mountinfo", "")
+
+  roots = [system.any_path(each("work", "work/", "./work", ".", "./", "/here/work", "work/a/b"))]
+  whole = scan.make_pass(roots)
+  var calls = 0
+  while Fs.failing_calls.is_empty() {
+    Fs.failing_calls = [calls]
+    calls += 1
+    partial = scan.make_pass(roots) catch _ { continue }
+    check(render(survey.findings(partial, whole), []))
+    check(render(survey.findings(whole, partial), []))
+  }
+}
+
+test "no failure of the disk makes a job that stood still look as if it moved" {
+  each_report_with_a_failure(report => {
+    expect report.contains("2 jobs: 0 running") and not report.contains("changed")
+  })
+}
