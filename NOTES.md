@@ -23,7 +23,8 @@
 - Lock files are those whose name, or its last extension, is lock, lck or pid, or whose name ends in lockfile. They're never opened, so a process id in one means nothing.
 - A file that /proc/locks shows with a write lease isn't opened, since that would break the lease. It counts as unreadable, and so does a checkpoint of an unknown version.
 - Symbolic links below the given folders aren't followed. One that's named like a lock file or a checkpoint counts as unreadable. A folder that's reached twice is surveyed once.
-- The passes are compared by path, so a job whose folder is renamed between them is unknown, unless it holds a lock and has saved since. A locked job whose folder only comes into view looks newly started.
+- The passes are compared by path, so a job whose folder is renamed between them is unknown, unless it holds a lock and has saved since.
+- If a pass saw nothing in a folder, and couldn't read all of one above it, that folder counts as unread too.
 - Btrfs snapshots share inode numbers, so a snapshot of a held lock file looks held too.
 - A job in several folders takes the first of running, unknown, stalled and abandoned that it has in any. The report is in that order, and then by exponent.
 - A file that's named or marked as a checkpoint, but doesn't tell its job, is listed apart and never recommended.

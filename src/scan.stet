@@ -34,6 +34,21 @@ pub fn FolderScan.is_complete(self) -> Bool {
 // The folders in which a pass saw anything, by path.
 pub type Pass = Map<Text, FolderScan>
 
+// What may have kept a pass from a folder of which it has no record.
+pub fn errors_above(pass: Pass, folder: Str) -> List<io.Error> {
+  var errors = List<io.Error>()
+  for above, seen in pass {
+    if not seen.errors.is_empty() and is_below(folder, above) { errors.extend(seen.errors) }
+  }
+
+  errors
+}
+
+// Compares paths as a pass spells them. A root may end in a slash, and "." adds no prefix.
+fn is_below(folder: Str, above: Str) -> Bool {
+  above == "." or folder.starts_with("{above.trim_suffix("/")}/")
+}
+
 fn FolderScan.add_error(edit self, error: io.Error) {
   // A running job renames and removes its files at any time.
   if error.reason is not :missing { @errors.push(error) }

@@ -140,3 +140,10 @@ test "a file that has gone since the listing doesn't make its folder incomplete"
   seen.add_error(io.Error { path: "work/a/p9941.write", reason: :missing })
   expect seen.is_complete()
 }
+
+test "a failure only casts doubt on the folders below it" {
+  file_details.chmod("work/old", 0)
+  pass = scan_work()
+  expect errors_above(pass, "work/old/b").map(error => error.reason) == [:denied]
+  expect errors_above(pass, each("work/older/b", "work/new", "work")).is_empty()
+}

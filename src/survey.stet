@@ -114,7 +114,10 @@ fn known_from(first: Pass) -> Known {
   Set.of(all_checkpoints(first).map(file => file.checkpoint))
 }
 
-spec fn seen_in(pass: Pass, folder: Text) -> FolderScan { pass.get(folder) else FolderScan {} }
+// A folder that a pass has no record of was empty, unless the pass couldn't get that far.
+spec fn seen_in(pass: Pass, folder: Text) -> FolderScan {
+  pass.get(folder) else FolderScan { errors: scan.errors_above(pass, folder) }
+}
 
 // The pass saw a checkpoint of this job in this folder, whether valid or damaged.
 spec fn saw(pass: Pass, job: Job, folder: Text) -> Bool {
@@ -167,8 +170,8 @@ fn locate_jobs(first: Pass, second: Pass, known: Known) -> Map<Job, List<Locatio
     }
 
     spec before = locations
-    earlier = first.get(folder) else FolderScan {}
-    later = second.get(folder) else FolderScan {}
+    earlier = first.get(folder) else FolderScan { errors: scan.errors_above(first, folder) }
+    later = second.get(folder) else FolderScan { errors: scan.errors_above(second, folder) }
     present = jobs_of(earlier.checkpoints + later.checkpoints)
     prove every job: Job {
       present.has(job) == (saw(first, job, folder) or saw(second, job, folder))
