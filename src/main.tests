@@ -315,3 +315,18 @@ test "nor because the folder above it became readable" with scenarios {
     expect result.stdout.lines()[0] == "M9941 Lucas-Lehmer: unknown"
   })
 }
+
+test "I'm not told to stop a job in favor of its mirror" with scenarios {
+  with_tool(() => {
+    folders = ["work/backup", "work/live"]
+    for folder in folders { write_file("{folder}/p9941", lucas_lehmer_file(9941, 100)) }
+    hold_lock("work/live/run.lock")
+    result = survey_while("work", () => {
+      for folder in folders { write_file("{folder}/p9941", lucas_lehmer_file(9941, 200)) }
+    })
+
+    expect result.stdout.contains(
+      "Leave it running, and check which of work/backup and work/live is doing the work;"
+    )
+  })
+}
