@@ -73,6 +73,11 @@ fn advice(finding: Finding) -> Text {
     result.starts_with("Leave it running in {leader.folder}, and stop the others;")
   }
 
+  // No copy is stopped in favor of one that's no further on, since that may only be its mirror.
+  claim if result.starts_with("Leave it running in ") {
+    finding.best is some(best) and finding.locations.count(at => survey.keeps_up(at, best)) == 1
+  }
+
   // The checkpoint that's named is the best one.
   claim if finding.best is some(best) {
     if finding.leader() is none {

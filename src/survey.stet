@@ -48,7 +48,7 @@ spec fn has_two_copies(locations: [Location]) -> Bool {
 }
 
 // This copy is running, and has itself saved a checkpoint that's as far along as `best`.
-spec fn keeps_up(at: Location, best: CheckpointFile) -> Bool {
+pub spec fn keeps_up(at: Location, best: CheckpointFile) -> Bool {
   at.verdict.activity is :running
     and any file in at.new_saves { file.iteration() == best.iteration() }
 }
