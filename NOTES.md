@@ -16,6 +16,7 @@
 - The exact candidate and test are k, b, n and c of k\*b^n+c, the kind of test, and for PRP its base and residue type.
 - Of equally far checkpoints, the first that's found is recommended: folders go in the order given, and names in byte order.
 - "Leave it running" is only said of a copy that saved, between the passes, a checkpoint as far along as the best. A backup that was already in any folder doesn't count.
+- If several copies saved one that far along, none is picked over the others, since it may only be a mirror.
 - A checkpoint is also damaged if it's cut short, has extra bytes or an empty residue, or has an iteration that its candidate is too small for.
 - A held lock on any file in a folder, or on the folder, counts for every job there, unless it's named after a checkpoint (p9941.lock beside p9941). So a job that's queued behind a running one shows as stalled.
 - A pipe or a device can be locked like any file. A lock on a subfolder only counts for the folder above if it's named like a lock file.

@@ -66,9 +66,9 @@ fn describe_place(file: CheckpointFile) -> Text {
 fn advice(finding: Finding) -> Text {
   claim (result == "No valid checkpoint was found") == (finding.best is none)
 
-  // Only the leader is left running, and its folder is named if another copy is running too.
-  claim result.starts_with("Leave it running") == (finding.leader() is not none)
-  claim if finding.leader() is some(leader)
+  // Only a leader is left running, and its folder is named if another copy is running too.
+  claim result.starts_with("Leave it running") == (finding.leaders().size > 0)
+  claim if finding.leaders() is [leader]
       and finding.locations.count(at => at.verdict.activity is :running) > 1 {
     result.starts_with("Leave it running in {leader.folder}, and stop the others;")
   }
@@ -80,7 +80,7 @@ fn advice(finding: Finding) -> Text {
 
   // The checkpoint that's named is the best one.
   claim if finding.best is some(best) {
-    if finding.leader() is none {
+    if finding.leaders().is_empty() {
       result == "Resume from {describe_place(best)}{caution(finding.activity())}"
     } else {
       result.ends_with("; its best checkpoint is {describe_place(best)}")
@@ -89,9 +89,14 @@ fn advice(finding: Finding) -> Text {
 
   best = finding.best else return "No valid checkpoint was found"
   place = describe_place(best)
-  leader = finding.leader() else return "Resume from {place}{caution(finding.activity())}"
   running = finding.locations.count(at => at.verdict.activity is :running)
-  others = if running > 1 { " in {leader.folder}, and stop the others" } else { "" }
+  leaders = finding.leaders()
+  others: Text = match leaders {
+    [] => return "Resume from {place}{caution(finding.activity())}"
+    [leader] => if running > 1 { " in {leader.folder}, and stop the others" } else { "" }
+    else => ", and check which of {leaders.map(at => at.folder).join(" and ")} is doing the work"
+  }
+
   "Leave it running{others}; its best checkpoint is {place}"
 }
 

@@ -53,16 +53,16 @@ pub spec fn keeps_up(at: Location, best: CheckpointFile) -> Bool {
     and any file in at.new_saves { file.iteration() == best.iteration() }
 }
 
-// The copy that should be left running, if there is one.
-pub fn Finding.leader(self) -> read Location? {
-  claim (result is not none)
-    == (@best is some(best) and any at in @locations { keeps_up(at, best) })
-  claim if result is some(at) {
+// The copies that are worth leaving to run.
+pub fn Finding.leaders(self) -> List<Location> {
+  claim result.size
+    == if @best is some(best) { @locations.count(at => keeps_up(at, best)) } else { 0 }
+  claim every at in result {
     @locations.has(at) and @best is some(best) and keeps_up(at, best)
   }
 
-  best = try @best
-  @locations.first_where(
+  best = @best else return []
+  @locations.filter(
     at => at.verdict.activity is :running
       and at.new_saves.any(file => file.iteration() == best.iteration())
   )
@@ -288,7 +288,7 @@ pub proof fn live_work_is_not_abandoned(first: Pass, second: Pass, finding: Find
 pub proof fn leader_is_not_behind(first: Pass, second: Pass, finding: Finding) {
   require findings(first, second).has(finding)
 
-  claim if finding.leader() is some(at) {
+  claim every at in finding.leaders() {
     any file in at.new_saves {
       activity.is_new(file, finding.job, seen_in(second, at.folder), known_from(first))
         and is_best(file, finding.job, all_checkpoints(second))
