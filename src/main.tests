@@ -330,3 +330,12 @@ test "I'm not told to stop a job in favor of its mirror" with scenarios {
     )
   })
 }
+
+test "a job that got over a damaged checkpoint isn't stopped to resume from its own save"
+    with scenarios {
+  with_tool(() => {
+    write_file("work/p9941", lucas_lehmer_file(9941, 150)[..70])
+    expect advice_after([("p9941.bu", 100)], [("p9941", 300), ("p9941.bu", 200)])
+      == "Leave it running; its best checkpoint is work/p9941, at iteration 300 (3.0%)."
+  })
+}
