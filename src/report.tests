@@ -139,3 +139,33 @@ test "no failure of the disk makes a job that stood still look as if it moved" {
     expect report.contains("2 jobs: 0 running") and not report.contains("changed")
   })
 }
+
+type Remains = missing | emptied | cut_short | whole
+
+test "whatever a crash left, a job that saves past it all is left running" {
+  names = ["work/p521", "work/p521.bu", "work/p521.bu2"]
+  Fs.write_file("work/run.lock", "")
+  Fs.write_file("/proc/locks", lock_line("work/run.lock", 77))
+  Fs.write_file("/proc/self/mountinfo", "")
+  for age, name in names {
+    file = lucas_lehmer_file(521, u32(100 - age))
+    match each(Remains.all) {
+      :missing => {}
+      :emptied => Fs.write_file(name, "")
+      :cut_short => Fs.write_file(name, file[..70])
+      :whole => Fs.write_file(name, file)
+    }
+  }
+
+  first = scan.make_pass(["work"])
+  for save in 1..=each(1..=4) {
+    for age in reverse 1..names.size {
+      if Fs.files.get(names[age - 1]) is some(newer) { Fs.write_file(names[age], newer) }
+    }
+
+    Fs.write_file(names[0], lucas_lehmer_file(521, u32(100 + save)))
+  }
+
+  expect render(survey.findings(first, scan.make_pass(["work"])), [])
+    .contains("Leave it running; its best checkpoint is work/p521, ")
+}
