@@ -106,7 +106,13 @@ pub fn new_saves(
   in_place = unseen.filter(now => is_ahead_of_namesake(now, earlier))
 
   // A new name is weaker evidence, since the file may have been copied in, or unreadable before.
-  if in_place.is_empty() and first.is_complete() { unseen } else { in_place }
+  if in_place.is_empty() and first.is_complete() { return unseen }
+
+  // If p9941.bu advanced, the job saved p9941 too, whatever had that name before.
+  unseen.filter(
+    now => is_ahead_of_namesake(now, earlier)
+      or in_place.any(backup => names.stem(backup.name) == now.name)
+  )
 }
 
 fn progress_of(job: Job, first: FolderScan, second: FolderScan, known: Known) -> Progress {
