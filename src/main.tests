@@ -339,3 +339,13 @@ test "a job that got over a damaged checkpoint isn't stopped to resume from its 
       == "Leave it running; its best checkpoint is work/p9941, at iteration 300 (3.0%)."
   })
 }
+
+test "a neighbour's first save isn't reported as the release of a lock" with scenarios {
+  with_tool(() => {
+    write_file("work/p9941", lucas_lehmer_file(9941, 100))
+    hold_lock("work/p521.lock")
+    result = survey_while("work", () => write_file("work/p521", lucas_lehmer_file(521, 5)))
+    expect not result.stdout.contains("released")
+    expect result.stdout.contains("work: unknown (only the first pass saw a lock for it)")
+  })
+}
