@@ -140,6 +140,18 @@ test "no failure of the disk makes a job that stood still look as if it moved" {
   })
 }
 
+test "nor does one make the report say that a held lock is free" {
+  each_report_with_a_failure(report => {
+    for line in report.lines() {
+      if line.contains("work/a/b: ") {
+        expect not line.contains("released") and not line.contains("no lock is held")
+      }
+    }
+
+    expect not report.contains("not held")
+  })
+}
+
 type Remains = missing | emptied | cut_short | whole
 
 test "whatever a crash left, a job that saves past it all is left running" {
