@@ -19,10 +19,10 @@ It reads /proc/locks and every checkpoint below the folders, waits, and reads th
 
 | A job is | when |
 |-|-|
-| running | a valid checkpoint advanced and its lock wasn't released, or its first one appeared while a lock was held |
+| running | a valid checkpoint advanced and any lock is still held, or its first one appeared while a lock was held |
 | stalled | a lock is held, but its checkpoints didn't change, in a folder that was read in full |
 | abandoned | no lock was held in either pass, and its checkpoints didn't change, in a folder that was read in full |
-| unknown | none of those holds: its lock was released meanwhile, its checkpoints changed without advancing, or part of its folder couldn't be read |
+| unknown | none of those holds: only the first pass saw its lock, its checkpoints changed without advancing, or part of its folder couldn't be read |
 | duplicated, as well | it has checkpoints in more than one folder |
 
 A checkpoint has advanced if it's ahead of the one that had its name, or, in a folder that was read in full, ahead of all the job's earlier ones there. One that the first pass saw anywhere is no sign of work, since it may only have been moved or copied.

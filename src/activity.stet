@@ -12,7 +12,7 @@ pub table Verdict | activity: Activity | reason: Str {
   started         | :running           | "it saved its first valid checkpoint"
   stuck           | :stalled           | "a lock is held, but no checkpoint advanced"
   idle            | :abandoned         | "no lock is held, and no checkpoint advanced"
-  released        | :unknown           | "its lock was released during the survey"
+  lock_gone       | :unknown           | "only the first pass saw a lock for it"
   changed         | :unknown           | "its checkpoints changed without advancing"
   unreadable      | :unknown           | "part of the folder couldn't be read"
 }
@@ -22,17 +22,17 @@ pub table Verdict | activity: Activity | reason: Str {
 pub type Known = Set<Checkpoint>
 
 type Progress = advanced | first_saved | unreadable | changed | unchanged
-type LockState = held | released | free
+type LockState = held | gone | free
 
 table verdict_of(progress: Progress, lock: LockState) -> Verdict {
-  _            | :released => :released
-  :advanced    | _         => :advanced
-  :unreadable  | _         => :unreadable
-  :first_saved | :held     => :started
-  :first_saved | :free     => :changed
-  :changed     | _         => :changed
-  :unchanged   | :held     => :stuck
-  :unchanged   | :free     => :idle
+  _            | :gone => :lock_gone
+  :advanced    | _     => :advanced
+  :unreadable  | _     => :unreadable
+  :first_saved | :held => :started
+  :first_saved | :free => :changed
+  :changed     | _     => :changed
+  :unchanged   | :held => :stuck
+  :unchanged   | :free => :idle
 }
 
 pub fn files_of(job: Job, folder: FolderScan) -> List<CheckpointFile> {
@@ -58,7 +58,7 @@ fn is_locked(job: Job, folder: FolderScan) -> Bool {
 }
 
 fn lock_state(job: Job, first: FolderScan, second: FolderScan) -> LockState {
-  if is_locked(job, second) { :held } else if is_locked(job, first) { :released } else { :free }
+  if is_locked(job, second) { :held } else if is_locked(job, first) { :gone } else { :free }
 }
 
 fn is_ahead(file: CheckpointFile, other: CheckpointFile) -> Bool {

@@ -38,7 +38,7 @@ test "a job that stands still is stalled with a held lock, and abandoned with a 
 }
 
 test "a job that let go of its lock is neither running nor abandoned" {
-  expect judge_alone(our_job, folder_at(5, held()), folder_at(each(5, 6), leftover())) == :released
+  expect judge_alone(our_job, folder_at(5, held()), folder_at(each(5, 6), leftover())) == :lock_gone
 }
 
 test "a restarted job is running while it's still behind an old backup" {
