@@ -349,3 +349,14 @@ test "a neighbour's first save isn't reported as the release of a lock" with sce
     expect result.stdout.contains("work: unknown (only the first pass saw a lock for it)")
   })
 }
+
+test "folders whose names aren't UTF-8 can be told apart" with scenarios {
+  with_tool(() => {
+    for (byte, iteration) in [(0xe8, 100), (0xe9, 400)] {
+      folder = system.decode_file_name(concat(["caf", [u8(byte)]]))
+      write_file("work/{folder}/p9941", lucas_lehmer_file(9941, u32(iteration)))
+    }
+
+    expect run_command("-w 1s work").stdout.contains(`Resume from work/caf\x{e9}/p9941, at`)
+  })
+}
