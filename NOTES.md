@@ -29,6 +29,7 @@
 - Btrfs snapshots share inode numbers, so a snapshot of a held lock file looks held too.
 - A job in several folders takes the first of running, unknown, stalled and abandoned that it has in any. The report is in that order, and then by exponent.
 - A file that's named or marked as a checkpoint, but doesn't tell its job, is listed apart and never recommended.
+- In a name, a control character is printed like `\u{1b}`, and a byte that isn't UTF-8 like `\x{e9}`.
 - If a given folder can't be opened at the start, there's no report. Each pass opens it afresh, and one that has gone by then counts as unreadable.
 - If the first pass finds no checkpoint, the second follows at once.
 - If /proc/locks or /proc/self/mountinfo can't be read or understood, there's no report.

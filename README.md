@@ -59,6 +59,6 @@ The compiler checks that the program takes no lock and changes no file. The rest
 - Walking the given folders and their subfolders, each once, handing each scan the lock list and its mount's device, and keeping its result. A model test goes from a simulated disk to the report, and another test fails each disk call of a pass in turn. Btrfs's device numbers are only tested on that disk.
 - Which names look like lock files or checkpoints, the name that's kept with each checkpoint, what's done about links, and the wait between the passes.
 - Telling a running copy's own saves from a backup that was copied in meanwhile.
-- The rest of the report: the reasons, the lines for single files, the percentages, the counts, and replacing control characters as each line is printed.
+- The rest of the report: the reasons, the lines for single files, the percentages, the counts, and escaping odd characters as each line is printed.
 
 The scripts in test/ run the built program on real flock, POSIX and OFD locks, a real lease, a list of 2,000 locks, lists that keep changing, 6,000 checkpoints and one of 512 MiB. They run it under a seccomp filter that kills it at any lock call, and test/real_locks.py also watches by inotify that it changes nothing and opens no lock file. They fail if those can't be set up, and use strace as well where it works.

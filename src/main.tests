@@ -91,7 +91,7 @@ test "an unreadable file makes the survey incomplete" with scenarios {
 test "a file's name can't add a line to the report" with scenarios {
   with_tool(() => {
     write_file("work/x\nforged", lucas_lehmer_file(9941, 200))
-    expect run_command("-w 1s work").stdout.contains("Resume from work/x\u{fffd}forged, at")
+    expect run_command("-w 1s work").stdout.contains(`Resume from work/x\u{a}forged, at`)
   })
 }
 

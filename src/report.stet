@@ -1,5 +1,6 @@
 // Words the findings for a person.
-import printf
+import error
+import system
 import ./activity { Activity }
 import ./scan { CheckpointFile, LockFile, UnidentifiedFile }
 import ./survey { Finding, Location }
@@ -155,8 +156,8 @@ fn report_lines(findings: [Finding], unidentified: [UnidentifiedFile]) -> List<T
   lines
 }
 
-// A file's name mustn't be able to add a line, or to drive the terminal.
-fn safe_line(line: Str) -> Text { "{printf.replace_control_chars(line)}\n" }
+// A file's name mustn't be able to add a line, drive the terminal or pass for another name.
+fn safe_line(line: Str) -> Text { "{error.printable(line, system.no_limit)}\n" }
 
 pub fn render(findings: [Finding], unidentified: [UnidentifiedFile]) -> Text {
   claim result.bytes == report_lines(findings, unidentified).flat_map(line => safe_line(line).bytes)
