@@ -3,6 +3,13 @@
 ## Open questions
 - **Which program wrote the checkpoints?** SPEC.md names none and comes with no sample. The survey reads the Lucas-Lehmer and PRP save files of Prime95/mprime, which have a simple additive checksum. Their layout was written from memory, and **hasn't been tried on a file from the real program**. Can the owner supply some?
 - **How long is it between the passes?** A job that saves less often than that looks stalled. mprime saves every 30 minutes, so the default is 31.
+- **Should a checkpoint whose name and header disagree be trusted?** The checksum leaves out the candidate. With one bit flipped, p9941 is recommended for M9949, which goes against rule 4. Checking the name would catch that, but would reject a file that was renamed.
+- **Should links to folders be followed, or warned of?** With work/current linked to another disk, the job there is missed and an older copy is recommended, with exit code 0. A warning would also come for harmless links.
+- **Should a job need a held lock to be running?** It doesn't, since some programs take none. So a further checkpoint that's copied in from outside the survey during the wait looks like a running copy, and can be picked over a real one that's behind it.
+- **Should a job be stalled if it's only queued, or was started during the wait?** Both are, since a lock is held and nothing advanced. They could be called unknown.
+- **Is a lock's name enough to give it to one job?** A held mprime.pid beside a checkpoint named mprime.bak only counts for that job, so the folder's others can be called abandoned. Counting every lock for the whole folder would call more jobs stalled.
+- **Are the folders shared by Samba or NFS?** A write lease that's taken while a pass is under way is broken when the survey opens the file, and the survey waits for up to 45 seconds. Reading /proc/locks before each file would make that rarer, and the survey slower.
+- **May the survey look at other processes' open files?** /proc/locks only gives inode numbers. So a hung job whose lock file was deleted looks abandoned, against rule 5. And on Btrfs a leftover lock file looks held if a locked file in another subvolume has its number, against rule 2.
 
 ## Rules that must always hold
 1. The survey never takes a lock, even briefly, and never changes my files.
@@ -26,7 +33,7 @@
 - Symbolic links below the given folders aren't followed. One that's named like a lock file or a checkpoint counts as unreadable. A folder that's reached twice is surveyed once.
 - The passes are compared by path, so a job whose folder is renamed between them is unknown, unless it holds a lock and has saved since.
 - If a pass saw nothing in a folder, and couldn't read all of one above it, that folder counts as unread too.
-- Btrfs snapshots share inode numbers, so a snapshot of a held lock file looks held too.
+- A hard link to a held lock file, or a Btrfs snapshot of it, looks held too.
 - A job in several folders takes the first of running, unknown, stalled and abandoned that it has in any. The report is in that order, and then by exponent.
 - A file that's named or marked as a checkpoint, but doesn't tell its job, is listed apart and never recommended.
 - In a name, a control character is printed like `\u{1b}`, and a byte that isn't UTF-8 like `\x{e9}`.

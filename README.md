@@ -19,20 +19,20 @@ It reads /proc/locks and every checkpoint below the folders, waits, and reads th
 
 | A job is | when |
 |-|-|
-| running | a valid checkpoint advanced and any lock is still held, or its first one appeared while a lock was held |
+| running | a valid checkpoint advanced, and its lock is still held if it had one; or its first one appeared while a lock was held |
 | stalled | a lock is held, but its checkpoints didn't change, in a folder that was read in full |
 | abandoned | no lock was held in either pass, and its checkpoints didn't change, in a folder that was read in full |
 | unknown | none of those holds: only the first pass saw its lock, its checkpoints changed without advancing, or part of its folder couldn't be read |
 | duplicated, as well | it has checkpoints in more than one folder |
 
-A checkpoint has advanced if it's ahead of the one that had its name, or, in a folder that was read in full, ahead of all the job's earlier ones there. One that the first pass saw anywhere is no sign of work, since it may only have been moved or copied.
+A checkpoint has advanced if it's ahead of the one that had its name, or, in a folder that was read in full, ahead of all the job's earlier ones there. One that the first pass saw anywhere is no sign of work, since it may only have been moved or copied. But one that's copied in from elsewhere during the wait looks just like a save.
 
-The exit code is 0 for a full survey, 1 if something couldn't be read, and 2 if there's no report. Run it on the machine that does the work, and outside any container, since /proc/locks doesn't list locks that are held elsewhere.
+The exit code is 0 for a full survey, 1 if something couldn't be read, and 2 if there's no report. Run it on the machine that does the work, and outside any container, since /proc/locks doesn't list locks that are held elsewhere. A link to a folder is passed over without a warning, so name that folder too.
 
 ## Checkpoints
-It reads Lucas-Lehmer (version 1) and PRP (versions 1 to 7) save files in the layout of Prime95/mprime, whatever their names. Other work, such as P-1 and ECM, isn't surveyed. **The layout, in src/layout.stet, was written from memory and has only been tried on files that the tests make.** So don't delete a file just because it's called damaged.
+It reads Lucas-Lehmer (version 1) and PRP (versions 1 to 7) save files in the layout of Prime95/mprime, under any name but a lock file's. Other work, such as P-1 and ECM, isn't surveyed. **The layout, in src/layout.stet, was written from memory and has only been tried on files that the tests make.** So don't delete a file just because it's called damaged.
 
-The checksum is a 32-bit sum of the iteration, the test's settings and the residues. It doesn't cover the candidate, so damage there can look like another job, and it can't show that the arithmetic was right.
+The checksum is a 32-bit sum of the iteration, the test's settings and the residues. It doesn't cover the candidate, so a file that's damaged there can be recommended for another number. Nor can it show that the arithmetic was right.
 
 ## What's proved
 The compiler checks that the program takes no lock and changes no file. The rest is proved for runs that finish.
@@ -43,20 +43,22 @@ The compiler checks that the program takes no lock and changes no file. The rest
 
 **Locks and folders:**
 - If the lock list is understood, a file counts as locked or write-leased just when a line of it says so. That real lists are read whole and understood is only tested. The kernel gives no snapshot of a long list, so a lock could be missed if others are being dropped by the dozen.
-- In one folder's scan, a file's holders are just the listed locks with its inode, on its device or its mount's. A lock file is never opened, and nor is a file that the list showed as write-leased when the pass began.
+- In one folder's scan, a file's holders are just the listed locks with its inode, on its device or its mount's. A file that's named like a lock file is never opened, and nor is one that the list showed as write-leased when the pass began.
 - Every other regular file there is examined, and the checkpoints recorded are just those found. A failure to read one is recorded, unless the file has gone.
 
 **The report,** given what the two passes recorded:
 - Every job is reported once, with each folder that held it in either pass, and no other. It's called duplicated just when the second pass saw it in two folders or more.
 - Its state in each folder is exactly the one in the table above, for that job, that folder and the passes in order. As a whole, it takes the first of running, unknown, stalled and abandoned that any copy has.
 - With only leftover lock files, a job is never stalled, and is only running if a valid checkpoint is ahead of one from the first pass.
+- A job is only running if it has a valid checkpoint that the first pass saw nowhere.
 - A job is only abandoned if every folder that holds it was read in full, its checkpoints there didn't change, and any held lock there is named after another job.
 - The advice gives the path and iteration of a valid checkpoint for that exact candidate and test, which is as far along as any in the second pass. It says that there's none just when there's none. "Resume" comes with a caution unless the job is abandoned.
-- "Leave it running" is only said of a running copy with a checkpoint that's as far along as the best, and that the first pass didn't see in its folder.
+- "Leave it running" is only said of a running copy with a checkpoint that's as far along as the best, and that the first pass saw nowhere. One copy is only picked over the others if it's the only such copy.
 - What's printed is the report of the two passes, with each job's heading, advice and folders. The exit code is then 0 just when neither pass recorded anything as unread.
 
 ## What's only tested
-- Walking the given folders and their subfolders, each once, handing each scan the lock list and its mount's device, and keeping its result. A model test goes from a simulated disk to the report, and another test fails each disk call of a pass in turn. Btrfs's device numbers are only tested on that disk.
+- Walking the given folders and their subfolders, each once, handing each scan the lock list and its mount's device, and keeping its result. A model test goes from a simulated disk to the report, and others fail each disk call of either pass in turn. Btrfs's device numbers are only tested on that disk.
+- Which folders count as unread because one above them couldn't be read.
 - Which names look like lock files or checkpoints, the name that's kept with each checkpoint, what's done about links, and the wait between the passes.
 - Telling a running copy's own saves from a backup that was copied in meanwhile.
 - The rest of the report: the reasons, the lines for single files, the percentages, the counts, and escaping odd characters as each line is printed.
