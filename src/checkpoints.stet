@@ -192,12 +192,11 @@ fn read_prp(edit fields: Fields, version: u32) -> jobs.Test {
   if version >= 3 {
     residue_type = fields.word()
     fields.skip_words(7)  // the state of the error check
-    prove has_summed_words(old fields, fields, 44) by { layout.sum_splits(bytes, 0, 16, 44) }
+    prove has_summed_words(old fields, fields, 44)
   }
 
   if version >= 5 {
     fields.skip_words(3)  // the proof's power, its hash length, and the test's result
-    prove has_summed_words(old fields, fields, 56)
     has_long_residue = fields.word() != 0
     prove has_summed_words(old fields, fields, 60)
     if has_long_residue { fields.skip_text(512) }
