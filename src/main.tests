@@ -360,3 +360,46 @@ test "folders whose names aren't UTF-8 can be told apart" with scenarios {
     expect run_command("-w 1s work").stdout.contains(`Resume from work/caf\x{e9}/p9941, at`)
   })
 }
+
+test "a checkpoint whose header has another exponent than its name belongs to no job"
+    with scenarios {
+  with_tool(() => {
+    var flipped = lucas_lehmer_file(9941, 9000)
+    flipped[20] ^= 8  // The header now says 9949.
+    write_file("work/a/p9941", flipped)
+    write_file("work/a/p9941.bu", lucas_lehmer_file(9941, 8000))
+    write_file("work/b/p9949", lucas_lehmer_file(9949, 500))
+
+    result = run_command("work")
+    expect result.exit_code == 0
+    expect result.stdout == """
+      M9941 Lucas-Lehmer: abandoned
+        Resume from work/a/p9941.bu, at iteration 8,000 (80.4%).
+        work/a: abandoned (no lock is held, and no checkpoint advanced)
+          p9941.bu: iteration 8,000 (80.4%)
+
+      M9949 Lucas-Lehmer: abandoned
+        Resume from work/b/p9949, at iteration 500 (5.0%).
+        work/b: abandoned (no lock is held, and no checkpoint advanced)
+          p9949: iteration 500 (5.0%)
+
+      Checkpoints whose job can't be told:
+        work/a/p9941: its name and its header give different exponents
+
+      2 jobs: 0 running, 0 unknown, 0 stalled, 2 abandoned; 0 duplicated.
+
+      """
+  })
+}
+
+test "leading zeros don't matter, and a name with no exponent is trusted" with scenarios {
+  with_tool(() => {
+    write_file("work/a/p0009941", lucas_lehmer_file(9941, 100))
+    write_file("work/a/saved", lucas_lehmer_file(9941, 9000))
+    result = run_command("work")
+    expect result.exit_code == 0
+    expect result.stdout.contains("Resume from work/a/saved, at iteration 9,000 (90.5%).")
+    expect result.stdout.contains("p0009941: iteration 100 (1.0%)")
+    expect not result.stdout.contains("can't be told")
+  })
+}
