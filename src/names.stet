@@ -1,4 +1,6 @@
-// What a file's name suggests. A name never decides a checkpoint's job, or that a lock is held.
+// What a file's name suggests. A name can rule out a job for a checkpoint, but it never gives it
+// one, or shows that a lock is held.
+import ./jobs { Exponent }
 
 // p9941, p9941.bu and p9941.lock have the same stem.
 pub fn stem(name: Str) -> Str {
@@ -21,6 +23,31 @@ pub fn looks_like_checkpoint(name: Str) -> Bool {
 }
 
 const digits = ascii_set("0123456789")
+
+// A name whose stem is p and digits alone only fits that exponent. Any other name fits them all.
+pub fn fits(name: Str, exponent: Exponent) -> Bool {
+  claim result == not is_named_for_another(name, exponent)
+
+  number = stem(name).strip_prefix("p") else return true
+  if number.is_empty() or not number.bytes.all(byte => byte is '0'..='9') { return true }
+  number.to_u64() == u64(exponent)
+}
+
+// The number in the name may be of any size.
+pub spec fn is_named_for_another(name: Str, exponent: Int) -> Bool {
+  start = stem(name).bytes
+  start.size > 1
+    and start[0] == 'p'
+    and (every byte in start[1..] { byte is '0'..='9' })
+    and value_of_digits(start[1..], 10) != exponent
+}
+
+test "names that fit an exponent" {
+  expect fits(each("p9941", "p9941.bu2", "p9941.9949", "p{"0".repeat(30)}9941"), 9941)
+  expect fits(each("", "p", "p.1", ".p1", "P1", "q1", "p+1", "p1_", "p8C89933", "p١"), 9941)
+  expect not fits(each("p9949", "p9949.9941", "p994.1", "p99410", "p0", "p1.txt"), 9941)
+  expect not fits("p18446744073709561557", 9941)  // This is 2^64 more.
+}
 
 test "names of lock files" {
   expect looks_like_lock(

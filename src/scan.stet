@@ -7,6 +7,7 @@ import ./locks { Device, FileId, HeldLock, LockList }
 import ./names
 
 pub data CheckpointFile { name: Text, path: Text, checkpoint: Checkpoint }
+  where names.fits(name, checkpoint.job.candidate.n)
 
 // Returns none for a damaged checkpoint.
 pub fn CheckpointFile.iteration(self) -> u32? {

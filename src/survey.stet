@@ -2,6 +2,7 @@
 import ./activity { Activity, Known, Verdict }
 import ./checkpoints { Checkpoint }
 import ./jobs { Job }
+import ./names
 import ./scan { CheckpointFile, FolderScan, LockFile, Pass }
 
 // One job in one folder, with the files that the second pass saw.
@@ -245,6 +246,15 @@ pub proof fn duplicates_are_named(first: Pass, second: Pass, finding: Finding) {
     any other: Text {
       one != other and saw(second, finding.job, one) and saw(second, finding.job, other)
     }
+  }
+}
+
+// A checkpoint that's named for one exponent is never recommended for another.
+pub proof fn best_is_not_named_for_another(first: Pass, second: Pass, finding: Finding) {
+  require findings(first, second).has(finding)
+
+  claim if finding.best is some(best) {
+    not names.is_named_for_another(best.name, finding.job.candidate.n)
   }
 }
 
