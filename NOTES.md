@@ -3,7 +3,6 @@
 ## Open questions
 - **Which program wrote the checkpoints?** SPEC.md names none and comes with no sample. The survey reads the Lucas-Lehmer and PRP save files of Prime95/mprime, which have a simple additive checksum. Their layout was written from memory, and **hasn't been tried on a file from the real program**. Can the owner supply some?
 - **How long is it between the passes?** A job that saves less often than that looks stalled. mprime saves every 30 minutes, so the default is 31.
-- **Should a checkpoint whose name and header disagree be trusted?** The checksum leaves out the candidate. With one bit flipped, p9941 is recommended for M9949, which goes against rule 4. Checking the name would catch that, but would reject a file that was renamed.
 - **Should links to folders be followed, or warned of?** With work/current linked to another disk, the job there is missed and an older copy is recommended, with exit code 0. A warning would also come for harmless links.
 - **Should a job need a held lock to be running?** It doesn't, since some programs take none. So a further checkpoint that's copied in from outside the survey during the wait looks like a running copy, and can be picked over a real one that's behind it.
 - **Should a job be stalled if it's only queued, or was started during the wait?** Both are, since a lock is held and nothing advanced. They could be called unknown.
@@ -18,6 +17,7 @@
 4. I'm never told to resume a damaged checkpoint, or to start over while there's a valid one.
 5. Work is never called abandoned if its lock is held, if it advanced, or if its folder couldn't be read in full.
 6. Every job in my folders is reported, and one that's in several folders is called duplicated.
+7. A checkpoint that's named for one exponent is never recommended for another.
 
 ## Other rules
 - The exact candidate and test are k, b, n and c of k\*b^n+c, the kind of test, and for PRP its base and residue type.

@@ -32,7 +32,7 @@ The exit code is 0 for a full survey, 1 if something couldn't be read, and 2 if 
 ## Checkpoints
 It reads Lucas-Lehmer (version 1) and PRP (versions 1 to 7) save files in the layout of Prime95/mprime, under any name but a lock file's. Other work, such as P-1 and ECM, isn't surveyed. **The layout, in src/layout.stet, was written from memory and has only been tried on files that the tests make.** So don't delete a file just because it's called damaged.
 
-The checksum is a 32-bit sum of the iteration, the test's settings and the residues. It doesn't cover the candidate, so a file that's damaged there can be recommended for another number. Nor can it show that the arithmetic was right.
+The checksum is a 32-bit sum of the iteration, the test's settings and the residues. It can't show that the arithmetic was right, and it doesn't cover the candidate. So if a file's name up to its first dot is `p` and digits alone, as in p9941.bu or p0009941, that number has to be the exponent in its header. If it isn't, the file belongs to no job and is listed apart, which leaves the exit code alone. A file with any other name, or with damage to the k, b or c of k\*b^n+c, can still be recommended for another number.
 
 ## What's proved
 The compiler checks that the program takes no lock and changes no file. The rest is proved for runs that finish.
@@ -44,7 +44,7 @@ The compiler checks that the program takes no lock and changes no file. The rest
 **Locks and folders:**
 - If the lock list is understood, a file counts as locked or write-leased just when a line of it says so. That real lists are read whole and understood is only tested. The kernel gives no snapshot of a long list, so a lock could be missed if others are being dropped by the dozen.
 - In one folder's scan, a file's holders are just the listed locks with its inode, on its device or its mount's. A file that's named like a lock file is never opened, and nor is one that the list showed as write-leased when the pass began.
-- Every other regular file there is examined, and the checkpoints recorded are just those found. A failure to read one is recorded, unless the file has gone.
+- Every other regular file there is examined, and the checkpoints recorded are just those found, under their own names, less those that are named for another exponent. A failure to read one is recorded, unless the file has gone.
 
 **The report,** given what the two passes recorded:
 - Every job is reported once, with each folder that held it in either pass, and no other. It's called duplicated just when the second pass saw it in two folders or more.
@@ -53,13 +53,14 @@ The compiler checks that the program takes no lock and changes no file. The rest
 - A job is only running if it has a valid checkpoint that the first pass saw nowhere.
 - A job is only abandoned if every folder that holds it was read in full, its checkpoints there didn't change, and any held lock there is named after another job.
 - The advice gives the path and iteration of a valid checkpoint for that exact candidate and test, which is as far along as any in the second pass. It says that there's none just when there's none. "Resume" comes with a caution unless the job is abandoned.
+- A checkpoint that's named for one exponent is never recommended for another.
 - "Leave it running" is only said of a running copy with a checkpoint that's as far along as the best, and that the first pass saw nowhere. One copy is only picked over the others if it's the only such copy.
 - What's printed is the report of the two passes, with each job's heading, advice and folders. The exit code is then 0 just when neither pass recorded anything as unread.
 
 ## What's only tested
 - Walking the given folders and their subfolders, each once, handing each scan the lock list and its mount's device, and keeping its result. A model test goes from a simulated disk to the report, and others fail each disk call of either pass in turn. Btrfs's device numbers are only tested on that disk.
 - Which folders count as unread because one above them couldn't be read.
-- Which names look like lock files or checkpoints, the name that's kept with each checkpoint, what's done about links, and the wait between the passes.
+- Which names look like lock files or checkpoints, what's done about links, and the wait between the passes.
 - Telling a running copy's own saves from a backup that was copied in meanwhile.
 - The rest of the report: the reasons, the lines for single files, the percentages, the counts, and escaping odd characters as each line is printed.
 

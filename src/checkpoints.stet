@@ -20,6 +20,7 @@ pub table Flaw        | description: Str {
   impossible_value    | "it holds an impossible value"
   extra_bytes         | "it has bytes after its end"
   unsupported_version | "its version isn't supported"
+  misnamed            | "its name and its header give different exponents"
 }
 
 pub type Condition = valid(iteration: u32) | damaged(Flaw)

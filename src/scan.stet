@@ -84,7 +84,12 @@ fn Visit.note_locks(edit self, name: Str, stat: system.Stat) {
 fn Visit.note_contents(edit self, name: Str) {
   path = @folder.name_of(name)
   match checkpoints.examine(@folder.open(name)) {
-    :checkpoint(checkpoint) => @seen.checkpoints.push(CheckpointFile { name, path, checkpoint })
+    :checkpoint(checkpoint) => if names.fits(name, checkpoint.job.candidate.n) {
+      @seen.checkpoints.push(CheckpointFile { name, path, checkpoint })
+    } else {
+      // The checksum leaves out the candidate, so only the name can show this damage.
+      @seen.unidentified.push(UnidentifiedFile { path, flaw: :misnamed })
+    }
     :unidentified(flaw) => @seen.unidentified.push(UnidentifiedFile { path, flaw })
     :other => if names.looks_like_checkpoint(name) {
       @seen.unidentified.push(UnidentifiedFile { path, flaw: :no_header })
@@ -173,14 +178,26 @@ fn scan_folder(
     }
   }
 
-  // The checkpoints are just those that `examine` found, each under the path that it was read from.
+  // Each checkpoint is one that `examine` found, under the name and path that it was read from.
   claim if succeeds {
-    every path: Text {
-      every checkpoint: Checkpoint {
-        result.0.checkpoints.any(file => file.path == path and file.checkpoint == checkpoint)
-          == any checkpoints.examine(file) returned :checkpoint(found) {
-            file.name == path and found == checkpoint
-          }
+    every kept in result.0.checkpoints {
+      kept.path == folder.name_of(kept.name)
+        and any checkpoints.examine(file) returned :checkpoint(found) {
+          file.name == kept.path and found == kept.checkpoint
+        }
+    }
+  }
+
+  // One is only left out if it's named for another exponent, and then it's listed apart.
+  claim if succeeds {
+    every checkpoints.examine(file) returned contents {
+      if contents is :checkpoint(found) {
+        result.0.checkpoints.any(kept => kept.path == file.name and kept.checkpoint == found)
+          or (result.0.unidentified.any(each => each.path == file.name and each.flaw is :misnamed)
+            and any name: Text {
+              folder.name_of(name) == file.name
+                and names.is_named_for_another(name, found.job.candidate.n)
+            })
       }
     }
   }
