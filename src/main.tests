@@ -1,4 +1,5 @@
 // These tests run the real main on a simulated machine.
+import file_details
 import io
 import system
 import server/scenarios { CommandResult, main_host, run_command, start_command, wait, write_file }
@@ -401,5 +402,51 @@ test "leading zeros don't matter, and a name with no exponent is trusted" with s
     expect result.stdout.contains("Resume from work/a/saved, at iteration 9,000 (90.5%).")
     expect result.stdout.contains("p0009941: iteration 100 (1.0%)")
     expect not result.stdout.contains("can't be told")
+  })
+}
+
+fn link(path: Str, target: Str) {
+  main_host().run_function(() => {
+    file_details.make_symlink(system.any_path(target), system.any_path(path)) catch _ {
+      panic("it can be made")
+    }
+  })
+}
+
+fn link_warnings(result: CommandResult) -> List<Text> {
+  result.stderr.lines().filter(line => line.contains("link")).map(line => copy line)
+}
+
+fn warning_of(path: Str) -> Text {
+  "prime-survey: didn't follow the link {path}; name it as a folder to survey it"
+}
+
+fn link_to_another_disk() {
+  write_file("work/p9941", lucas_lehmer_file(9941, 100))
+  write_file("disk/now/p9941", lucas_lehmer_file(9941, 9000))
+  link("work/current", "../disk/now")
+}
+
+test "a link to a folder outside the survey makes it incomplete" with scenarios {
+  with_tool(() => {
+    link_to_another_disk()
+    result = run_command("work")
+    expect result.stdout.lines()[..2]
+      == ["M9941 Lucas-Lehmer: abandoned", "  Resume from work/p9941, at iteration 100 (1.0%)."]
+    expect link_warnings(result) == [warning_of("work/current")]
+    expect result.exit_code == 1 and result.stderr.contains("the survey is incomplete")
+  })
+}
+
+test "naming the link as a folder completes the survey" with scenarios {
+  with_tool(() => {
+    link_to_another_disk()
+    link("work/again", "../work")
+    result = run_command("work work/current")
+    expect result.stdout.lines()[..2] == [
+      "M9941 Lucas-Lehmer: abandoned, duplicated in 2 folders",
+      "  Resume from work/current/p9941, at iteration 9,000 (90.5%).",
+    ]
+    expect link_warnings(result).is_empty() and result.exit_code == 0
   })
 }
