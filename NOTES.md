@@ -3,7 +3,6 @@
 ## Open questions
 - **Which program wrote the checkpoints?** SPEC.md names none and comes with no sample. The survey reads the Lucas-Lehmer and PRP save files of Prime95/mprime, which have a simple additive checksum. Their layout was written from memory, and **hasn't been tried on a file from the real program**. Can the owner supply some?
 - **How long is it between the passes?** A job that saves less often than that looks stalled. mprime saves every 30 minutes, so the default is 31.
-- **Should links to folders be followed, or warned of?** With work/current linked to another disk, the job there is missed and an older copy is recommended, with exit code 0. A warning would also come for harmless links.
 - **Should a job need a held lock to be running?** It doesn't, since some programs take none. So a further checkpoint that's copied in from outside the survey during the wait looks like a running copy, and can be picked over a real one that's behind it.
 - **Should a job be stalled if it's only queued, or was started during the wait?** Both are, since a lock is held and nothing advanced. They could be called unknown.
 - **Is a lock's name enough to give it to one job?** A held mprime.pid beside a checkpoint named mprime.bak only counts for that job, so the folder's others can be called abandoned. Counting every lock for the whole folder would call more jobs stalled.
@@ -31,6 +30,7 @@
 - Lock files are those whose name, or its last extension, is lock, lck or pid, or whose name ends in lockfile. They're never opened, so a process id in one means nothing.
 - A file that /proc/locks shows with a write lease isn't opened, since that would break the lease. It counts as unreadable, and so does a checkpoint of an unknown version.
 - Symbolic links below the given folders aren't followed. One that's named like a lock file or a checkpoint counts as unreadable. A folder that's reached twice is surveyed once.
+- A link is warned of if either pass saw it lead to a folder that the pass didn't get to, or couldn't look up its target. A loop of links leads to nothing.
 - The passes are compared by path, so a job whose folder is renamed between them is unknown, unless it holds a lock and has saved since.
 - If a pass saw nothing in a folder, and couldn't read all of one above it, that folder counts as unread too.
 - A hard link to a held lock file, or a Btrfs snapshot of it, looks held too.

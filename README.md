@@ -27,7 +27,9 @@ It reads /proc/locks and every checkpoint below the folders, waits, and reads th
 
 A checkpoint has advanced if it's ahead of the one that had its name, or, in a folder that was read in full, ahead of all the job's earlier ones there. One that the first pass saw anywhere is no sign of work, since it may only have been moved or copied. But one that's copied in from elsewhere during the wait looks just like a save.
 
-The exit code is 0 for a full survey, 1 if something couldn't be read, and 2 if there's no report. Run it on the machine that does the work, and outside any container, since /proc/locks doesn't list locks that are held elsewhere. A link to a folder is passed over without a warning, so name that folder too.
+The exit code is 0 for a full survey, 1 if something couldn't be read or a link may hide a folder, and 2 if there's no report. Run it on the machine that does the work, and outside any container, since /proc/locks doesn't list locks that are held elsewhere.
+
+Links below the folders aren't followed. If one leads to a folder that the survey doesn't otherwise cover, it's named on standard error and the exit code is 1, but no job's state changes. Name the link as a folder to survey it.
 
 ## Checkpoints
 It reads Lucas-Lehmer (version 1) and PRP (versions 1 to 7) save files in the layout of Prime95/mprime, under any name but a lock file's. Other work, such as P-1 and ECM, isn't surveyed. **The layout, in src/layout.stet, was written from memory and has only been tried on files that the tests make.** So don't delete a file just because it's called damaged.
@@ -55,7 +57,7 @@ The compiler checks that the program takes no lock and changes no file. The rest
 - The advice gives the path and iteration of a valid checkpoint for that exact candidate and test, which is as far along as any in the second pass. It says that there's none just when there's none. "Resume" comes with a caution unless the job is abandoned.
 - A checkpoint that's named for one exponent is never recommended for another.
 - "Leave it running" is only said of a running copy with a checkpoint that's as far along as the best, and that the first pass saw nowhere. One copy is only picked over the others if it's the only such copy.
-- What's printed is the report of the two passes, with each job's heading, advice and folders. The exit code is then 0 just when neither pass recorded anything as unread.
+- What's printed is the report of the two passes, with each job's heading, advice and folders. The exit code is then 0 just when neither pass recorded anything as unread, or a link that may hide a folder.
 
 ## What's only tested
 - Walking the given folders and their subfolders, each once, handing each scan the lock list and its mount's device, and keeping its result. A model test goes from a simulated disk to the report, and others fail each disk call of either pass in turn. Btrfs's device numbers are only tested on that disk.

@@ -34,8 +34,8 @@ fn run(options: Options) -> u8 {
   claim before survey.findings(earlier, later) {
     passes = scan.make_pass.calls
     passes.size == 2
-      and identical(passes[0].result, some(earlier))
-      and identical(passes[1].result, some(later))
+      and identical(passes[0].result?.folders, some(earlier))
+      and identical(passes[1].result?.folders, some(later))
   }
 
   // What's printed is the report of those findings, and nothing else.
@@ -47,10 +47,11 @@ fn run(options: Options) -> u8 {
     last report.render returned text and io.printed() == text.bytes
   }
 
-  // The exit code is 0 just when everything was read.
+  // The exit code is 0 just when everything was read, and no link may hide more.
   claim if succeeds {
-    (result == 0)
-      == every scan.make_pass(_) returned pass { pass.all((_, folder) => folder.is_complete()) }
+    (result == 0) == every scan.make_pass(_) returned pass {
+      pass.folders.all((_, folder) => folder.is_complete()) and pass.skipped_links.is_empty()
+    }
   }
 
   // A mistyped folder is refused before the long wait.
@@ -58,7 +59,7 @@ fn run(options: Options) -> u8 {
   for root in roots { _ = io.Folder.open_to_read(root) }
 
   first = scan.make_pass(roots)
-  count = first.values().sum(folder => folder.checkpoints.size)
+  count = first.folders.values().sum(folder => folder.checkpoints.size)
   if count > 0 {
     found = system.unquoted_line(count.with_noun("checkpoint", "checkpoints"))
     Log.line("prime-survey: found {found}; looking again in {options.wait} (see --wait)")
@@ -66,13 +67,21 @@ fn run(options: Options) -> u8 {
   }
 
   second = scan.make_pass(roots)
-  unidentified = second.values().flat_map(folder => folder.unidentified)
-  io.with_stdout(add => add(report.render(survey.findings(first, second), unidentified)))
+  unidentified = second.folders.values().flat_map(folder => folder.unidentified)
+  findings = survey.findings(first.folders, second.folders)
+  io.with_stdout(add => add(report.render(findings, unidentified)))
 
-  scans = first.values() + second.values()
+  scans = first.folders.values() + second.folders.values()
   errors = scans.flat_map(folder => folder.errors)
   for error in Set.of(errors) { Log.line("prime-survey: couldn't read {error}") }
-  if scans.all(folder => folder.is_complete()) { return 0 }
+
+  links = first.skipped_links + second.skipped_links
+  for link in Set.of(links) {
+    path = system.unquoted_line(report.escaped(link))
+    Log.line("prime-survey: didn't follow the link {path}; name it as a folder to survey it")
+  }
+
+  if scans.all(folder => folder.is_complete()) and links.is_empty() { return 0 }
   io.report(
     exit_incomplete,
     "prime-survey: the survey is incomplete, so there may be more jobs or better checkpoints",

@@ -157,7 +157,9 @@ fn report_lines(findings: [Finding], unidentified: [UnidentifiedFile]) -> List<T
 }
 
 // A file's name mustn't be able to add a line, drive the terminal or pass for another name.
-fn safe_line(line: Str) -> Text { "{error.printable(line, system.no_limit)}\n" }
+pub fn escaped(text: Str) -> Text { error.printable(text, system.no_limit) }
+
+fn safe_line(line: Str) -> Text { "{escaped(line)}\n" }
 
 pub fn render(findings: [Finding], unidentified: [UnidentifiedFile]) -> Text {
   claim result.bytes == report_lines(findings, unidentified).flat_map(line => safe_line(line).bytes)

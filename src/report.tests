@@ -39,7 +39,7 @@ fn pass_over(world: [WorkFolder; 4], pass: Int) -> scan.Pass {
 
   Fs.write_file("/proc/locks", lock_list)
   Fs.write_file("/proc/self/mountinfo", "")
-  scan.make_pass(["work"])
+  scan.make_pass(["work"]).folders
 }
 
 fn report_of(world: [WorkFolder; 4]) -> Text {
@@ -123,12 +123,12 @@ fn each_report_with_a_failure(check: fn(Str)) {
   Fs.write_file("/proc/self/mountinfo", "")
 
   roots = [system.any_path(each("work", "work/", "./work", ".", "./", "/here/work", "work/a/b"))]
-  whole = scan.make_pass(roots)
+  whole = scan.make_pass(roots).folders
   var calls = 0
   while Fs.failing_calls.is_empty() {
     Fs.failing_calls = [calls]
     calls += 1
-    partial = scan.make_pass(roots) catch _ { continue }
+    partial = scan.make_pass(roots).folders catch _ { continue }
     check(render(survey.findings(partial, whole), []))
     check(render(survey.findings(whole, partial), []))
   }
@@ -169,7 +169,7 @@ test "whatever a crash left, a job that saves past it all is left running" {
     }
   }
 
-  first = scan.make_pass(["work"])
+  first = scan.make_pass(["work"]).folders
   for save in 1..=each(1..=4) {
     for age in reverse 1..names.size {
       if Fs.files.get(names[age - 1]) is some(newer) { Fs.write_file(names[age], newer) }
@@ -178,6 +178,6 @@ test "whatever a crash left, a job that saves past it all is left running" {
     Fs.write_file(names[0], lucas_lehmer_file(521, u32(100 + save)))
   }
 
-  expect render(survey.findings(first, scan.make_pass(["work"])), [])
+  expect render(survey.findings(first, scan.make_pass(["work"]).folders), [])
     .contains("Leave it running; its best checkpoint is work/p521, ")
 }

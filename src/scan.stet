@@ -1,4 +1,5 @@
 // One pass over the folders. It records what's there, and judges no job.
+import file_details
 import io
 import system
 import unix { FileInfo }
@@ -35,6 +36,9 @@ pub fn FolderScan.is_complete(self) -> Bool {
 // The folders in which a pass saw anything, by path.
 pub type Pass = Map<Text, FolderScan>
 
+// The links that may hide more folders are kept apart, so that they can't change a job's state.
+pub data PassResult { folders: Pass, skipped_links: List<Text> }
+
 // What may have kept a pass from a folder of which it has no record.
 pub fn errors_above(pass: Pass, folder: Str) -> List<io.Error> {
   var errors = List<io.Error>()
@@ -66,6 +70,7 @@ type Visit {
   mount_device: Device?,
   seen: FolderScan = FolderScan {},
   subfolders: List<Text> = [],
+  links: List<Text> = [],
 }
 
 // The names that the lock list may have for a file in this folder.
@@ -131,9 +136,11 @@ fn Visit.note_entry(edit self, name: Str) {
       if names.looks_like_lock(name) { @note_locks(name, stat) }
       @subfolders.push(name)
     }
-    // Links aren't followed, but this one may hide a held lock or a checkpoint.
     :link => if names.looks_like_lock(name) or names.looks_like_checkpoint(name) {
+      // Links aren't followed, but this one may hide a held lock or a checkpoint.
       fail @folder.error(name, :link)
+    } else {
+      @links.push(@folder.name_of(name))
     }
     :pipe | :socket | :char_device | :block_device | :unknown => @note_locks(name, stat)
   }
@@ -159,13 +166,13 @@ spec fn was_found_locked(name: Str, lock: HeldLock, mount_device: Device?) -> Bo
   }
 }
 
-// Returns what's directly in the folder, and the names of its subfolders.
+// Returns what's directly in the folder, the names of its subfolders and the paths of its links.
 fn scan_folder(
   folder: io.Folder,
   own_stat: system.Stat,
   lock_list: LockList,
   mount_device: Device?,
-) -> (FolderScan, List<Text>) {
+) -> (FolderScan, List<Text>, List<Text>) {
   // A file's holders are just the locks that the list has on that file, whatever it's named.
   claim if succeeds {
     every name: Text {
@@ -229,12 +236,21 @@ fn scan_folder(
   listed = folder.list_names()
   for done, name in listed {
     invariant every earlier in listed[..done] { Visit.note_entry(_, earlier) called }
+    invariant identical(visit.lock_list, lock_list) and visit.mount_device == mount_device
+    invariant every each: Text {
+      every lock: HeldLock {
+        has_holder(visit.seen, each, lock)
+          == (lock_list.held.has(lock)
+            and (was_found_locked(each, lock, mount_device)
+              or (each == "." and is_same_file(lock.file, own_stat, mount_device))))
+      }
+    }
 
     visit.note_entry(name) catch error { visit.seen.add_error(error) }
   }
 
-  Visit { seen, subfolders, .. } = take visit
-  (seen, subfolders)
+  Visit { seen, subfolders, links, .. } = take visit
+  (seen, subfolders, links)
 }
 
 type Scanner {
@@ -242,6 +258,7 @@ type Scanner {
   mounts: locks.Mounts,
   visited: Set<FileId> = Set(),
   folders: Pass = Map(),
+  links: List<Text> = [],
 }
 
 fn Scanner.mount_device_of(self, folder: io.Folder) -> Device? {
@@ -258,8 +275,9 @@ fn Scanner.scan_tree(edit self, folder: io.Folder) fails io.Error {
   if @visited.has(id_of(stat)) { return }
   @visited.add(id_of(stat))
 
-  (seen, subfolders) = scan_folder(folder, stat, @lock_list, @mount_device_of(folder))
+  (seen, subfolders, links) = scan_folder(folder, stat, @lock_list, @mount_device_of(folder))
   if seen != FolderScan {} { @folders[folder.name] = seen }
+  @links.extend(links)
   for name in subfolders {
     @scan_tree(folder.subfolder(name)) catch error {
       @folders.get_or_insert(folder.name_of(name), FolderScan {}).add_error(error)
@@ -267,8 +285,21 @@ fn Scanner.scan_tree(edit self, folder: io.Folder) fails io.Error {
   }
 }
 
+// The link's target is looked up, but never opened.
+fn may_hide_folder(link: Str, visited: Set<FileId>) -> Bool {
+  path = system.any_path(link)
+  target = io.stat(path) catch error { return not is_link_loop(path, error) }
+  target is some(stat) and stat.kind is :folder and not visited.has(id_of(stat))
+}
+
+// A path that's too long fails just as a loop does, but then the link itself can't be looked up.
+fn is_link_loop(link: Path, error: io.Error) -> Bool {
+  own = file_details.metadata(link, follow: false) catch _ { return false }
+  error.reason is :invalid and own is not none
+}
+
 // Fails if the lock list or the mount table can't be read. Any other error is recorded.
-pub fn make_pass(roots: [Path]) -> Pass {
+pub fn make_pass(roots: [Path]) -> PassResult {
   var scanner = Scanner { lock_list: locks.read_list(), mounts: locks.read_mounts() }
   for root in roots {
     scanner.scan_tree(io.Folder.open_to_read(root)) catch error {
@@ -277,5 +308,6 @@ pub fn make_pass(roots: [Path]) -> Pass {
     }
   }
 
-  scanner.folders
+  skipped_links = scanner.links.filter(link => may_hide_folder(link, scanner.visited))
+  PassResult { folders: scanner.folders, skipped_links }
 }

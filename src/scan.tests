@@ -15,7 +15,7 @@ fn work_disk() -> FakeDisk {
 
 with Fs, Disk, FileInfo, FileControl = work_disk()
 
-fn scan_work() -> Pass { make_pass(["work"]) }
+fn scan_work() -> Pass { make_pass(["work"]).folders }
 
 fn checkpoint_paths(pass: Pass) -> List<Text> {
   pass.values().flat_map(folder => folder.checkpoints.map(file => file.path))
@@ -31,7 +31,7 @@ test "a folder that's named twice, or by a link, is scanned once" {
     "work/a",
     "work",
     "alias",
-  ])
+  ]).folders
   expect checkpoint_paths(pass) == ["work/a/p9941", "work/old/b/renamed.dat"]
 }
 
@@ -100,7 +100,7 @@ test "on Btrfs, a lock is listed under the mount's device and not the subvolume'
       2: FLOCK  ADVISORY  WRITE 78 00:35:{inode} 0 EOF
       """,
   )
-  pass = make_pass(["work/a"])
+  pass = make_pass(["work/a"]).folders
   expect pass["work/a"].lock_files[0].holders.map(lock => lock.process) == [77]
 }
 

@@ -54,6 +54,9 @@ os.pwrite(os.open("work/old/p2281", os.O_WRONLY), b"rot", 100)
 # None of these may hang or stop the survey.
 os.mkfifo("work/old/pipe")
 os.symlink("..", "work/old/loop")
+os.symlink("itself", "work/old/itself")
+os.symlink("../../elsewhere/gone", "work/old/dangling")
+os.symlink("../../elsewhere/database", "work/old/file")
 save(b"work/caf\xe9/p3217", 3217, 100)
 
 watcher = TreeWatcher("work")
@@ -103,3 +106,6 @@ if can_trace:
     assert re.search(r"open.*p2281\.bu", calls)
     forbidden = r"flock\(|F_(OFD_)?[GS]ETLK|F_SETLEASE|open.*(O_WRONLY|O_RDWR|O_CREAT|\.lock|lockfile|\.pid)"
     assert not re.search(forbidden, calls), re.search(forbidden, calls)
+
+os.symlink("../elsewhere", "work/current")
+expect_lines(survey(wait="10ms", exit_code=1), "M3217 Lucas-Lehmer: abandoned")
