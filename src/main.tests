@@ -511,3 +511,16 @@ test "each link is named once, safely, even if its target can't be looked at" wi
     expect result.exit_code == 1
   })
 }
+
+test "a backup's name doesn't take the folder's lock from the other jobs" with scenarios {
+  (lock, state_of_backup) = each(("mprime.pid", "stalled"), ("p9941.lock", "abandoned"))
+  with_tool(() => {
+    write_file("work/a/p9941", lucas_lehmer_file(9941, 100))
+    write_file("work/a/mprime.bak", lucas_lehmer_file(2281, 100))
+    hold_lock("work/a/{lock}")
+    result = run_command("work")
+    expect result.exit_code == 0
+    expect result.stdout.contains("M9941 Lucas-Lehmer: stalled\n")
+    expect result.stdout.contains("M2281 Lucas-Lehmer: {state_of_backup}\n")
+  })
+}
