@@ -172,11 +172,15 @@ pub spec fn stood_still(job: Job, first: FolderScan, second: FolderScan) -> Bool
       == second.checkpoints.filter(file => file.checkpoint.job == job)
 }
 
-// Every lock that's held is named after another job's checkpoint, and after none of this job's.
+// Only a lock whose name begins with p and a digit can be for single jobs.
+spec fn is_numbered(lock: LockFile) -> Bool { lock.name.bytes is ['p', '0'..='9', ..] }
+
+// Every held lock is numbered, and named after another job's checkpoint and none of this job's.
 pub spec fn only_others_are_locked(job: Job, folder: FolderScan) -> Bool {
   every lock in folder.lock_files {
     if lock.holders.size > 0 {
-      (any file in folder.checkpoints { names.stem(file.name) == names.stem(lock.name) })
+      is_numbered(lock)
+        and (any file in folder.checkpoints { names.stem(file.name) == names.stem(lock.name) })
         and every file in folder.checkpoints {
           if file.checkpoint.job == job { names.stem(file.name) != names.stem(lock.name) }
         }
@@ -184,16 +188,17 @@ pub spec fn only_others_are_locked(job: Job, folder: FolderScan) -> Bool {
   }
 }
 
-// Some lock is held that isn't named after other jobs' checkpoints alone.
+// Some lock is held that isn't both numbered and named after other jobs' checkpoints alone.
 spec fn has_held_lock(job: Job, folder: FolderScan) -> Bool {
   any lock in folder.lock_files {
     stem = names.stem(lock.name)
     lock.holders.size > 0
-      and if stem != "" and any file in folder.checkpoints { names.stem(file.name) == stem } {
-        any file in folder.checkpoints {
-          file.checkpoint.job == job and names.stem(file.name) == stem
-        }
-      }
+      and if is_numbered(lock)
+          and any file in folder.checkpoints { names.stem(file.name) == stem } {
+            any file in folder.checkpoints {
+              file.checkpoint.job == job and names.stem(file.name) == stem
+            }
+          }
   }
 }
 
