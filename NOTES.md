@@ -5,7 +5,6 @@
 - **How long is it between the passes?** A job that saves less often than that looks stalled. mprime saves every 30 minutes, so the default is 31.
 - **Should a job need a held lock to be running?** It doesn't, since some programs take none. So a further checkpoint that's copied in from outside the survey during the wait looks like a running copy, and can be picked over a real one that's behind it.
 - **Should a job be stalled if it's only queued, or was started during the wait?** Both are, since a lock is held and nothing advanced. They could be called unknown.
-- **Is a lock's name enough to give it to one job?** A held mprime.pid beside a checkpoint named mprime.bak only counts for that job, so the folder's others can be called abandoned. Counting every lock for the whole folder would call more jobs stalled.
 - **Are the folders shared by Samba or NFS?** A write lease that's taken while a pass is under way is broken when the survey opens the file, and the survey waits for up to 45 seconds. Reading /proc/locks before each file would make that rarer, and the survey slower.
 - **May the survey look at other processes' open files?** /proc/locks only gives inode numbers. So a hung job whose lock file was deleted looks abandoned, against rule 5. And on Btrfs a leftover lock file looks held if a locked file in another subvolume has its number, against rule 2.
 
@@ -24,7 +23,7 @@
 - "Leave it running" is only said of a copy that saved, between the passes, a checkpoint as far along as the best. A backup that was already in any folder doesn't count.
 - If several copies saved one that far along, none is picked over the others, since it may only be a mirror.
 - A checkpoint is also damaged if it's cut short, has extra bytes or an empty residue, or has an iteration that its candidate is too small for.
-- A held lock on any file in a folder, or on the folder, counts for every job there, unless it's named after a checkpoint (p9941.lock beside p9941). So a job that's queued behind a running one shows as stalled.
+- A held lock on any file in a folder, or on the folder, counts for every job there, unless the part before its first dot begins with `p` and a digit, and is shared with a checkpoint (p9941.lock beside p9941). Then it only counts for those checkpoints' jobs.
 - A pipe or a device can be locked like any file. A lock on a subfolder only counts for the folder above if it's named like a lock file.
 - A process that's only waiting for a lock doesn't hold it, and a lock that nobody holds in either pass isn't seen.
 - Lock files are those whose name, or its last extension, is lock, lck or pid, or whose name ends in lockfile. They're never opened, so a process id in one means nothing.

@@ -53,7 +53,7 @@ The compiler checks that the program takes no lock and changes no file. The rest
 - Its state in each folder is exactly the one in the table above, for that job, that folder and the passes in order. As a whole, it takes the first of running, unknown, stalled and abandoned that any copy has.
 - With only leftover lock files, a job is never stalled, and is only running if a valid checkpoint is ahead of one from the first pass.
 - A job is only running if it has a valid checkpoint that the first pass saw nowhere.
-- A job is only abandoned if every folder that holds it was read in full, its checkpoints there didn't change, and any held lock there is named after another job.
+- A job is only abandoned if every folder that holds it was read in full, its checkpoints there didn't change, and any held lock there is named after another job's checkpoint, with a name that begins with `p` and a digit.
 - The advice gives the path and iteration of a valid checkpoint for that exact candidate and test, which is as far along as any in the second pass. It says that there's none just when there's none. "Resume" comes with a caution unless the job is abandoned.
 - A checkpoint that's named for one exponent is never recommended for another.
 - "Leave it running" is only said of a running copy with a checkpoint that's as far along as the best, and that the first pass saw nowhere. One copy is only picked over the others if it's the only such copy.

@@ -39,10 +39,10 @@ pub fn files_of(job: Job, folder: FolderScan) -> List<CheckpointFile> {
   folder.checkpoints.filter(file => file.checkpoint.job == job)
 }
 
-// A lock that's named after a checkpoint is for that job. Any other is for the whole folder.
+// A lock that's named after a numbered checkpoint is for that job. Any other is for the folder.
 fn covers(lock: LockFile, job: Job, folder: FolderScan) -> Bool {
   stem = names.stem(lock.name)
-  stem.is_empty()
+  not names.is_numbered(stem)
     or folder.checkpoints.all(file => names.stem(file.name) != stem)
     or folder.checkpoints.any(file => file.checkpoint.job == job and names.stem(file.name) == stem)
 }

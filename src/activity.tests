@@ -75,6 +75,18 @@ test "a lock on the folder covers every job, even beside a hidden checkpoint" {
   expect judge_alone(our_job, folder, folder) == :stuck
 }
 
+test "a lock only goes to its namesake if their stem begins with p and a digit" {
+  (stem, verdict) = if each(true, false) {
+    (each("p11213", "p8C89933", "p1x"), Verdict.idle)
+  } else {
+    (each("mprime", "p", "prime95", "P1", "q1", "11213"), Verdict.stuck)
+  }
+
+  folder = adding(folder_at(5, held("{stem}.lock")), "{stem}.bak", other_job, 10)
+  expect judge_alone(our_job, folder, folder) == verdict
+  expect judge_alone(other_job, folder, folder) == :stuck
+}
+
 test "a folder that wasn't read in full isn't abandoned, but may be seen to run" {
   whole = folder_at(5, leftover())
   partial = FolderScan { ..whole, errors: [io.Error { path: "p9941.bu", reason: :denied }] }

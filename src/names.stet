@@ -14,10 +14,12 @@ pub fn looks_like_lock(name: Str) -> Bool {
   name.ends_with("lockfile") or name.split('.').last() is some("lock" | "lck" | "pid")
 }
 
+pub fn is_numbered(name: Str) -> Bool { name.bytes is ['p', '0'..='9', ..] }
+
 // This finds a checkpoint that has lost its mark, such as one that a crash left empty.
 pub fn looks_like_checkpoint(name: Str) -> Bool {
   (number, extension) = name.cut('.')
-  number.bytes is ['p', '0'..='9', ..]
+  is_numbered(number)
     and number.bytes[1..].all(byte => byte is '0'..='9' | 'A'..='Z' | '_')
     and extension?.trim_chars(digits) is none | some("bu" | "bad" | "write")
 }

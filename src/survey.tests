@@ -20,7 +20,7 @@ data Saved { folder: FolderName, job: JobIndex, iteration: u32? }
 fn pass_of(files: [Saved]) -> Pass {
   var pass: Pass = Map()
   for index, saved in files {
-    file = scanned_file("file{index}", near_jobs[saved.job], saved.iteration)
+    file = scanned_file("p{index}_", near_jobs[saved.job], saved.iteration)
     pass.get_or_insert(saved.folder.name, FolderScan {}).checkpoints.push(file)
   }
 
@@ -57,7 +57,7 @@ test "a tie goes to the first that was found" {
     Saved { folder: :a, job: 0, iteration: 0 },
     Saved { folder: :b, job: 0, iteration: 0 },
   ])
-  expect findings(pass, pass)[0].best?.name == "file0"
+  expect findings(pass, pass)[0].best?.name == "p0_"
 }
 
 test "a job is shown with its own lock files, as the second pass saw them" {
@@ -67,7 +67,7 @@ test "a job is shown with its own lock files, as the second pass saw them" {
   ])
   var second = copy first
   second["a"].lock_files =
-    ["file0.lock", "file1.lock", "lock"].map(name => LockFile { name, holders: [] })
+    ["p0_.lock", "p1_.lock", "lock"].map(name => LockFile { name, holders: [] })
   expect findings(first, second)[0].locations[0].lock_files.map(lock => lock.name)
-    == ["file0.lock", "lock"]
+    == ["p0_.lock", "lock"]
 }
