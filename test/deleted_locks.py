@@ -1,11 +1,17 @@
 #!/usr/bin/env python3
 """A lock that's really held still counts once its file is deleted."""
+import ctypes
 import fcntl
+import itertools
 import os
 import shutil
 import struct
+import subprocess
+import threading
+import time
 
-from fixtures import expect_lines, save, survey
+from fixtures import PROGRAM, expect_lines, save, survey, write
+from watchers import TreeWatcher
 
 me = os.getpid()
 
@@ -46,3 +52,91 @@ report = survey(wait="1ms")
 expect_lines(report, "M9941 Lucas-Lehmer: abandoned", "M2281 Lucas-Lehmer: abandoned")
 assert not any("mprime.pid" in line for line in report), report
 os.close(file)
+
+
+def replace(path):
+    write("new/file", b"")
+    os.rename("new/file", path)
+
+
+def remove_after_snapshot(path):
+    os.link(path, f"snapshot{os.stat(path).st_ino}")
+    os.remove(path)
+
+
+def states(report):
+    return [line for line in report if line.startswith(("M", "work/"))]
+
+
+# Whatever the locked file is, and however it loses its name, every job keeps its state.
+shutil.rmtree("work")
+names = ["mprime.pid", "p521.lock", "p607.lock", "worktodo.txt", "x (deleted)", "a\nb", "caf\udce9"]
+cases = list(itertools.product(names, TAKE_LOCK, [os.remove, replace, remove_after_snapshot, os.rmdir]))
+files = []
+for index, (name, take_lock, delete) in enumerate(cases):
+    folder = f"work/{index} {name}~"
+    save(f"{folder}/p521", 521, 5)
+    save(f"{folder}/p607", 607, 5)
+    if delete is os.rmdir:
+        os.mkdir(f"{folder}/{name}")
+        files.append(os.open(f"{folder}/{name}", os.O_RDONLY))
+    else:
+        files.append(open_file(f"{folder}/{name}"))
+    take_lock(files[-1])
+
+before = survey(wait="1ms")
+assert not any("deleted, " in line for line in before), before
+for index, (name, _, delete) in enumerate(cases):
+    delete(f"work/{index} {name}~/{name}")
+
+# Nor does it matter if the folders have moved since, and are now named by a link.
+os.rename("work", "moved")
+os.symlink("moved", "work")
+watcher = TreeWatcher("moved")
+after = survey(wait="1ms")
+assert states(after) == states(before), after
+assert [line for line in after if "locked by" in line] == [
+    line.replace(": locked by an unnamed process", f": locked by process {me}")
+    .replace(": locked by", ": deleted, but locked by")
+    for line in before if "locked by" in line
+], after
+assert after.count("mprime.pid: leftover lock file, not held") == len(TAKE_LOCK), after
+
+opened, changed = watcher.take()
+assert not changed and not any(path.endswith((".lock", ".pid")) for path in opened), opened
+os.remove("work")
+for file in files:
+    os.close(file)
+
+
+def in_another_thread(wait):
+    threading.Thread(target=lambda: (wait(), os._exit(0))).start()
+    ctypes.CDLL(None).pthread_exit(None)
+
+
+# The holder needn't be the process that took the lock, or still have its main thread.
+new_jobs()
+for hold, state in [(lambda wait: wait(), "S"), (in_another_thread, "Z")]:
+    file = open_file("work/a/mprime.pid")
+    fcntl.flock(file, fcntl.LOCK_EX)
+    os.remove("work/a/mprime.pid")
+    until_closed, release = os.pipe()
+    child = os.fork()
+    if child == 0:
+        os.close(release)
+        os.dup(file)
+        hold(lambda: os.read(until_closed, 1))
+        os._exit(0)
+
+    os.close(file)
+    while open(f"/proc/{child}/stat").read().rsplit(")")[-1].split()[0] != state:
+        time.sleep(0.01)
+    lines = [line for line in survey(wait="1ms") if "mprime.pid" in line]
+    assert lines == [f"mprime.pid: deleted, but locked by process {child}"], lines
+    os.close(release)
+    os.waitpid(child, 0)
+
+# A survey that's started from the holder's shell inherits its file, but doesn't name itself.
+script = 'exec 9> work/a/mprime.pid; flock 9; rm work/a/mprime.pid; echo $$; "$0" -w 1ms work; exit'
+shell, *report = subprocess.check_output(["sh", "-c", script, PROGRAM], text=True).splitlines()
+expect_lines(report, f"    mprime.pid: deleted, but locked by process {shell}")
