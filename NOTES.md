@@ -6,7 +6,6 @@
 - **Should a job need a held lock to be running?** It doesn't, since some programs take none. So a further checkpoint that's copied in from outside the survey during the wait looks like a running copy, and can be picked over a real one that's behind it.
 - **Should a job be stalled if it's only queued, or was started during the wait?** Both are, since a lock is held and nothing advanced. They could be called unknown.
 - **Are the folders shared by Samba or NFS?** A write lease that's taken while a pass is under way is broken when the survey opens the file, and the survey waits for up to 45 seconds. Reading /proc/locks before each file would make that rarer, and the survey slower.
-- **May the survey look at other processes' open files?** /proc/locks only gives inode numbers. So a hung job whose lock file was deleted looks abandoned, against rule 5. And on Btrfs a leftover lock file looks held if a locked file in another subvolume has its number, against rule 2.
 
 ## Rules that must always hold
 1. The survey never takes a lock, even briefly, and never changes my files.
@@ -16,6 +15,7 @@
 5. Work is never called abandoned if its lock is held, if it advanced, or if its folder couldn't be read in full.
 6. Every job in my folders is reported, and one that's in several folders is called duplicated.
 7. A checkpoint that's named for one exponent is never recommended for another.
+8. A job is never called abandoned while a process that I can look at holds its lock, even on a deleted file.
 
 ## Other rules
 - The exact candidate and test are k, b, n and c of k\*b^n+c, the kind of test, and for PRP its base and residue type.
@@ -25,7 +25,8 @@
 - A checkpoint is also damaged if it's cut short, has extra bytes or an empty residue, or has an iteration that its candidate is too small for.
 - A held lock on any file in a folder, or on the folder, counts for every job there, unless the part before its first dot begins with `p` and a digit, and is shared with a checkpoint (p9941.lock beside p9941). Then it only counts for those checkpoints' jobs.
 - A pipe or a device can be locked like any file. A lock on a subfolder only counts for the folder above if it's named like a lock file.
-- A process that's only waiting for a lock doesn't hold it, and a lock that nobody holds in either pass isn't seen.
+- A deleted file's line names each other process that holds the lock through an open file, whichever of them took it. Its folder is the one that has that path now, even if it was removed and made again.
+ for a lock doesn't hold it, and a lock that nobody holds in either pass isn't seen.
 - Lock files are those whose name, or its last extension, is lock, lck or pid, or whose name ends in lockfile. They're never opened, so a process id in one means nothing.
 - A file that /proc/locks shows with a write lease isn't opened, since that would break the lease. It counts as unreadable, and so does a checkpoint of an unknown version.
 - Symbolic links below the given folders aren't followed. One that's named like a lock file or a checkpoint counts as unreadable. A folder that's reached twice is surveyed once.
@@ -38,4 +39,4 @@
 - In a name, a control character is printed like `\u{1b}`, and a byte that isn't UTF-8 like `\x{e9}`.
 - If a given folder can't be opened at the start, there's no report. Each pass opens it afresh, and one that has gone by then counts as unreadable.
 - If the first pass finds no checkpoint, the second follows at once.
-- If /proc/locks or /proc/self/mountinfo can't be read or understood, there's no report.
+- If /proc/locks or /proc/self/mountinfo can't be read or understood, or readlink is needed and can't be run, there's no report.

@@ -31,13 +31,18 @@ The exit code is 0 for a full survey, 1 if something couldn't be read or a link 
 
 Links below the folders aren't followed. If one leads to a folder that the survey doesn't otherwise cover, it's named on standard error and the exit code is 1, but no job's state changes. Name the link as a folder to survey it.
 
+A held lock on a deleted file counts as if the file still had its name, and shows as `mprime.pid: deleted, but locked by process 123`. The survey finds these in what /proc shows of other processes' open files, and never opens them. It gets their names from `readlink`, which has to be on the PATH.
+
+## Limits
+- **A lock on a deleted file is missed, with no warning, if its process can't be looked at,** as with another user's. That job may be called abandoned. The same goes if the process's open files don't show the lock, as when only a memory mapping keeps it, or if the file's path has over 4,095 bytes.
+
 ## Checkpoints
 It reads Lucas-Lehmer (version 1) and PRP (versions 1 to 7) save files in the layout of Prime95/mprime, under any name but a lock file's. Other work, such as P-1 and ECM, isn't surveyed. **The layout, in src/layout.stet, was written from memory and has only been tried on files that the tests make.** So don't delete a file just because it's called damaged.
 
 The checksum is a 32-bit sum of the iteration, the test's settings and the residues. It can't show that the arithmetic was right, and it doesn't cover the candidate. So if a file's name up to its first dot is `p` and digits alone, as in p9941.bu or p0009941, that number has to be the exponent in its header. If it isn't, the file belongs to no job and is listed apart, which leaves the exit code alone. A file with any other name, or with damage to the k, b or c of k\*b^n+c, can still be recommended for another number.
 
 ## What's proved
-The compiler checks that the program takes no lock and changes no file. The rest is proved for runs that finish.
+The compiler checks that the program takes no lock, changes no file and runs nothing but `readlink`, whose own behavior is only tested. The rest is proved for runs that finish.
 
 **Checkpoints,** for a file that doesn't change while it's read:
 - It's called valid just when its header and residues are whole, nothing follows them, its checksum is right and its iteration is within its candidate's limit. Its job and iteration are then those in its bytes. One of an unknown version is always reported as that.
@@ -45,7 +50,7 @@ The compiler checks that the program takes no lock and changes no file. The rest
 
 **Locks and folders:**
 - If the lock list is understood, a file counts as locked or write-leased just when a line of it says so. That real lists are read whole and understood is only tested. The kernel gives no snapshot of a long list, so a lock could be missed if others are being dropped by the dozen.
-- In one folder's scan, a file's holders are just the listed locks with its inode, on its device or its mount's. A file that's named like a lock file is never opened, and nor is one that the list showed as write-leased when the pass began.
+- In one folder's scan, an existing file's holders are just the listed locks with its inode, on its device or its mount's. A file that's named like a lock file is never opened, and nor is one that the list showed as write-leased when the pass began.
 - Every other regular file there is examined, and the checkpoints recorded are just those found, under their own names, less those that are named for another exponent. A failure to read one is recorded, unless the file has gone.
 
 **The report,** given what the two passes recorded:
@@ -61,9 +66,10 @@ The compiler checks that the program takes no lock and changes no file. The rest
 
 ## What's only tested
 - Walking the given folders and their subfolders, each once, handing each scan the lock list and its mount's device, and keeping its result. A model test goes from a simulated disk to the report, and others fail each disk call of either pass in turn. Btrfs's device numbers are only tested on that disk.
+- Finding the locks on deleted files, and recording each under its name in its folder. Once it's recorded, the proofs cover it like any other.
 - Which folders count as unread because one above them couldn't be read.
 - Which names look like lock files or checkpoints, what's done about links, and the wait between the passes.
 - Telling a running copy's own saves from a backup that was copied in meanwhile.
 - The rest of the report: the reasons, the lines for single files, the percentages, the counts, and escaping odd characters as each line is printed.
 
-The scripts in test/ run the built program on real flock, POSIX and OFD locks, a real lease, a list of 2,000 locks, lists that keep changing, 6,000 checkpoints and one of 512 MiB. They run it under a seccomp filter that kills it at any lock call, and test/real_locks.py also watches by inotify that it changes nothing and opens no lock file. They fail if those can't be set up, and use strace as well where it works.
+The scripts in test/ run the built program on real flock, POSIX and OFD locks, on deleted files too, a real lease, a list of 2,000 locks, lists that keep changing, 6,000 checkpoints and one of 512 MiB. They run it under a seccomp filter that kills it at any lock call, and test/real_locks.py also watches by inotify that it changes nothing and opens no lock file. They fail if those can't be set up, and use strace as well where it works.

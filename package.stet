@@ -4,4 +4,6 @@ stet 55 sha384:26ddffcae810c9e652173bd82c143449b901fbec22662ef3d37be99e9c436ea6b
 limits src/main.stet
   // A link can lead anywhere, and its target has to be looked up.
   may read anything
-  only src/scan may use system.any_path
+  may run readlink -z -- *, readlink -n -- *
+  only src/open_files may use programs
+  only src/open_files, src/scan may use system.any_path

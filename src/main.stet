@@ -1,5 +1,6 @@
 // prime-survey [--wait TIME] FOLDER...
 import cli
+import exec
 import io
 import system
 import tasks
@@ -24,10 +25,18 @@ const exit_failed: u8 = 2
 
 // No file is changed, and no lock is taken. `has_writer_in` counts as a read, but it can only get
 // its answer from a lease.
-claim never uses files except [files.read]
+claim never uses files except [files.read, exec.run]
 claim never uses Disk.lock
 claim never uses FileControl.flock
 claim never uses FileInfo.has_writer_in
+
+// Starting a child only counts as a write because its streams could be files. The limits in
+// package.stet allow no child but readlink.
+claim before exec.run(options: options) {
+  options.input is not :file(_, _)
+    and options.output is not :file(_, _)
+    and options.error is not :file(_, _)
+}
 
 fn run(options: Options) -> u8 {
   // The findings are those of two passes, in the order in which they were made.

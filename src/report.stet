@@ -30,7 +30,8 @@ fn describe_lock(lock: LockFile) -> Text {
     "an unnamed process"
   })
 
-  "locked by {Set.of(holders).keys().join(", ")}"
+  deleted = if lock.is_deleted { "deleted, but " } else { "" }
+  "{deleted}locked by {Set.of(holders).keys().join(", ")}"
 }
 
 fn location_heading(location: Location) -> Text {

@@ -1,9 +1,11 @@
 // These tests go from a disk to the report's words, which covers the walk that no proof follows.
+import exec { FakeExec, FakeStreams, Scripts }
 import system { FakeDisk }
 import ./samples { lock_line, lucas_lehmer_file }
 import ./jobs
 
 with Fs, Disk, FileInfo, FileControl = FakeDisk.new()
+with Exec, Scripts = FakeExec.new(), Net = FakeStreams.new()
 
 // These are in byte order, which settles ties.
 const folders: List<Text> = ["work", "work/.hidden/a", "work/a", "work/a/lock"]

@@ -6,6 +6,7 @@ import unix { FileInfo }
 import ./checkpoints { Checkpoint, Flaw }
 import ./locks { Device, FileId, HeldLock, LockList }
 import ./names
+import ./open_files { DeletedLock }
 
 pub data CheckpointFile { name: Text, path: Text, checkpoint: Checkpoint }
   where names.fits(name, checkpoint.job.candidate.n)
@@ -18,7 +19,7 @@ pub fn CheckpointFile.iteration(self) -> u32? {
 pub data UnidentifiedFile { path: Text, flaw: Flaw }
 
 // A file that's locked, or is named like a lock file. With no holders, it's a leftover.
-pub data LockFile { name: Text, holders: List<HeldLock> }
+pub data LockFile { name: Text, holders: List<HeldLock>, is_deleted: Bool = false }
 
 // What one pass saw directly in one folder.
 pub data FolderScan {
@@ -253,8 +254,27 @@ fn scan_folder(
   (seen, subfolders, links)
 }
 
+// A deleted file's lock counts as if it still had its name in its folder.
+fn counts_for(deleted: DeletedLock, folder: system.Stat) -> Bool {
+  deleted.folder.is_same_file(folder)
+    and (not deleted.is_folder or names.looks_like_lock(deleted.name))
+}
+
+// Each file has an entry of its own, even if several had the same name.
+fn deleted_lock_files(deleted: [DeletedLock], folder: system.Stat) -> List<LockFile> {
+  var files = Map<(Text, FileId), List<HeldLock>>()
+  for each in deleted {
+    if counts_for(each, folder) {
+      files.get_or_insert((each.name, each.lock.file), []).push(each.lock)
+    }
+  }
+
+  files.map(((name, _), holders) => LockFile { name, holders, is_deleted: true })
+}
+
 type Scanner {
   lock_list: LockList,
+  deleted_locks: List<DeletedLock>,
   mounts: locks.Mounts,
   visited: Set<FileId> = Set(),
   folders: Pass = Map(),
@@ -275,7 +295,9 @@ fn Scanner.scan_tree(edit self, folder: io.Folder) fails io.Error {
   if @visited.has(id_of(stat)) { return }
   @visited.add(id_of(stat))
 
-  (seen, subfolders, links) = scan_folder(folder, stat, @lock_list, @mount_device_of(folder))
+  (listed, subfolders, links) = scan_folder(folder, stat, @lock_list, @mount_device_of(folder))
+  lock_files = listed.lock_files + deleted_lock_files(@deleted_locks, stat)
+  seen = FolderScan { ..listed, lock_files }
   if seen != FolderScan {} { @folders[folder.name] = seen }
   @links.extend(links)
   for name in subfolders {
@@ -285,22 +307,26 @@ fn Scanner.scan_tree(edit self, folder: io.Folder) fails io.Error {
   }
 }
 
-// The link's target is looked up, but never opened.
+// The target is only looked up. With the dot, that stops short of any file that isn't a folder.
 fn may_hide_folder(link: Str, visited: Set<FileId>) -> Bool {
-  path = system.any_path(link)
-  target = io.stat(path) catch error { return not is_link_loop(path, error) }
-  target is some(stat) and stat.kind is :folder and not visited.has(id_of(stat))
+  target = io.stat(system.any_path("{link}/.")) catch error { return not is_link_loop(link, error) }
+  target is some(stat) and not visited.has(id_of(stat))
 }
 
 // A path that's too long fails just as a loop does, but then the link itself can't be looked up.
-fn is_link_loop(link: Path, error: io.Error) -> Bool {
-  own = file_details.metadata(link, follow: false) catch _ { return false }
+fn is_link_loop(link: Str, error: io.Error) -> Bool {
+  own = file_details.metadata(system.any_path(link), follow: false) catch _ { return false }
   error.reason is :invalid and own is not none
 }
 
-// Fails if the lock list or the mount table can't be read. Any other error is recorded.
+// Fails without the lock list, the mount table or readlink. Any error in a folder is recorded.
 pub fn make_pass(roots: [Path]) -> PassResult {
-  var scanner = Scanner { lock_list: locks.read_list(), mounts: locks.read_mounts() }
+  var scanner = Scanner {
+    lock_list: locks.read_list(),
+    deleted_locks: open_files.deleted_locks(),
+    mounts: locks.read_mounts(),
+  }
+
   for root in roots {
     scanner.scan_tree(io.Folder.open_to_read(root)) catch error {
       // Unlike a subfolder, a root is missed if it has gone.

@@ -1,3 +1,4 @@
+import exec { FakeExec, FakeStreams, Scripts }
 import file_details
 import system { FakeDisk }
 import ./samples { lock_line, lucas_lehmer_file }
@@ -14,6 +15,7 @@ fn work_disk() -> FakeDisk {
 }
 
 with Fs, Disk, FileInfo, FileControl = work_disk()
+with Exec, Scripts = FakeExec.new(), Net = FakeStreams.new()
 
 fn scan_work() -> Pass { make_pass(["work"]).folders }
 

@@ -45,6 +45,21 @@ for take_lock in TAKE_LOCK:
     )
     os.close(file)
 
+# Each file that has had the name gets a line.
+files = []
+for is_deleted in [True, True, False]:
+    files.append(open_file("work/a/mprime.pid"))
+    fcntl.flock(files[-1], fcntl.LOCK_EX)
+    if is_deleted:
+        os.remove("work/a/mprime.pid")
+lines = [line for line in survey(wait="1ms") if "mprime.pid" in line]
+assert lines == [
+    f"mprime.pid: {state} by process {me}"
+    for state in ["locked", "deleted, but locked", "deleted, but locked"]
+], lines
+for file in files:
+    os.close(file)
+
 # A deleted file that's only open counts for nothing.
 file = open_file("work/a/mprime.pid")
 os.remove("work/a/mprime.pid")
@@ -70,11 +85,11 @@ def states(report):
 
 # Whatever the locked file is, and however it loses its name, every job keeps its state.
 shutil.rmtree("work")
-names = ["mprime.pid", "p521.lock", "p607.lock", "worktodo.txt", "x (deleted)", "a\nb", "caf\udce9"]
+names = ["mprime.pid", "p521.lock", "p607.lock", "worktodo.txt", "x (deleted)", "a\nb", "caf\udce9", "n" * 255]
 cases = list(itertools.product(names, TAKE_LOCK, [os.remove, replace, remove_after_snapshot, os.rmdir]))
 files = []
 for index, (name, take_lock, delete) in enumerate(cases):
-    folder = f"work/{index} {name}~"
+    folder = f"work/{name[:20]} {index}"
     save(f"{folder}/p521", 521, 5)
     save(f"{folder}/p607", 607, 5)
     if delete is os.rmdir:
@@ -87,7 +102,7 @@ for index, (name, take_lock, delete) in enumerate(cases):
 before = survey(wait="1ms")
 assert not any("deleted, " in line for line in before), before
 for index, (name, _, delete) in enumerate(cases):
-    delete(f"work/{index} {name}~/{name}")
+    delete(f"work/{name[:20]} {index}/{name}")
 
 # Nor does it matter if the folders have moved since, and are now named by a link.
 os.rename("work", "moved")
@@ -100,7 +115,9 @@ assert [line for line in after if "locked by" in line] == [
     .replace(": locked by", ": deleted, but locked by")
     for line in before if "locked by" in line
 ], after
-assert after.count("mprime.pid: leftover lock file, not held") == len(TAKE_LOCK), after
+
+# The files that replaced them have lines of their own, under each of the two jobs.
+assert after.count("mprime.pid: leftover lock file, not held") == 2 * len(TAKE_LOCK), after
 
 opened, changed = watcher.take()
 assert not changed and not any(path.endswith((".lock", ".pid")) for path in opened), opened

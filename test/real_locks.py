@@ -35,6 +35,10 @@ save("work/pipe/p4253", 4253, 100)
 os.mkfifo("work/pipe/control")
 fcntl.flock(os.open("work/pipe/control", os.O_RDWR), fcntl.LOCK_EX)
 
+save("work/deleted/p4423", 4423, 100)
+fcntl.flock(open_lock("work/deleted/mprime.pid"), fcntl.LOCK_EX)
+os.remove("work/deleted/mprime.pid")
+
 # These make /proc/locks far longer than one read of it returns.
 crowded = open_lock("elsewhere/database")
 for offset in range(0, 4000, 2):
@@ -97,7 +101,8 @@ expect_lines(
     "p2281: damaged, its checksum is wrong",
     "M3217 Lucas-Lehmer: abandoned",
     "M4253 Lucas-Lehmer: stalled",
-    "7 jobs: 1 running, 0 unknown, 4 stalled, 2 abandoned; 1 duplicated.",
+    "M4423 Lucas-Lehmer: stalled",
+    "8 jobs: 1 running, 0 unknown, 5 stalled, 2 abandoned; 1 duplicated.",
 )
 
 # The watchers always run. Where strace works, it also sees a write outside work/.
@@ -106,6 +111,10 @@ if can_trace:
     assert re.search(r"open.*p2281\.bu", calls)
     forbidden = r"flock\(|F_(OFD_)?[GS]ETLK|F_SETLEASE|open.*(O_WRONLY|O_RDWR|O_CREAT|\.lock|lockfile|\.pid)"
     assert not re.search(forbidden, calls), re.search(forbidden, calls)
+
+    # Nor is anyone's open file reached through /proc. An open that refuses links can't get there.
+    through_proc = re.search(r"open.*/fd/\d(?!.*RESOLVE_NO_SYMLINKS)", calls)
+    assert not through_proc, through_proc
 
 os.symlink("../elsewhere", "work/current")
 expect_lines(survey(wait="10ms", exit_code=1), "M3217 Lucas-Lehmer: abandoned")

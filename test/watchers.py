@@ -70,7 +70,7 @@ class TreeWatcher:
     def take(self):
         """The paths opened since the last call, and those that were changed or opened to write."""
         opened, changed = set(), set()
-        events = self.events.read() or b""
+        events = self.events.read(1 << 23) or b""  # A read fails if it would split an event.
         while events:
             watch, mask, _, size = struct.unpack_from("iIII", events)
             path = os.fsdecode(os.path.join(self.folders[watch], events[16:16 + size].rstrip(b"\0")))
