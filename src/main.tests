@@ -294,7 +294,8 @@ fn hold_lock(path: Str) {
     panic("it was just written")
   })
 
-  write_file("/proc/locks", line)
+  held = scenarios.read_file("/proc/locks") else panic("the machine has a lock list")
+  write_file("/proc/locks", held + line)
 }
 
 test "a stalled job isn't running because I renamed its folder" with scenarios {
@@ -522,5 +523,18 @@ test "a backup's name doesn't take the folder's lock from the other jobs" with s
     expect result.exit_code == 0
     expect result.stdout.contains("M9941 Lucas-Lehmer: stalled\n")
     expect result.stdout.contains("M2281 Lucas-Lehmer: {state_of_backup}\n")
+  })
+}
+
+test "I'm not told to stop a locked job for a checkpoint that I copied in" with scenarios {
+  (locked, advice) = each(
+    ("a", ", and check which of work/a and work/b is doing the work"),
+    ("a b", " in work/b, and stop the others"),
+    ("", " in work/b, and stop the others"),
+  )
+  with_tool(() => {
+    for folder in locked.words() { hold_lock("work/{folder}/mprime.pid") }
+    expect advice_after([("a/p9941", 100), ("b/p9941", 50)], [("a/p9941", 200), ("b/p9941", 9000)])
+      == "Leave it running{advice}; its best checkpoint is work/b/p9941, at iteration 9,000 (90.5%)."
   })
 }
