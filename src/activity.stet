@@ -48,6 +48,8 @@ fn covers(lock: LockFile, job: Job, folder: FolderScan) -> Bool {
 }
 
 pub fn lock_files_of(job: Job, folder: FolderScan) -> List<LockFile> {
+  claim result.any(file => not file.holders.is_empty()) == has_held_lock(job, folder)
+
   folder.lock_files.filter(lock => covers(lock, job, folder))
 }
 
@@ -189,7 +191,7 @@ pub spec fn only_others_are_locked(job: Job, folder: FolderScan) -> Bool {
 }
 
 // Some lock is held that isn't both numbered and named after other jobs' checkpoints alone.
-spec fn has_held_lock(job: Job, folder: FolderScan) -> Bool {
+pub spec fn has_held_lock(job: Job, folder: FolderScan) -> Bool {
   any lock in folder.lock_files {
     stem = names.stem(lock.name)
     lock.holders.size > 0

@@ -80,6 +80,12 @@ fn advice(finding: Finding) -> Text {
     finding.best is some(best) and finding.locations.count(at => survey.keeps_up(at, best)) == 1
   }
 
+  // Nor is one that holds a lock stopped in favor of one that holds none.
+  claim if result.starts_with("Leave it running in ")
+      and finding.locations.any(at => at.holds_lock()) {
+    finding.leaders() is [leader] and leader.holds_lock()
+  }
+
   // The checkpoint that's named is the best one.
   claim if finding.best is some(best) {
     if finding.leaders().is_empty() {

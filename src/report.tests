@@ -183,3 +183,38 @@ test "whatever a crash left, a job that saves past it all is left running" {
   expect render(survey.findings(first, scan.make_pass(["work"]).folders), [])
     .contains("Leave it running; its best checkpoint is work/p521, ")
 }
+
+test "whichever copies run and hold locks, none that holds one is stopped for one that doesn't" {
+  var world = [WorkFolder { is_held: [false; 2], saves: [none; 2] }; 4]
+  var running = List<Text>(), locked = List<Text>()
+  leader = folders[each(0, 2)]
+  for index, folder in folders {
+    reached: Iteration = if folder == leader { 4 } else { each(1, 2) }
+    is_held = each(false, true)
+    world[index] = WorkFolder {
+      is_held: [is_held; 2],
+      saves: [Saves { iterations: [1, reached] }, none],
+    }
+
+    if reached > 1 { running.push(folder) }
+    if is_held { locked.push(folder) }
+  }
+
+  rivals = if locked.any(folder => running.has(folder)) {
+    locked.filter(folder => running.has(folder))
+  } else {
+    locked
+  }
+
+  named = folders.filter(folder => folder == leader or rivals.has(folder))
+  expected: Text = if running.size == 1 {
+    ""
+  } else if locked.is_empty() or locked.has(leader) {
+    " in {leader}, and stop the others"
+  } else {
+    ", and check which of {named.join(" and ")} is doing the work"
+  }
+
+  expect report_of(world).lines()[1]
+    == "  Leave it running{expected}; its best checkpoint is {leader}/p521, at iteration 4 (0.7%)."
+}

@@ -14,6 +14,8 @@ pub data Location {
   lock_files: List<LockFile>,
 }
 
+pub fn Location.holds_lock(self) -> Bool { @lock_files.any(file => not file.holders.is_empty()) }
+
 pub data Finding { job: Job, locations: List<Location>, best: CheckpointFile? }
   where locations.size > 0
 
@@ -141,6 +143,7 @@ spec fn are_faithful(
       and at.verdict == activity.judge(job, earlier, later, known)
       and at.verdict.activity == activity.activity_by_the_rules(job, earlier, later, known)
       and at.new_saves == activity.new_saves(job, earlier, later, known)
+      and at.holds_lock() == activity.has_held_lock(job, later)
       and at.checkpoints == later.checkpoints.filter(file => file.checkpoint.job == job)
   }
 }
