@@ -3,7 +3,6 @@
 ## Open questions
 - **Which program wrote the checkpoints?** SPEC.md names none and comes with no sample. The survey reads the Lucas-Lehmer and PRP save files of Prime95/mprime, which have a simple additive checksum. Their layout was written from memory, and **hasn't been tried on a file from the real program**. Can the owner supply some?
 - **How long is it between the passes?** A job that saves less often than that looks stalled. mprime saves every 30 minutes, so the default is 31.
-- **Should a job need a held lock to be running?** It doesn't, since some programs take none. So a further checkpoint that's copied in from outside the survey during the wait looks like a running copy, and can be picked over a real one that's behind it.
 - **Should a job be stalled if it's only queued, or was started during the wait?** Both are, since a lock is held and nothing advanced. They could be called unknown.
 - **Are the folders shared by Samba or NFS?** A write lease that's taken while a pass is under way is broken when the survey opens the file, and the survey waits for up to 45 seconds. Reading /proc/locks before each file would make that rarer, and the survey slower.
 
@@ -16,13 +15,15 @@
 6. Every job in my folders is reported, and one that's in several folders is called duplicated.
 7. A checkpoint that's named for one exponent is never recommended for another.
 8. A job is never called abandoned while a process that I can look at holds its lock, even on a deleted file.
+9. I'm never told to leave a copy that holds no lock running and stop one that holds a lock.
 
 ## Other rules
 - The exact candidate and test are k, b, n and c of k\*b^n+c, the kind of test, and for PRP its base and residue type.
 - Of equally far checkpoints, the first that's found is recommended: folders go in the order given, and names in byte order.
 - "Leave it running" is only said of a copy that saved, between the passes, a checkpoint as far along as the best. A backup that was already in any folder doesn't count.
 - If several copies saved one that far along, none is picked over the others, since it may only be a mirror.
-- A checkpoint is also damaged if it's cut short, has extra bytes or an empty residue, or has an iteration that its candidate is too small for.
+- Nor is a lone leader that holds no lock in the second pass picked over other running copies, if any copy holds one. I'm told to check it and each running copy that holds a lock, or if there's none, each stalled or unknown copy that does.
+ if it's cut short, has extra bytes or an empty residue, or has an iteration that its candidate is too small for.
 - A held lock on any file in a folder, or on the folder, counts for every job there, unless the part before its first dot begins with `p` and a digit, and is shared with a checkpoint (p9941.lock beside p9941). Then it only counts for those checkpoints' jobs.
 - A pipe or a device can be locked like any file. A lock on a subfolder only counts for the folder above if it's named like a lock file.
 - A deleted file's line names each other process that holds the lock through an open file, whichever of them took it. Its folder is the one that has that path now, even if it was removed and made again.

@@ -61,7 +61,7 @@ The compiler checks that the program takes no lock, changes no file and runs not
 - A job is only abandoned if every folder that holds it was read in full, its checkpoints there didn't change, and any held lock there is named after another job's checkpoint, with a name that begins with `p` and a digit.
 - The advice gives the path and iteration of a valid checkpoint for that exact candidate and test, which is as far along as any in the second pass. It says that there's none just when there's none. "Resume" comes with a caution unless the job is abandoned.
 - A checkpoint that's named for one exponent is never recommended for another.
-- "Leave it running" is only said of a running copy with a checkpoint that's as far along as the best, and that the first pass saw nowhere. One copy is only picked over the others if it's the only such copy.
+- "Leave it running" is only said of a running copy with a checkpoint that's as far along as the best, and that the first pass saw nowhere. One copy is only picked over the others if it's the only such copy, and it holds a lock or none of them does.
 - What's printed is the report of the two passes, with each job's heading, advice and folders. The exit code is then 0 just when neither pass recorded anything as unread, or a link that may hide a folder.
 
 ## What's only tested
@@ -70,6 +70,6 @@ The compiler checks that the program takes no lock, changes no file and runs not
 - Which folders count as unread because one above them couldn't be read.
 - Which names look like lock files or checkpoints, what's done about links, and the wait between the passes.
 - Telling a running copy's own saves from a backup that was copied in meanwhile.
-- The rest of the report: the reasons, the lines for single files, the percentages, the counts, and escaping odd characters as each line is printed.
+- The rest of the report: which copies it says to check, the reasons, the lines for single files, the percentages, the counts, and escaping odd characters as each line is printed.
 
 The scripts in test/ run the built program on real flock, POSIX and OFD locks, on deleted files too, a real lease, a list of 2,000 locks, lists that keep changing, 6,000 checkpoints and one of 512 MiB. They run it under a seccomp filter that kills it at any lock call, and test/real_locks.py also watches by inotify that it changes nothing and opens no lock file. They fail if those can't be set up, and use strace as well where it works.

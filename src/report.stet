@@ -68,10 +68,12 @@ fn describe_place(file: CheckpointFile) -> Text {
 fn advice(finding: Finding) -> Text {
   claim (result == "No valid checkpoint was found") == (finding.best is none)
 
-  // Only a leader is left running, and its folder is named if another copy is running too.
+  // Only a leader is left running, and it's picked over other running copies unless a lock says
+  // not.
   claim result.starts_with("Leave it running") == (finding.leaders().size > 0)
   claim if finding.leaders() is [leader]
-      and finding.locations.count(at => at.verdict.activity is :running) > 1 {
+      and finding.locations.count(at => at.verdict.activity is :running) > 1
+      and (leader.holds_lock() or finding.locations.all(at => not at.holds_lock())) {
     result.starts_with("Leave it running in {leader.folder}, and stop the others;")
   }
 
@@ -98,11 +100,11 @@ fn advice(finding: Finding) -> Text {
   best = finding.best else return "No valid checkpoint was found"
   place = describe_place(best)
   running = finding.locations.count(at => at.verdict.activity is :running)
-  leaders = finding.leaders()
-  others: Text = match leaders {
+  contenders = finding.contenders()
+  others: Text = match contenders {
     [] => return "Resume from {place}{caution(finding.activity())}"
     [leader] => if running > 1 { " in {leader.folder}, and stop the others" } else { "" }
-    else => ", and check which of {leaders.map(at => at.folder).join(" and ")} is doing the work"
+    else => ", and check which of {contenders.map(at => at.folder).join(" and ")} is doing the work"
   }
 
   "Leave it running{others}; its best checkpoint is {place}"

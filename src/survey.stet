@@ -71,6 +71,26 @@ pub fn Finding.leaders(self) -> List<Location> {
   )
 }
 
+// The copies that may be doing the leading work. If a lone leader holds no lock, its checkpoint may
+// only have been copied in, so the running copies that hold one are named with it.
+pub fn Finding.contenders(self) -> List<Location> {
+  claim result.is_empty() == @leaders().is_empty()
+  claim if result.size == 1 { result == @leaders() }
+  claim (result.size == 1)
+    == (@leaders() is [leader]
+      and (leader.holds_lock()
+        or @locations.all(at => not at.holds_lock())
+        or @locations.count(at => at.verdict.activity is :running) == 1))
+
+  leaders = @leaders()
+  running = @locations.filter(at => at.verdict.activity is :running)
+  if leaders.size != 1 or leaders[0].holds_lock() or running.size == 1 { return leaders }
+
+  // If none of those holds one, "stop the others" could still cost a stalled copy that does.
+  rivals = if running.any(at => at.holds_lock()) { running } else { @locations }
+  rivals.filter(at => at == leaders[0] or at.holds_lock())
+}
+
 // `best` is a valid checkpoint of this job that none of `files` is ahead of. It's only none if the
 // job has no valid checkpoint.
 spec fn is_best(best: CheckpointFile?, job: Job, files: [CheckpointFile]) -> Bool {
