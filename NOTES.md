@@ -1,11 +1,5 @@
 # Notes
 
-## Open questions
-- **Which program wrote the checkpoints?** SPEC.md names none and comes with no sample. The survey reads the Lucas-Lehmer and PRP save files of Prime95/mprime, which have a simple additive checksum. Their layout was written from memory, and **hasn't been tried on a file from the real program**. Can the owner supply some?
-- **How long is it between the passes?** A job that saves less often than that looks stalled. mprime saves every 30 minutes, so the default is 31.
-- **Should a job be stalled if it's only queued, or was started during the wait?** Both are, since a lock is held and nothing advanced. They could be called unknown.
-- **Are the folders shared by Samba or NFS?** A write lease that's taken while a pass is under way is broken when the survey opens the file, and the survey waits for up to 45 seconds. Reading /proc/locks before each file would make that rarer, and the survey slower.
-
 ## Rules that must always hold
 1. The survey never takes a lock, even briefly, and never changes my files.
 2. A leftover lock file alone never makes a job look running, or even stalled.

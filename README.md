@@ -25,7 +25,7 @@ It reads /proc/locks and every checkpoint below the folders, waits, and reads th
 | unknown | none of those holds: only the first pass saw its lock, its checkpoints changed without advancing, or part of its folder couldn't be read |
 | duplicated, as well | it has checkpoints in more than one folder |
 
-A checkpoint has advanced if it's ahead of the one that had its name, or, in a folder that was read in full, ahead of all the job's earlier ones there. One that the first pass saw anywhere is no sign of work, since it may only have been moved or copied. But one that's copied in from elsewhere during the wait looks just like a save.
+A checkpoint has advanced if it's ahead of the one that had its name, or, in a folder that was read in full, ahead of all the job's earlier ones there. One that the first pass saw anywhere is no sign of work, since it may only have been moved or copied.
 
 The exit code is 0 for a full survey, 1 if something couldn't be read or a link may hide a folder, and 2 if there's no report. Run it on the machine that does the work, and outside any container, since /proc/locks doesn't list locks that are held elsewhere.
 
@@ -34,7 +34,13 @@ Links below the folders aren't followed. If one leads to a folder that the surve
 A held lock on a deleted file counts as if the file still had its name, and shows as `mprime.pid: deleted, but locked by process 123`. The survey finds these in what /proc shows of other processes' open files, and never opens them. It gets their names from `readlink`, which has to be on the PATH.
 
 ## Limits
+- The default wait is 31 minutes, since mprime saves every 30. A job that saves less often needs a longer `--wait`.
+- A job needs no lock to be running, so a checkpoint that's copied in from elsewhere during the wait looks just like a save. But a copy with no lock is never picked over one that holds a lock: you're told to check which is doing the work.
+- A job that's queued behind another, or was started during the wait and hasn't saved yet, is called stalled.
 - **A lock on a deleted file is missed, with no warning, if its process can't be looked at,** as with another user's. That job may be called abandoned. The same goes if the process's open files don't show the lock, as when only a memory mapping keeps it, or if the file's path has over 4,095 bytes.
+- The folders should be local. If a Samba or NFS server takes a write lease during a pass, the survey breaks it by opening the file, and waits for up to 45 seconds.
+- They shouldn't be on Btrfs, where a leftover lock file looks held if a locked file in another subvolume has its inode number.
+- Only Prime95/mprime's checkpoints are read, and no real one has been tried (see below).
 
 ## Checkpoints
 It reads Lucas-Lehmer (version 1) and PRP (versions 1 to 7) save files in the layout of Prime95/mprime, under any name but a lock file's. Other work, such as P-1 and ECM, isn't surveyed. **The layout, in src/layout.stet, was written from memory and has only been tried on files that the tests make.** So don't delete a file just because it's called damaged.
@@ -66,7 +72,7 @@ The compiler checks that the program takes no lock, changes no file and runs not
 
 ## What's only tested
 - Walking the given folders and their subfolders, each once, handing each scan the lock list and its mount's device, and keeping its result. A model test goes from a simulated disk to the report, and others fail each disk call of either pass in turn. Btrfs's device numbers are only tested on that disk.
-- Finding the locks on deleted files, and recording each under its name in its folder. Once it's recorded, the proofs cover it like any other.
+- Finding the locks on deleted files, and recording each under its name in its folder. Once it's recorded, the proofs cover it like any other. A holder that's another user's, or in a container, is only tested on a simulated disk.
 - Which folders count as unread because one above them couldn't be read.
 - Which names look like lock files or checkpoints, what's done about links, and the wait between the passes.
 - Telling a running copy's own saves from a backup that was copied in meanwhile.
