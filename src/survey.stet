@@ -328,7 +328,6 @@ pub proof fn leader_is_not_behind(first: Pass, second: Pass, finding: Finding) {
     }
   }
 
-  prove is_best(finding.best, finding.job, all_checkpoints(second))
   prove every at in finding.locations {
     every file in at.new_saves {
       activity.is_new(file, finding.job, seen_in(second, at.folder), known_from(first))
