@@ -17,11 +17,11 @@
 - "Leave it running" is only said of a copy that saved, between the passes, a checkpoint as far along as the best. A backup that was already in any folder doesn't count.
 - If several copies saved one that far along, none is picked over the others, since it may only be a mirror.
 - Nor is a lone leader that holds no lock in the second pass picked over other running copies, if any copy holds one. I'm told to check it and each running copy that holds a lock, or if there's none, each stalled or unknown copy that does.
- if it's cut short, has extra bytes or an empty residue, or has an iteration that its candidate is too small for.
+- A checkpoint is also damaged if it's cut short, has extra bytes or an empty residue, or has an iteration that its candidate is too small for.
 - A held lock on any file in a folder, or on the folder, counts for every job there, unless the part before its first dot begins with `p` and a digit, and is shared with a checkpoint (p9941.lock beside p9941). Then it only counts for those checkpoints' jobs.
 - A pipe or a device can be locked like any file. A lock on a subfolder only counts for the folder above if it's named like a lock file.
 - A deleted file's line names each other process that holds the lock through an open file, whichever of them took it. Its folder is the one that has that path now, even if it was removed and made again.
- for a lock doesn't hold it, and a lock that nobody holds in either pass isn't seen.
+- A process that's only waiting for a lock doesn't hold it, and a lock that nobody holds in either pass isn't seen.
 - Lock files are those whose name, or its last extension, is lock, lck or pid, or whose name ends in lockfile. They're never opened, so a process id in one means nothing.
 - A file that /proc/locks shows with a write lease isn't opened, since that would break the lease. It counts as unreadable, and so does a checkpoint of an unknown version.
 - Symbolic links below the given folders aren't followed. One that's named like a lock file or a checkpoint counts as unreadable. A folder that's reached twice is surveyed once.
