@@ -270,6 +270,11 @@ pub proof fn duplicates_are_named(first: Pass, second: Pass, finding: Finding) {
       one != other and saw(second, finding.job, one) and saw(second, finding.job, other)
     }
   }
+
+  prove finding.locations.all_distinct(at => at.folder)
+  prove every at in finding.locations {
+    (at.checkpoints.size > 0) == saw(second, finding.job, at.folder)
+  }
 }
 
 // A checkpoint that's named for one exponent is never recommended for another.
@@ -305,6 +310,15 @@ pub proof fn running_takes_new_work(first: Pass, second: Pass, finding: Finding)
       and now.checkpoint.condition is :valid(_)
       and every then in all_checkpoints(first) { then.checkpoint != now.checkpoint }
   }
+
+  prove any at in finding.locations {
+    activity.judge(
+      finding.job,
+      seen_in(first, at.folder),
+      seen_in(second, at.folder),
+      known_from(first),
+    ).activity is :running
+  }
 }
 
 // A job isn't called abandoned if any folder that held it changed, was locked or wasn't all read.
@@ -315,6 +329,14 @@ pub proof fn live_work_is_not_abandoned(first: Pass, second: Pass, finding: Find
   claim activity.stood_still(finding.job, seen_in(first, folder), seen_in(second, folder))
   claim activity.only_others_are_locked(finding.job, seen_in(first, folder))
   claim activity.only_others_are_locked(finding.job, seen_in(second, folder))
+
+  prove any at in finding.locations { at.folder == folder and at.verdict.activity is :abandoned }
+  prove activity.judge(
+    finding.job,
+    seen_in(first, folder),
+    seen_in(second, folder),
+    known_from(first),
+  ).activity is :abandoned
 }
 
 // A copy that's left running isn't redoing work: it has a new checkpoint that no other is ahead of.
