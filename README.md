@@ -35,7 +35,7 @@ A held lock on a deleted file counts as if the file still had its name, and show
 
 ## Limits
 - The default wait is 31 minutes, since mprime saves every 30. A job that saves less often needs a longer `--wait`.
-- A job needs no lock to be running, so a checkpoint that's copied in from elsewhere during the wait looks just like a save. But a copy with no lock is never picked over one that holds a lock: you're told to check which is doing the work.
+- A job needs no lock to be running, so a checkpoint that's copied in from elsewhere during the wait looks just like a save. But you're never told to leave a copy with no lock running and stop one that holds a lock.
 - A job that's queued behind another, or was started during the wait and hasn't saved yet, is called stalled.
 - **A lock on a deleted file is missed, with no warning, if its process can't be looked at,** as with another user's. That job may be called abandoned. The same goes if the process's open files don't show the lock, as when only a memory mapping keeps it, or if the file's path has over 4,095 bytes.
 - The folders should be local. If a Samba or NFS server takes a write lease during a pass, the survey breaks it by opening the file, and waits for up to 45 seconds.
@@ -78,4 +78,4 @@ The compiler checks that the program takes no lock, changes no file and runs not
 - Telling a running copy's own saves from a backup that was copied in meanwhile.
 - The rest of the report: which copies it says to check, the reasons, the lines for single files, the percentages, the counts, and escaping odd characters as each line is printed.
 
-The scripts in test/ run the built program on real flock, POSIX and OFD locks, on deleted files too, a real lease, a list of 2,000 locks, lists that keep changing, 6,000 checkpoints and one of 512 MiB. They run it under a seccomp filter that kills it at any lock call, and test/real_locks.py also watches by inotify that it changes nothing and opens no lock file. They fail if those can't be set up, and use strace as well where it works.
+The scripts in test/ run the built program on real flock, POSIX and OFD locks (on deleted files too), a real lease, a list of 2,000 locks, lists that keep changing, 6,000 checkpoints and one of 512 MiB. They run it under a seccomp filter that kills it at any lock call, and test/real_locks.py also watches by inotify that it changes nothing and opens no lock file. They fail if those can't be set up, and use strace as well where it works.

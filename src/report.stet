@@ -68,8 +68,8 @@ fn describe_place(file: CheckpointFile) -> Text {
 fn advice(finding: Finding) -> Text {
   claim (result == "No valid checkpoint was found") == (finding.best is none)
 
-  // Only a leader is left running, and it's picked over other running copies unless a lock says
-  // not.
+  // Only a leader is left running, and a lone one is picked over other running copies, unless only
+  // other copies hold locks.
   claim result.starts_with("Leave it running") == (finding.leaders().size > 0)
   claim if finding.leaders() is [leader]
       and finding.locations.count(at => at.verdict.activity is :running) > 1
