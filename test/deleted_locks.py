@@ -79,6 +79,11 @@ def remove_after_snapshot(path):
     os.remove(path)
 
 
+def folder_for(name, index):
+    """Other scripts' surveys open this folder too, so it mustn't look like a lock file to them."""
+    return f"work/{name[:20].replace('.', '_')} {index}"
+
+
 def states(report):
     return [line for line in report if line.startswith(("M", "work/"))]
 
@@ -89,7 +94,7 @@ names = ["mprime.pid", "p521.lock", "p607.lock", "worktodo.txt", "x (deleted)", 
 cases = list(itertools.product(names, TAKE_LOCK, [os.remove, replace, remove_after_snapshot, os.rmdir]))
 files = []
 for index, (name, take_lock, delete) in enumerate(cases):
-    folder = f"work/{name[:20]} {index}"
+    folder = folder_for(name, index)
     save(f"{folder}/p521", 521, 5)
     save(f"{folder}/p607", 607, 5)
     if delete is os.rmdir:
@@ -102,7 +107,7 @@ for index, (name, take_lock, delete) in enumerate(cases):
 before = survey(wait="1ms")
 assert not any("deleted, " in line for line in before), before
 for index, (name, _, delete) in enumerate(cases):
-    delete(f"work/{name[:20]} {index}/{name}")
+    delete(f"{folder_for(name, index)}/{name}")
 
 # Nor does it matter if the folders have moved since, and are now named by a link.
 os.rename("work", "moved")
