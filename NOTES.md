@@ -1,8 +1,12 @@
 # Notes
 
+## Open questions
+- Is a queued folder ready if it has p9941 at iteration 100, and the best checkpoint as p9941_old or p0009941? By the ticket's words it is, so I'm told to leave the job queued. If mprime would load p9941, that goes against rule 11. The survey doesn't know which such name mprime loads.
+- Should an unreadable file keep a job from being finished, if its folder has nothing else of that job? Its job can't be told, so it isn't counted as a copy, just as for abandoned. The exit code is 1.
+
 ## Rules that must always hold
 1. The survey never takes a lock, even briefly, and never changes my files.
-2. A leftover lock file alone never makes a job look running, or even stalled.
+2. A leftover lock file alone never makes a job look running, or even stalled or queued.
 3. The checkpoint that I'm told to resume is the furthest valid one for that exact candidate and test, whatever the files' dates.
 4. I'm never told to resume a damaged checkpoint, or to start over while there's a valid one.
 5. Work is never called abandoned if its lock is held, if it advanced, or if its folder couldn't be read in full.
@@ -10,13 +14,16 @@
 7. A checkpoint that's named for one exponent is never recommended for another.
 8. A job is never called abandoned while a process that I can look at holds its lock, even on a deleted file.
 9. I'm never told to leave a copy that holds no lock running and stop one that holds a lock.
+10. A job is only called finished on a result that matches its candidate and test, and never if any copy is locked, advanced or unread.
+11. I'm never told to leave a job queued where it would start behind its best checkpoint.
+12. No queue or result changes which checkpoint is best, or drops a job from the report.
 
 ## Other rules
 - The exact candidate and test are k, b, n and c of k\*b^n+c, the kind of test, and for PRP its base and residue type.
 - Of equally far checkpoints, the first that's found is recommended: folders go in the order given, and names in byte order.
 - "Leave it running" is only said of a copy that saved, between the passes, a checkpoint as far along as the best. A backup that was already in any folder doesn't count.
 - If several copies saved one that far along, none is picked over the others, since it may only be a mirror.
-- Nor is a lone leader that holds no lock in the second pass picked over other running copies, if any copy holds one. I'm told to check it and each running copy that holds a lock, or if there's none, each stalled or unknown copy that does.
+- Nor is a lone leader that holds no lock in the second pass picked over other running copies, if any copy holds one. I'm told to check it and each running copy that holds a lock, or if there's none, each other folder shown that does, even one that only has the job in its queue.
 - A checkpoint is also damaged if it's cut short, has extra bytes or an empty residue, or has an iteration that its candidate is too small for.
 - A held lock on any file in a folder, or on the folder, counts for every job there, unless the part before its first dot begins with `p` and a digit, and is shared with a checkpoint (p9941.lock beside p9941). Then it only counts for those checkpoints' jobs.
 - A pipe or a device can be locked like any file. A lock on a subfolder only counts for the folder above if it's named like a lock file.
@@ -24,14 +31,20 @@
 - A process that's only waiting for a lock doesn't hold it, and a lock that nobody holds in either pass isn't seen.
 - Lock files are those whose name, or its last extension, is lock, lck or pid, or whose name ends in lockfile. They're never opened, so a process id in one means nothing.
 - A file that /proc/locks shows with a write lease isn't opened, since that would break the lease. It counts as unreadable, and so does a checkpoint of an unknown version.
-- Symbolic links below the given folders aren't followed. One that's named like a lock file or a checkpoint counts as unreadable. A folder that's reached twice is surveyed once.
+- Symbolic links below the given folders aren't followed. One that's named like a lock file, a checkpoint, a results file or a queue counts as unreadable. A folder that's reached twice is surveyed once.
 - A link is warned of if either pass saw it lead to a folder that the pass didn't get to, or couldn't look up its target. A loop of links leads to nothing.
 - The passes are compared by path, so a job whose folder is renamed between them is unknown, unless it holds a lock and has saved since.
 - If a pass saw nothing in a folder, and couldn't read all of one above it, that folder counts as unread too.
 - A hard link to a held lock file, or a Btrfs snapshot of it, looks held too.
-- A job in several folders takes the first of running, unknown, stalled and abandoned that it has in any. The report is in that order, and then by exponent.
+- A job in several folders takes the first of running, unknown, stalled, queued and abandoned that it has in any. The report is in that order, with finished jobs last, and then by exponent.
 - A file that's named or marked as a checkpoint, but doesn't tell its job, is listed apart and never recommended.
 - In a name, a control character is printed like `\u{1b}`, and a byte that isn't UTF-8 like `\x{e9}`.
 - If a given folder can't be opened at the start, there's no report. Each pass opens it afresh, and one that has gone by then counts as unreadable.
 - If the first pass finds no checkpoint, the second follows at once.
 - If /proc/locks or /proc/self/mountinfo can't be read or understood, or readlink is needed and can't be run, there's no report.
+- The first result is the first in the order of the survey, so a folder's results.json.txt comes before its results.txt, and both before its subfolders.
+- A results file or a queue that either pass can't open makes its folder unread. If one fails partway, none of its lines is used.
+- A JSON result may have bytes that aren't UTF-8 in its strings. It's skipped if it repeats a name, doesn't write its numbers as plain integers, or has an `exponent` that its `k`, `b`, `n` or `c` contradicts.
+- A queue's words are case-sensitive and start their lines. Blanks at a line's end are ignored, and the id and `FFT2=` may come in either order.
+- Work whose fields aren't understood, such as a PRP line with five or seven, lists no job but can still be its section's first.
+- A queued job with no valid checkpoint gets "No valid checkpoint was found". A finished one gets "Nothing to resume" all the same.
