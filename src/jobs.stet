@@ -13,6 +13,36 @@ pub type Test = lucas_lehmer | prp(base: u32, residue_type: u32)
 
 pub data Job { candidate: Candidate, test: Test }
 
+// Returns none if no checkpoint could be for this number.
+pub fn candidate_of(k: Int, b: Int, n: Int, c: Int) -> Candidate? {
+  claim if result is some(made) { made.k == k and made.b == b and made.n == n and made.c == c }
+
+  Candidate { k: try Multiplier.of(k), b: try Base.of(b), n: try Exponent.of(n), c: try i32.of(c) }
+}
+
+pub fn mersenne_of(n: Int) -> Candidate? { candidate_of(1, 2, n, -1) }
+
+// What a line of text says of a job. It may leave out a PRP test's settings, and then any match.
+pub data Pattern { candidate: Candidate, test: TestPattern }
+pub type TestPattern = exactly(Test) | prp_with_base(u32) | any_prp
+
+pub spec fn matches(pattern: Pattern, job: Job) -> Bool {
+  pattern.candidate == job.candidate and match pattern.test {
+    :exactly(test) => job.test == test
+    :prp_with_base(base) => job.test is :prp(own, _) and own == base
+    :any_prp => job.test is :prp(_, _)
+  }
+}
+
+// Few patterns match one job, so it can be looked up in a file of any length without a search.
+pub fn Job.patterns(self) -> List<Pattern> {
+  claim every pattern: Pattern { result.has(pattern) == matches(pattern, self) }
+
+  exact = Pattern { candidate: @candidate, test: :exactly(@test) }
+  :prp(base, _) = @test else return [exact]
+  [exact, Pattern { ..exact, test: :prp_with_base(base) }, Pattern { ..exact, test: :any_prp }]
+}
+
 // A test takes about one iteration for each bit of its candidate, and never more than this.
 pub fn Candidate.max_iteration(self) -> Int {
   // In base 2, it's the number of bits in k * 2^n.
