@@ -58,7 +58,7 @@ fn run(options: Options) -> u8 {
 
   // The exit code is 0 just when everything was read, and no link may hide more.
   claim if succeeds {
-    (result == 0) == every scan.make_pass(_) returned pass {
+    (result == 0) == every scan.make_pass(_, _) returned pass {
       pass.folders.all((_, folder) => folder.is_complete()) and pass.skipped_links.is_empty()
     }
   }
@@ -67,7 +67,7 @@ fn run(options: Options) -> u8 {
   roots = options.folders.map(folder => folder.path())
   for root in roots { _ = io.Folder.open_to_read(root) }
 
-  first = scan.make_pass(roots)
+  first = scan.make_pass(roots, reads_lines: false)
   count = first.folders.values().sum(folder => folder.checkpoints.size)
   if count > 0 {
     found = system.unquoted_line(count.with_noun("checkpoint", "checkpoints"))

@@ -11,8 +11,9 @@ pub table format_of(name: Str) -> Format? {
   else               => none
 }
 
-// `first_lines` has the number of the first line that gives each result.
-pub data ResultsFile { path: Text, first_lines: Map<Pattern, Int> }
+// `first_lines` has the number of the first line that gives each result. It may be large, so it's
+// shared between the copies of a folder's scan.
+pub data ResultsFile { path: Text, first_lines: Frozen<Map<Pattern, Int>> }
 
 pub data Place { path: Text, line: Int }
 
@@ -23,7 +24,7 @@ pub fn read_file(file: io.File, format: Format) -> ResultsFile {
     for found in results_in(line, format) { _ = first_lines.get_or_insert(found, line_number) }
   })
 
-  ResultsFile { path: file.name, first_lines }
+  ResultsFile { path: file.name, first_lines: Frozen.of(first_lines) }
 }
 
 fn results_in(line: [u8], format: Format) -> List<Pattern> {

@@ -7,6 +7,7 @@ import ./checkpoints { Checkpoint, Flaw }
 import ./locks { Device, FileId, HeldLock, LockList }
 import ./names
 import ./open_files { DeletedLock }
+import ./results { ResultsFile }
 
 pub data CheckpointFile { name: Text, path: Text, checkpoint: Checkpoint }
   where names.fits(name, checkpoint.job.candidate.n)
@@ -26,6 +27,7 @@ pub data FolderScan {
   checkpoints: List<CheckpointFile> = [],
   unidentified: List<UnidentifiedFile> = [],
   lock_files: List<LockFile> = [],
+  results: List<ResultsFile> = [],
   errors: List<io.Error> = [],
 }
 
@@ -69,6 +71,7 @@ type Visit {
   folder: read io.Folder,
   lock_list: read LockList,
   mount_device: Device?,
+  reads_lines: Bool,
   seen: FolderScan = FolderScan {},
   subfolders: List<Text> = [],
   links: List<Text> = [],
@@ -89,7 +92,8 @@ fn Visit.note_locks(edit self, name: Str, stat: system.Stat) {
 
 fn Visit.note_contents(edit self, name: Str) {
   path = @folder.name_of(name)
-  match checkpoints.examine(@folder.open(name)) {
+  file = @folder.open(name)
+  match checkpoints.examine(file) {
     :checkpoint(checkpoint) => if names.fits(name, checkpoint.job.candidate.n) {
       @seen.checkpoints.push(CheckpointFile { name, path, checkpoint })
     } else {
@@ -101,6 +105,16 @@ fn Visit.note_contents(edit self, name: Str) {
       @seen.unidentified.push(UnidentifiedFile { path, flaw: :no_header })
     }
   }
+
+  if not @reads_lines { return }
+  if results.format_of(name) is some(format) { @seen.results.push(results.read_file(file, format)) }
+}
+
+// A file with this name could change a job's state or its advice.
+fn may_affect_jobs(name: Str) -> Bool {
+  names.looks_like_lock(name)
+    or names.looks_like_checkpoint(name)
+    or results.format_of(name) is not none
 }
 
 fn Visit.note_entry(edit self, name: Str) {
@@ -137,8 +151,8 @@ fn Visit.note_entry(edit self, name: Str) {
       if names.looks_like_lock(name) { @note_locks(name, stat) }
       @subfolders.push(name)
     }
-    :link => if names.looks_like_lock(name) or names.looks_like_checkpoint(name) {
-      // Links aren't followed, but this one may hide a held lock or a checkpoint.
+    :link => if may_affect_jobs(name) {
+      // Links aren't followed, so this one leaves part of the folder unread.
       fail @folder.error(name, :link)
     } else {
       @links.push(@folder.name_of(name))
@@ -173,6 +187,7 @@ fn scan_folder(
   own_stat: system.Stat,
   lock_list: LockList,
   mount_device: Device?,
+  reads_lines: Bool,
 ) -> (FolderScan, List<Text>, List<Text>) {
   // A file's holders are just the locks that the list has on that file, whatever it's named.
   claim if succeeds {
@@ -230,7 +245,7 @@ fn scan_folder(
     }
   }
 
-  var visit = Visit { folder, lock_list, mount_device }
+  var visit = Visit { folder, lock_list, mount_device, reads_lines }
   visit.note_locks(".", own_stat)
 
   // Each name is looked up by itself, so that one bad entry, such as a dead mount, hides no others.
@@ -276,6 +291,7 @@ type Scanner {
   lock_list: LockList,
   deleted_locks: List<DeletedLock>,
   mounts: locks.Mounts,
+  reads_lines: Bool,
   visited: Set<FileId> = Set(),
   folders: Pass = Map(),
   links: List<Text> = [],
@@ -295,7 +311,8 @@ fn Scanner.scan_tree(edit self, folder: io.Folder) fails io.Error {
   if @visited.has(id_of(stat)) { return }
   @visited.add(id_of(stat))
 
-  (listed, subfolders, links) = scan_folder(folder, stat, @lock_list, @mount_device_of(folder))
+  (listed, subfolders, links) =
+    scan_folder(folder, stat, @lock_list, @mount_device_of(folder), @reads_lines)
   lock_files = listed.lock_files + deleted_lock_files(@deleted_locks, stat)
   seen = FolderScan { ..listed, lock_files }
   if seen != FolderScan {} { @folders[folder.name] = seen }
@@ -320,11 +337,13 @@ fn is_link_loop(link: Str, error: io.Error) -> Bool {
 }
 
 // Fails without the lock list, the mount table or readlink. Any error in a folder is recorded.
-pub fn make_pass(roots: [Path]) -> PassResult {
+// Without `reads_lines`, results files are opened like any other, but their lines aren't read.
+pub fn make_pass(roots: [Path], reads_lines: Bool = true) -> PassResult {
   var scanner = Scanner {
     lock_list: locks.read_list(),
     deleted_locks: open_files.deleted_locks(),
     mounts: locks.read_mounts(),
+    reads_lines,
   }
 
   for root in roots {

@@ -10,6 +10,7 @@ fn work_disk() -> FakeDisk {
   disk.write_file("work/a/p9941", lucas_lehmer_file(9941, 500))
   disk.write_file("work/a/lockfile", "4242\n")
   disk.write_file("work/a/worktodo.txt", "Test=9941\n")
+  disk.write_file("work/a/results.txt", "M521 is prime!\n")
   disk.write_file("work/old/b/renamed.dat", lucas_lehmer_file(9941, 700))
   disk
 }
@@ -148,4 +149,41 @@ test "a failure only casts doubt on the folders below it" {
   pass = scan_work()
   expect errors_above(pass, "work/old/b").map(error => error.reason) == [:denied]
   expect errors_above(pass, each("work/older/b", "work/new", "work")).is_empty()
+}
+
+test "results files are recorded in the order of the survey, if the pass reads lines" {
+  for name in ["results.json.txt", "results.txt.bak", "Results.txt", "done/results.txt"] {
+    Fs.write_file("work/a/{name}", "")
+  }
+
+  expect scan_work().values().flat_map(folder => folder.results.map(file => file.path))
+    == ["work/a/results.json.txt", "work/a/results.txt", "work/a/done/results.txt"]
+  expect make_pass(["work"], reads_lines: false).folders["work/a"].results.is_empty()
+}
+
+const files_of_lines: List<Text> = ["results.txt", "results.json.txt"]
+
+test "a file of lines that's denied, leased or a link leaves its folder unread, in either pass" {
+  path: Path = "work/old/b/{each(files_of_lines)}"
+  obstacle = each("denied", "leased", "link")
+  if obstacle == "link" {
+    file_details.make_symlink("/here/work/a/results.txt", path)
+  } else {
+    io.save(path, "M9941 is prime!")
+  }
+
+  if obstacle == "denied" { file_details.chmod(path, 0) }
+  if obstacle == "leased" {
+    Fs.write_file("/proc/locks", lock_line(path, 77).replace("FLOCK  ADVISORY", "LEASE  ACTIVE"))
+  }
+
+  seen = make_pass(["work"], reads_lines: each(false, true)).folders["work/old/b"]
+  expect seen.errors.map(error => error.path) == [path.display()]
+  expect seen.results.is_empty() and seen.checkpoints.size == 1
+}
+
+test "a checkpoint is still found under the name of a file of lines" {
+  path = "work/{each(files_of_lines)}"
+  Fs.write_file(path, lucas_lehmer_file(9941, 900))
+  expect checkpoint_paths(scan_work()).first() == path
 }
