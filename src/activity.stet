@@ -4,8 +4,9 @@ import ./jobs { Job }
 import ./names
 import ./scan { CheckpointFile, FolderScan, LockFile }
 
-// A job that's in several folders takes the first of these that it has in any of them.
-pub type Activity = running | unknown | stalled | abandoned
+// A job that's in several folders takes the first of these that it has in any of them. Only a
+// whole job can be finished.
+pub type Activity = running | unknown | stalled | abandoned | finished
 
 pub table Verdict | activity: Activity | reason: Str {
   advanced        | :running           | "a checkpoint advanced"

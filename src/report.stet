@@ -2,6 +2,7 @@
 import error
 import system
 import ./activity { Activity }
+import ./results
 import ./scan { CheckpointFile, LockFile, UnidentifiedFile }
 import ./survey { Finding, Location }
 
@@ -51,13 +52,15 @@ fn location_lines(location: Location) -> List<Text> {
 
 // Resuming beside a live process would do the work twice, so the advice says what's in the way.
 table caution(activity: Activity) -> Str {
-  :running   => "; stop the running copy first"
-  :unknown   => "; check that it isn't running first"
-  :stalled   => "; check the process that holds the lock first"
-  :abandoned => ""
+  :running                => "; stop the running copy first"
+  :unknown                => "; check that it isn't running first"
+  :stalled                => "; check the process that holds the lock first"
+  :abandoned or :finished => ""
 }
 
-claim every activity: Activity { caution(activity).is_empty() == (activity is :abandoned) }
+claim every activity: Activity {
+  caution(activity).is_empty() == (activity is :abandoned | :finished)
+}
 
 fn describe_place(file: CheckpointFile) -> Text {
   claim result.starts_with("{file.path}, ") and result.ends_with(describe_condition(file))
@@ -65,8 +68,16 @@ fn describe_place(file: CheckpointFile) -> Text {
   "{file.path}, at {describe_condition(file)}"
 }
 
+fn describe_result(place: results.Place) -> Text { "{place.path}, line {place.line}" }
+
 fn advice(finding: Finding) -> Text {
-  claim (result == "No valid checkpoint was found") == (finding.best is none)
+  spec is_finished = finding.activity() is :finished
+  claim result.starts_with("Nothing to resume") == is_finished
+  claim if is_finished and finding.first_result is some(place) {
+    result == "Nothing to resume; its result is in {describe_result(place)}"
+  }
+
+  claim (result == "No valid checkpoint was found") == (finding.best is none and not is_finished)
 
   // Only a leader is left running, and a lone one is picked over other running copies, unless only
   // other copies hold locks.
@@ -89,12 +100,16 @@ fn advice(finding: Finding) -> Text {
   }
 
   // The checkpoint that's named is the best one.
-  claim if finding.best is some(best) {
+  claim if finding.best is some(best) and not is_finished {
     if finding.leaders().is_empty() {
       result == "Resume from {describe_place(best)}{caution(finding.activity())}"
     } else {
       result.ends_with("; its best checkpoint is {describe_place(best)}")
     }
+  }
+
+  if finding.activity() is :finished and finding.first_result is some(found) {
+    return "Nothing to resume; its result is in {describe_result(found)}"
   }
 
   best = finding.best else return "No valid checkpoint was found"
@@ -122,16 +137,24 @@ fn finding_lines(finding: Finding) -> List<Text> {
 
   claim every at in finding.locations { result.has(location_heading(at)) }
 
+  claim if finding.activity() is not :finished and finding.first_result is some(place) {
+    result.get(2) == "  A result is already in {describe_result(place)}."
+  }
+
   duplicated = if finding.is_duplicated() {
     ", duplicated in {finding.folder_count()} folders"
   } else {
     ""
   }
 
-  heading: List<Text> = [
+  var heading: List<Text> = [
     "{finding.job}: {finding.activity().name}{duplicated}",
     "  {advice(finding)}.",
   ]
+  if finding.activity() is not :finished and finding.first_result is some(place) {
+    heading.push("  A result is already in {describe_result(place)}.")
+  }
+
   heading + finding.locations.flat_map(location_lines) + [""]
 }
 

@@ -91,27 +91,26 @@ fn json_test(object: json.Node) -> TestPattern? {
   :exactly(:prp(base, try u32.of(try residue_type.as_int())))
 }
 
-// One of the files gives a result for this job at this place.
-pub spec fn has_result_at(files: [ResultsFile], job: Job, place: Place) -> Bool {
-  any file in files {
-    file.path == place.path and any pattern, line in file.first_lines {
-      jobs.matches(pattern, job) and line == place.line
+// `place` is that of a result which matches the job. It's only none if no file has one.
+pub spec fn is_result_of(place: Place?, job: Job, files: [ResultsFile]) -> Bool {
+  match place {
+    none => every file in files {
+      every pattern, _ in file.first_lines { not jobs.matches(pattern, job) }
+    }
+    some(found) => any file in files {
+      any pattern, line in file.first_lines {
+        jobs.matches(pattern, job) and found.path == file.path and found.line == line
+      }
     }
   }
 }
 
-pub spec fn has_result(file: ResultsFile, job: Job) -> Bool {
-  any pattern, _ in file.first_lines { jobs.matches(pattern, job) }
-}
-
 pub fn first_result(files: [ResultsFile], job: Job) -> Place? {
-  claim match result {
-    some(place) => has_result_at(files, job, place)
-    none => every file in files { not has_result(file, job) }
-  }
+  claim is_result_of(result, job, files)
 
+  patterns = job.patterns()
   for file in files {
-    line = job.patterns().filter_map(pattern => file.first_lines.get(pattern)).min() else continue
+    line = patterns.filter_map(pattern => file.first_lines.get(pattern)).min() else continue
     return Place { path: file.path, line }
   }
 

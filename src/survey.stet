@@ -3,6 +3,7 @@ import ./activity { Activity, Known, Verdict }
 import ./checkpoints { Checkpoint }
 import ./jobs { Job }
 import ./names
+import ./results { ResultsFile }
 import ./scan { CheckpointFile, FolderScan, LockFile, Pass }
 
 // One job in one folder, with the files that the second pass saw.
@@ -16,12 +17,17 @@ pub data Location {
 
 pub fn Location.holds_lock(self) -> Bool { @lock_files.any(file => not file.holders.is_empty()) }
 
-pub data Finding { job: Job, locations: List<Location>, best: CheckpointFile? }
-  where locations.size > 0
+pub data Finding {
+  job: Job,
+  locations: List<Location>,
+  best: CheckpointFile?,
+  first_result: results.Place?,
+} where locations.size > 0
 
 pub fn Finding.activity(self) -> Activity {
   // One abandoned copy doesn't make a job abandoned, or hide one that's running.
-  claim (result is :abandoned) == @locations.all(at => at.verdict.activity is :abandoned)
+  claim (result is :abandoned | :finished)
+    == @locations.all(at => at.verdict.activity is :abandoned)
   claim (result is :running) == @locations.any(at => at.verdict.activity is :running)
 
   // Nor does a stalled copy hide one that may be running.
@@ -29,9 +35,14 @@ pub fn Finding.activity(self) -> Activity {
     == (@locations.any(at => at.verdict.activity is :stalled)
       and @locations.all(at => at.verdict.activity is :stalled | :abandoned))
 
+  // A result only changes the state of a job that would be abandoned.
+  claim (result is :finished)
+    == (@first_result is not none and @locations.all(at => at.verdict.activity is :abandoned))
+
   liveliest =
     @locations.min_by(at => Int(at.verdict.activity)) else panic("a job is found in a folder")
-  liveliest.verdict.activity
+  state = liveliest.verdict.activity
+  if state is :abandoned and @first_result is not none { :finished } else { state }
 }
 
 pub fn Finding.folder_count(self) -> Int { @locations.count(at => not at.checkpoints.is_empty()) }
@@ -128,6 +139,8 @@ fn all_checkpoints(pass: Pass) -> List<CheckpointFile> {
 
   pass.values().flat_map(folder => folder.checkpoints)
 }
+
+fn all_results(pass: Pass) -> List<ResultsFile> { pass.values().flat_map(folder => folder.results) }
 
 fn known_from(first: Pass) -> Known {
   claim every checkpoint: Checkpoint {
@@ -256,9 +269,18 @@ pub fn findings(first: Pass, second: Pass) -> List<Finding> {
 
   claim every finding in result { is_best(finding.best, finding.job, all_checkpoints(second)) }
 
+  claim every finding in result {
+    results.is_result_of(finding.first_result, finding.job, all_results(second))
+  }
+
   files = all_checkpoints(second)
-  locate_jobs(first, second, known_from(first))
-    .map((job, locations) => Finding { job, locations, best: best_checkpoint(job, files) })
+  results_files = all_results(second)
+  locate_jobs(first, second, known_from(first)).map((job, locations) => Finding {
+    job,
+    locations,
+    best: best_checkpoint(job, files),
+    first_result: results.first_result(results_files, job),
+  })
 }
 
 // A job is called duplicated just when the second pass saw it in two folders.
@@ -321,9 +343,10 @@ pub proof fn running_takes_new_work(first: Pass, second: Pass, finding: Finding)
   }
 }
 
-// A job isn't called abandoned if any folder that held it changed, was locked or wasn't all read.
+// A job isn't called abandoned or finished if any folder that held it changed, was locked or wasn't
+// all read.
 pub proof fn live_work_is_not_abandoned(first: Pass, second: Pass, finding: Finding, folder: Text) {
-  require findings(first, second).has(finding), finding.activity() is :abandoned
+  require findings(first, second).has(finding), finding.activity() is :abandoned | :finished
   require saw(first, finding.job, folder) or saw(second, finding.job, folder)
 
   claim activity.stood_still(finding.job, seen_in(first, folder), seen_in(second, folder))
