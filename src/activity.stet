@@ -2,16 +2,18 @@
 import ./checkpoints { Checkpoint }
 import ./jobs { Job }
 import ./names
+import ./queues
 import ./scan { CheckpointFile, FolderScan, LockFile }
 
 // A job that's in several folders takes the first of these that it has in any of them. Only a
 // whole job can be finished.
-pub type Activity = running | unknown | stalled | abandoned | finished
+pub type Activity = running | unknown | stalled | queued | abandoned | finished
 
 pub table Verdict | activity: Activity | reason: Str {
   advanced        | :running           | "a checkpoint advanced"
   started         | :running           | "it saved its first valid checkpoint"
   stuck           | :stalled           | "a lock is held, but no checkpoint advanced"
+  waiting         | :queued            | "a lock is held, and other work comes first"
   idle            | :abandoned         | "no lock is held, and no checkpoint advanced"
   lock_gone       | :unknown           | "only the first pass saw a lock for it"
   changed         | :unknown           | "its checkpoints changed without advancing"
@@ -250,7 +252,8 @@ pub spec fn activity_by_the_rules(
   is_held = has_held_lock(job, second)
   if has_held_lock(job, first) and not is_held { return :unknown }
   if stood_still(job, first, second) {
-    return if is_held { :stalled } else { :abandoned }
+    if not is_held { return :abandoned }
+    return if queues.is_waiting(job, second.queue) { :queued } else { :stalled }
   }
 
   has_new_best = was_read_in_full(first)
@@ -261,11 +264,12 @@ pub spec fn activity_by_the_rules(
 }
 
 pub fn judge(job: Job, first: FolderScan, second: FolderScan, known: Known) -> Verdict {
-  // A job is only unknown if it meets none of the rules for running, stalled and abandoned.
+  // A job is only unknown if it meets none of the rules for the other states.
   claim result.activity == activity_by_the_rules(job, first, second, known)
 
-  // With no lock that's really held, a job isn't stalled, and only progress makes it running.
-  claim if has_only_leftover_locks(second) { result.activity is not :stalled }
+  // With no lock that's really held, a job isn't stalled or queued, and only progress makes it
+  // running.
+  claim if has_only_leftover_locks(second) { result.activity is not (:stalled | :queued) }
   claim if has_only_leftover_locks(second) and result.activity is :running {
     got_further(job, first, second)
   }
@@ -290,5 +294,6 @@ pub fn judge(job: Job, first: FolderScan, second: FolderScan, known: Known) -> V
     result.activity is :abandoned
   }
 
-  verdict_of(progress_of(job, first, second, known), lock_state(job, first, second))
+  verdict = verdict_of(progress_of(job, first, second, known), lock_state(job, first, second))
+  if verdict is :stuck and second.queue?.has_waiting(job) == true { :waiting } else { verdict }
 }

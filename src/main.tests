@@ -45,7 +45,7 @@ test "the report of abandoned work" with scenarios {
       Checkpoints whose job can't be told:
         work/a/p9941.bu2: it has no Lucas-Lehmer or PRP header
 
-      2 jobs: 0 running, 0 unknown, 0 stalled, 2 abandoned, 0 finished; 1 duplicated.
+      2 jobs: 0 running, 0 unknown, 0 stalled, 0 queued, 2 abandoned, 0 finished; 1 duplicated.
 
       """
   })
@@ -73,7 +73,7 @@ test "with no checkpoints, there's nothing to wait for" with scenarios {
     process = start_command("work")
     expect process.wait_for_exit(1s) == 0
     expect process.stdout()
-      == "0 jobs: 0 running, 0 unknown, 0 stalled, 0 abandoned, 0 finished; 0 duplicated.\n"
+      == "0 jobs: 0 running, 0 unknown, 0 stalled, 0 queued, 0 abandoned, 0 finished; 0 duplicated.\n"
   })
 }
 
@@ -388,7 +388,7 @@ test "a checkpoint whose header has another exponent than its name belongs to no
       Checkpoints whose job can't be told:
         work/a/p9941: its name and its header give different exponents
 
-      2 jobs: 0 running, 0 unknown, 0 stalled, 2 abandoned, 0 finished; 0 duplicated.
+      2 jobs: 0 running, 0 unknown, 0 stalled, 0 queued, 2 abandoned, 0 finished; 0 duplicated.
 
       """
   })
@@ -563,7 +563,7 @@ test "a job whose result is in any folder is finished" with scenarios {
         work/old: abandoned (no lock is held, and no checkpoint advanced)
           p2281.bu: iteration 2,000 (87.6%)
 
-      2 jobs: 0 running, 0 unknown, 0 stalled, 1 abandoned, 1 finished; 0 duplicated.
+      2 jobs: 0 running, 0 unknown, 0 stalled, 0 queued, 1 abandoned, 1 finished; 0 duplicated.
 
       """
   })
@@ -667,5 +667,98 @@ test "a result doesn't finish a job that has a locked copy" with scenarios {
     expected.insert(2, `  A result is already in work/x\u{a}/results.txt, line 1.`)
     write_file("work/x\n/results.txt", "M9941 is prime!")
     expect full_report() == expected
+  })
+}
+
+fn write_queue_of_three(before_second: Str = "") {
+  write_file("work/a/p9941", lucas_lehmer_file(9941, 100))
+  write_file("work/a/p2281", lucas_lehmer_file(2281, 100))
+  write_file(
+    "work/a/worktodo.txt",
+    "[Worker #1]\nTest=N/A,9941,74,1\n{before_second}DoubleCheck=2281,74,1\nTest=9949\n",
+  )
+  hold_lock("work/a/mprime.pid")
+}
+
+fn report_while_the_first_runs() -> Text {
+  result = survey_while("work", () => write_file("work/a/p9941", lucas_lehmer_file(9941, 200)))
+  expect result.exit_code == 0
+  result.stdout
+}
+
+test "a job that's waiting its turn is queued" with scenarios {
+  with_tool(() => {
+    write_queue_of_three()
+    expect report_while_the_first_runs().ends_with("""
+      M2281 Lucas-Lehmer: queued
+        Leave it queued; its best checkpoint is work/a/p2281, at iteration 100 (4.3%).
+        work/a: queued (a lock is held, and other work comes first)
+          p2281: iteration 100 (4.3%)
+          mprime.pid: locked by process 77
+
+      2 jobs: 1 running, 0 unknown, 0 stalled, 1 queued, 0 abandoned, 0 finished; 0 duplicated.
+
+      """)
+  })
+}
+
+test "a worker's first job is stalled, and one in a queue with no lock is abandoned"
+    with scenarios {
+  with_tool(() => {
+    write_queue_of_three("[Worker #2]\n")
+    expect report_while_the_first_runs().contains("M2281 Lucas-Lehmer: stalled\n")
+    write_queue_of_three()
+    write_file("/proc/locks", "")
+    expect report_while_the_first_runs().contains("M2281 Lucas-Lehmer: abandoned\n")
+  })
+}
+
+test "a queued job isn't left to start behind its own backup" with scenarios {
+  name = each("p2281.bu", "saved", "P2281", "p")
+  with_tool(() => {
+    write_queue_of_three()
+    write_file("work/a/{name}", lucas_lehmer_file(2281, 2000))
+    expect report_while_the_first_runs().contains(
+      "M2281 Lucas-Lehmer: queued\n  Resume from work/a/{name}, at iteration 2,000 (87.6%); "
+        + "put it in place in work/a before its turn comes.\n"
+    )
+  })
+}
+
+test "a running job with a result keeps its advice" with scenarios {
+  with_tool(() => {
+    write_queue_of_three()
+    write_file("work/done/results.txt", "M9941 is prime!")
+    expect report_while_the_first_runs().lines()[..3] == [
+      "M9941 Lucas-Lehmer: running",
+      "  Leave it running; its best checkpoint is work/a/p9941, at iteration 200 (2.0%).",
+      "  A result is already in work/done/results.txt, line 1.",
+    ]
+  })
+}
+
+test "a queue that's a link leaves a job unknown, even with a result" with scenarios {
+  with_tool(() => {
+    write_file("work/a/p9941", lucas_lehmer_file(9941, 9000))
+    write_file("work/a/results.txt", "M9941 is prime!")
+    link("work/a/worktodo.txt", "../notes")
+    result = run_command("work")
+    expect result.stdout.lines()[..3] == [
+      "M9941 Lucas-Lehmer: unknown",
+      "  Resume from work/a/p9941, at iteration 9,000 (90.5%); check that it isn't running first.",
+      "  A result is already in work/a/results.txt, line 1.",
+    ]
+    expect result.exit_code == 1 and result.stderr.count("work/a/worktodo.txt") == 1
+  })
+}
+
+test "only the second pass's queue counts" with scenarios {
+  (earlier, later, state) = each(("Test=521", "", "stalled"), ("", "Test=521", "queued"))
+  with_tool(() => {
+    write_file("work/p9941", lucas_lehmer_file(9941, 9000))
+    hold_lock("work/mprime.pid")
+    write_lines("work/worktodo.txt", [earlier, "Test=9941"])
+    result = survey_while("work", () => write_lines("work/worktodo.txt", [later, "Test=9941"]))
+    expect result.stdout.lines()[0] == "M9941 Lucas-Lehmer: {state}"
   })
 }

@@ -16,6 +16,9 @@ pub fn looks_like_lock(name: Str) -> Bool {
 
 pub fn is_numbered(name: Str) -> Bool { name.bytes is ['p', '0'..='9', ..] }
 
+// A job starts from a checkpoint with such a name, and not from a backup beside it.
+pub fn is_starting_point(name: Str) -> Bool { is_numbered(name) and not name.has('.') }
+
 // This finds a checkpoint that has lost its mark, such as one that a crash left empty.
 pub fn looks_like_checkpoint(name: Str) -> Bool {
   (number, extension) = name.cut('.')

@@ -8,18 +8,27 @@ pub const file_name = "worktodo.txt"
 // it's shared between the copies of a folder's scan.
 pub data Queue { is_ever_first: Frozen<Map<Pattern, Bool>> }
 
+pub spec fn is_listed(job: Job, queue: Queue?) -> Bool {
+  queue is some(found) and any pattern, _ in found.is_ever_first { jobs.matches(pattern, job) }
+}
+
+// The job is listed, and other work comes first wherever it is.
+pub spec fn is_waiting(job: Job, queue: Queue?) -> Bool {
+  is_listed(job, queue)
+    and queue is some(found)
+    and every pattern, is_first in found.is_ever_first {
+      if jobs.matches(pattern, job) { not is_first }
+    }
+}
+
 pub fn Queue.lists(self, job: Job) -> Bool {
-  claim result == any pattern, _ in @is_ever_first { jobs.matches(pattern, job) }
+  claim result == is_listed(job, self)
 
   job.patterns().any(pattern => @is_ever_first.has(pattern))
 }
 
-// The job is listed, and other work comes first wherever it is.
 pub fn Queue.has_waiting(self, job: Job) -> Bool {
-  claim result
-    == (@lists(job) and every pattern, is_first in @is_ever_first {
-      if jobs.matches(pattern, job) { not is_first }
-    })
+  claim result == is_waiting(job, self)
 
   @lists(job) and job.patterns().all(pattern => @is_ever_first.get(pattern) != true)
 }

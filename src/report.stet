@@ -51,16 +51,20 @@ fn location_lines(location: Location) -> List<Text> {
 }
 
 // Resuming beside a live process would do the work twice, so the advice says what's in the way.
-table caution(activity: Activity) -> Str {
-  :running                => "; stop the running copy first"
-  :unknown                => "; check that it isn't running first"
-  :stalled                => "; check the process that holds the lock first"
-  :abandoned or :finished => ""
+fn caution(finding: Finding, best: CheckpointFile) -> Text {
+  claim result.is_empty() == (finding.activity() is :abandoned | :finished)
+
+  match finding.activity() {
+    :running => "; stop the running copy first"
+    :unknown => "; check that it isn't running first"
+    :stalled => "; check the process that holds the lock first"
+    :queued =>
+      "; put it in place in {folder_list(finding.unready_locations(best))} before its turn comes"
+    :abandoned | :finished => ""
+  }
 }
 
-claim every activity: Activity {
-  caution(activity).is_empty() == (activity is :abandoned | :finished)
-}
+fn folder_list(locations: [Location]) -> Text { locations.map(at => at.folder).join(" and ") }
 
 fn describe_place(file: CheckpointFile) -> Text {
   claim result.starts_with("{file.path}, ") and result.ends_with(describe_condition(file))
@@ -99,10 +103,19 @@ fn advice(finding: Finding) -> Text {
     finding.leaders() is [leader] and leader.holds_lock()
   }
 
+  // A job is left queued just when each of its queued folders is ready.
+  spec can_wait = finding.activity() is :queued
+    and finding.best is some(best)
+    and every at in finding.locations {
+      if at.verdict.activity is :queued { survey.is_ready(at, best) }
+    }
+
+  claim result.starts_with("Leave it queued") == can_wait
+
   // The checkpoint that's named is the best one.
   claim if finding.best is some(best) and not is_finished {
-    if finding.leaders().is_empty() {
-      result == "Resume from {describe_place(best)}{caution(finding.activity())}"
+    if finding.leaders().is_empty() and not can_wait {
+      result == "Resume from {describe_place(best)}{caution(finding, best)}"
     } else {
       result.ends_with("; its best checkpoint is {describe_place(best)}")
     }
@@ -114,12 +127,16 @@ fn advice(finding: Finding) -> Text {
 
   best = finding.best else return "No valid checkpoint was found"
   place = describe_place(best)
+  if finding.activity() is :queued and finding.unready_locations(best).is_empty() {
+    return "Leave it queued; its best checkpoint is {place}"
+  }
+
   running = finding.locations.count(at => at.verdict.activity is :running)
   contenders = finding.contenders()
   others: Text = match contenders {
-    [] => return "Resume from {place}{caution(finding.activity())}"
+    [] => return "Resume from {place}{caution(finding, best)}"
     [leader] => if running > 1 { " in {leader.folder}, and stop the others" } else { "" }
-    else => ", and check which of {contenders.map(at => at.folder).join(" and ")} is doing the work"
+    else => ", and check which of {folder_list(contenders)} is doing the work"
   }
 
   "Leave it running{others}; its best checkpoint is {place}"

@@ -103,7 +103,7 @@ test "the report of a stalled job says who's in the way" {
         lock: leftover lock file, not held
         run.lock: locked by process 77
 
-    1 job: 0 running, 0 unknown, 1 stalled, 0 abandoned, 0 finished; 0 duplicated.
+    1 job: 0 running, 0 unknown, 1 stalled, 0 queued, 0 abandoned, 0 finished; 0 duplicated.
 
     """
 }
@@ -114,7 +114,7 @@ test "jobs are counted and ordered by their liveliest copy" {
   lines = report_of(world).lines().map(line => copy line)
   expect lines.first() == "M607 Lucas-Lehmer: running, duplicated in 4 folders"
   expect lines.last()
-    == "2 jobs: 1 running, 0 unknown, 0 stalled, 1 abandoned, 0 finished; 2 duplicated."
+    == "2 jobs: 1 running, 0 unknown, 0 stalled, 0 queued, 1 abandoned, 0 finished; 2 duplicated."
 }
 
 // Reports on a hung job and an abandoned one, once for each disk call that can fail in one pass.

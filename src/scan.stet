@@ -7,6 +7,7 @@ import ./checkpoints { Checkpoint, Flaw }
 import ./locks { Device, FileId, HeldLock, LockList }
 import ./names
 import ./open_files { DeletedLock }
+import ./queues { Queue }
 import ./results { ResultsFile }
 
 pub data CheckpointFile { name: Text, path: Text, checkpoint: Checkpoint }
@@ -28,6 +29,7 @@ pub data FolderScan {
   unidentified: List<UnidentifiedFile> = [],
   lock_files: List<LockFile> = [],
   results: List<ResultsFile> = [],
+  queue: Queue? = none,
   errors: List<io.Error> = [],
 }
 
@@ -107,6 +109,7 @@ fn Visit.note_contents(edit self, name: Str) {
   }
 
   if not @reads_lines { return }
+  if name == queues.file_name { @seen.queue = queues.read_file(file) }
   if results.format_of(name) is some(format) { @seen.results.push(results.read_file(file, format)) }
 }
 
@@ -115,6 +118,7 @@ fn may_affect_jobs(name: Str) -> Bool {
   names.looks_like_lock(name)
     or names.looks_like_checkpoint(name)
     or results.format_of(name) is not none
+    or name == queues.file_name
 }
 
 fn Visit.note_entry(edit self, name: Str) {
@@ -337,7 +341,7 @@ fn is_link_loop(link: Str, error: io.Error) -> Bool {
 }
 
 // Fails without the lock list, the mount table or readlink. Any error in a folder is recorded.
-// Without `reads_lines`, results files are opened like any other, but their lines aren't read.
+// Without `reads_lines`, queues and results are opened like any file, but their lines aren't read.
 pub fn make_pass(roots: [Path], reads_lines: Bool = true) -> PassResult {
   var scanner = Scanner {
     lock_list: locks.read_list(),

@@ -161,7 +161,7 @@ test "results files are recorded in the order of the survey, if the pass reads l
   expect make_pass(["work"], reads_lines: false).folders["work/a"].results.is_empty()
 }
 
-const files_of_lines: List<Text> = ["results.txt", "results.json.txt"]
+const files_of_lines: List<Text> = ["results.txt", "results.json.txt", "worktodo.txt"]
 
 test "a file of lines that's denied, leased or a link leaves its folder unread, in either pass" {
   path: Path = "work/old/b/{each(files_of_lines)}"
@@ -179,7 +179,7 @@ test "a file of lines that's denied, leased or a link leaves its folder unread, 
 
   seen = make_pass(["work"], reads_lines: each(false, true)).folders["work/old/b"]
   expect seen.errors.map(error => error.path) == [path.display()]
-  expect seen.results.is_empty() and seen.checkpoints.size == 1
+  expect seen.results.is_empty() and seen.queue is none and seen.checkpoints.size == 1
 }
 
 test "a checkpoint is still found under the name of a file of lines" {

@@ -30,10 +30,13 @@ pub fn Finding.activity(self) -> Activity {
     == @locations.all(at => at.verdict.activity is :abandoned)
   claim (result is :running) == @locations.any(at => at.verdict.activity is :running)
 
-  // Nor does a stalled copy hide one that may be running.
+  // Nor does a stalled or queued copy hide one that may be running.
   claim (result is :stalled)
     == (@locations.any(at => at.verdict.activity is :stalled)
-      and @locations.all(at => at.verdict.activity is :stalled | :abandoned))
+      and @locations.all(at => at.verdict.activity is :stalled | :queued | :abandoned))
+  claim (result is :queued)
+    == (@locations.any(at => at.verdict.activity is :queued)
+      and @locations.all(at => at.verdict.activity is :queued | :abandoned))
 
   // A result only changes the state of a job that would be abandoned.
   claim (result is :finished)
@@ -100,6 +103,30 @@ pub fn Finding.contenders(self) -> List<Location> {
   // If none of those holds one, "stop the others" could still cost a stalled copy that does.
   rivals = if running.any(at => at.holds_lock()) { running } else { @locations }
   rivals.filter(at => at == leaders[0] or at.holds_lock())
+}
+
+// A valid checkpoint here is as far along as `best`, and has a name that the job would start from.
+pub spec fn is_ready(at: Location, best: CheckpointFile) -> Bool {
+  any file in at.checkpoints {
+    file.checkpoint.condition is :valid(iteration)
+      and best.iteration() == iteration
+      and file.name.bytes is ['p', '0'..='9', ..]
+      and not file.name.has('.')
+  }
+}
+
+// The queued folders in which the job would start behind `best`.
+pub fn Finding.unready_locations(self, best: CheckpointFile) -> List<Location> {
+  claim result == @locations.filter(at => at.verdict.activity is :queued and not is_ready(at, best))
+
+  @locations.filter(at => at.verdict.activity is :queued and not at.can_start_from(best))
+}
+
+fn Location.can_start_from(self, best: CheckpointFile) -> Bool {
+  claim result == is_ready(self, best)
+
+  furthest = best.iteration() else return false
+  @checkpoints.any(file => file.iteration() == furthest and names.is_starting_point(file.name))
 }
 
 // `best` is a valid checkpoint of this job that none of `files` is ahead of. It's only none if the
@@ -308,14 +335,15 @@ pub proof fn best_is_not_named_for_another(first: Pass, second: Pass, finding: F
   }
 }
 
-// If every lock file is a leftover, no job is stalled, and only real progress makes one running.
+// If every lock file is a leftover, no job is stalled or queued, and only real progress makes one
+// running.
 pub proof fn leftover_locks_prove_nothing(first: Pass, second: Pass, finding: Finding) {
   require findings(first, second).has(finding)
   require every at in finding.locations {
     activity.has_only_leftover_locks(seen_in(second, at.folder))
   }
 
-  claim finding.activity() is not :stalled
+  claim finding.activity() is not (:stalled | :queued)
   claim if finding.activity() is :running {
     any at in finding.locations {
       activity.got_further(finding.job, seen_in(first, at.folder), seen_in(second, at.folder))

@@ -64,5 +64,5 @@ for _ in range(10):
         for _ in range(6):
             expect_lines(
                 survey(wait="1ms", exit_code=1)[-1:],
-                f"{jobs} jobs: 0 running, 0 unknown, {jobs} stalled, 0 abandoned, 0 finished; 0 duplicated.",
+                f"{jobs} jobs: 0 running, 0 unknown, {jobs} stalled, 0 queued, 0 abandoned, 0 finished; 0 duplicated.",
             )

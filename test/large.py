@@ -23,5 +23,5 @@ expect_lines(
     "Resume from work/largest/save, at iteration 4,000,000,000 (93.1%).",
     "Resume from work/199/p100000999, at iteration 1,199 (0.0%).",
     "Resume from work/" + "deep/" * 500 + "save, at iteration 7 (1.3%).",
-    "1,002 jobs: 0 running, 0 unknown, 0 stalled, 1,002 abandoned, 0 finished; 1,000 duplicated.",
+    "1,002 jobs: 0 running, 0 unknown, 0 stalled, 0 queued, 1,002 abandoned, 0 finished; 1,000 duplicated.",
 )

@@ -102,7 +102,7 @@ expect_lines(
     "M3217 Lucas-Lehmer: abandoned",
     "M4253 Lucas-Lehmer: stalled",
     "M4423 Lucas-Lehmer: stalled",
-    "8 jobs: 1 running, 0 unknown, 5 stalled, 2 abandoned, 0 finished; 1 duplicated.",
+    "8 jobs: 1 running, 0 unknown, 5 stalled, 0 queued, 2 abandoned, 0 finished; 1 duplicated.",
 )
 
 # The watchers always run. Where strace works, it also sees a write outside work/.
