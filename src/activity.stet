@@ -62,6 +62,14 @@ fn is_locked(job: Job, folder: FolderScan) -> Bool {
   folder.lock_files.any(lock => not lock.holders.is_empty() and covers(lock, job, folder))
 }
 
+// The folder's queue lists the job, and a lock is held for it. If the job has no checkpoint there,
+// that can only be a lock for the whole folder.
+pub fn is_in_live_queue(job: Job, folder: FolderScan) -> Bool {
+  claim result == (queues.is_listed(job, folder.queue) and has_held_lock(job, folder))
+
+  folder.queue?.lists(job) == true and is_locked(job, folder)
+}
+
 fn lock_state(job: Job, first: FolderScan, second: FolderScan) -> LockState {
   if is_locked(job, second) { :held } else if is_locked(job, first) { :gone } else { :free }
 }

@@ -762,3 +762,71 @@ test "only the second pass's queue counts" with scenarios {
     expect result.stdout.lines()[0] == "M9941 Lucas-Lehmer: {state}"
   })
 }
+
+fn write_queue_elsewhere(before_first: Str = "", end: Str = "") {
+  write_file("work/old/p9941", prp_file(samples.mersenne(9941), 9000))
+  write_lines("work/now/worktodo.txt", [
+    "{before_first}Pfactor=N/A,1,2,9949,-1,74,2",
+    "PRP=0123456789ABCDEF0123456789ABCDEF,FFT2=1K,1,2,9941,-1,74,0{end}",
+  ])
+}
+
+test "I'm warned that a live queue will start over a test that's nearly done" with scenarios {
+  with_tool(() => {
+    write_queue_elsewhere()
+    hold_lock("work/now/mprime.pid")
+    expect full_report() == [
+      "M9941 PRP (base 3, residue type 1): queued",
+      "  Resume from work/old/p9941, at iteration 9,000 (90.5%); "
+        + "put it in place in work/now before its turn comes.",
+      "  work/now: queued (a lock is held, and other work comes first)",
+      "    mprime.pid: locked by process 77",
+      "  work/old: abandoned (no lock is held, and no checkpoint advanced)",
+      "    p9941: iteration 9,000 (90.5%)",
+      "",
+      "1 job: 0 running, 0 unknown, 0 stalled, 1 queued, 0 abandoned, 0 finished; 0 duplicated.",
+    ]
+  })
+}
+
+test "a live queue that starts with the job, and has no checkpoint of it, is stalled"
+    with scenarios {
+  with_tool(() => {
+    write_queue_elsewhere(before_first: ";")
+    hold_lock("work/now/mprime.pid")
+    lines = full_report()
+    expect lines[0] == "M9941 PRP (base 3, residue type 1): stalled"
+    expect lines[2] == "  work/now: stalled (a lock is held, but no checkpoint advanced)"
+  })
+}
+
+test "a live queue isn't shown for another test of the same number" with scenarios {
+  end = each(",5,1", `,"7"`)
+  with_tool(() => {
+    write_queue_elsewhere(end: end)
+    hold_lock("work/now/mprime.pid")
+    lines = full_report()
+    expect lines[0] == "M9941 PRP (base 3, residue type 1): abandoned"
+    expect not lines.any(line => line.contains("work/now"))
+  })
+}
+
+test "a queue is only live if its lock is for the whole folder" with scenarios {
+  (lock, state) =
+    each(("p521.lock", "abandoned"), ("p607.lock", "queued"), ("p9941.lock", "queued"))
+  with_tool(() => {
+    write_queue_elsewhere()
+    write_file("work/now/p521", lucas_lehmer_file(521, 5))
+    result = survey_while("work", () => hold_lock("work/now/{lock}"))
+    expect result.stdout.contains("M9941 PRP (base 3, residue type 1): {state}\n")
+  })
+}
+
+test "I'm not told to stop a live queue for a copy that holds no lock" with scenarios {
+  with_tool(() => {
+    write_lines("work/now/worktodo.txt", ["Test=521", "Test=9941"])
+    hold_lock("work/now/mprime.pid")
+    expect advice_after([("a/p9941", 100), ("b/p9941", 50)], [("a/p9941", 200), ("b/p9941", 60)])
+      .starts_with("Leave it running, and check which of work/a and work/now is doing the work;")
+  })
+}

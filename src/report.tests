@@ -219,3 +219,104 @@ test "whichever copies run and hold locks, none that holds one is stopped for on
   expect report_of(world).lines()[1]
     == "  Leave it running{expected}; its best checkpoint is {leader}/p521, at iteration 4 (0.7%)."
 }
+
+table Listing | queue: Str {
+  unlisted    | "Test=607\n"
+  first       | "Test=521\nTest=607\n"
+  later       | "Test=607\nTest=521\n"
+  later_again | "Test=607\nTest=521\n[Worker #2]\nECM=7\nDoubleCheck=521\n"
+}
+
+// A folder in which nothing changes. `iterations` are those of p521 and p521.bu, if they're there.
+data QuietFolder { is_held: Bool, listing: Listing, iterations: [Iteration?; 2], has_result: Bool }
+
+fn write_quiet_folders(world: [QuietFolder; 4]) {
+  var lock_list = ""
+  for index, folder in folders {
+    Fs.write_file("{folder}/run.lock", "")
+    Fs.write_file("{folder}/worktodo.txt", world[index].listing.queue)
+    Fs.write_file(
+      "{folder}/results.txt",
+      if world[index].has_result { "M521 is prime!" } else { "M607 is prime!" },
+    )
+    if world[index].is_held {
+      lock_list.add(lock_line(system.any_path("{folder}/run.lock"), 77))
+    }
+
+    for age, name in ["p521", "p521.bu"] {
+      Fs.write_file(
+        "{folder}/{name}",
+        lucas_lehmer_file(521, world[index].iterations[age] else continue),
+      )
+    }
+  }
+
+  Fs.write_file("/proc/locks", lock_list)
+  Fs.write_file("/proc/self/mountinfo", "")
+}
+
+// Returns none if the folder isn't shown.
+fn quiet_state(folder: QuietFolder) -> Str? {
+  if folder.is_held and folder.listing is :later | :later_again { return "queued" }
+  if folder.is_held and folder.listing is :first { return "stalled" }
+  if folder.iterations.all(at => at is none) { return none }
+  if folder.is_held { "stalled" } else { "abandoned" }
+}
+
+test "queues and results match a simple model" (world: [QuietFolder; 4]) {
+  write_quiet_folders(world)
+  pass = scan.make_pass(["work"]).folders
+  lines = render(survey.findings(pass, pass), []).lines().map(line => copy line)
+
+  var states = List<Text>(), headings = List<Text>()
+  var saves = List<(Text, Int)>(), places = List<Text>()
+  for index, folder in folders {
+    if world[index].has_result { places.push("{folder}/results.txt, line 1.") }
+    for age, name in ["p521", "p521.bu"] {
+      if world[index].iterations[age] is some(at) { saves.push(("{folder}/{name}", Int(at))) }
+    }
+
+    state = quiet_state(world[index]) else continue
+    headings.push("  {folder}: {state} ")
+    states.push(state)
+  }
+
+  (path, furthest) = saves.max_by(((_, at)) => at) else {
+    expect lines.size == 1 and lines[0].starts_with("0 jobs: ")
+    return
+  }
+
+  best = "{path}, at iteration {furthest} (0.{furthest * 1000 / 521}%)"
+  behind = [0, 1, 2, 3]
+    .filter(
+      index => quiet_state(world[index]) == "queued" and world[index].iterations[0] != u32(furthest)
+    )
+    .map(index => folders[index])
+  (state, advice): (Text, Text) = if states.has("stalled") {
+    ("stalled", "Resume from {best}; check the process that holds the lock first.")
+  } else if not behind.is_empty() {
+    (
+      "queued",
+      "Resume from {best}; put it in place in {behind.join(" and ")} before its turn comes.",
+    )
+  } else if states.has("queued") {
+    ("queued", "Leave it queued; its best checkpoint is {best}.")
+  } else if places.first() is some(place) {
+    ("finished", "Nothing to resume; its result is in {place}")
+  } else {
+    ("abandoned", "Resume from {best}.")
+  }
+
+  copies = world.count(folder => folder.iterations.any(at => at is not none))
+  duplicated = if copies > 1 { ", duplicated in {copies} folders" } else { "" }
+  expect lines[..2] == ["M521 Lucas-Lehmer: {state}{duplicated}", "  {advice}"]
+  expect lines.filter(line => line.contains("A result"))
+    == if state == "finished" {
+      []
+    } else {
+      places.first_items(1).map(place => "  A result is already in {place}")
+    }
+
+  expect lines.filter(line => line.starts_with("  work")).map(line => copy line.cut('(').0)
+    == headings
+}

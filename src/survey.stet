@@ -187,8 +187,15 @@ spec fn saw(pass: Pass, job: Job, folder: Text) -> Bool {
   any file in seen_in(pass, folder).checkpoints { file.checkpoint.job == job }
 }
 
-// Each location is a different folder that holds this job. Its state and its files are those of
-// this job in that folder, with the passes in this order.
+// The folder held a checkpoint of this job in either pass, or is going to work on it.
+spec fn is_shown(job: Job, folder: Text, first: Pass, second: Pass) -> Bool {
+  saw(first, job, folder)
+    or saw(second, job, folder)
+    or activity.is_in_live_queue(job, seen_in(second, folder))
+}
+
+// Each location is a different folder that holds or awaits this job. Its state and its files are
+// those of this job in that folder, with the passes in this order.
 spec fn are_faithful(
   locations: [Location],
   job: Job,
@@ -199,7 +206,7 @@ spec fn are_faithful(
   locations.size > 0 and locations.all_distinct(at => at.folder) and every at in locations {
     earlier = seen_in(first, at.folder)
     later = seen_in(second, at.folder)
-    (saw(first, job, at.folder) or saw(second, job, at.folder))
+    is_shown(job, at.folder, first, second)
       and at.verdict == activity.judge(job, earlier, later, known)
       and at.verdict.activity == activity.activity_by_the_rules(job, earlier, later, known)
       and at.new_saves == activity.new_saves(job, earlier, later, known)
@@ -217,11 +224,13 @@ fn locate_jobs(first: Pass, second: Pass, known: Known) -> Map<Job, List<Locatio
   claim every job, found in result { are_faithful(found, job, first, second, known) }
   claim every job: Job {
     every folder: Text {
-      if saw(first, job, folder) or saw(second, job, folder) { lists(result, job, folder) }
+      lists(result, job, folder)
+        == (all_jobs(first, second).has(job) and is_shown(job, folder, first, second))
     }
   }
 
   var locations = Map<Job, List<Location>>()
+  surveyed = all_jobs(first, second)
   folders = Set.of(first.keys() + second.keys()).keys()
   for folders_done, folder in folders {
     invariant every job, found in locations { are_faithful(found, job, first, second, known) }
@@ -229,16 +238,17 @@ fn locate_jobs(first: Pass, second: Pass, known: Known) -> Map<Job, List<Locatio
       every other: Text {
         lists(locations, job, other)
           == (folders[..folders_done].has(other)
-            and (saw(first, job, other) or saw(second, job, other)))
+            and surveyed.has(job)
+            and is_shown(job, other, first, second))
       }
     }
 
     spec before = locations
     earlier = first.get(folder) else FolderScan { errors: scan.errors_above(first, folder) }
     later = second.get(folder) else FolderScan { errors: scan.errors_above(second, folder) }
-    present = jobs_of(earlier.checkpoints + later.checkpoints)
+    present = jobs_in_folder(earlier, later, surveyed)
     prove every job: Job {
-      present.has(job) == (saw(first, job, folder) or saw(second, job, folder))
+      present.has(job) == (surveyed.has(job) and is_shown(job, folder, first, second))
     }
 
     prove not folders[..folders_done].has(folder)
@@ -277,6 +287,28 @@ fn jobs_of(files: [CheckpointFile]) -> List<Job> {
   Set.of(files.map(file => file.checkpoint.job)).keys()
 }
 
+// Only checkpoints add jobs to the report.
+fn all_jobs(first: Pass, second: Pass) -> List<Job> {
+  claim every job: Job {
+    result.has(job) == any folder: Text { saw(first, job, folder) or saw(second, job, folder) }
+  }
+
+  jobs_of(all_checkpoints(first) + all_checkpoints(second))
+}
+
+fn jobs_in_folder(earlier: FolderScan, later: FolderScan, surveyed: [Job]) -> List<Job> {
+  claim result.all_distinct(job => job)
+  claim every job: Job {
+    result.has(job)
+      == (earlier.checkpoints.any(file => file.checkpoint.job == job)
+        or later.checkpoints.any(file => file.checkpoint.job == job)
+        or (surveyed.has(job) and activity.is_in_live_queue(job, later)))
+  }
+
+  awaited = surveyed.filter(job => activity.is_in_live_queue(job, later))
+  Set.of(jobs_of(earlier.checkpoints + later.checkpoints) + awaited).keys()
+}
+
 pub fn findings(first: Pass, second: Pass) -> List<Finding> {
   // Every job that either pass saw is reported, once, with every folder that held it.
   claim result.all_distinct(finding => finding.job)
@@ -286,6 +318,21 @@ pub fn findings(first: Pass, second: Pass) -> List<Finding> {
         any finding in result {
           finding.job == job and finding.locations.any(at => at.folder == folder)
         }
+      }
+    }
+  }
+
+  // No queue or result adds a job, but each job is shown with every live queue that lists it.
+  claim every finding in result {
+    any folder: Text {
+      saw(first, finding.job, folder) or saw(second, finding.job, folder)
+    }
+  }
+
+  claim every finding in result {
+    every folder: Text {
+      if activity.is_in_live_queue(finding.job, seen_in(second, folder)) {
+        finding.locations.any(at => at.folder == folder)
       }
     }
   }
