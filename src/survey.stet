@@ -222,6 +222,7 @@ spec fn lists(locations: Map<Job, List<Location>>, job: Job, folder: Text) -> Bo
 // A job whose files went away during the survey keeps its location, so that the report can say so.
 fn locate_jobs(first: Pass, second: Pass, known: Known) -> Map<Job, List<Location>> {
   claim every job, found in result { are_faithful(found, job, first, second, known) }
+  claim every job, _ in result { all_jobs(first, second).has(job) }
   claim every job: Job {
     every folder: Text {
       lists(result, job, folder)
@@ -275,6 +276,7 @@ fn locate_jobs(first: Pass, second: Pass, known: Known) -> Map<Job, List<Locatio
     }
   }
 
+  prove every job, found in locations { lists(locations, job, found[0].folder) }
   locations
 }
 
