@@ -39,12 +39,16 @@ claim before exec.run(options: options) {
 }
 
 fn run(options: Options) -> u8 {
-  // The findings are those of two passes, in the order in which they were made.
+  // The findings are those of two passes, in the order in which they were made, with the second's
+  // queues and results.
   claim before survey.findings(earlier, later) {
     passes = scan.make_pass.calls
     passes.size == 2
       and identical(passes[0].result?.folders, some(earlier))
       and identical(passes[1].result?.folders, some(later))
+      and any scan.make_pass(_, reads_lines) returned pass {
+        reads_lines and identical(pass.folders, later)
+      }
   }
 
   // What's printed is the report of those findings, and nothing else.

@@ -104,17 +104,11 @@ fn advice(finding: Finding) -> Text {
   }
 
   // A job is left queued just when each of its queued folders is ready.
-  spec can_wait = finding.activity() is :queued
-    and finding.best is some(best)
-    and every at in finding.locations {
-      if at.verdict.activity is :queued { survey.is_ready(at, best) }
-    }
-
-  claim result.starts_with("Leave it queued") == can_wait
+  claim result.starts_with("Leave it queued") == survey.can_stay_queued(finding)
 
   // The checkpoint that's named is the best one.
   claim if finding.best is some(best) and not is_finished {
-    if finding.leaders().is_empty() and not can_wait {
+    if finding.leaders().is_empty() and not survey.can_stay_queued(finding) {
       result == "Resume from {describe_place(best)}{caution(finding, best)}"
     } else {
       result.ends_with("; its best checkpoint is {describe_place(best)}")

@@ -115,6 +115,12 @@ pub spec fn is_ready(at: Location, best: CheckpointFile) -> Bool {
   }
 }
 
+pub spec fn can_stay_queued(finding: Finding) -> Bool {
+  finding.activity() is :queued and finding.best is some(best) and every at in finding.locations {
+    if at.verdict.activity is :queued { is_ready(at, best) }
+  }
+}
+
 // The queued folders in which the job would start behind `best`.
 pub fn Finding.unready_locations(self, best: CheckpointFile) -> List<Location> {
   claim result == @locations.filter(at => at.verdict.activity is :queued and not is_ready(at, best))
@@ -345,6 +351,11 @@ pub fn findings(first: Pass, second: Pass) -> List<Finding> {
 
   claim every finding in result { is_best(finding.best, finding.job, all_checkpoints(second)) }
 
+  // The checkpoints alone decide which that is, even in a tie.
+  claim every finding in result {
+    finding.best == best_checkpoint(finding.job, all_checkpoints(second))
+  }
+
   claim every finding in result {
     results.is_result_of(finding.first_result, finding.job, all_results(second))
   }
@@ -459,4 +470,62 @@ pub proof fn leader_is_not_behind(first: Pass, second: Pass, finding: Finding) {
   prove every at in finding.locations {
     every file in at.new_saves { all_checkpoints(second).has(file) }
   }
+}
+
+// A job is finished just when every copy is abandoned, and some folder has a result that matches
+// it.
+pub proof fn finished_takes_a_result(first: Pass, second: Pass, finding: Finding) {
+  require findings(first, second).has(finding)
+
+  claim (finding.activity() is :finished)
+    == (finding.locations.all(at => at.verdict.activity is :abandoned) and any _, folder in second {
+      any file in folder.results {
+        any pattern, _ in file.first_lines { jobs.matches(pattern, finding.job) }
+      }
+    })
+}
+
+// Nor is it finished while a live queue lists it.
+pub proof fn awaited_work_is_not_finished(
+  first: Pass,
+  second: Pass,
+  finding: Finding,
+  folder: Text,
+) {
+  require findings(first, second).has(finding)
+  require activity.is_in_live_queue(finding.job, seen_in(second, folder))
+
+  claim finding.activity() is not (:abandoned | :finished)
+}
+
+// Whichever live queue gets to a job that's left queued, no valid checkpoint is ahead of one that
+// it can start from.
+pub proof fn queued_work_is_not_redone(first: Pass, second: Pass, finding: Finding, folder: Text) {
+  require findings(first, second).has(finding), can_stay_queued(finding)
+  require activity.is_in_live_queue(finding.job, seen_in(second, folder))
+
+  claim any file in seen_in(second, folder).checkpoints {
+    names.is_starting_point(file.name) and is_best(file, finding.job, all_checkpoints(second))
+  }
+
+  prove any at in finding.locations { at.folder == folder and at.verdict.activity is :queued }
+  prove every at in finding.locations {
+    every file in at.checkpoints {
+      seen_in(second, at.folder).checkpoints.has(file) and file.checkpoint.job == finding.job
+    }
+  }
+
+  best = finding.best else return
+  prove is_best(best, finding.job, all_checkpoints(second))
+  at = finding.locations.first_where(each => each.folder == folder and is_ready(each, best))
+    else return
+  prove at.checkpoints.any(
+    each => each.iteration() == best.iteration() and names.is_starting_point(each.name)
+  )
+  start = at.checkpoints.first_where(
+    each => each.iteration() == best.iteration() and names.is_starting_point(each.name)
+  ) else return
+  prove seen_in(second, folder).checkpoints.has(start) and start.checkpoint.job == finding.job
+  prove all_checkpoints(second).has(start)
+  prove is_best(start, finding.job, all_checkpoints(second))
 }
