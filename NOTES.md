@@ -44,7 +44,7 @@
 - If /proc/locks or /proc/self/mountinfo can't be read or understood, or readlink is needed and can't be run, there's no report.
 - The first result is the first in the order of the survey, so a folder's results.json.txt comes before its results.txt, and both before its subfolders.
 - A results file or a queue that either pass can't open makes its folder unread. If one fails partway, none of its lines is used.
-- A JSON result may have bytes that aren't UTF-8 in its strings. It's skipped if it repeats a name, doesn't write its numbers as plain integers, or has an `exponent` that its `k`, `b`, `n` or `c` contradicts.
+- A JSON result may have bytes that aren't UTF-8 in its strings. It's skipped if it repeats a name, has a number such as `9941.0` or `"9941"`, or has an `exponent` that its `k`, `b`, `n` or `c` contradicts.
 - A queue's words are case-sensitive and start their lines. Blanks at a line's end are ignored, and the id and `FFT2=` may come in either order.
 - Work whose fields aren't understood, such as a PRP line with five or seven, lists no job but can still be its section's first.
 - A queued job with no valid checkpoint gets "No valid checkpoint was found". A finished one gets "Nothing to resume" all the same.

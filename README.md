@@ -6,7 +6,7 @@
     tmp/main work               # takes 31 minutes; name as many folders as you like
     tmp/main --wait 5s work     # a quick look, which will miss most progress
 
-It reads /proc/locks and every checkpoint below the folders, waits, and reads them again. **Wait longer than your jobs go between saves,** or a working job looks stalled, or even abandoned if it holds no lock.
+It reads /proc/locks and every checkpoint below the folders, waits, and reads them again, with each folder's queue and results. **Wait longer than your jobs go between saves,** or a working job looks stalled, or even abandoned if it holds no lock.
 
     M2281 Lucas-Lehmer: abandoned, duplicated in 2 folders
       Resume from work/old/p2281.bu, at iteration 2,000 (87.6%).
@@ -21,7 +21,9 @@ It reads /proc/locks and every checkpoint below the folders, waits, and reads th
 |-|-|
 | running | a valid checkpoint advanced, and its lock is still held if it had one; or its first one appeared while a lock was held |
 | stalled | a lock is held, but its checkpoints didn't change, in a folder that was read in full |
+| queued | it would be stalled, but its folder's queue lists it, and never as a section's first work |
 | abandoned | no lock was held in either pass, and its checkpoints didn't change, in a folder that was read in full |
+| finished | it would be abandoned in every folder, and any folder has its result |
 | unknown | none of those holds: only the first pass saw its lock, its checkpoints changed without advancing, or part of its folder couldn't be read |
 | duplicated, as well | it has checkpoints in more than one folder |
 
@@ -36,7 +38,10 @@ A held lock on a deleted file counts as if the file still had its name, and show
 ## Limits
 - The default wait is 31 minutes, since mprime saves every 30. A job that saves less often needs a longer `--wait`.
 - A job needs no lock to be running, so a checkpoint that's copied in from elsewhere during the wait looks just like a save. But you're never told to leave a copy with no lock running and stop one that holds a lock.
-- A job that's queued behind another, or was started during the wait and hasn't saved yet, is called stalled.
+- A job that was started during the wait and hasn't saved yet is called stalled.
+- **No real queue or results file has been tried,** only those that the tests make. Read the line that's named before you delete a finished job's checkpoints.
+- Any name that begins with `p` and a digit and has no dot makes a queued folder ready, even p9941_old beside a p9941 that's behind it. The survey doesn't know which one mprime would load.
+- Queues and results take memory for their longest line, and about 75 bytes for each different job that they name.
 - **A lock on a deleted file is missed, with no warning, if its process can't be looked at,** as with another user's. That job may be called abandoned. The same goes if the process's open files don't show the lock, as when only a memory mapping keeps it, or if the file's path has over 4,095 bytes.
 - The folders should be local. If a Samba or NFS server takes a write lease during a pass, the survey breaks it by opening the file, and waits for up to 45 seconds.
 - They shouldn't be on Btrfs, where a leftover lock file looks held if a locked file in another subvolume has its inode number.
@@ -46,6 +51,21 @@ A held lock on a deleted file counts as if the file still had its name, and show
 It reads Lucas-Lehmer (version 1) and PRP (versions 1 to 7) save files in the layout of Prime95/mprime, under any name but a lock file's. Other work, such as P-1 and ECM, isn't surveyed. **The layout, in src/layout.stet, was written from memory and has only been tried on files that the tests make.** So don't delete a file just because it's called damaged.
 
 The checksum is a 32-bit sum of the iteration, the test's settings and the residues. It can't show that the arithmetic was right, and it doesn't cover the candidate. So if a file's name up to its first dot is `p` and digits alone, as in p9941.bu or p0009941, that number has to be the exponent in its header. If it isn't, the file belongs to no job and is listed apart, which leaves the exit code alone. A file with any other name, or with damage to the k, b or c of k\*b^n+c, can still be recommended for another number.
+
+## Results and queues
+The second pass reads these files in each folder, and silently skips lines that it doesn't understand. They add no job to the report. One that's unreadable, write-leased or a link leaves its folder unread, as such a checkpoint does.
+
+| File | What counts |
+|-|-|
+| results.txt | `M9941 is prime!`, or `M9941 is not prime. Res64: ` and 16 hex digits, at a line's start or after a space. These are Lucas-Lehmer results. |
+| results.json.txt | A line that's one JSON object, with `status` "C" or "P", `worktype` "LL" or "PRP-" and the base, and either `exponent` or `k`, `b`, `n` and `c`. For PRP, `residue-type` has to match if it's given. With `known-factors`, it matches nothing. |
+| worktodo.txt | `Test=` or `DoubleCheck=` and an exponent. `PRP=` or `PRPDC=` and k,b,n,c, then perhaps two ignored fields, then perhaps the base and residue type, without which any match. With quoted factors, it matches nothing. An assignment id, an `FFT2=` field or both may come first. |
+
+A finished job's advice is `Nothing to resume; its result is in work/done/results.txt, line 2.` Any other job with a result keeps its advice, and the next line says where the result is.
+
+A queue's sections start at its top and at each `[Worker #N]`. Any line that begins with letters or digits and then `=` is work. A folder whose queue lists a job, and which holds a lock for the whole folder, is shown under that job even with no checkpoint of it.
+
+A queued folder is ready if it has a valid checkpoint as far along as the best, whose name begins with `p` and a digit and has no dot. If all are ready, a queued job's advice is to leave it queued. Otherwise it names the folders in which to put the best checkpoint before its turn comes.
 
 ## What's proved
 The compiler checks that the program takes no lock, changes no file and runs nothing but `readlink`, whose own behavior is only tested. The rest is proved for runs that finish.
@@ -60,22 +80,25 @@ The compiler checks that the program takes no lock, changes no file and runs not
 - Every other regular file there is examined, and the checkpoints recorded are just those found, under their own names, less those that are named for another exponent. A failure to read one is recorded, unless the file has gone.
 
 **The report,** given what the two passes recorded:
-- Every job is reported once, with each folder that held it in either pass, and no other. It's called duplicated just when the second pass saw it in two folders or more.
-- Its state in each folder is exactly the one in the table above, for that job, that folder and the passes in order. As a whole, it takes the first of running, unknown, stalled and abandoned that any copy has.
-- With only leftover lock files, a job is never stalled, and is only running if a valid checkpoint is ahead of one from the first pass.
+- Just the jobs with a checkpoint in either pass are reported, once each, whatever the queues and results say. Each is shown with the folders that held it, those that list it in their queue and hold a lock for it, and no other. It's called duplicated just when the second pass saw it in two folders or more.
+- Its state in each folder is exactly the one in the table above, for that job, that folder and the passes in order. As a whole, it takes the first of running, unknown, stalled, queued and abandoned that any copy has, unless it's finished.
+- It's finished just when every copy is abandoned and a result matches its candidate and test. Whatever its state, if a result matches, the path and line of one that does are given.
+- With only leftover lock files, a job is never stalled or queued, and is only running if a valid checkpoint is ahead of one from the first pass.
 - A job is only running if it has a valid checkpoint that the first pass saw nowhere.
-- A job is only abandoned if every folder that holds it was read in full, its checkpoints there didn't change, and any held lock there is named after another job's checkpoint, with a name that begins with `p` and a digit.
-- The advice gives the path and iteration of a valid checkpoint for that exact candidate and test, which is as far along as any in the second pass. It says that there's none just when there's none. "Resume" comes with a caution unless the job is abandoned.
+- A job is only abandoned or finished if every folder that holds it was read in full, its checkpoints there didn't change, and any held lock there is named after another job's checkpoint, with a name that begins with `p` and a digit.
+- Unless the job is finished, the advice gives the path and iteration of a valid checkpoint for that exact candidate and test, which is as far along as any in the second pass. No queue or result changes which. It says that there's none just when there's none. "Resume" comes with a caution unless the job is abandoned.
 - A checkpoint that's named for one exponent is never recommended for another.
 - "Leave it running" is only said of a running copy with a checkpoint that's as far along as the best, and that the first pass saw nowhere. One copy is only picked over the others if it's the only such copy, and it holds a lock or none of them does.
+- "Leave it queued" is said just when the job is queued and all its queued folders are ready. Then so is every folder that lists it and holds a lock for it.
 - What's printed is the report of the two passes, with each job's heading, advice and folders. The exit code is then 0 just when neither pass recorded anything as unread, or a link that may hide a folder.
 
 ## What's only tested
 - Walking the given folders and their subfolders, each once, handing each scan the lock list and its mount's device, and keeping its result. A model test goes from a simulated disk to the report, and others fail each disk call of either pass in turn. Btrfs's device numbers are only tested on that disk.
 - Finding the locks on deleted files, and recording each under its name in its folder. Once it's recorded, the proofs cover it like any other. A holder that's another user's, or in a container, is only tested on a simulated disk.
+- Reading queues and results: which files are read, which job each line names, its line number, which work comes first in a section, and that the result named is the first one.
 - Which folders count as unread because one above them couldn't be read.
 - Which names look like lock files or checkpoints, what's done about links, and the wait between the passes.
 - Telling a running copy's own saves from a backup that was copied in meanwhile.
-- The rest of the report: which copies it says to check, the reasons, the lines for single files, the percentages, the counts, and escaping odd characters as each line is printed.
+- The rest of the report: which copies it says to check, the wording of the cautions, the reasons, the lines for single files, the percentages, the counts, and escaping odd characters as each line is printed.
 
 The scripts in test/ run the built program on real flock, POSIX and OFD locks (on deleted files too), a real lease, a list of 2,000 locks, lists that keep changing, 6,000 checkpoints and one of 512 MiB. They run it under a seccomp filter that kills it at any lock call, and test/real_locks.py also watches by inotify that it changes nothing and opens no lock file. They fail if those can't be set up, and use strace as well where it works.
