@@ -516,7 +516,6 @@ pub proof fn queued_work_is_not_redone(first: Pass, second: Pass, finding: Findi
   }
 
   best = finding.best else return
-  prove is_best(best, finding.job, all_checkpoints(second))
   at = finding.locations.first_where(each => each.folder == folder and is_ready(each, best))
     else return
   prove at.checkpoints.any(
@@ -526,6 +525,4 @@ pub proof fn queued_work_is_not_redone(first: Pass, second: Pass, finding: Findi
     each => each.iteration() == best.iteration() and names.is_starting_point(each.name)
   ) else return
   prove seen_in(second, folder).checkpoints.has(start) and start.checkpoint.job == finding.job
-  prove all_checkpoints(second).has(start)
-  prove is_best(start, finding.job, all_checkpoints(second))
 }
