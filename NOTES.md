@@ -1,8 +1,7 @@
 # Notes
 
 ## Open questions
-- Is a queued folder ready if it has p9941 at iteration 100, and the best checkpoint as p9941_old or p0009941? By the ticket's words it is, so I'm told to leave the job queued. If mprime would load p9941, that goes against rule 11. The survey doesn't know which such name mprime loads.
-- Should an unreadable file keep a job from being finished, if its folder has nothing else of that job? Its job can't be told, so it isn't counted as a copy, just as for abandoned. The exit code is 1.
+- Should any live process with the id in a .pid file make it a lock? Ids are reused and folders get copied, so that would break rule 2. It counts if the process's working directory is that folder, or it has the file open. Otherwise it's a leftover if the process started after the file was written, or if it's a copy of that process's own .pid file. The rest can't be told, so those jobs are unknown where they'd have been stalled or queued. That includes a real program that works from another directory, or that I can't look at.
 
 ## Rules that must always hold
 1. The survey never takes a lock, even briefly, and never changes my files.
@@ -17,6 +16,8 @@
 10. A job is only called finished on a result that matches its candidate and test, and never if any copy is locked, advanced or unread.
 11. I'm never told to leave a job queued where it would start behind its best checkpoint.
 12. No queue or result changes which checkpoint is best, or drops a job from the report.
+13. A job is never called abandoned while the program that wrote its .pid file is still working in its folder, if I can look at that program.
+14. In a folder with no .pid file, no .pid file changes a copy's state.
 
 ## Other rules
 - The exact candidate and test are k, b, n and c of k\*b^n+c, the kind of test, and for PRP its base and residue type.
@@ -29,7 +30,13 @@
 - A pipe or a device can be locked like any file. A lock on a subfolder only counts for the folder above if it's named like a lock file.
 - A deleted file's line names each other process that holds the lock through an open file, whichever of them took it. Its folder is the one that has that path now, even if it was removed and made again.
 - A process that's only waiting for a lock doesn't hold it, and a lock that nobody holds in either pass isn't seen.
-- Lock files are those whose name, or its last extension, is lock, lck or pid, or whose name ends in lockfile. They're never opened, so a process id in one means nothing.
+- Lock files are those whose name, or its last extension, is lock, lck or pid, or whose name ends in lockfile. Only a regular file whose name ends in .pid is opened, and only if it isn't locked.
+- A process id in a .pid file may have leading zeros, and any mix of spaces, CRs and LFs around it, but no tab. A thread's id isn't a process's, and the survey never counts itself.
+- A process is alive while any of its threads is, even if its main thread is a zombie.
+- A program in a container may write the id that it has there. Its line gives the id that it has outside.
+- A .pid file that's unreadable or write-leased gets no line, and leaves its own folder unread, but none below it.
+- An unreadable file whose job can't be told doesn't keep a job from being finished.
+- A job's starting names are `p`, a digit, and then only digits, capitals and underscores. A queued folder is ready if the job has a checkpoint there with such a name, and all that it has with such names are valid and as far along as the best. Another job's file doesn't matter, nor does one whose job can't be told.
 - A file that /proc/locks shows with a write lease isn't opened, since that would break the lease. It counts as unreadable, and so does a checkpoint of an unknown version.
 - Symbolic links below the given folders aren't followed. One that's named like a lock file, a checkpoint, a results file or a queue counts as unreadable. A folder that's reached twice is surveyed once.
 - A link is warned of if either pass saw it lead to a folder that the pass didn't get to, or couldn't look up its target. A loop of links leads to nothing.
