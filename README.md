@@ -40,7 +40,7 @@ A held lock on a deleted file counts as if the file still had its name, and show
 - A job needs no lock to be running, so a checkpoint that's copied in from elsewhere during the wait looks just like a save. But you're never told to leave a copy with no lock running and stop one that holds a lock.
 - A job that was started during the wait and hasn't saved yet is called stalled.
 - **No real queue or results file has been tried,** only those that the tests make. Read the line that's named before you delete a finished job's checkpoints.
-- Any name that begins with `p` and a digit and has no dot makes a queued folder ready, even p9941_old beside a p9941 that's behind it. The survey doesn't know which one mprime would load.
+- The survey doesn't know which name mprime loads. So a queued folder is ready even if its only checkpoint is p9941_OLD, which mprime may never look for.
 - Queues and results take memory for their longest line, and about 75 bytes for each different job that they name.
 - **A lock on a deleted file is missed, with no warning, if its process can't be looked at,** as with another user's. That job may be called abandoned. The same goes if the process's open files don't show the lock, as when only a memory mapping keeps it, or if the file's path has over 4,095 bytes.
 - The folders should be local. If a Samba or NFS server takes a write lease during a pass, the survey breaks it by opening the file, and waits for up to 45 seconds.
@@ -65,7 +65,7 @@ A finished job's advice is `Nothing to resume; its result is in work/done/result
 
 A queue's sections start at its top and at each `[Worker #N]`. Any line that begins with letters or digits and then `=` is work. A folder whose queue lists a job, and which holds a lock for the whole folder, is shown under that job even with no checkpoint of it.
 
-A queued folder is ready if it has a valid checkpoint as far along as the best, whose name begins with `p` and a digit and has no dot. If all are ready, a queued job's advice is to leave it queued. Otherwise it names the folders in which to put the best checkpoint before its turn comes.
+A job's starting names are `p`, a digit, and then only digits, capitals and underscores. A queued folder is ready if the job has a checkpoint there with such a name, and all that it has with such names are valid and as far along as the best. If all its queued folders are ready, a queued job's advice is to leave it queued. Otherwise it names the folders in which to put the best checkpoint before its turn comes.
 
 ## What's proved
 The compiler checks that the program takes no lock, changes no file and runs nothing but `readlink`, whose own behavior is only tested. The rest is proved for runs that finish.

@@ -725,6 +725,51 @@ test "a queued job isn't left to start behind its own backup" with scenarios {
   })
 }
 
+// Each file is a checkpoint of M9941, which is damaged if it has no iteration.
+fn advice_for_queued(files: [(Str, u32?)]) -> Text {
+  hold_lock("work/a/lock")
+  write_lines("work/a/worktodo.txt", ["Test=2281", "Test=9941"])
+  for (name, iteration) in files {
+    write_file("work/a/{name}", match iteration {
+      some(at) => lucas_lehmer_file(9941, at)
+      none => lucas_lehmer_file(9941, 9000) + [0]
+    })
+  }
+
+  lines = full_report()
+  expect lines[0] == "M9941 Lucas-Lehmer: queued"
+  lines[1].trim()
+}
+
+fn advice_to_put_in_place(name: Str) -> Text {
+  "Resume from work/a/{name}, at iteration 9,000 (90.5%); "
+    + "put it in place in work/a before its turn comes."
+}
+
+test "a queued folder isn't ready if the job could start behind, or from a damaged file"
+    with scenarios {
+  best = each("p9941_old", "p0009941", "p9941_OLD")
+  other: u32? = each(100, none)
+  with_tool(() => {
+    expect advice_for_queued([("p9941", other), (best, 9000)]) == advice_to_put_in_place(best)
+  })
+}
+
+test "nor if no checkpoint has a starting name" with scenarios {
+  name = each("p9941_old", "p9941-1", "p9941 2", "p9941É", "p_9941")
+  with_tool(() => {
+    expect advice_for_queued([(name, 9000)]) == advice_to_put_in_place(name)
+  })
+}
+
+test "it's ready if every starting name is as far along as the best" with scenarios {
+  name = each("p0009941", "p8C89933", "p9941_OLD")
+  with_tool(() => {
+    expect advice_for_queued([("p9941", 9000), (name, 9000), ("p9941_old", 5), ("p9941.bu", none)])
+      .starts_with("Leave it queued;")
+  })
+}
+
 test "a running job with a result keeps its advice" with scenarios {
   with_tool(() => {
     write_queue_of_three()

@@ -17,14 +17,21 @@ pub fn looks_like_lock(name: Str) -> Bool {
 pub fn is_numbered(name: Str) -> Bool { name.bytes is ['p', '0'..='9', ..] }
 
 // A job starts from a checkpoint with such a name, and not from a backup beside it.
-pub fn is_starting_point(name: Str) -> Bool { is_numbered(name) and not name.has('.') }
+pub fn is_starting_point(name: Str) -> Bool {
+  claim result == is_starting_name(name)
+
+  is_numbered(name) and name.bytes[1..].all(byte => byte is '0'..='9' | 'A'..='Z' | '_')
+}
+
+pub spec fn is_starting_name(name: Str) -> Bool {
+  name.bytes is ['p', '0'..='9', ..]
+    and every byte in name.bytes[2..] { byte is '0'..='9' | 'A'..='Z' | '_' }
+}
 
 // This finds a checkpoint that has lost its mark, such as one that a crash left empty.
 pub fn looks_like_checkpoint(name: Str) -> Bool {
   (number, extension) = name.cut('.')
-  is_numbered(number)
-    and number.bytes[1..].all(byte => byte is '0'..='9' | 'A'..='Z' | '_')
-    and extension?.trim_chars(digits) is none | some("bu" | "bad" | "write")
+  is_starting_point(number) and extension?.trim_chars(digits) is none | some("bu" | "bad" | "write")
 }
 
 const digits = ascii_set("0123456789")

@@ -105,14 +105,14 @@ pub fn Finding.contenders(self) -> List<Location> {
   rivals.filter(at => at == leaders[0] or at.holds_lock())
 }
 
-// A valid checkpoint here is as far along as `best`, and has a name that the job would start from.
+// The job has a checkpoint here that it could start from, and all such are as far along as `best`.
 pub spec fn is_ready(at: Location, best: CheckpointFile) -> Bool {
-  any file in at.checkpoints {
-    file.checkpoint.condition is :valid(iteration)
-      and best.iteration() == iteration
-      and file.name.bytes is ['p', '0'..='9', ..]
-      and not file.name.has('.')
-  }
+  (any file in at.checkpoints { names.is_starting_name(file.name) })
+    and every file in at.checkpoints {
+      if names.is_starting_name(file.name) {
+        file.checkpoint.condition is :valid(iteration) and best.iteration() == iteration
+      }
+    }
 }
 
 pub spec fn can_stay_queued(finding: Finding) -> Bool {
@@ -132,7 +132,8 @@ fn Location.can_start_from(self, best: CheckpointFile) -> Bool {
   claim result == is_ready(self, best)
 
   furthest = best.iteration() else return false
-  @checkpoints.any(file => file.iteration() == furthest and names.is_starting_point(file.name))
+  starts = @checkpoints.filter(file => names.is_starting_point(file.name))
+  not starts.is_empty() and starts.all(file => file.iteration() == furthest)
 }
 
 // `best` is a valid checkpoint of this job that none of `files` is ahead of. It's only none if the
@@ -498,14 +499,20 @@ pub proof fn awaited_work_is_not_finished(
   claim finding.activity() is not (:abandoned | :finished)
 }
 
-// Whichever live queue gets to a job that's left queued, no valid checkpoint is ahead of one that
-// it can start from.
+// Whichever live queue gets to a job that's left queued, it has a checkpoint to start from, and no
+// valid checkpoint is ahead of any that it could pick.
 pub proof fn queued_work_is_not_redone(first: Pass, second: Pass, finding: Finding, folder: Text) {
   require findings(first, second).has(finding), can_stay_queued(finding)
   require activity.is_in_live_queue(finding.job, seen_in(second, folder))
 
   claim any file in seen_in(second, folder).checkpoints {
     names.is_starting_point(file.name) and is_best(file, finding.job, all_checkpoints(second))
+  }
+
+  claim every file in seen_in(second, folder).checkpoints {
+    if file.checkpoint.job == finding.job and names.is_starting_name(file.name) {
+      is_best(file, finding.job, all_checkpoints(second))
+    }
   }
 
   prove any at in finding.locations { at.folder == folder and at.verdict.activity is :queued }
