@@ -1,5 +1,7 @@
-// Writes checkpoints and lock lists for the tests. It shares no code with their readers.
+// Writes checkpoints, lock lists and processes for the tests. It shares no code with their readers.
+import file_details
 import io
+import system
 import ./checkpoints { Checkpoint, Condition }
 import ./jobs { Candidate, Job }
 import ./scan { CheckpointFile }
@@ -86,4 +88,38 @@ pub fn lock_line(path: Path, process: Int) -> Text {
 pub fn scanned_file(name: Str, job: Job, iteration: u32?) -> CheckpointFile {
   condition: Condition = if iteration is some(at) { :valid(at) } else { :damaged(:wrong_checksum) }
   CheckpointFile { name, path: name, checkpoint: Checkpoint { job, checksum: 1, condition } }
+}
+
+// In seconds since 1970, and before any simulated file is written.
+pub const boot_time = 1_000_000_000
+
+// `states` has a letter for each thread, and `started` is in seconds since the machine did.
+pub data FakeProcess {
+  id: Int = 123,
+  folder: Text = "work/a",
+  states: Text = "S",
+  started: Int = 0,
+}
+
+// Writes what /proc shows of the process.
+pub fn add_process(process: FakeProcess) {
+  io.make_folders(system.any_path(process.folder))
+  for index, state in process.states.char_list() {
+    thread: Path = "/proc/{process.id}/task/{process.id + index}"
+    io.make_folders("{thread}/fd")
+    io.save("{thread}/status", concat([
+      "Name:\tState: Z",
+      [u8(0xe9)],
+      "\nState:\t{state} (some state)\nTgid:\t{process.id}\n",
+    ]))
+    if state != 'Z' {
+      file_details.make_symlink(system.any_path("/here/{process.folder}"), "{thread}/cwd")
+    }
+  }
+
+  io.save(
+    "/proc/{process.id}/stat",
+    "{process.id} (a) 1\n) S 1 2 3 0 -1 4 5 6 7 8 9 10 11 12 20 0 1 0 {process.started}99 13 14\n",
+  )
+  io.save("/proc/stat", "cpu  1 2 3\nbtime {boot_time}\nprocesses 7\n")
 }

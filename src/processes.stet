@@ -1,0 +1,87 @@
+// Tells whether a .pid file is in use, from what /proc shows of the process that it names. Ids are
+// reused and folders get copied, so a live process with that id needn't be the one that wrote it.
+import io
+import system { Stat }
+
+// A file is in doubt if that process is alive, and nothing shows whether it wrote the file.
+pub type PidUse = unused | in_use(Int) | in_doubt(Int)
+
+const max_pid_bytes = 32
+const blanks = ascii_set(" \r\n")
+
+pub fn read_id(file: io.File) -> Int? {
+  contents = file.read_all(max_pid_bytes) catch io.Error { reason: :too_large, .. } { return none }
+  contents.trim_chars(blanks).parse_digits(10)
+}
+
+// A process's name can hold any bytes.
+fn read_details(path: Str) -> Text { io.read(system.any_path(path)).utf8_lossy() }
+
+fn list_details(path: Str) -> List<Text> {
+  io.list_names(system.any_path(path)) catch io.Error { reason: :missing, .. } { [] }
+}
+
+fn value_of(details: Str, label: Str) -> Str? {
+  details.lines().filter_map(line => line.strip_prefix(label)).first()?.trim()
+}
+
+// Returns a thread's folder in /proc. A main thread that ends before the others is a zombie.
+fn live_thread(process: Int) -> Text? {
+  for id in list_details("/proc/{process}/task") {
+    thread = "/proc/{process}/task/{id}"
+    status = read_details("{thread}/status") catch io.Error { reason: :missing, .. } { continue }
+
+    // /proc also answers to the id of any thread.
+    if value_of(status, "Tgid:")?.to_int() != process { return none }
+    if value_of(status, "State:")?.get(0) is not some('Z' | 'X') { return thread }
+  }
+
+  none
+}
+
+// The link's target is only looked up. Another user's links can't be, and then show nothing.
+fn leads_to(link: Str, file: Stat) -> Bool {
+  target = io.stat(system.any_path(link)) catch _ { return false }
+  target?.is_same_file(file) == true
+}
+
+fn is_working_there(thread: Str, file: Stat, folder: Stat) -> Bool {
+  if leads_to("{thread}/cwd", folder) { return true }
+  numbers = list_details("{thread}/fd") catch _ { return false }
+  numbers.any(number => leads_to("{thread}/fd/{number}", file))
+}
+
+// /proc counts time in these, whatever the kernel's own tick.
+const ticks_per_second = 100
+
+// In seconds since 1970, rounded down.
+fn start_time(process: Int) -> Int? {
+  boot = try value_of(read_details("/proc/stat"), "btime ")?.to_int()
+
+  // It's the 20th field after the name, which is in parentheses and may have more of them.
+  details = read_details("/proc/{process}/stat")
+  ticks = try details.cut_last(')').1?.words().get(19)?.to_int()
+  boot.checked_add(ticks / ticks_per_second)
+}
+
+// FAT rounds a file's date down by up to this much.
+const date_slack_seconds = 2
+
+fn started_after(process: Int, file: Stat) -> Bool {
+  start_time(process) is some(started) and started - date_slack_seconds > file.modified.seconds
+}
+
+// `file` is the .pid file that has this id, and `folder` the one that it's in.
+pub fn use_of(process: Int, file: Stat, folder: Stat) -> PidUse {
+  {
+    // The survey may have been started in the folder, but it wrote nothing.
+    if list_details("/proc/self/task").has("{process}") { return :unused }
+    thread = live_thread(process) else return :unused
+
+    // This comes before the dates, since the clock may have been set after the file was written.
+    if is_working_there(thread, file, folder) { return :in_use(process) }
+    if started_after(process, file) { :unused } else { :in_doubt(process) }
+  } catch _ {
+    :in_doubt(process)
+  }
+}
