@@ -51,7 +51,7 @@ fn covers(lock: LockFile, job: Job, folder: FolderScan) -> Bool {
 }
 
 pub fn lock_files_of(job: Job, folder: FolderScan) -> List<LockFile> {
-  claim result.any(file => not file.holders.is_empty()) == has_held_lock(job, folder)
+  claim result.any(file => file.is_held()) == has_held_lock(job, folder)
 
   folder.lock_files.filter(lock => covers(lock, job, folder))
 }
@@ -59,7 +59,7 @@ pub fn lock_files_of(job: Job, folder: FolderScan) -> List<LockFile> {
 fn is_locked(job: Job, folder: FolderScan) -> Bool {
   claim result == has_held_lock(job, folder)
 
-  folder.lock_files.any(lock => not lock.holders.is_empty() and covers(lock, job, folder))
+  folder.lock_files.any(lock => lock.is_held() and covers(lock, job, folder))
 }
 
 // The folder's queue lists the job, and a lock is held for it. If the job has no checkpoint there,
@@ -158,7 +158,7 @@ fn progress_of(job: Job, first: FolderScan, second: FolderScan, known: Known) ->
 }
 
 pub spec fn has_only_leftover_locks(folder: FolderScan) -> Bool {
-  every lock in folder.lock_files { lock.holders.size == 0 }
+  every lock in folder.lock_files { lock.holders.size == 0 and lock.pid_use is not :in_use(_) }
 }
 
 pub spec fn got_further(job: Job, first: FolderScan, second: FolderScan) -> Bool {
@@ -175,6 +175,7 @@ pub spec fn got_further(job: Job, first: FolderScan, second: FolderScan) -> Bool
 
 spec fn was_read_in_full(folder: FolderScan) -> Bool {
   folder.errors.size == 0
+    and folder.pid_errors.size == 0
     and every file in folder.unidentified { file.flaw != :unsupported_version }
 }
 
@@ -191,7 +192,7 @@ spec fn is_numbered(lock: LockFile) -> Bool { lock.name.bytes is ['p', '0'..='9'
 // Every held lock is numbered, and named after another job's checkpoint and none of this job's.
 pub spec fn only_others_are_locked(job: Job, folder: FolderScan) -> Bool {
   every lock in folder.lock_files {
-    if lock.holders.size > 0 {
+    if lock.holders.size > 0 or lock.pid_use is :in_use(_) {
       is_numbered(lock)
         and (any file in folder.checkpoints { names.stem(file.name) == names.stem(lock.name) })
         and every file in folder.checkpoints {
@@ -205,7 +206,7 @@ pub spec fn only_others_are_locked(job: Job, folder: FolderScan) -> Bool {
 pub spec fn has_held_lock(job: Job, folder: FolderScan) -> Bool {
   any lock in folder.lock_files {
     stem = names.stem(lock.name)
-    lock.holders.size > 0
+    (lock.holders.size > 0 or lock.pid_use is :in_use(_))
       and if is_numbered(lock)
           and any file in folder.checkpoints { names.stem(file.name) == stem } {
             any file in folder.checkpoints {

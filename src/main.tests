@@ -4,7 +4,7 @@ import io
 import system
 import server/scenarios { CommandResult, main_host, run_command, start_command, wait, write_file }
 import ./jobs { Candidate }
-import ./samples { lucas_lehmer_file, prp_file }
+import ./samples { FakeProcess, lucas_lehmer_file, prp_file }
 
 fn with_tool(scene: fn()) {
   scenarios.run(
@@ -288,9 +288,9 @@ test "an abandoned job isn't running because I copied its best checkpoint over a
   })
 }
 
-fn hold_lock(path: Str) {
+fn hold_lock(path: Str, process: Int = 77) {
   write_file(path, "")
-  line = main_host().run_function(() => samples.lock_line(system.any_path(path), 77) catch _ {
+  line = main_host().run_function(() => samples.lock_line(system.any_path(path), process) catch _ {
     panic("it was just written")
   })
 
@@ -873,5 +873,156 @@ test "I'm not told to stop a live queue for a copy that holds no lock" with scen
     hold_lock("work/now/mprime.pid")
     expect advice_after([("a/p9941", 100), ("b/p9941", 50)], [("a/p9941", 200), ("b/p9941", 60)])
       .starts_with("Leave it running, and check which of work/a and work/now is doing the work;")
+  })
+}
+
+fn start_process(process: FakeProcess) {
+  main_host().run_function(() => {
+    samples.add_process(process) catch _ { panic("it can be shown") }
+  })
+}
+
+// Process 123 works in work/a, which has p9941 at iteration 9,000.
+fn start_program(name: Str = "mprime.pid", contents: Str = "123\n", states: Str = "S") {
+  start_process(FakeProcess { states })
+  write_file("work/a/p9941", lucas_lehmer_file(9941, 9000))
+  write_file("work/a/{name}", contents)
+}
+
+test "a live program's .pid file counts as its lock" with scenarios {
+  (contents, states) = each(("123\n", "S"), ("123\n", "T"), ("  123\r\n", "R"))
+  with_tool(() => {
+    start_program(contents: contents, states: states)
+    expect full_report()[..5] == [
+      "M9941 Lucas-Lehmer: stalled",
+      "  Resume from work/a/p9941, at iteration 9,000 (90.5%); "
+        + "check the process that holds the lock first.",
+      "  work/a: stalled (a lock is held, but no checkpoint advanced)",
+      "    p9941: iteration 9,000 (90.5%)",
+      "    mprime.pid: not locked, but in use by process 123",
+    ]
+  })
+}
+
+fn write_queue_with_pid_file() {
+  start_program()
+  write_file("work/a/p9941", lucas_lehmer_file(9941, 100))
+  write_file("work/a/p2281", lucas_lehmer_file(2281, 100))
+  write_lines("work/a/worktodo.txt", ["Test=9941", "Test=2281", "Test=9949"])
+  write_file("work/old/p9949", lucas_lehmer_file(9949, 9000))
+}
+
+test "the jobs in its queue are queued" with scenarios {
+  with_tool(() => {
+    write_queue_with_pid_file()
+    text = report_while_the_first_runs()
+    expect text.contains(
+      "M2281 Lucas-Lehmer: queued\n"
+        + "  Leave it queued; its best checkpoint is work/a/p2281, at iteration 100 (4.3%).\n"
+    )
+    expect text.contains(
+      "M9949 Lucas-Lehmer: queued\n  Resume from work/old/p9949, at iteration 9,000 (90.4%); "
+        + "put it in place in work/a before its turn comes.\n"
+    )
+    expect text.lines().last()
+      == "3 jobs: 1 running, 0 unknown, 0 stalled, 2 queued, 0 abandoned, 0 finished; 0 duplicated."
+  })
+}
+
+fn expect_leftover(name: Str = "mprime.pid") {
+  lines = full_report()
+  expect lines[0] == "M9941 Lucas-Lehmer: abandoned"
+  expect lines[4] == "    {name}: leftover lock file, not held"
+}
+
+test "a program that has ended leaves a leftover, even as a zombie" with scenarios {
+  with_tool(() => {
+    start_program(states: "Z")
+    if each(false, true) { remove("/proc/123") }
+    expect_leftover()
+  })
+}
+
+test "one that ends during the wait leaves its job unknown" with scenarios {
+  with_tool(() => {
+    start_program()
+    result = survey_while("work", () => remove("/proc/123"))
+    expect result.exit_code == 0 and result.stdout.starts_with("M9941 Lucas-Lehmer: unknown\n")
+  })
+}
+
+test "a .pid file with anything but an id is a leftover" with scenarios {
+  contents = each("", "0", "-123", "123 mprime", "123".pad_end(43))
+  with_tool(() => {
+    start_program(contents: contents)
+    expect_leftover()
+  })
+}
+
+test "an id in another lock file means nothing" with scenarios {
+  name = each("mprime.lock", "pid", "mprime.pid.lock")
+  with_tool(() => {
+    start_program(name)
+    expect_leftover(name)
+  })
+}
+
+test "an old .pid file is a leftover, though a later process has its id" with scenarios {
+  with_tool(() => {
+    start_program()
+    remove("/proc/123")
+    start_process(FakeProcess { folder: "home", started: 2_000_000_000 })
+    expect_leftover()
+  })
+}
+
+test "a .pid file that's locked is shown as that, and isn't read" with scenarios {
+  with_tool(() => {
+    start_program()
+    hold_lock("work/a/mprime.pid", 123)
+    write_file("work/a/mprime.pid", "123\n")
+    if each(false, true) { set_mode("work/a/mprime.pid", 0) }
+    lines = full_report()
+    expect lines[0] == "M9941 Lucas-Lehmer: stalled"
+    expect lines[4..6] == ["    mprime.pid: locked by process 123", ""]
+  })
+}
+
+test "a .pid file that's named after a checkpoint is only for that job" with scenarios {
+  with_tool(() => {
+    start_program("p9941.pid")
+    write_file("work/a/p2281", lucas_lehmer_file(2281, 100))
+    lines = full_report()
+    expect lines.has("M9941 Lucas-Lehmer: stalled") and lines.has("M2281 Lucas-Lehmer: abandoned")
+  })
+}
+
+fn set_mode(path: Str, mode: u8) {
+  main_host().run_function(() => {
+    file_details.chmod(system.any_path(path), mode) catch _ { panic("it's there") }
+  })
+}
+
+test "one that's unreadable or leased leaves its folder unread, but not those below"
+    with scenarios {
+  with_tool(() => {
+    start_program()
+    if each(false, true) {
+      set_mode("work/a/mprime.pid", 0)
+    } else {
+      hold_lock("work/a/mprime.pid")
+      held = scenarios.read_file("/proc/locks") else panic("the machine has a lock list")
+      write_file("/proc/locks", held.replace("FLOCK  ADVISORY", "LEASE  ACTIVE"))
+    }
+
+    result = survey_while("work", () => {
+      write_file("work/a/new/p521", lucas_lehmer_file(521, 5))
+      hold_lock("work/a/new/lock")
+    })
+
+    expect result.stdout.contains("M9941 Lucas-Lehmer: unknown\n")
+    expect result.stdout.contains("M521 Lucas-Lehmer: running\n")
+    expect not result.stdout.contains("leftover")
+    expect result.exit_code == 1 and result.stderr.count("couldn't read \"work/a/mprime.pid\"") == 1
   })
 }

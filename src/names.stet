@@ -14,6 +14,8 @@ pub fn looks_like_lock(name: Str) -> Bool {
   name.ends_with("lockfile") or name.split('.').last() is some("lock" | "lck" | "pid")
 }
 
+pub fn is_pid_file(name: Str) -> Bool { name.ends_with(".pid") }
+
 pub fn is_numbered(name: Str) -> Bool { name.bytes is ['p', '0'..='9', ..] }
 
 // A job starts from a checkpoint with such a name, and not from a backup beside it.

@@ -24,6 +24,7 @@ fn describe_condition(file: CheckpointFile) -> Text {
 }
 
 fn describe_lock(lock: LockFile) -> Text {
+  if lock.pid_use is :in_use(id) { return "not locked, but in use by process {id}" }
   if lock.holders.is_empty() { return "leftover lock file, not held" }
   holders = lock.holders.map(held => if held.process is some(id) {
     "process {id}"

@@ -7,6 +7,7 @@ import ./checkpoints { Checkpoint, Flaw }
 import ./locks { Device, FileId, HeldLock, LockList }
 import ./names
 import ./open_files { DeletedLock }
+import ./processes { PidUse }
 import ./queues { Queue }
 import ./results { ResultsFile }
 
@@ -20,8 +21,15 @@ pub fn CheckpointFile.iteration(self) -> u32? {
 
 pub data UnidentifiedFile { path: Text, flaw: Flaw }
 
-// A file that's locked, or is named like a lock file. With no holders, it's a leftover.
-pub data LockFile { name: Text, holders: List<HeldLock>, is_deleted: Bool = false }
+// A file that's locked, or is named like a lock file. With no holders and no use, it's a leftover.
+pub data LockFile {
+  name: Text,
+  holders: List<HeldLock>,
+  is_deleted: Bool = false,
+  pid_use: PidUse = :unused,
+}
+
+pub fn LockFile.is_held(self) -> Bool { not @holders.is_empty() or @pid_use is :in_use(_) }
 
 // What one pass saw directly in one folder.
 pub data FolderScan {
@@ -31,11 +39,16 @@ pub data FolderScan {
   results: List<ResultsFile> = [],
   queue: Queue? = none,
   errors: List<io.Error> = [],
+
+  // These are apart from `errors`, since a .pid file mustn't change a job in the folders below.
+  pid_errors: List<io.Error> = [],
 }
 
 // A checkpoint of an unknown version may be valid and advancing, just as an unreadable one may.
 pub fn FolderScan.is_complete(self) -> Bool {
-  @errors.is_empty() and @unidentified.all(file => file.flaw is not :unsupported_version)
+  @errors.is_empty()
+    and @pid_errors.is_empty()
+    and @unidentified.all(file => file.flaw is not :unsupported_version)
 }
 
 // The folders in which a pass saw anything, by path.
@@ -71,6 +84,7 @@ fn id_of(stat: system.Stat) -> FileId {
 // The scan of one folder, while it's under way.
 type Visit {
   folder: read io.Folder,
+  own_stat: system.Stat,
   lock_list: read LockList,
   mount_device: Device?,
   reads_lines: Bool,
@@ -92,9 +106,25 @@ fn Visit.note_locks(edit self, name: Str, stat: system.Stat) {
   }
 }
 
-fn Visit.note_contents(edit self, name: Str) {
+// Opening a file would break its write lease.
+fn Visit.open(self, name: Str, stat: system.Stat) -> io.File {
+  if @ids_of(stat).any(id => @lock_list.leased.has(id)) { fail @folder.error(name, :busy) }
+  @folder.open(name)
+}
+
+fn Visit.note_pid_file(edit self, name: Str, stat: system.Stat) {
+  file = @open(name, stat)
+  pid_use: PidUse = match processes.read_id(file) {
+    some(id) => processes.use_of(id, file.stat(), @own_stat)
+    none => :unused
+  }
+
+  @seen.lock_files.push(LockFile { name, holders: [], pid_use })
+}
+
+fn Visit.note_contents(edit self, name: Str, stat: system.Stat) {
   path = @folder.name_of(name)
-  file = @folder.open(name)
+  file = @open(name, stat)
   match checkpoints.examine(file) {
     :checkpoint(checkpoint) => if names.fits(name, checkpoint.job.candidate.n) {
       @seen.checkpoints.push(CheckpointFile { name, path, checkpoint })
@@ -122,12 +152,16 @@ fn may_affect_jobs(name: Str) -> Bool {
 }
 
 fn Visit.note_entry(edit self, name: Str) {
-  // Neither a lock file nor a file that the list shows as leased is opened.
+  // No file that the list shows as leased is opened, and no lock file but an unlocked .pid file.
   claim before io.Folder.open(_, opened) {
     opened == name
-      and not names.looks_like_lock(name)
       and last io.Folder.stat(_, name) returned some(stat)
-      and every id in old @lock_list.leased { not is_same_file(id, stat, old @mount_device) }
+      and (every id in old @lock_list.leased { not is_same_file(id, stat, old @mount_device) })
+      and if names.looks_like_lock(name) {
+        name.ends_with(".pid") and every lock in old @lock_list.held {
+          not is_same_file(lock.file, stat, old @mount_device)
+        }
+      }
   }
 
   // Every other regular file is examined, whatever its name.
@@ -142,13 +176,18 @@ fn Visit.note_entry(edit self, name: Str) {
 
   stat = @folder.stat(name) else return
   match stat.kind {
+    :file
+      if names.is_pid_file(name)
+        and @lock_list.locks_on(@ids_of(stat)).is_empty() => @note_pid_file(
+          name, stat,
+        ) catch error {
+          if error.reason is not :missing { @seen.pid_errors.push(error) }
+        }
     :file => {
       @note_locks(name, stat)
 
-      // A lock file isn't even opened.
-      if names.looks_like_lock(name) { return }
-      if @ids_of(stat).any(id => @lock_list.leased.has(id)) { fail @folder.error(name, :busy) }
-      @note_contents(name)
+      // Any other lock file isn't even opened.
+      if not names.looks_like_lock(name) { @note_contents(name, stat) }
     }
     :folder => {
       // A lock on any other subfolder is only for the jobs inside it.
@@ -249,7 +288,7 @@ fn scan_folder(
     }
   }
 
-  var visit = Visit { folder, lock_list, mount_device, reads_lines }
+  var visit = Visit { folder, own_stat, lock_list, mount_device, reads_lines }
   visit.note_locks(".", own_stat)
 
   // Each name is looked up by itself, so that one bad entry, such as a dead mount, hides no others.

@@ -15,7 +15,7 @@ pub data Location {
   lock_files: List<LockFile>,
 }
 
-pub fn Location.holds_lock(self) -> Bool { @lock_files.any(file => not file.holders.is_empty()) }
+pub fn Location.holds_lock(self) -> Bool { @lock_files.any(file => file.is_held()) }
 
 pub data Finding {
   job: Job,

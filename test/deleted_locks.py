@@ -125,7 +125,13 @@ assert [line for line in after if "locked by" in line] == [
 assert after.count("mprime.pid: leftover lock file, not held") == 2 * len(TAKE_LOCK), after
 
 opened, changed = watcher.take()
-assert not changed and not any(path.endswith((".lock", ".pid")) for path in opened), opened
+assert not changed and not any(path.endswith(".lock") for path in opened), opened
+
+# Nobody has locked those, so they're read for a process id.
+assert {path for path in opened if path.endswith(".pid")} == {
+    f"{folder_for(name, index)}/{name}".replace("work", "moved")
+    for index, (name, _, delete) in enumerate(cases) if name == "mprime.pid" and delete is replace
+}, opened
 os.remove("work")
 for file in files:
     os.close(file)

@@ -46,7 +46,7 @@ for offset in range(0, 4000, 2):
 
 # This lock file is open, and names a live process, but nobody holds it.
 save("work/leftover/p2281", 2281, 100)
-open_lock("work/leftover/mprime.pid")
+open_lock("work/leftover/mprime.lock")
 
 # The furthest valid checkpoint is the oldest file, and a damaged one claims to be further still.
 save("work/old/p2281.bu", 2281, 2000)
@@ -96,7 +96,7 @@ expect_lines(
     "p1279.lock: locked by an unnamed process",
     "M2203 Lucas-Lehmer: stalled",
     "M2281 Lucas-Lehmer: abandoned, duplicated in 2 folders",
-    "mprime.pid: leftover lock file, not held",
+    "mprime.lock: leftover lock file, not held",
     "Resume from work/old/p2281.bu, at iteration 2,000 (87.6%).",
     "p2281: damaged, its checksum is wrong",
     "M3217 Lucas-Lehmer: abandoned",
