@@ -16,6 +16,7 @@ pub table Verdict | activity: Activity | reason: Str {
   waiting         | :queued            | "a lock is held, and other work comes first"
   idle            | :abandoned         | "no lock is held, and no checkpoint advanced"
   lock_gone       | :unknown           | "only the first pass saw a lock for it"
+  lock_in_doubt   | :unknown           | "its .pid file may be in use, or a leftover"
   changed         | :unknown           | "its checkpoints changed without advancing"
   unreadable      | :unknown           | "part of the folder couldn't be read"
 }
@@ -25,17 +26,18 @@ pub table Verdict | activity: Activity | reason: Str {
 pub type Known = Set<Checkpoint>
 
 type Progress = advanced | first_saved | unreadable | changed | unchanged
-type LockState = held | gone | free
+type LockState = held | in_doubt | gone | free
 
 table verdict_of(progress: Progress, lock: LockState) -> Verdict {
-  _            | :gone => :lock_gone
-  :advanced    | _     => :advanced
-  :unreadable  | _     => :unreadable
-  :first_saved | :held => :started
-  :first_saved | :free => :changed
-  :changed     | _     => :changed
-  :unchanged   | :held => :stuck
-  :unchanged   | :free => :idle
+  _            | :gone     => :lock_gone
+  :advanced    | _         => :advanced
+  :unreadable  | _         => :unreadable
+  :changed     | _         => :changed
+  _            | :in_doubt => :lock_in_doubt
+  :first_saved | :held     => :started
+  :first_saved | :free     => :changed
+  :unchanged   | :held     => :stuck
+  :unchanged   | :free     => :idle
 }
 
 pub fn files_of(job: Job, folder: FolderScan) -> List<CheckpointFile> {
@@ -52,6 +54,7 @@ fn covers(lock: LockFile, job: Job, folder: FolderScan) -> Bool {
 
 pub fn lock_files_of(job: Job, folder: FolderScan) -> List<LockFile> {
   claim result.any(file => file.is_held()) == has_held_lock(job, folder)
+  claim result.any(file => file.may_be_held()) == may_have_lock(job, folder)
 
   folder.lock_files.filter(lock => covers(lock, job, folder))
 }
@@ -62,16 +65,29 @@ fn is_locked(job: Job, folder: FolderScan) -> Bool {
   folder.lock_files.any(lock => lock.is_held() and covers(lock, job, folder))
 }
 
-// The folder's queue lists the job, and a lock is held for it. If the job has no checkpoint there,
-// that can only be a lock for the whole folder.
-pub fn is_in_live_queue(job: Job, folder: FolderScan) -> Bool {
-  claim result == (queues.is_listed(job, folder.queue) and has_held_lock(job, folder))
+fn may_be_locked(job: Job, folder: FolderScan) -> Bool {
+  claim result == may_have_lock(job, folder)
 
-  folder.queue?.lists(job) == true and is_locked(job, folder)
+  folder.lock_files.any(lock => lock.may_be_held() and covers(lock, job, folder))
+}
+
+// The folder's queue lists the job, and a lock is or may be held for it. If the job has no
+// checkpoint there, that can only be a lock for the whole folder.
+pub fn is_in_live_queue(job: Job, folder: FolderScan) -> Bool {
+  claim result == (queues.is_listed(job, folder.queue) and may_have_lock(job, folder))
+
+  folder.queue?.lists(job) == true and may_be_locked(job, folder)
 }
 
 fn lock_state(job: Job, first: FolderScan, second: FolderScan) -> LockState {
-  if is_locked(job, second) { :held } else if is_locked(job, first) { :gone } else { :free }
+  if is_locked(job, second) { return :held }
+  if may_be_locked(job, second) {
+    :in_doubt
+  } else if may_be_locked(job, first) {
+    :gone
+  } else {
+    :free
+  }
 }
 
 fn is_ahead(file: CheckpointFile, other: CheckpointFile) -> Bool {
@@ -157,7 +173,11 @@ fn progress_of(job: Job, first: FolderScan, second: FolderScan, known: Known) ->
   if not has_new_best { :changed } else if valid.is_empty() { :first_saved } else { :advanced }
 }
 
-pub spec fn has_only_leftover_locks(folder: FolderScan) -> Bool {
+spec fn has_only_leftover_locks(folder: FolderScan) -> Bool {
+  every lock in folder.lock_files { lock.holders.size == 0 and lock.pid_use is :unused }
+}
+
+pub spec fn may_have_only_leftovers(folder: FolderScan) -> Bool {
   every lock in folder.lock_files { lock.holders.size == 0 and lock.pid_use is not :in_use(_) }
 }
 
@@ -189,10 +209,11 @@ pub spec fn stood_still(job: Job, first: FolderScan, second: FolderScan) -> Bool
 // Only a lock whose name begins with p and a digit can be for single jobs.
 spec fn is_numbered(lock: LockFile) -> Bool { lock.name.bytes is ['p', '0'..='9', ..] }
 
-// Every held lock is numbered, and named after another job's checkpoint and none of this job's.
+// Every lock that may be held is numbered, and named after another job's checkpoint and none of
+// this job's.
 pub spec fn only_others_are_locked(job: Job, folder: FolderScan) -> Bool {
   every lock in folder.lock_files {
-    if lock.holders.size > 0 or lock.pid_use is :in_use(_) {
+    if lock.holders.size > 0 or lock.pid_use is not :unused {
       is_numbered(lock)
         and (any file in folder.checkpoints { names.stem(file.name) == names.stem(lock.name) })
         and every file in folder.checkpoints {
@@ -202,17 +223,23 @@ pub spec fn only_others_are_locked(job: Job, folder: FolderScan) -> Bool {
   }
 }
 
-// Some lock is held that isn't both numbered and named after other jobs' checkpoints alone.
+// The lock isn't both numbered and named after other jobs' checkpoints alone.
+spec fn is_for(lock: LockFile, job: Job, folder: FolderScan) -> Bool {
+  stem = names.stem(lock.name)
+  if is_numbered(lock) and any file in folder.checkpoints { names.stem(file.name) == stem } {
+    any file in folder.checkpoints { file.checkpoint.job == job and names.stem(file.name) == stem }
+  }
+}
+
 pub spec fn has_held_lock(job: Job, folder: FolderScan) -> Bool {
   any lock in folder.lock_files {
-    stem = names.stem(lock.name)
-    (lock.holders.size > 0 or lock.pid_use is :in_use(_))
-      and if is_numbered(lock)
-          and any file in folder.checkpoints { names.stem(file.name) == stem } {
-            any file in folder.checkpoints {
-              file.checkpoint.job == job and names.stem(file.name) == stem
-            }
-          }
+    (lock.holders.size > 0 or lock.pid_use is :in_use(_)) and is_for(lock, job, folder)
+  }
+}
+
+pub spec fn may_have_lock(job: Job, folder: FolderScan) -> Bool {
+  any lock in folder.lock_files {
+    (lock.holders.size > 0 or lock.pid_use is not :unused) and is_for(lock, job, folder)
   }
 }
 
@@ -259,9 +286,10 @@ pub spec fn activity_by_the_rules(
   known: Known,
 ) -> Activity {
   is_held = has_held_lock(job, second)
-  if has_held_lock(job, first) and not is_held { return :unknown }
+  if may_have_lock(job, first) and not may_have_lock(job, second) { return :unknown }
   if stood_still(job, first, second) {
-    if not is_held { return :abandoned }
+    if not may_have_lock(job, second) { return :abandoned }
+    if not is_held { return :unknown }
     return if queues.is_waiting(job, second.queue) { :queued } else { :stalled }
   }
 
@@ -278,8 +306,8 @@ pub fn judge(job: Job, first: FolderScan, second: FolderScan, known: Known) -> V
 
   // With no lock that's really held, a job isn't stalled or queued, and only progress makes it
   // running.
-  claim if has_only_leftover_locks(second) { result.activity is not (:stalled | :queued) }
-  claim if has_only_leftover_locks(second) and result.activity is :running {
+  claim if may_have_only_leftovers(second) { result.activity is not (:stalled | :queued) }
+  claim if may_have_only_leftovers(second) and result.activity is :running {
     got_further(job, first, second)
   }
 

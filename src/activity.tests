@@ -94,3 +94,11 @@ test "a folder that wasn't read in full isn't abandoned, but may be seen to run"
   expect judge_alone(our_job, partial, adding(whole, "p9941.bu", our_job, 6)) == :unreadable
   expect judge_alone(our_job, partial, folder_at(6, leftover())) == :advanced
 }
+
+test "a .pid file that's in doubt only lets a job be running if it advanced" {
+  lock = LockFile { name: "mprime.pid", holders: [], pid_use: :in_doubt(123) }
+  expect judge_alone(our_job, folder_at(5, lock), folder_at(6, lock)) == :advanced
+  expect judge_alone(our_job, each(FolderScan {}, folder_at(5, lock)), folder_at(5, lock))
+    == :lock_in_doubt
+  expect judge_alone(our_job, folder_at(5, lock), folder_at(5, leftover())) == :lock_gone
+}

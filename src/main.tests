@@ -1026,3 +1026,38 @@ test "one that's unreadable or leased leaves its folder unread, but not those be
     expect result.exit_code == 1 and result.stderr.count("couldn't read \"work/a/mprime.pid\"") == 1
   })
 }
+
+test "a .pid file that may be a leftover makes no job stalled, queued or abandoned" with scenarios {
+  with_tool(() => {
+    write_queue_with_pid_file()
+    remove("/proc/123")
+    start_process(FakeProcess { folder: "home" })
+    text = report_while_the_first_runs()
+    expect text.contains("""
+      M2281 Lucas-Lehmer: unknown
+        Resume from work/a/p2281, at iteration 100 (4.3%); check that it isn't running first.
+        work/a: unknown (its .pid file may be in use, or a leftover)
+          p2281: iteration 100 (4.3%)
+          mprime.pid: not locked, and process 123 is alive but may not have written it
+      """)
+    expect text.lines().last()
+      == "3 jobs: 1 running, 2 unknown, 0 stalled, 0 queued, 0 abandoned, 0 finished; 0 duplicated."
+  })
+}
+
+test "no copy that may hold a lock is stopped for one that may not" with scenarios {
+  check = ", and check which of work/a and work/b is doing the work"
+  (in_doubt, locked, advice) = each(
+    ("a", "", check),
+    ("b", "a", check),
+    ("b", "", " in work/b, and stop the others"),
+    ("a", "b", " in work/b, and stop the others"),
+  )
+  with_tool(() => {
+    start_process(FakeProcess { folder: "home" })
+    write_file("work/{in_doubt}/mprime.pid", "123\n")
+    for folder in locked.words() { hold_lock("work/{folder}/lock") }
+    expect advice_after([("a/p9941", 100), ("b/p9941", 50)], [("a/p9941", 200), ("b/p9941", 9000)])
+      .starts_with("Leave it running{advice};")
+  })
+}

@@ -25,6 +25,10 @@ fn describe_condition(file: CheckpointFile) -> Text {
 
 fn describe_lock(lock: LockFile) -> Text {
   if lock.pid_use is :in_use(id) { return "not locked, but in use by process {id}" }
+  if lock.pid_use is :in_doubt(id) {
+    return "not locked, and process {id} is alive but may not have written it"
+  }
+
   if lock.holders.is_empty() { return "leftover lock file, not held" }
   holders = lock.holders.map(held => if held.process is some(id) {
     "process {id}"
@@ -85,11 +89,12 @@ fn advice(finding: Finding) -> Text {
   claim (result == "No valid checkpoint was found") == (finding.best is none and not is_finished)
 
   // Only a leader is left running, and a lone one is picked over other running copies, unless only
-  // other copies hold locks.
+  // other copies hold locks, or may.
   claim result.starts_with("Leave it running") == (finding.leaders().size > 0)
   claim if finding.leaders() is [leader]
       and finding.locations.count(at => at.verdict.activity is :running) > 1
-      and (leader.holds_lock() or finding.locations.all(at => not at.holds_lock())) {
+      and (leader.holds_lock()
+        or finding.locations.all(at => at == leader or not at.may_hold_lock())) {
     result.starts_with("Leave it running in {leader.folder}, and stop the others;")
   }
 

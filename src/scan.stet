@@ -31,6 +31,8 @@ pub data LockFile {
 
 pub fn LockFile.is_held(self) -> Bool { not @holders.is_empty() or @pid_use is :in_use(_) }
 
+pub fn LockFile.may_be_held(self) -> Bool { @is_held() or @pid_use is :in_doubt(_) }
+
 // What one pass saw directly in one folder.
 pub data FolderScan {
   checkpoints: List<CheckpointFile> = [],

@@ -17,6 +17,8 @@ pub data Location {
 
 pub fn Location.holds_lock(self) -> Bool { @lock_files.any(file => file.is_held()) }
 
+pub fn Location.may_hold_lock(self) -> Bool { @lock_files.any(file => file.may_be_held()) }
+
 pub data Finding {
   job: Job,
   locations: List<Location>,
@@ -93,7 +95,7 @@ pub fn Finding.contenders(self) -> List<Location> {
   claim (result.size == 1)
     == (@leaders() is [leader]
       and (leader.holds_lock()
-        or @locations.all(at => not at.holds_lock())
+        or @locations.all(at => at == leader or not at.may_hold_lock())
         or @locations.count(at => at.verdict.activity is :running) == 1))
 
   leaders = @leaders()
@@ -102,7 +104,7 @@ pub fn Finding.contenders(self) -> List<Location> {
 
   // If none of those holds one, "stop the others" could still cost a stalled copy that does.
   rivals = if running.any(at => at.holds_lock()) { running } else { @locations }
-  rivals.filter(at => at == leaders[0] or at.holds_lock())
+  rivals.filter(at => at == leaders[0] or at.may_hold_lock())
 }
 
 // The job has a checkpoint here that it could start from, and all such are as far along as `best`.
@@ -218,6 +220,7 @@ spec fn are_faithful(
       and at.verdict.activity == activity.activity_by_the_rules(job, earlier, later, known)
       and at.new_saves == activity.new_saves(job, earlier, later, known)
       and at.holds_lock() == activity.has_held_lock(job, later)
+      and at.may_hold_lock() == activity.may_have_lock(job, later)
       and at.checkpoints == later.checkpoints.filter(file => file.checkpoint.job == job)
   }
 }
@@ -396,12 +399,12 @@ pub proof fn best_is_not_named_for_another(first: Pass, second: Pass, finding: F
   }
 }
 
-// If every lock file is a leftover, no job is stalled or queued, and only real progress makes one
-// running.
+// If every lock file is or may be a leftover, no job is stalled or queued, and only real progress
+// makes one running.
 pub proof fn leftover_locks_prove_nothing(first: Pass, second: Pass, finding: Finding) {
   require findings(first, second).has(finding)
   require every at in finding.locations {
-    activity.has_only_leftover_locks(seen_in(second, at.folder))
+    activity.may_have_only_leftovers(seen_in(second, at.folder))
   }
 
   claim finding.activity() is not (:stalled | :queued)
