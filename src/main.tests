@@ -1061,3 +1061,17 @@ test "no copy that may hold a lock is stopped for one that may not" with scenari
       .starts_with("Leave it running{advice};")
   })
 }
+
+test "a backup of a live folder doesn't share its lock" with scenarios {
+  backup = each("work/0", "work/z")
+  (name, state) = each(("mprime.pid", "abandoned"), ("other.pid", "unknown"))
+  with_tool(() => {
+    start_program()
+    if each(false, true) { hold_lock("work/a/mprime.pid", 123) }
+    write_file("{backup}/p9941", lucas_lehmer_file(9941, 9000))
+    write_file("{backup}/{name}", "123\n")
+    lines = full_report()
+    expect lines.any(line => line.starts_with("  work/a: stalled ("))
+    expect lines.any(line => line.starts_with("  {backup}: {state} ("))
+  })
+}

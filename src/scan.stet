@@ -381,6 +381,21 @@ fn is_link_loop(link: Str, error: io.Error) -> Bool {
   error.reason is :invalid and own is not none
 }
 
+fn LockFile.users(self) -> List<Int> {
+  if @pid_use is :in_use(id) { [id] } else { @holders.filter_map(lock => lock.process) }
+}
+
+// A backup of a live folder has a .pid file too, which names a process that's using the original.
+fn rule_out_copies(edit pass: Pass) {
+  lock_files = pass.values().flat_map(folder => folder.lock_files)
+  originals = Set.of(lock_files.flat_map(file => file.users().map(id => (file.name, id))))
+  for _, edit folder in pass {
+    for edit file in folder.lock_files {
+      if file.pid_use is :in_doubt(id) and originals.has((file.name, id)) { file.pid_use = :unused }
+    }
+  }
+}
+
 // Fails without the lock list, the mount table or readlink. Any error in a folder is recorded.
 // Without `reads_lines`, queues and results are opened like any file, but their lines aren't read.
 pub fn make_pass(roots: [Path], reads_lines: Bool = true) -> PassResult {
@@ -398,6 +413,7 @@ pub fn make_pass(roots: [Path], reads_lines: Bool = true) -> PassResult {
     }
   }
 
+  rule_out_copies(edit scanner.folders)
   skipped_links = scanner.links.filter(link => may_hide_folder(link, scanner.visited))
   PassResult { folders: scanner.folders, skipped_links }
 }
