@@ -71,8 +71,35 @@ fn started_after(process: Int, file: Stat) -> Bool {
   start_time(process) is some(started) and started - date_slack_seconds > file.modified.seconds
 }
 
+// For each id inside a container, the ids outside it of the processes that have that one.
+pub type InnerIds = Map<Int, List<Int>>
+
+// Whatever can't be looked at is passed over.
+pub fn read_inner_ids() -> InnerIds {
+  var inner_ids: InnerIds = Map()
+  listed = list_details("/proc") catch _ { [] }
+  for process in listed.filter_map(name => name.to_int()) {
+    status = read_details("/proc/{process}/status") catch _ { continue }
+    ids = value_of(status, "NSpid:") else continue
+    for id in ids.words().filter_map(word => word.to_int()) {
+      if id != process { inner_ids.get_or_insert(id, []).push(process) }
+    }
+  }
+
+  inner_ids
+}
+
 // `file` is the .pid file that has this id, and `folder` the one that it's in.
-pub fn use_of(process: Int, file: Stat, folder: Stat) -> PidUse {
+pub fn use_of(id: Int, file: Stat, folder: Stat, inner_ids: InnerIds) -> PidUse {
+  // Every container has the same few ids, so one of them raises no doubt by itself.
+  for process in inner_ids.get(id) else [] {
+    if use_by(process, file, folder) is :in_use(_) { return :in_use(process) }
+  }
+
+  use_by(id, file, folder)
+}
+
+fn use_by(process: Int, file: Stat, folder: Stat) -> PidUse {
   {
     // The survey may have been started in the folder, but it wrote nothing.
     if list_details("/proc/self/task").has("{process}") { return :unused }

@@ -21,7 +21,7 @@ fn use_if_written(seconds: Int, id: Int = 123) -> PidUse {
   date = FileTime.from_seconds(boot_time + seconds)
   file_details.set_times("work/a/mprime.pid", date, date)
   file = io.stat("work/a/mprime.pid") else panic("it was just written")
-  use_of(id, file, io.stat("work/a") else panic("it was just made"))
+  use_of(id, file, io.stat("work/a") else panic("it was just made"), read_inner_ids())
 }
 
 test "a live process in the folder is using the file, whatever its date" {
@@ -62,4 +62,11 @@ test "a process of which too little is shown is in doubt" {
   add_process(FakeProcess { folder: "elsewhere", started: 500 })
   Fs.denied = [each("/proc/123/task", "/proc/123/task/123/status", "/proc/123/stat", "/proc/stat")]
   expect use_if_written(0) == :in_doubt(123)
+}
+
+test "a program in a container is found by the id that it has there, if it's in the folder" {
+  add_process(FakeProcess { id: 50, inner_ids: [7], folder: "elsewhere" })
+  expect use_if_written(0, id: 7) == :unused
+  add_process(FakeProcess { id: 123, inner_ids: [30, 7] })
+  expect use_if_written(0, id: each(7, 30, 123)) == :in_use(123)
 }

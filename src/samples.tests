@@ -96,6 +96,7 @@ pub const boot_time = 1_000_000_000
 // `states` has a letter for each thread, and `started` is in seconds since the machine did.
 pub data FakeProcess {
   id: Int = 123,
+  inner_ids: List<Int> = [],
   folder: Text = "work/a",
   states: Text = "S",
   started: Int = 0,
@@ -121,5 +122,7 @@ pub fn add_process(process: FakeProcess) {
     "/proc/{process.id}/stat",
     "{process.id} (a) 1\n) S 1 2 3 0 -1 4 5 6 7 8 9 10 11 12 20 0 1 0 {process.started}99 13 14\n",
   )
+  ids = ([process.id] + process.inner_ids).map(id => "\t{id}").join("")
+  io.save("/proc/{process.id}/status", "Tgid:\t{process.id}\nNSpid:{ids}\n")
   io.save("/proc/stat", "cpu  1 2 3\nbtime {boot_time}\nprocesses 7\n")
 }

@@ -7,7 +7,7 @@ import ./checkpoints { Checkpoint, Flaw }
 import ./locks { Device, FileId, HeldLock, LockList }
 import ./names
 import ./open_files { DeletedLock }
-import ./processes { PidUse }
+import ./processes { InnerIds, PidUse }
 import ./queues { Queue }
 import ./results { ResultsFile }
 
@@ -88,6 +88,7 @@ type Visit {
   folder: read io.Folder,
   own_stat: system.Stat,
   lock_list: read LockList,
+  inner_ids: read InnerIds,
   mount_device: Device?,
   reads_lines: Bool,
   seen: FolderScan = FolderScan {},
@@ -117,7 +118,7 @@ fn Visit.open(self, name: Str, stat: system.Stat) -> io.File {
 fn Visit.note_pid_file(edit self, name: Str, stat: system.Stat) {
   file = @open(name, stat)
   pid_use: PidUse = match processes.read_id(file) {
-    some(id) => processes.use_of(id, file.stat(), @own_stat)
+    some(id) => processes.use_of(id, file.stat(), @own_stat, @inner_ids)
     none => :unused
   }
 
@@ -231,6 +232,7 @@ fn scan_folder(
   folder: io.Folder,
   own_stat: system.Stat,
   lock_list: LockList,
+  inner_ids: InnerIds,
   mount_device: Device?,
   reads_lines: Bool,
 ) -> (FolderScan, List<Text>, List<Text>) {
@@ -290,7 +292,7 @@ fn scan_folder(
     }
   }
 
-  var visit = Visit { folder, own_stat, lock_list, mount_device, reads_lines }
+  var visit = Visit { folder, own_stat, lock_list, inner_ids, mount_device, reads_lines }
   visit.note_locks(".", own_stat)
 
   // Each name is looked up by itself, so that one bad entry, such as a dead mount, hides no others.
@@ -334,6 +336,7 @@ fn deleted_lock_files(deleted: [DeletedLock], folder: system.Stat) -> List<LockF
 
 type Scanner {
   lock_list: LockList,
+  inner_ids: InnerIds,
   deleted_locks: List<DeletedLock>,
   mounts: locks.Mounts,
   reads_lines: Bool,
@@ -357,7 +360,7 @@ fn Scanner.scan_tree(edit self, folder: io.Folder) fails io.Error {
   @visited.add(id_of(stat))
 
   (listed, subfolders, links) =
-    scan_folder(folder, stat, @lock_list, @mount_device_of(folder), @reads_lines)
+    scan_folder(folder, stat, @lock_list, @inner_ids, @mount_device_of(folder), @reads_lines)
   lock_files = listed.lock_files + deleted_lock_files(@deleted_locks, stat)
   seen = FolderScan { ..listed, lock_files }
   if seen != FolderScan {} { @folders[folder.name] = seen }
@@ -401,6 +404,7 @@ fn rule_out_copies(edit pass: Pass) {
 pub fn make_pass(roots: [Path], reads_lines: Bool = true) -> PassResult {
   var scanner = Scanner {
     lock_list: locks.read_list(),
+    inner_ids: processes.read_inner_ids(),
     deleted_locks: open_files.deleted_locks(),
     mounts: locks.read_mounts(),
     reads_lines,
