@@ -91,6 +91,12 @@ pub fn read_inner_ids() -> InnerIds {
 
 // `file` is the .pid file that has this id, and `folder` the one that it's in.
 pub fn use_of(id: Int, file: Stat, folder: Stat, inner_ids: InnerIds) -> PidUse {
+  // A live process with that id is never enough by itself.
+  claim if result is :in_use(_) { is_working_there(_, _, _) returned true }
+
+  // Nor can a date or a failure outweigh finding it in the folder.
+  claim if is_working_there(_, _, _) returned true { result is :in_use(_) }
+
   // Every container has the same few ids, so one of them raises no doubt by itself.
   for process in inner_ids.get(id) else [] {
     if use_by(process, file, folder) is :in_use(_) { return :in_use(process) }

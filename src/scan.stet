@@ -111,18 +111,30 @@ fn Visit.note_locks(edit self, name: Str, stat: system.Stat) {
 
 // Opening a file would break its write lease.
 fn Visit.open(self, name: Str, stat: system.Stat) -> io.File {
+  claim if succeeds { result.name == @folder.name_of(name) }
+
   if @ids_of(stat).any(id => @lock_list.leased.has(id)) { fail @folder.error(name, :busy) }
   @folder.open(name)
 }
 
-fn Visit.note_pid_file(edit self, name: Str, stat: system.Stat) {
+fn Visit.read_pid_file(self, name: Str, stat: system.Stat) -> PidUse {
   file = @open(name, stat)
-  pid_use: PidUse = match processes.read_id(file) {
-    some(id) => processes.use_of(id, file.stat(), @own_stat, @inner_ids)
-    none => :unused
+  id = processes.read_id(file) else return :unused
+  processes.use_of(id, file.stat(), @own_stat, @inner_ids)
+}
+
+// Only a .pid file that isn't locked is even opened.
+fn Visit.note_lock_file(edit self, name: Str, stat: system.Stat) {
+  holders = @lock_list.locks_on(@ids_of(stat))
+  var pid_use = PidUse.unused
+  if names.is_pid_file(name) and holders.is_empty() {
+    pid_use = @read_pid_file(name, stat) catch error {
+      if error.reason is not :missing { @seen.pid_errors.push(error) }
+      return
+    }
   }
 
-  @seen.lock_files.push(LockFile { name, holders: [], pid_use })
+  @seen.lock_files.push(LockFile { name, holders, pid_use })
 }
 
 fn Visit.note_contents(edit self, name: Str, stat: system.Stat) {
@@ -177,20 +189,23 @@ fn Visit.note_entry(edit self, name: Str) {
     }
   }
 
+  // No .pid file is passed over, unless it's locked.
+  claim if succeeds and name.ends_with(".pid") and names.looks_like_lock(name) {
+    any io.Folder.stat(_, asked) returned found {
+      asked == name
+        and if found is some(stat) and stat.kind is :file {
+          Visit.read_pid_file(_, name, _) called
+            or any lock in old @lock_list.held { is_same_file(lock.file, stat, old @mount_device) }
+        }
+    }
+  }
+
   stat = @folder.stat(name) else return
   match stat.kind {
-    :file
-      if names.is_pid_file(name)
-        and @lock_list.locks_on(@ids_of(stat)).is_empty() => @note_pid_file(
-          name, stat,
-        ) catch error {
-          if error.reason is not :missing { @seen.pid_errors.push(error) }
-        }
+    :file if names.looks_like_lock(name) => @note_lock_file(name, stat)
     :file => {
       @note_locks(name, stat)
-
-      // Any other lock file isn't even opened.
-      if not names.looks_like_lock(name) { @note_contents(name, stat) }
+      @note_contents(name, stat)
     }
     :folder => {
       // A lock on any other subfolder is only for the jobs inside it.
@@ -272,6 +287,26 @@ fn scan_folder(
     }
   }
 
+  // What's found of each .pid file's process is kept, and no other file is given one.
+  claim if succeeds {
+    every processes.use_of(_, _, _, _) returned found {
+      result.0.lock_files.any(file => file.pid_use == found)
+    }
+  }
+
+  claim if succeeds {
+    every file in result.0.lock_files {
+      file.pid_use is :unused or (file.name.ends_with(".pid") and file.holders.size == 0)
+    }
+  }
+
+  // A failure to read one is recorded, unless it has gone.
+  claim if succeeds {
+    every Visit.read_pid_file(_, _, _) failed error {
+      error.reason is :missing or result.0.pid_errors.has(error)
+    }
+  }
+
   // No name is passed over, and a failure is only forgotten if its file has gone.
   claim if succeeds {
     any io.Folder.list_names(_, _) returned listed {
@@ -299,6 +334,18 @@ fn scan_folder(
   listed = folder.list_names()
   for done, name in listed {
     invariant every earlier in listed[..done] { Visit.note_entry(_, earlier) called }
+    invariant identical(visit.folder, folder)
+    invariant every kept in visit.seen.checkpoints {
+      kept.path == folder.name_of(kept.name)
+        and any checkpoints.examine(file) returned :checkpoint(found) {
+          file.name == kept.path and found == kept.checkpoint
+        }
+    }
+
+    invariant every processes.use_of(_, _, _, _) returned found {
+      visit.seen.lock_files.any(file => file.pid_use == found)
+    }
+
     invariant identical(visit.lock_list, lock_list) and visit.mount_device == mount_device
     invariant every each: Text {
       every lock: HeldLock {

@@ -525,6 +525,14 @@ pub proof fn queued_work_is_not_redone(first: Pass, second: Pass, finding: Findi
     }
   }
 
+  prove every file in seen_in(second, folder).checkpoints {
+    if file.checkpoint.job == finding.job {
+      all_checkpoints(second).has(file) and every at in finding.locations {
+        if at.folder == folder { at.checkpoints.has(file) }
+      }
+    }
+  }
+
   best = finding.best else return
   at = finding.locations.first_where(each => each.folder == folder and is_ready(each, best))
     else return
