@@ -24,7 +24,7 @@ It reads /proc/locks and every checkpoint below the folders, waits, and reads th
 | queued | it would be stalled, but its folder's queue lists it, and never as a section's first work |
 | abandoned | no lock was held in either pass, and its checkpoints didn't change, in a folder that was read in full |
 | finished | it would be abandoned in every folder, and any folder has its result |
-| unknown | none of those holds: only the first pass saw its lock, its checkpoints changed without advancing, or part of its folder couldn't be read |
+| unknown | none of those holds: only the first pass saw its lock, its checkpoints changed without advancing, part of its folder couldn't be read, or its .pid file is in doubt |
 | duplicated, as well | it has checkpoints in more than one folder |
 
 A checkpoint has advanced if it's ahead of the one that had its name, or, in a folder that was read in full, ahead of all the job's earlier ones there. One that the first pass saw anywhere is no sign of work, since it may only have been moved or copied.
@@ -35,6 +35,21 @@ Links below the folders aren't followed. If one leads to a folder that the surve
 
 A held lock on a deleted file counts as if the file still had its name, and shows as `mprime.pid: deleted, but locked by process 123`. The survey finds these in what /proc shows of other processes' open files, and never opens them. It gets their names from `readlink`, which has to be on the PATH.
 
+## .pid files
+A program may only write its process id to a file, and lock nothing. So each pass reads every regular file whose name ends in `.pid`, unless it's locked. It gives an id if it has at most 32 bytes, which are decimal digits, perhaps with spaces and line ends around them. One that's unreadable or write-leased leaves its folder unread.
+
+Ids are reused and folders get copied, so a live process with that id needn't be the one that wrote the file. The first row that fits decides:
+
+| The process | The file is | Its line |
+|-|-|-|
+| has ended, or is a zombie | a leftover | `leftover lock file, not held` |
+| has the folder as its working directory, or has the file open, even if it's stopped | a held lock | `not locked, but in use by process 123` |
+| started over 2 seconds after the file's date | a leftover | `leftover lock file, not held` |
+| uses or locks another surveyed file of that name, so that this is a copy | a leftover | `leftover lock file, not held` |
+| is any other, such as one that works from elsewhere, or another user's | in doubt | `not locked, and process 123 is alive but may not have written it` |
+
+A file that's in doubt keeps its jobs, and those in its folder's queue, from being abandoned or finished. But it makes none stalled, queued or running. They're unknown, unless a checkpoint advanced or another lock is held.
+
 ## Limits
 - The default wait is 31 minutes, since mprime saves every 30. A job that saves less often needs a longer `--wait`.
 - A job needs no lock to be running, so a checkpoint that's copied in from elsewhere during the wait looks just like a save. But you're never told to leave a copy with no lock running and stop one that holds a lock.
@@ -43,6 +58,7 @@ A held lock on a deleted file counts as if the file still had its name, and show
 - The survey doesn't know which name mprime loads. So a queued folder is ready even if its only checkpoint is p9941_OLD, which mprime may never look for.
 - Queues and results take memory for their longest line, and about 75 bytes for each different job that they name.
 - **A lock on a deleted file is missed, with no warning, if its process can't be looked at,** as with another user's. That job may be called abandoned. The same goes if the process's open files don't show the lock, as when only a memory mapping keeps it, or if the file's path has over 4,095 bytes.
+- A .pid file is all that's known of a program that locks nothing, so its jobs may be called abandoned if that file is deleted. The same goes for a program that isn't seen in the folder, if the clock has been set forward since it wrote the file, or it also uses one of that name in another folder. And a leftover looks held if an unrelated process has both its id and its folder.
 - The folders should be local. If a Samba or NFS server takes a write lease during a pass, the survey breaks it by opening the file, and waits for up to 45 seconds.
 - They shouldn't be on Btrfs, where a leftover lock file looks held if a locked file in another subvolume has its inode number.
 - Only Prime95/mprime's checkpoints are read, and no real one has been tried (see below).
@@ -63,7 +79,7 @@ The second pass reads these files in each folder, and silently skips lines that 
 
 A finished job's advice is `Nothing to resume; its result is in work/done/results.txt, line 2.` Any other job with a result keeps its advice, and the next line says where the result is.
 
-A queue's sections start at its top and at each `[Worker #N]`. Any line that begins with letters or digits and then `=` is work. A folder whose queue lists a job, and which holds a lock for the whole folder, is shown under that job even with no checkpoint of it.
+A queue's sections start at its top and at each `[Worker #N]`. Any line that begins with letters or digits and then `=` is work. A folder whose queue lists a job, and which holds a lock for the whole folder or has a .pid file in doubt for it, is shown under that job even with no checkpoint of it.
 
 A job's starting names are `p`, a digit, and then only digits, capitals and underscores. A queued folder is ready if the job has a checkpoint there with such a name, and all that it has with such names are valid and as far along as the best. If all its queued folders are ready, a queued job's advice is to leave it queued. Otherwise it names the folders in which to put the best checkpoint before its turn comes.
 
@@ -76,29 +92,32 @@ The compiler checks that the program takes no lock, changes no file and runs not
 
 **Locks and folders:**
 - If the lock list is understood, a file counts as locked or write-leased just when a line of it says so. That real lists are read whole and understood is only tested. The kernel gives no snapshot of a long list, so a lock could be missed if others are being dropped by the dozen.
-- In one folder's scan, an existing file's holders are just the listed locks with its inode, on its device or its mount's. A file that's named like a lock file is never opened, and nor is one that the list showed as write-leased when the pass began.
+- In one folder's scan, an existing file's holders are just the listed locks with its inode, on its device or its mount's. A file that's named like a lock file is never opened, unless it's a .pid file that isn't locked. Nor is any that the list showed as write-leased when the pass began.
 - Every other regular file there is examined, and the checkpoints recorded are just those found, under their own names, less those that are named for another exponent. A failure to read one is recorded, unless the file has gone.
+- A failure to read a .pid file is recorded too, and no other kind of file is taken to name a process.
 
-**The report,** given what the two passes recorded:
-- Just the jobs with a checkpoint in either pass are reported, once each, whatever the queues and results say. Each is shown with the folders that held it, those that list it in their queue and hold a lock for it, and no other. It's called duplicated just when the second pass saw it in two folders or more.
+**The report,** given what the two passes recorded, where a .pid file that's in use counts as a held lock:
+- Just the jobs with a checkpoint in either pass are reported, once each, whatever the queues and results say. Each is shown with the folders that held it, those that list it in their queue and hold or may hold a lock for it, and no other. It's called duplicated just when the second pass saw it in two folders or more.
 - Its state in each folder is exactly the one in the table above, for that job, that folder and the passes in order. As a whole, it takes the first of running, unknown, stalled, queued and abandoned that any copy has, unless it's finished.
 - It's finished just when every copy is abandoned and a result matches its candidate and test. Whatever its state, if a result matches, the path and line of one that does are given.
-- With only leftover lock files, a job is never stalled or queued, and is only running if a valid checkpoint is ahead of one from the first pass.
+- With only lock files that are leftovers or in doubt, a job is never stalled or queued, and is only running if a valid checkpoint is ahead of one from the first pass.
 - A job is only running if it has a valid checkpoint that the first pass saw nowhere.
-- A job is only abandoned or finished if every folder that holds it was read in full, its checkpoints there didn't change, and any held lock there is named after another job's checkpoint, with a name that begins with `p` and a digit.
+- A job is only abandoned or finished if every folder that holds it was read in full, its checkpoints there didn't change, and any lock there that's held or in doubt is named after another job's checkpoint, with a name that begins with `p` and a digit.
 - Unless the job is finished, the advice gives the path and iteration of a valid checkpoint for that exact candidate and test, which is as far along as any in the second pass. No queue or result changes which. It says that there's none just when there's none. "Resume" comes with a caution unless the job is abandoned.
 - A checkpoint that's named for one exponent is never recommended for another.
 - "Leave it running" is only said of a running copy with a checkpoint that's as far along as the best, and that the first pass saw nowhere. One copy is only picked over the others if it's the only such copy, and it holds a lock or none of them does.
-- "Leave it queued" is said just when the job is queued and all its queued folders are ready. Then so is every folder that lists it and holds a lock for it.
+- "Leave it queued" is said just when the job is queued and all its queued folders are ready. Then so is every folder that lists it and holds a lock for it, and no valid checkpoint is ahead of any that it has there with a starting name.
 - What's printed is the report of the two passes, with each job's heading, advice and folders. The exit code is then 0 just when neither pass recorded anything as unread, or a link that may hide a folder.
 
 ## What's only tested
 - Walking the given folders and their subfolders, each once, handing each scan the lock list and its mount's device, and keeping its result. A model test goes from a simulated disk to the report, and others fail each disk call of either pass in turn. Btrfs's device numbers are only tested on that disk.
 - Finding the locks on deleted files, and recording each under its name in its folder. Once it's recorded, the proofs cover it like any other. A holder that's another user's, or in a container, is only tested on a simulated disk.
+- Reading the id in a .pid file, and telling from /proc whether the file is in use, in doubt or a leftover. Once that's recorded, the proofs cover it. A process that's another user's, or in a container, is only tested on a simulated disk.
+- That a .pid file changes no state in a folder that has none.
 - Reading queues and results: which files are read, which job each line names, its line number, which work comes first in a section, and that the result named is the first one.
 - Which folders count as unread because one above them couldn't be read.
 - Which names look like lock files or checkpoints, what's done about links, and the wait between the passes.
 - Telling a running copy's own saves from a backup that was copied in meanwhile.
 - The rest of the report: which copies it says to check, the wording of the cautions, the reasons, the lines for single files, the percentages, the counts, and escaping odd characters as each line is printed.
 
-The scripts in test/ run the built program on real flock, POSIX and OFD locks (on deleted files too), a real lease, a list of 2,000 locks, lists that keep changing, 6,000 checkpoints and one of 512 MiB. They run it under a seccomp filter that kills it at any lock call, and test/real_locks.py also watches by inotify that it changes nothing and opens no lock file. They fail if those can't be set up, and use strace as well where it works.
+The scripts in test/ run the built program on real flock, POSIX and OFD locks (on deleted files too), a real lease, .pid files that name real processes, a list of 2,000 locks, lists that keep changing, 6,000 checkpoints and one of 512 MiB. They run it under a seccomp filter that kills it at any lock call, and test/real_locks.py also watches by inotify that it changes nothing and opens no other lock file than an unlocked .pid file. They fail if those can't be set up, and use strace as well where it works.
