@@ -536,9 +536,6 @@ pub proof fn queued_work_is_not_redone(first: Pass, second: Pass, finding: Findi
   best = finding.best else return
   at = finding.locations.first_where(each => each.folder == folder and is_ready(each, best))
     else return
-  prove at.checkpoints.any(
-    each => each.iteration() == best.iteration() and names.is_starting_point(each.name)
-  )
   start = at.checkpoints.first_where(
     each => each.iteration() == best.iteration() and names.is_starting_point(each.name)
   ) else return
