@@ -24,7 +24,7 @@
 - Of equally far checkpoints, the first that's found is recommended: folders go in the order given, and names in byte order.
 - "Leave it running" is only said of a copy that saved, between the passes, a checkpoint as far along as the best. A backup that was already in any folder doesn't count.
 - If several copies saved one that far along, none is picked over the others, since it may only be a mirror.
-- Nor is a lone leader that holds no lock in the second pass picked over other running copies, if any copy holds one. I'm told to check it and each running copy that holds a lock, or if there's none, each other folder shown that does, even one that only has the job in its queue.
+- Nor is a lone leader that holds no lock in the second pass picked over other running copies, if any copy holds one. I'm told to check it and each running copy that holds a lock, or if there's none, each other folder shown that does, even one that only has the job in its queue. A .pid file that's in doubt counts as a lock for the other copies, but not for the leader.
 - A checkpoint is also damaged if it's cut short, has extra bytes or an empty residue, or has an iteration that its candidate is too small for.
 - A held lock on any file in a folder, or on the folder, counts for every job there, unless the part before its first dot begins with `p` and a digit, and is shared with a checkpoint (p9941.lock beside p9941). Then it only counts for those checkpoints' jobs.
 - A pipe or a device can be locked like any file. A lock on a subfolder only counts for the folder above if it's named like a lock file.
