@@ -127,6 +127,9 @@ fn advice(finding: Finding) -> Text {
 
   best = finding.best else return "No valid checkpoint was found"
   place = describe_place(best)
+
+  // The first word tells this advice from a finished job's.
+  prove not "Resume from {place}{caution(finding, best)}".starts_with("Nothing to resume")
   if finding.activity() is :queued and finding.unready_locations(best).is_empty() {
     return "Leave it queued; its best checkpoint is {place}"
   }
