@@ -88,25 +88,28 @@ The compiler checks that the program takes no lock, changes no file and runs not
 
 **Checkpoints,** for a file that doesn't change while it's read:
 - It's called valid just when its header and residues are whole, nothing follows them, its checksum is right and its iteration is within its candidate's limit. Its job and iteration are then those in its bytes. One of an unknown version is always reported as that.
-- This is agreement with src/layout.stet, which may not be mprime's real layout. The limit on iterations is proved for base 2, and only tested for others.
+- This is agreement with src/layout.stet, which may not be mprime's real layout.
+- An iteration past the end of its test should make it damaged. For base 2, the limit is proved to be the number of bits in k\*2^n. For other bases it's only tested, and is loose: a checkpoint at 129% can be called valid.
 
 **Locks and folders:**
 - If the lock list is understood, a file counts as locked or write-leased just when a line of it says so. That real lists are read whole and understood is only tested. The kernel gives no snapshot of a long list, so a lock could be missed if others are being dropped by the dozen.
-- In one folder's scan, an existing file's holders are just the listed locks with its inode, on its device or its mount's. A file that's named like a lock file is never opened, unless it's a .pid file that isn't locked. Nor is any that the list showed as write-leased when the pass began.
-- Every other regular file there is examined, and the checkpoints recorded are just those found, under their own names, less those that are named for another exponent. A failure to read one is recorded, unless the file has gone.
+- In each folder that's scanned, a file is given just the locks that the list has for its inode, on its device or its mount's.
+- A file that's named like a lock file is never opened, unless it's a .pid file that isn't locked. Nor is any file that the list showed as write-leased when the pass began.
+- Every other regular file in a scanned folder is examined. Just the checkpoints that are found are recorded, under their own names, and any that's named for another exponent is listed apart. A failure to read a file is recorded, unless it has gone.
 - A failure to read a .pid file is recorded too, and no other kind of file is taken to name a process.
 
-**The report,** given what the two passes recorded, where a .pid file that's in use counts as a held lock:
+**The report,** given what the two passes recorded. A .pid file that's in use counts as a held lock here. Telling which are in use is only tested, so it isn't proved that a live program's jobs are never called abandoned (see Limits).
 - Just the jobs with a checkpoint in either pass are reported, once each, whatever the queues and results say. Each is shown with the folders that held it, those that list it in their queue and hold or may hold a lock for it, and no other. It's called duplicated just when the second pass saw it in two folders or more.
-- Its state in each folder is exactly the one in the table above, for that job, that folder and the passes in order. As a whole, it takes the first of running, unknown, stalled, queued and abandoned that any copy has, unless it's finished.
+- A job's state in each folder is the one in the table of states, with one gap. A copy that saved and then dropped its lock should be unknown, but it's called running if it has a .pid file in doubt. You may then be told to leave it running and stop the others.
+- As a whole, a job takes the first of running, unknown, stalled, queued and abandoned that any copy has, unless it's finished.
 - It's finished just when every copy is abandoned and a result matches its candidate and test. Whatever its state, if a result matches, the path and line of one that does are given.
 - With only lock files that are leftovers or in doubt, a job is never stalled or queued, and is only running if a valid checkpoint is ahead of one from the first pass.
 - A job is only running if it has a valid checkpoint that the first pass saw nowhere.
-- A job is only abandoned or finished if every folder that holds it was read in full, its checkpoints there didn't change, and any lock there that's held or in doubt is named after another job's checkpoint, with a name that begins with `p` and a digit.
+- A job is only abandoned or finished if every folder with a checkpoint of it was read in full, and those checkpoints didn't change. Any lock there that's held or in doubt has to be named for another job, as p2281.lock is beside p2281. A folder that only queues the job may have gone unread.
 - Unless the job is finished, the advice gives the path and iteration of a valid checkpoint for that exact candidate and test, which is as far along as any in the second pass. No queue or result changes which. It says that there's none just when there's none. "Resume" comes with a caution unless the job is abandoned.
-- A checkpoint that's named for one exponent is never recommended for another.
-- "Leave it running" is only said of a running copy with a checkpoint that's as far along as the best, and that the first pass saw nowhere. One copy is only picked over the others if it's the only such copy, and it holds a lock or none of them does.
-- "Leave it queued" is said just when the job is queued and all its queued folders are ready. Then so is every folder that lists it and holds a lock for it, and no valid checkpoint is ahead of any that it has there with a starting name.
+- A checkpoint that's named for one exponent, by `p` and digits alone as in p9941.bu, is never recommended for another.
+- "Leave it running" is only said of a running copy with a checkpoint that's as far along as the best, and that the first pass saw nowhere. You're only told to stop the others if it's the only such copy, and either it holds a lock or no copy does.
+- "Leave it queued" is said just when the job is queued and all its queued folders are ready. Then every folder that queues it and holds a lock for it is ready, so the job's checkpoints with starting names there are as far along as any. That leaves out a file whose job can't be told, such as an empty p9941.
 - What's printed is the report of the two passes, with each job's heading, advice and folders. The exit code is then 0 just when neither pass recorded anything as unread, or a link that may hide a folder.
 
 ## What's only tested
