@@ -1075,3 +1075,49 @@ test "a backup of a live folder doesn't share its lock" with scenarios {
     expect lines.any(line => line.starts_with("  {backup}: {state} ("))
   })
 }
+
+// work/a saves and drops any lock that it had, beside a .pid file that's in doubt.
+fn report_after_last_save(lock: Str?, has_other_copy: Bool) -> List<Text> {
+  start_process(FakeProcess { folder: "home" })
+  if lock is some(name) { hold_lock("work/a/{name}") }
+  write_file("work/a/mprime.pid", "123\n")
+  write_file("work/a/p9941", lucas_lehmer_file(9941, 100))
+  if has_other_copy { write_file("work/b/p9941", lucas_lehmer_file(9941, 50)) }
+  result = survey_while("work", () => {
+    write_file("work/a/p9941", lucas_lehmer_file(9941, 200))
+    write_file("/proc/locks", "")
+    if has_other_copy { write_file("work/b/p9941", lucas_lehmer_file(9941, 150)) }
+  })
+
+  expect result.exit_code == 0
+  result.stdout.lines().map(line => copy line)
+}
+
+test "I'm not told to stop the only live copy for one that saved and quit" with scenarios {
+  lock = each("lock", "mprime.pid")
+  with_tool(() => {
+    lines = report_after_last_save(lock, has_other_copy: true)
+    expect lines[1..3] == [
+      "  Resume from work/a/p9941, at iteration 200 (2.0%); stop the running copy first.",
+      "  work/a: unknown (only the first pass saw a lock for it)",
+    ]
+    expect lines.has("  work/b: running (a checkpoint advanced)")
+  })
+}
+
+test "a lone copy that saved and quit is unknown, even with a .pid file in doubt" with scenarios {
+  lock = each("lock", "mprime.pid")
+  with_tool(() => {
+    expect report_after_last_save(lock, has_other_copy: false)[..2] == [
+      "M9941 Lucas-Lehmer: unknown",
+      "  Resume from work/a/p9941, at iteration 200 (2.0%); check that it isn't running first.",
+    ]
+  })
+}
+
+test "one that saved and never held a lock is running" with scenarios {
+  with_tool(() => {
+    expect report_after_last_save(none, has_other_copy: each(false, true))[2]
+      == "  work/a: running (a checkpoint advanced)"
+  })
+}
