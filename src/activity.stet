@@ -286,6 +286,7 @@ pub spec fn activity_by_the_rules(
   known: Known,
 ) -> Activity {
   is_held = has_held_lock(job, second)
+  if has_held_lock(job, first) and not is_held { return :unknown }
   if may_have_lock(job, first) and not may_have_lock(job, second) { return :unknown }
   if stood_still(job, first, second) {
     if not may_have_lock(job, second) { return :abandoned }

@@ -435,6 +435,22 @@ pub proof fn running_takes_new_work(first: Pass, second: Pass, finding: Finding)
   }
 }
 
+// A copy that has let go of its lock may have quit, whatever else is in its folder. So it's never
+// called running, and no other copy is stopped for it.
+pub proof fn a_copy_that_quit_is_not_running(
+  first: Pass,
+  second: Pass,
+  finding: Finding,
+  at: Location,
+) {
+  require findings(first, second).has(finding), finding.locations.has(at)
+  require activity.has_held_lock(finding.job, seen_in(first, at.folder))
+  require not activity.has_held_lock(finding.job, seen_in(second, at.folder))
+
+  claim at.verdict.activity is :unknown
+  claim not finding.leaders().has(at)
+}
+
 // A job isn't called abandoned or finished if any folder that held it changed, was locked or wasn't
 // all read.
 pub proof fn live_work_is_not_abandoned(first: Pass, second: Pass, finding: Finding, folder: Text) {
