@@ -1,7 +1,7 @@
 # Notes
 
 ## Open questions
-- Should any live process with the id in a .pid file make it a lock? Ids are reused and folders get copied, so that would break rule 2. It counts if the process's working directory is that folder, or it has the file open. Otherwise it's a leftover if the process started after the file was written, or if it's a copy of that process's own .pid file. The rest can't be told, so those jobs are unknown where they'd have been stalled or queued. That includes a real program that works from another directory, or that I can't look at.
+None.
 
 ## Rules that must always hold
 1. The survey never takes a lock, even briefly, and never changes my files.
@@ -18,6 +18,7 @@
 12. No queue or result changes which checkpoint is best, or drops a job from the report.
 13. A job is never called abandoned while the program that wrote its .pid file is still working in its folder, if I can look at that program.
 14. In a folder with no .pid file, no .pid file changes a copy's state.
+15. A copy that held a lock in the first pass and holds none in the second is never called running. A .pid file that's in use counts as a held lock, and one that's in doubt doesn't.
 
 ## Other rules
 - The exact candidate and test are k, b, n and c of k\*b^n+c, the kind of test, and for PRP its base and residue type.

@@ -48,7 +48,7 @@ Ids are reused and folders get copied, so a live process with that id needn't be
 | uses or locks another surveyed file of that name, so that this is a copy | a leftover | `leftover lock file, not held` |
 | is any other, such as one that works from elsewhere, or another user's | in doubt | `not locked, and process 123 is alive but may not have written it` |
 
-A file that's in doubt keeps its jobs, and those in its folder's queue, from being abandoned or finished. But it makes none stalled, queued or running. They're unknown, unless a checkpoint advanced or another lock is held.
+A file that's in doubt keeps its jobs, and those in its folder's queue, from being abandoned or finished. But it makes none stalled, queued or running. They're unknown, unless another lock is held, or a checkpoint advanced in a copy that held no lock in the first pass.
 
 ## Limits
 - The default wait is 31 minutes, since mprime saves every 30. A job that saves less often needs a longer `--wait`.
@@ -100,7 +100,8 @@ The compiler checks that the program takes no lock, changes no file and runs not
 
 **The report,** given what the two passes recorded. A .pid file that's in use counts as a held lock here. Telling which are in use is only tested, so it isn't proved that a live program's jobs are never called abandoned (see Limits).
 - Just the jobs with a checkpoint in either pass are reported, once each, whatever the queues and results say. Each is shown with the folders that held it, those that list it in their queue and hold or may hold a lock for it, and no other. It's called duplicated just when the second pass saw it in two folders or more.
-- A job's state in each folder is the one in the table of states, with one gap. A copy that saved and then dropped its lock should be unknown, but it's called running if it has a .pid file in doubt. You may then be told to leave it running and stop the others.
+- A job's state in each folder is the one in the table of states.
+- A copy that held a lock in the first pass and holds none in the second is unknown, even with a .pid file in doubt. No other copy is stopped for it.
 - As a whole, a job takes the first of running, unknown, stalled, queued and abandoned that any copy has, unless it's finished.
 - It's finished just when every copy is abandoned and a result matches its candidate and test. Whatever its state, if a result matches, the path and line of one that does are given.
 - With only lock files that are leftovers or in doubt, a job is never stalled or queued, and is only running if a valid checkpoint is ahead of one from the first pass.

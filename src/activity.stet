@@ -81,6 +81,7 @@ pub fn is_in_live_queue(job: Job, folder: FolderScan) -> Bool {
 
 fn lock_state(job: Job, first: FolderScan, second: FolderScan) -> LockState {
   if is_locked(job, second) { return :held }
+  if is_locked(job, first) { return :gone }
   if may_be_locked(job, second) {
     :in_doubt
   } else if may_be_locked(job, first) {
