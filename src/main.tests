@@ -904,12 +904,16 @@ test "a live program's .pid file counts as its lock" with scenarios {
   })
 }
 
-fn write_queue_with_pid_file() {
-  start_program()
+fn write_unlocked_queue() {
   write_file("work/a/p9941", lucas_lehmer_file(9941, 100))
   write_file("work/a/p2281", lucas_lehmer_file(2281, 100))
   write_lines("work/a/worktodo.txt", ["Test=9941", "Test=2281", "Test=9949"])
   write_file("work/old/p9949", lucas_lehmer_file(9949, 9000))
+}
+
+fn write_queue_with_pid_file() {
+  start_program()
+  write_unlocked_queue()
 }
 
 test "the jobs in its queue are queued" with scenarios {
@@ -1119,5 +1123,73 @@ test "one that saved and never held a lock is running" with scenarios {
   with_tool(() => {
     expect report_after_last_save(none, has_other_copy: each(false, true))[2]
       == "  work/a: running (a checkpoint advanced)"
+  })
+}
+
+fn expect_two_jobs_behind_the_first() {
+  text = report_while_the_first_runs()
+  expect text.contains("""
+    M2281 Lucas-Lehmer: unknown
+      Resume from work/a/p2281, at iteration 100 (4.3%); check that it isn't running first.
+      work/a: unknown (its queue lists it, and another job is running there)
+    """)
+  expect text.contains("""
+    M9949 Lucas-Lehmer: unknown
+      Resume from work/old/p9949, at iteration 9,000 (90.4%); check that it isn't running first.
+      work/a: unknown (its queue lists it, and another job is running there)
+    """)
+  expect text.contains("  work/old: abandoned (")
+  expect text.lines().last()
+    == "3 jobs: 1 running, 2 unknown, 0 stalled, 0 queued, 0 abandoned, 0 finished; 0 duplicated."
+}
+
+test "jobs that wait behind a running one are unknown, though nothing is locked" with scenarios {
+  with_tool(() => {
+    write_unlocked_queue()
+    expect_two_jobs_behind_the_first()
+  })
+}
+
+test "so they are if the program's .pid file was written over, or passes for a copy"
+    with scenarios {
+  (folder, id) = each(("work/a", "124\n"), ("work/other", "123\n"))
+  with_tool(() => {
+    write_unlocked_queue()
+    start_process(FakeProcess { folder })
+    write_file("{folder}/mprime.pid", "123\n")
+    write_file("work/a/mprime.pid", id)
+    expect_two_jobs_behind_the_first()
+  })
+}
+
+test "nor does a result finish a job that waits behind a running one" with scenarios {
+  with_tool(() => {
+    write_unlocked_queue()
+    write_file("work/old/results.txt", "M9949 is prime!")
+    expect report_while_the_first_runs().contains("""
+      M9949 Lucas-Lehmer: unknown
+        Resume from work/old/p9949, at iteration 9,000 (90.4%); check that it isn't running first.
+        A result is already in work/old/results.txt, line 1.
+      """)
+  })
+}
+
+test "a job only waits behind another if that one runs, and the queue lists it" with scenarios {
+  with_tool(() => {
+    write_unlocked_queue()
+    expect full_report().last()
+      == "3 jobs: 0 running, 0 unknown, 0 stalled, 0 queued, 3 abandoned, 0 finished; 0 duplicated."
+    write_lines("work/a/worktodo.txt", ["Test=9941"])
+    expect report_while_the_first_runs().lines().last()
+      == "3 jobs: 1 running, 0 unknown, 0 stalled, 0 queued, 2 abandoned, 0 finished; 0 duplicated."
+  })
+}
+
+test "with a lock for the folder, the jobs behind a running one are queued" with scenarios {
+  with_tool(() => {
+    write_unlocked_queue()
+    hold_lock("work/a/lock")
+    expect report_while_the_first_runs().lines().last()
+      == "3 jobs: 1 running, 0 unknown, 0 stalled, 2 queued, 0 abandoned, 0 finished; 0 duplicated."
   })
 }
