@@ -3,6 +3,7 @@ import ./activity { Activity, Known, Verdict }
 import ./checkpoints { Checkpoint }
 import ./jobs { Job }
 import ./names
+import ./queues
 import ./results { ResultsFile }
 import ./scan { CheckpointFile, FolderScan, LockFile, Pass }
 
@@ -515,6 +516,22 @@ pub proof fn awaited_work_is_not_finished(
   require findings(first, second).has(finding)
   require activity.is_in_live_queue(finding.job, seen_in(second, folder))
 
+  claim finding.activity() is not (:abandoned | :finished)
+}
+
+// Nor is it abandoned or finished while it's in the queue of a folder where any job is running.
+pub proof fn work_behind_a_running_job_is_not_abandoned(
+  first: Pass,
+  second: Pass,
+  finding: Finding,
+  other: Finding,
+  running: Location,
+) {
+  require findings(first, second).has(finding), findings(first, second).has(other)
+  require other.locations.has(running), running.verdict.activity is :running
+  require queues.is_listed(finding.job, seen_in(second, running.folder).queue)
+
+  claim finding.locations.any(at => at.folder == running.folder)
   claim finding.activity() is not (:abandoned | :finished)
 }
 
