@@ -19,6 +19,7 @@ None.
 13. A job is never called abandoned while the program that wrote its .pid file is still working in its folder, if I can look at that program.
 14. In a folder with no .pid file, no .pid file changes a copy's state.
 15. A copy that held a lock in the first pass and holds none in the second is never called running. A .pid file that's in use counts as a held lock, and one that's in doubt doesn't.
+16. A job is never called abandoned or finished while it's in the queue of a folder where another job is running.
 
 ## Other rules
 - The exact candidate and test are k, b, n and c of k\*b^n+c, the kind of test, and for PRP its base and residue type.

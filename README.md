@@ -22,9 +22,9 @@ It reads /proc/locks and every checkpoint below the folders, waits, and reads th
 | running | a valid checkpoint advanced, and its lock is still held if it had one; or its first one appeared while a lock was held |
 | stalled | a lock is held, but its checkpoints didn't change, in a folder that was read in full |
 | queued | it would be stalled, but its folder's queue lists it, and never as a section's first work |
-| abandoned | no lock was held in either pass, and its checkpoints didn't change, in a folder that was read in full |
+| abandoned | no lock was held in either pass, and its checkpoints didn't change, in a folder that was read in full, and it isn't in that folder's queue while another job is running there |
 | finished | it would be abandoned in every folder, and any folder has its result |
-| unknown | none of those holds: only the first pass saw its lock, its checkpoints changed without advancing, part of its folder couldn't be read, or its .pid file is in doubt |
+| unknown | none of those holds: only the first pass saw its lock, its checkpoints changed without advancing, part of its folder couldn't be read, its .pid file is in doubt, or its queue lists it and another job is running there |
 | duplicated, as well | it has checkpoints in more than one folder |
 
 A checkpoint has advanced if it's ahead of the one that had its name, or, in a folder that was read in full, ahead of all the job's earlier ones there. One that the first pass saw anywhere is no sign of work, since it may only have been moved or copied.
@@ -81,6 +81,8 @@ A finished job's advice is `Nothing to resume; its result is in work/done/result
 
 A queue's sections start at its top and at each `[Worker #N]`. Any line that begins with letters or digits and then `=` is work. A folder whose queue lists a job, and which holds a lock for the whole folder or has a .pid file in doubt for it, is shown under that job even with no checkpoint of it.
 
+So is a folder whose queue lists a job, and in which another job is running. Where the job would have been abandoned there, it's `unknown (its queue lists it, and another job is running there)`. This counts as no lock, and makes nothing stalled, queued or duplicated. **It only helps if a job saves during the wait.**
+
 A job's starting names are `p`, a digit, and then only digits, capitals and underscores. A queued folder is ready if the job has a checkpoint there with such a name, and all that it has with such names are valid and as far along as the best. If all its queued folders are ready, a queued job's advice is to leave it queued. Otherwise it names the folders in which to put the best checkpoint before its turn comes.
 
 ## What's proved
@@ -99,7 +101,7 @@ The compiler checks that the program takes no lock, changes no file and runs not
 - A failure to read a .pid file is recorded too, and no other kind of file is taken to name a process.
 
 **The report,** given what the two passes recorded. A .pid file that's in use counts as a held lock here. Telling which are in use is only tested, so it isn't proved that a live program's jobs are never called abandoned (see Limits).
-- Just the jobs with a checkpoint in either pass are reported, once each, whatever the queues and results say. Each is shown with the folders that held it, those that list it in their queue and hold or may hold a lock for it, and no other. It's called duplicated just when the second pass saw it in two folders or more.
+- Just the jobs with a checkpoint in either pass are reported, once each, whatever the queues and results say. Each is shown with the folders that held it, those that list it in their queue and either run another job or hold or may hold a lock for it, and no other. It's called duplicated just when the second pass saw it in two folders or more.
 - A job's state in each folder is the one in the table of states.
 - A copy that held a lock in the first pass and holds none in the second is unknown, even with a .pid file in doubt. No other copy is stopped for it.
 - As a whole, a job takes the first of running, unknown, stalled, queued and abandoned that any copy has, unless it's finished.
@@ -107,6 +109,7 @@ The compiler checks that the program takes no lock, changes no file and runs not
 - With only lock files that are leftovers or in doubt, a job is never stalled or queued, and is only running if a valid checkpoint is ahead of one from the first pass.
 - A job is only running if it has a valid checkpoint that the first pass saw nowhere.
 - A job is only abandoned or finished if every folder with a checkpoint of it was read in full, and those checkpoints didn't change. Any lock there that's held or in doubt has to be named for another job, as p2281.lock is beside p2281. A folder that only queues the job may have gone unread.
+- A job is never abandoned or finished while it's in the queue of a folder where another job is running.
 - Unless the job is finished, the advice gives the path and iteration of a valid checkpoint for that exact candidate and test, which is as far along as any in the second pass. No queue or result changes which. It says that there's none just when there's none. "Resume" comes with a caution unless the job is abandoned.
 - A checkpoint that's named for one exponent, by `p` and digits alone as in p9941.bu, is never recommended for another.
 - "Leave it running" is only said of a running copy with a checkpoint that's as far along as the best, and that the first pass saw nowhere. You're only told to stop the others if it's the only such copy, and either it holds a lock or no copy does.

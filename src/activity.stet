@@ -19,6 +19,7 @@ pub table Verdict | activity: Activity | reason: Str {
   lock_in_doubt   | :unknown           | "its .pid file may be in use, or a leftover"
   changed         | :unknown           | "its checkpoints changed without advancing"
   unreadable      | :unknown           | "part of the folder couldn't be read"
+  behind_another  | :unknown           | "its queue lists it, and another job is running there"
 }
 
 // The checkpoints that the first pass saw, in any folder. If one turns up under another name, it
@@ -279,7 +280,7 @@ spec fn passed_them_all(job: Job, first: FolderScan, second: FolderScan, known: 
   }
 }
 
-// The table of states in README.md.
+// The table of states in README.md, leaving aside whether other jobs are running.
 pub spec fn activity_by_the_rules(
   job: Job,
   first: FolderScan,
@@ -335,4 +336,44 @@ pub fn judge(job: Job, first: FolderScan, second: FolderScan, known: Known) -> V
 
   verdict = verdict_of(progress_of(job, first, second, known), lock_state(job, first, second))
   if verdict is :stuck and second.queue?.has_waiting(job) == true { :waiting } else { verdict }
+}
+
+pub spec fn any_job_runs(first: FolderScan, second: FolderScan, known: Known) -> Bool {
+  any job: Job { activity_by_the_rules(job, first, second, known) is :running }
+}
+
+pub fn has_running_job(first: FolderScan, second: FolderScan, known: Known) -> Bool {
+  claim result == any_job_runs(first, second, known)
+
+  unseen = second.checkpoints.filter(file => not known.has(file.checkpoint))
+  Set.of(unseen.map(file => file.checkpoint.job))
+    .any(job => judge(job, first, second, known).activity is :running)
+}
+
+// A program that's running one job may go on to any in its queue, even if it locks nothing.
+// `is_busy` says whether any job is running in the folder.
+pub fn is_in_busy_queue(job: Job, folder: FolderScan, is_busy: Bool) -> Bool {
+  claim result == (is_busy and queues.is_listed(job, folder.queue))
+
+  is_busy and folder.queue?.lists(job) == true
+}
+
+pub fn judge_beside_others(
+  job: Job,
+  first: FolderScan,
+  second: FolderScan,
+  known: Known,
+  is_busy: Bool,
+) -> Verdict {
+  // Another job's progress only ever turns abandoned into unknown.
+  spec alone = activity_by_the_rules(job, first, second, known)
+  claim result.activity
+    == if alone is :abandoned and is_in_busy_queue(job, second, is_busy) { :unknown } else { alone }
+
+  verdict = judge(job, first, second, known)
+  if verdict is :idle and is_in_busy_queue(job, second, is_busy) {
+    :behind_another
+  } else {
+    verdict
+  }
 }

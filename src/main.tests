@@ -702,14 +702,15 @@ test "a job that's waiting its turn is queued" with scenarios {
   })
 }
 
-test "a worker's first job is stalled, and one in a queue with no lock is abandoned"
+test "a worker's first job is stalled, and one in an idle queue with no lock is abandoned"
     with scenarios {
   with_tool(() => {
     write_queue_of_three("[Worker #2]\n")
     expect report_while_the_first_runs().contains("M2281 Lucas-Lehmer: stalled\n")
     write_queue_of_three()
     write_file("/proc/locks", "")
-    expect report_while_the_first_runs().contains("M2281 Lucas-Lehmer: abandoned\n")
+    expect full_report().has("M2281 Lucas-Lehmer: abandoned")
+    expect report_while_the_first_runs().contains("M2281 Lucas-Lehmer: unknown\n")
   })
 }
 
@@ -1158,6 +1159,18 @@ test "so they are if the program's .pid file was written over, or passes for a c
     start_process(FakeProcess { folder })
     write_file("{folder}/mprime.pid", "123\n")
     write_file("work/a/mprime.pid", id)
+    expect_two_jobs_behind_the_first()
+  })
+}
+
+test "so they are if the running job has a lock of its own, even on its first save" with scenarios {
+  with_tool(() => {
+    write_unlocked_queue()
+    if each(false, true) {
+      write_file("work/a/p9941", lucas_lehmer_file(9941, 100) + [0])
+    }
+
+    hold_lock("work/a/p9941.lock")
     expect_two_jobs_behind_the_first()
   })
 }

@@ -197,11 +197,20 @@ spec fn saw(pass: Pass, job: Job, folder: Text) -> Bool {
   any file in seen_in(pass, folder).checkpoints { file.checkpoint.job == job }
 }
 
-// The folder held a checkpoint of this job in either pass, or is going to work on it.
-spec fn is_shown(job: Job, folder: Text, first: Pass, second: Pass) -> Bool {
+spec fn runs_a_job(folder: Text, first: Pass, second: Pass, known: Known) -> Bool {
+  activity.any_job_runs(seen_in(first, folder), seen_in(second, folder), known)
+}
+
+// The folder held a checkpoint of this job in either pass, or may be going to work on it.
+spec fn is_shown(job: Job, folder: Text, first: Pass, second: Pass, known: Known) -> Bool {
   saw(first, job, folder)
     or saw(second, job, folder)
     or activity.is_in_live_queue(job, seen_in(second, folder))
+    or activity.is_in_busy_queue(
+      job,
+      seen_in(second, folder),
+      runs_a_job(folder, first, second, known),
+    )
 }
 
 // Each location is a different folder that holds or awaits this job. Its state and its files are
@@ -216,9 +225,9 @@ spec fn are_faithful(
   locations.size > 0 and locations.all_distinct(at => at.folder) and every at in locations {
     earlier = seen_in(first, at.folder)
     later = seen_in(second, at.folder)
-    is_shown(job, at.folder, first, second)
-      and at.verdict == activity.judge(job, earlier, later, known)
-      and at.verdict.activity == activity.activity_by_the_rules(job, earlier, later, known)
+    is_busy = runs_a_job(at.folder, first, second, known)
+    is_shown(job, at.folder, first, second, known)
+      and at.verdict == activity.judge_beside_others(job, earlier, later, known, is_busy)
       and at.new_saves == activity.new_saves(job, earlier, later, known)
       and at.holds_lock() == activity.has_held_lock(job, later)
       and at.may_hold_lock() == activity.may_have_lock(job, later)
@@ -237,7 +246,7 @@ fn locate_jobs(first: Pass, second: Pass, known: Known) -> Map<Job, List<Locatio
   claim every job: Job {
     every folder: Text {
       lists(result, job, folder)
-        == (all_jobs(first, second).has(job) and is_shown(job, folder, first, second))
+        == (all_jobs(first, second).has(job) and is_shown(job, folder, first, second, known))
     }
   }
 
@@ -251,16 +260,17 @@ fn locate_jobs(first: Pass, second: Pass, known: Known) -> Map<Job, List<Locatio
         lists(locations, job, other)
           == (folders[..folders_done].has(other)
             and surveyed.has(job)
-            and is_shown(job, other, first, second))
+            and is_shown(job, other, first, second, known))
       }
     }
 
     spec before = locations
     earlier = first.get(folder) else FolderScan { errors: scan.errors_above(first, folder) }
     later = second.get(folder) else FolderScan { errors: scan.errors_above(second, folder) }
-    present = jobs_in_folder(earlier, later, surveyed)
+    is_busy = activity.has_running_job(earlier, later, known)
+    present = jobs_in_folder(earlier, later, surveyed, is_busy)
     prove every job: Job {
-      present.has(job) == (surveyed.has(job) and is_shown(job, folder, first, second))
+      present.has(job) == (surveyed.has(job) and is_shown(job, folder, first, second, known))
     }
 
     prove not folders[..folders_done].has(folder)
@@ -279,7 +289,7 @@ fn locate_jobs(first: Pass, second: Pass, known: Known) -> Map<Job, List<Locatio
 
       locations.get_or_insert(job, []).push(Location {
         folder,
-        verdict: activity.judge(job, earlier, later, known),
+        verdict: activity.judge_beside_others(job, earlier, later, known, is_busy),
         checkpoints: activity.files_of(job, later),
         new_saves: activity.new_saves(job, earlier, later, known),
         lock_files: activity.lock_files_of(job, later),
@@ -309,16 +319,25 @@ fn all_jobs(first: Pass, second: Pass) -> List<Job> {
   jobs_of(all_checkpoints(first) + all_checkpoints(second))
 }
 
-fn jobs_in_folder(earlier: FolderScan, later: FolderScan, surveyed: [Job]) -> List<Job> {
+fn jobs_in_folder(
+  earlier: FolderScan,
+  later: FolderScan,
+  surveyed: [Job],
+  is_busy: Bool,
+) -> List<Job> {
   claim result.all_distinct(job => job)
   claim every job: Job {
     result.has(job)
       == (earlier.checkpoints.any(file => file.checkpoint.job == job)
         or later.checkpoints.any(file => file.checkpoint.job == job)
-        or (surveyed.has(job) and activity.is_in_live_queue(job, later)))
+        or (surveyed.has(job)
+          and (activity.is_in_live_queue(job, later)
+            or activity.is_in_busy_queue(job, later, is_busy))))
   }
 
-  awaited = surveyed.filter(job => activity.is_in_live_queue(job, later))
+  awaited = surveyed.filter(
+    job => activity.is_in_live_queue(job, later) or activity.is_in_busy_queue(job, later, is_busy)
+  )
   Set.of(jobs_of(earlier.checkpoints + later.checkpoints) + awaited).keys()
 }
 
@@ -335,7 +354,7 @@ pub fn findings(first: Pass, second: Pass) -> List<Finding> {
     }
   }
 
-  // No queue or result adds a job, but each job is shown with every live queue that lists it.
+  // No queue or result adds a job, but each is shown with every live or busy queue that lists it.
   claim every finding in result {
     any folder: Text {
       saw(first, finding.job, folder) or saw(second, finding.job, folder)
@@ -344,7 +363,7 @@ pub fn findings(first: Pass, second: Pass) -> List<Finding> {
 
   claim every finding in result {
     every folder: Text {
-      if activity.is_in_live_queue(finding.job, seen_in(second, folder)) {
+      if is_shown(finding.job, folder, first, second, known_from(first)) {
         finding.locations.any(at => at.folder == folder)
       }
     }
@@ -533,6 +552,19 @@ pub proof fn work_behind_a_running_job_is_not_abandoned(
 
   claim finding.locations.any(at => at.folder == running.folder)
   claim finding.activity() is not (:abandoned | :finished)
+
+  prove runs_a_job(running.folder, first, second, known_from(first))
+  prove is_shown(finding.job, running.folder, first, second, known_from(first))
+  prove activity.judge_beside_others(
+    finding.job,
+    seen_in(first, running.folder),
+    seen_in(second, running.folder),
+    known_from(first),
+    true,
+  ).activity is not :abandoned
+  prove every at in finding.locations {
+    if at.folder == running.folder { at.verdict.activity is not :abandoned }
+  }
 }
 
 // Whichever live queue gets to a job that's left queued, it has a checkpoint to start from, and no
