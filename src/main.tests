@@ -1206,3 +1206,61 @@ test "with a lock for the folder, the jobs behind a running one are queued" with
       == "3 jobs: 1 running, 0 unknown, 0 stalled, 2 queued, 0 abandoned, 0 finished; 0 duplicated."
   })
 }
+
+fn prp_of_9941(iteration: u32, base: u32 = 3) -> List<u8> {
+  prp_file(samples.mersenne(9941), iteration, base, version: 4)
+}
+
+fn flipped(take file: List<u8>, at: Int) -> List<u8> {
+  file[at] ^= 4
+  file
+}
+
+test "damage to a PRP checkpoint's base invents no job, if the real one has a valid checkpoint"
+    with scenarios {
+  with_tool(() => {
+    write_file("work/a/p9941", flipped(prp_of_9941(9000), at: 60))
+    hold_lock("work/a/p9941.lock")
+    expect full_report().filter(line => line.starts_with("M"))
+      == ["M9941 PRP (base 7, residue type 1): stalled"]
+
+    write_file("work/b/p9941", prp_of_9941(8000))
+    lines = full_report()
+    expect lines[..4] == [
+      "M9941 PRP (base 3, residue type 1): stalled, duplicated in 2 folders",
+      "  Resume from work/b/p9941, at iteration 8,000 (80.4%); "
+        + "check the process that holds the lock first.",
+      "  work/a: stalled (a lock is held, but no checkpoint advanced)",
+      "    p9941: damaged, its checksum is wrong",
+    ]
+    expect lines.last()?.starts_with("1 job: ") == true
+  })
+}
+
+test "a zeroed PRP checkpoint joins its backup's job, and a second test keeps its own"
+    with scenarios {
+  first_job = """
+    M9941 PRP (base 3, residue type 1): abandoned
+      Resume from work/a/p9941.bu, at iteration 8,000 (80.4%).
+      work/a: abandoned (no lock is held, and no checkpoint advanced)
+        p9941: damaged, it holds an impossible value
+        p9941.bu: iteration 8,000 (80.4%)
+    """
+  second_job = """
+    M9941 PRP (base 5, residue type 1): abandoned
+      Resume from work/b/p9941, at iteration 100 (1.0%).
+      work/b: abandoned (no lock is held, and no checkpoint advanced)
+        p9941: iteration 100 (1.0%)
+        p9941.bu: damaged, its checksum is wrong
+    """
+  with_tool(() => {
+    whole = prp_of_9941(9000)
+    write_file("work/a/p9941", whole[..56] + List.filled(whole.size - 56, u8(0)))
+    write_file("work/a/p9941.bu", prp_of_9941(8000))
+    expect full_report().join("\n").starts_with("{first_job}\n\n1 job: ")
+
+    write_file("work/b/p9941", prp_of_9941(100, base: 5))
+    write_file("work/b/p9941.bu", flipped(prp_of_9941(50, base: 5), at: 110))
+    expect full_report().join("\n").starts_with("{first_job}\n\n{second_job}\n\n2 jobs: ")
+  })
+}
