@@ -4,6 +4,7 @@ import io
 import system
 import unix { FileInfo }
 import ./checkpoints { Checkpoint, Flaw }
+import ./jobs { Candidate, Job }
 import ./locks { Device, FileId, HeldLock, LockList }
 import ./names
 import ./open_files { DeletedLock }
@@ -446,9 +447,37 @@ fn rule_out_copies(edit pass: Pass) {
   }
 }
 
+pub spec fn has_valid_checkpoint(pass: Pass, job: Job) -> Bool {
+  any _, folder in pass {
+    any file in folder.checkpoints {
+      file.checkpoint.job == job and file.checkpoint.condition is :valid(_)
+    }
+  }
+}
+
+pub spec fn has_valid_prp(pass: Pass, candidate: Candidate) -> Bool {
+  any job: Job {
+    job.candidate == candidate and job.test is :prp(_, _) and has_valid_checkpoint(pass, job)
+  }
+}
+
+// If a candidate has a valid PRP checkpoint, none of its PRP jobs rests on damaged ones alone.
+pub spec fn invents_no_job(pass: Pass) -> Bool {
+  every _, folder in pass {
+    every file in folder.checkpoints {
+      job = file.checkpoint.job
+      if job.test is :prp(_, _) and has_valid_prp(pass, job.candidate) {
+        has_valid_checkpoint(pass, job)
+      }
+    }
+  }
+}
+
 // Fails without the lock list, the mount table or readlink. Any error in a folder is recorded.
 // Without `reads_lines`, queues and results are opened like any file, but their lines aren't read.
 pub fn make_pass(roots: [Path], reads_lines: Bool = true) -> PassResult {
+  claim if succeeds { invents_no_job(result.folders) }
+
   var scanner = Scanner {
     lock_list: locks.read_list(),
     inner_ids: processes.read_inner_ids(),

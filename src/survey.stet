@@ -419,6 +419,17 @@ pub proof fn best_is_not_named_for_another(first: Pass, second: Pass, finding: F
   }
 }
 
+// A damaged PRP checkpoint adds no job, if both passes find a valid one of its candidate.
+pub proof fn damage_adds_no_job(first: Pass, second: Pass, finding: Finding) {
+  require scan.invents_no_job(first), scan.invents_no_job(second)  // as make_pass claims
+  require findings(first, second).has(finding), finding.job.test is :prp(_, _)
+  require scan.has_valid_prp(first, finding.job.candidate)
+  require scan.has_valid_prp(second, finding.job.candidate)
+
+  claim scan.has_valid_checkpoint(first, finding.job)
+    or scan.has_valid_checkpoint(second, finding.job)
+}
+
 // If every lock file is or may be a leftover, no job is stalled or queued, and only real progress
 // makes one running.
 pub proof fn leftover_locks_prove_nothing(first: Pass, second: Pass, finding: Finding) {
