@@ -9,7 +9,7 @@ None.
 3. The checkpoint that I'm told to resume is the furthest valid one for that exact candidate and test, whatever the files' dates.
 4. I'm never told to resume a damaged checkpoint, or to start over while there's a valid one.
 5. Work is never called abandoned if its lock is held, if it advanced, or if its folder couldn't be read in full.
-6. Every job in my folders is reported, and one that's in several folders is called duplicated.
+6. Every job in my folders is reported, and one that's in several folders is called duplicated. But a PRP test whose checkpoints are all damaged is shown under another PRP test of its candidate, if one has a valid checkpoint.
 7. A checkpoint that's named for one exponent is never recommended for another.
 8. A job is never called abandoned while a process that I can look at holds its lock, even on a deleted file.
 9. I'm never told to leave a copy that holds no lock running and stop one that holds a lock.
@@ -20,6 +20,7 @@ None.
 14. In a folder with no .pid file, no .pid file changes a copy's state.
 15. A copy that held a lock in the first pass and holds none in the second is never called running. A .pid file that's in use counts as a held lock, and one that's in doubt doesn't.
 16. A job is never called abandoned or finished while it's in the queue of a folder where another job is running.
+17. A damaged PRP checkpoint never adds a job to the report, if both passes find a valid PRP checkpoint of its candidate.
 
 ## Other rules
 - The exact candidate and test are k, b, n and c of k\*b^n+c, the kind of test, and for PRP its base and residue type.

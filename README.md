@@ -68,6 +68,8 @@ It reads Lucas-Lehmer (version 1) and PRP (versions 1 to 7) save files in the la
 
 The checksum is a 32-bit sum of the iteration, the test's settings and the residues. It can't show that the arithmetic was right, and it doesn't cover the candidate. So if a file's name up to its first dot is `p` and digits alone, as in p9941.bu or p0009941, that number has to be the exponent in its header. If it isn't, the file belongs to no job and is listed apart, which leaves the exit code alone. A file with any other name, or with damage to the k, b or c of k\*b^n+c, can still be recommended for another number.
 
+A damaged PRP checkpoint's base and residue type may be damaged too. If a pass finds valid PRP checkpoints of its candidate, in any folders, and none has those settings, it belongs to the job of the first that's found. **So a real second test whose checkpoints are all damaged is shown under the first.**
+
 ## Results and queues
 The second pass reads these files in each folder, and silently skips lines that it doesn't understand. They add no job to the report. One that's unreadable, write-leased or a link leaves its folder unread, as such a checkpoint does.
 
@@ -102,6 +104,7 @@ The compiler checks that the program takes no lock, changes no file and runs not
 
 **The report,** given what the two passes recorded. A .pid file that's in use counts as a held lock here. Telling which are in use is only tested, so it isn't proved that a live program's jobs are never called abandoned (see Limits).
 - Just the jobs with a checkpoint in either pass are reported, once each, whatever the queues and results say. Each is shown with the folders that held it, those that list it in their queue and either run another job or hold or may hold a lock for it, and no other. It's called duplicated just when the second pass saw it in two folders or more.
+- A damaged PRP checkpoint never adds a job, if both passes find a valid PRP checkpoint of its candidate. A valid checkpoint is never moved to another job.
 - A job's state in each folder is the one in the table of states.
 - A copy that held a lock in the first pass and holds none in the second is unknown, even with a .pid file in doubt. No other copy is stopped for it.
 - As a whole, a job takes the first of running, unknown, stalled, queued and abandoned that any copy has, unless it's finished.
@@ -120,6 +123,7 @@ The compiler checks that the program takes no lock, changes no file and runs not
 - Walking the given folders and their subfolders, each once, handing each scan the lock list and its mount's device, and keeping its result. A model test goes from a simulated disk to the report, and others fail each disk call of either pass in turn. Btrfs's device numbers are only tested on that disk.
 - Finding the locks on deleted files, and recording each under its name in its folder. Once it's recorded, the proofs cover it like any other. A holder that's another user's, or in a container, is only tested on a simulated disk.
 - Reading the id in a .pid file, and telling from /proc whether the file is in use, in doubt or a leftover. Once that's recorded, the proofs cover it. A process that's another user's, or in a container, is only tested on a simulated disk.
+- Which job a damaged checkpoint is shown under, and that moving it there changes nothing else.
 - That a .pid file changes no state in a folder that has none.
 - Reading queues and results: which files are read, which job each line names, its line number, which work comes first in a section, and that the result named is the first one.
 - Which folders count as unread because one above them couldn't be read.

@@ -473,6 +473,80 @@ pub spec fn invents_no_job(pass: Pass) -> Bool {
   }
 }
 
+// The PRP jobs that have a valid checkpoint, in the order in which those were found.
+fn valid_prp_jobs(pass: Pass) -> List<Job> {
+  claim every job: Job {
+    result.has(job) == (job.test is :prp(_, _) and has_valid_checkpoint(pass, job))
+  }
+
+  files = pass.values().flat_map(folder => folder.checkpoints)
+  valid =
+    files.filter(file => file.checkpoint.job.test is :prp(_, _) and file.iteration() is not none)
+  Set.of(valid.map(file => file.checkpoint.job)).keys()
+}
+
+// A damaged PRP checkpoint's base and residue type may be damaged too. If no valid checkpoint of
+// its candidate has them, it goes to the job of the first valid one.
+fn CheckpointFile.reassigned(self, valid: Map<Candidate, List<Job>>) -> CheckpointFile {
+  job = @checkpoint.job
+  likely = valid.get(job.candidate) else []
+  if job.test is :lucas_lehmer or likely.has(job) { return self }
+  test = likely.first()?.test else return self
+  CheckpointFile { ..self, checkpoint: Checkpoint { ..@checkpoint, job: Job { ..job, test } } }
+}
+
+fn FolderScan.reassigned(self, valid: Map<Candidate, List<Job>>) -> FolderScan {
+  claim every file in @checkpoints { result.checkpoints.has(file.reassigned(valid)) }
+  claim every now in result.checkpoints { @checkpoints.any(file => now == file.reassigned(valid)) }
+
+  FolderScan { ..self, checkpoints: @checkpoints.map(file => file.reassigned(valid)) }
+}
+
+fn reassign_damaged(pass: Pass) -> Pass {
+  claim invents_no_job(result)
+
+  // A valid checkpoint keeps the job in its header, so it's never recommended for another.
+  claim every path, folder in pass {
+    every file in folder.checkpoints {
+      if file.checkpoint.condition is :valid(_) {
+        result.get(path) is some(now) and now.checkpoints.has(file)
+      }
+    }
+  }
+
+  valid = valid_prp_jobs(pass).group_by(job => job.candidate)
+  prove every job: Job {
+    (valid.get(job.candidate) is some(likely) and likely.has(job))
+      == (job.test is :prp(_, _) and has_valid_checkpoint(pass, job))
+  }
+
+  prove every candidate, likely in valid { likely.size > 0 and likely[0].candidate == candidate }
+  prove every _, folder in pass {
+    every file in folder.checkpoints {
+      if file.checkpoint.condition is :valid(_) { file.reassigned(valid) == file }
+    }
+  }
+
+  settled = Map.of(pass.keys(), path => (path, pass[path].reassigned(valid)))
+  prove every path, folder in pass {
+    settled.get(path) is some(now) and identical(now, folder.reassigned(valid))
+  }
+
+  prove every path, folder in pass {
+    every file in folder.checkpoints {
+      if file.checkpoint.condition is :valid(_) {
+        settled.get(path) is some(now) and now.checkpoints.has(file)
+      }
+    }
+  }
+
+  prove every job: Job {
+    has_valid_checkpoint(settled, job) == has_valid_checkpoint(pass, job)
+  }
+
+  settled
+}
+
 // Fails without the lock list, the mount table or readlink. Any error in a folder is recorded.
 // Without `reads_lines`, queues and results are opened like any file, but their lines aren't read.
 pub fn make_pass(roots: [Path], reads_lines: Bool = true) -> PassResult {
@@ -495,5 +569,5 @@ pub fn make_pass(roots: [Path], reads_lines: Bool = true) -> PassResult {
 
   rule_out_copies(edit scanner.folders)
   skipped_links = scanner.links.filter(link => may_hide_folder(link, scanner.visited))
-  PassResult { folders: scanner.folders, skipped_links }
+  PassResult { folders: reassign_damaged(scanner.folders), skipped_links }
 }
