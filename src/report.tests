@@ -1,7 +1,7 @@
 // These tests go from a disk to the report's words, which covers the walk that no proof follows.
-import exec { FakeExec, FakeStreams, Scripts }
+import exec { FakeExec, FakeStreams, Script, Scripts }
 import system { FakeDisk }
-import ./samples { lock_line, lucas_lehmer_file }
+import ./samples { FakeProcess, add_process, lock_line, lucas_lehmer_file }
 import ./jobs
 
 with Fs, Disk, FileInfo, FileControl = FakeDisk.new()
@@ -319,4 +319,66 @@ test "queues and results match a simple model" (world: [QuietFolder; 4]) {
 
   expect lines.filter(line => line.starts_with("  work")).map(line => copy line.cut('(').0)
     == headings
+}
+
+type Life = alive | zombie | ended | the_survey
+
+// The lock list may name a process, and one that's running may hold the lock through open files.
+data Suspect { life: Life, is_listed: Bool, open_files: [Bool; 2] }
+
+test "a lock's line names just its live holders, once each" (
+  suspects: [Suspect; 3],
+  has_unnamed_line: Bool,
+  is_deleted: Bool,
+) {
+  Fs.write_file("work/p521", lucas_lehmer_file(521, 5))
+  Fs.write_file("/proc/self/mountinfo", "")
+  path: Path = if is_deleted { "/elsewhere/lock" } else { "work/lock" }
+  Fs.write_file(path.display(), "")
+
+  var lock_list: Text = if has_unnamed_line { lock_line(path, -1) } else { "" }
+  var holders = List<Text>(), open_count = 0
+  for index, suspect in suspects {
+    id = 70 + index
+    match suspect.life {
+      :alive | :the_survey => add_process(FakeProcess { id })
+      :zombie => add_process(FakeProcess { id, states: "Z" })
+      :ended => {}
+    }
+
+    if suspect.life is :the_survey { Fs.write_file("/proc/self/task/{id}/status", "") }
+    if suspect.is_listed { lock_list.add(lock_line(path, id)) }
+    count = if suspect.life is :zombie | :ended {
+      0
+    } else {
+      suspect.open_files.count(is_open => is_open)
+    }
+
+    for number in 0..count {
+      Fs.write_file("/proc/{id}/task/{id}/fdinfo/{number}", "lock:\t{lock_line(path, 69)}")
+    }
+
+    if suspect.life is :alive {
+      open_count += count
+      if suspect.is_listed or count > 0 { holders.push("process {id}") }
+    }
+  }
+
+  Fs.write_file("/proc/locks", lock_list)
+  target = if is_deleted { "/here/work/lock (deleted)\u{0}" } else { "/here/work/lock\u{0}" }
+  Exec.register("readlink", Script { steps: [:stdout(target.repeat(open_count))] })
+  pass = scan.make_pass(["work"]).folders
+  text = render(survey.findings(pass, pass), [])
+
+  // A deleted file is only found through an open file.
+  if open_count == 0 and (is_deleted or lock_list.is_empty()) {
+    expect text.starts_with("M521 Lucas-Lehmer: abandoned\n")
+    return
+  }
+
+  prefix = if is_deleted { "    lock: deleted, but locked by " } else { "    lock: locked by " }
+  named = text.lines().filter_map(line => line.strip_prefix(prefix))
+  expect text.starts_with("M521 Lucas-Lehmer: stalled\n") and named.size == 1
+  expect named[0].split_text(", ").map(name => copy name).sorted()
+    == if holders.is_empty() { ["an unnamed process"] } else { holders }
 }
