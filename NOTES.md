@@ -1,7 +1,7 @@
 # Notes
 
 ## Open questions
-None.
+- Should the survey name itself if the lock list does, as after `flock -F work/lock prime-survey work`? It doesn't, since it will have ended by the time I look for it. If nothing else holds that lock, it's held by `an unnamed process`.
 
 ## Rules that must always hold
 1. The survey never takes a lock, even briefly, and never changes my files.
@@ -31,7 +31,9 @@ None.
 - A checkpoint is also damaged if it's cut short, has extra bytes or an empty residue, or has an iteration that its candidate is too small for.
 - A held lock on any file in a folder, or on the folder, counts for every job there, unless the part before its first dot begins with `p` and a digit, and is shared with a checkpoint (p9941.lock beside p9941). Then it only counts for those checkpoints' jobs.
 - A pipe or a device can be locked like any file. A lock on a subfolder only counts for the folder above if it's named like a lock file.
-- A deleted file's line names each other process that holds the lock through an open file, whichever of them took it. Its folder is the one that has that path now, even if it was removed and made again.
+- A lock's line names those seen to hold it through an open file first, and then the rest from the lock list. One in the list that can't be looked at counts as alive, unless /proc hides it altogether.
+- A lock that's seen through an open file is held, even if the lock list leaves it out.
+- A deleted file's folder is the one that has that path now, even if it was removed and made again.
 - A process that's only waiting for a lock doesn't hold it, and a lock that nobody holds in either pass isn't seen.
 - Lock files are those whose name, or its last extension, is lock, lck or pid, or whose name ends in lockfile. Only a regular file whose name ends in .pid is opened, and only if it isn't locked.
 - A process id in a .pid file may have leading zeros, and any mix of spaces, CRs and LFs around it, but no tab. A thread's id isn't a process's, and the survey never counts itself.

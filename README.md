@@ -33,6 +33,8 @@ The exit code is 0 for a full survey, 1 if something couldn't be read or a link 
 
 Links below the folders aren't followed. If one leads to a folder that the survey doesn't otherwise cover, it's named on standard error and the exit code is 1, but no job's state changes. Name the link as a folder to survey it.
 
+A lock's line names each process that's seen to hold it through an open file, and any that the lock list names, if it's still alive. **The list's id may have been reused,** so that one may be an unrelated process. The survey never names itself. If that leaves none, the lock is still held, by `an unnamed process`.
+
 A held lock on a deleted file counts as if the file still had its name, and shows as `mprime.pid: deleted, but locked by process 123`. The survey finds these in what /proc shows of other processes' open files, and never opens them. It gets their names from `readlink`, which has to be on the PATH.
 
 ## .pid files
@@ -96,8 +98,8 @@ The compiler checks that the program takes no lock, changes no file and runs not
 - An iteration past the end of its test should make it damaged. For base 2, the limit is proved to be the number of bits in k\*2^n. For other bases it's only tested, and is loose: a checkpoint at 129% can be called valid.
 
 **Locks and folders:**
-- If the lock list is understood, a file counts as locked or write-leased just when a line of it says so. That real lists are read whole and understood is only tested. The kernel gives no snapshot of a long list, so a lock could be missed if others are being dropped by the dozen.
-- In each folder that's scanned, a file is given just the locks that the list has for its inode, on its device or its mount's.
+- If the lock list is understood, a file counts as write-leased just when a line of it says so. It counts as locked just when a line says so or an open file is seen to hold its lock, whichever processes have ended. That real lists are read whole and understood is only tested. The kernel gives no snapshot of a long list, so a lock could be missed if others are being dropped by the dozen.
+- In each folder that's scanned, a file is given just those of these locks that are on its inode, on its device or its mount's.
 - A file that's named like a lock file is never opened, unless it's a .pid file that isn't locked. Nor is any file that the list showed as write-leased when the pass began.
 - Every other regular file in a scanned folder is examined. Just the checkpoints that are found are recorded, under their own names, and any that's named for another exponent is listed apart. A failure to read a file is recorded, unless it has gone.
 - A failure to read a .pid file is recorded too, and no other kind of file is taken to name a process.
@@ -121,6 +123,7 @@ The compiler checks that the program takes no lock, changes no file and runs not
 
 ## What's only tested
 - Walking the given folders and their subfolders, each once, handing each scan the lock list and its mount's device, and keeping its result. A model test goes from a simulated disk to the report, and others fail each disk call of either pass in turn. Btrfs's device numbers are only tested on that disk.
+- Which processes are named as a lock's holders.
 - Finding the locks on deleted files, and recording each under its name in its folder. Once it's recorded, the proofs cover it like any other. A holder that's another user's, or in a container, is only tested on a simulated disk.
 - Reading the id in a .pid file, and telling from /proc whether the file is in use, in doubt or a leftover. Once that's recorded, the proofs cover it. A process that's another user's, or in a container, is only tested on a simulated disk.
 - Which job a damaged checkpoint is shown under, and that moving it there changes nothing else.
@@ -131,4 +134,4 @@ The compiler checks that the program takes no lock, changes no file and runs not
 - Telling a running copy's own saves from a backup that was copied in meanwhile.
 - The rest of the report: which copies it says to check, the wording of the cautions, the reasons, the lines for single files, the percentages, the counts, and escaping odd characters as each line is printed.
 
-The scripts in test/ run the built program on real flock, POSIX and OFD locks (on deleted files too), a real lease, .pid files that name real processes, a list of 2,000 locks, lists that keep changing, 6,000 checkpoints and one of 512 MiB. They run it under a seccomp filter that kills it at any lock call, and test/real_locks.py also watches by inotify that it changes nothing and opens no other lock file than an unlocked .pid file. They fail if those can't be set up, and use strace as well where it works.
+The scripts in test/ run the built program on real flock, POSIX and OFD locks (on deleted files too, and after the process that took one has ended), a real lease, .pid files that name real processes, a list of 2,000 locks, lists that keep changing, 6,000 checkpoints and one of 512 MiB. They run it under a seccomp filter that kills it at any lock call, and test/real_locks.py also watches by inotify that it changes nothing and opens no other lock file than an unlocked .pid file. They fail if those can't be set up, and use strace as well where it works.

@@ -22,7 +22,8 @@ pub fn Device.of_stat(number: Int) -> Device {
   }
 }
 
-// `process` is the one that took the lock. The kernel doesn't give it for an OFD or a remote lock.
+// In the kernel's list, `process` is the one that took the lock, which may have ended since, and an
+// OFD or a remote lock has none. `with_holders` puts that right.
 pub data HeldLock { file: FileId, process: Int? }
 
 // `leased` are the files with a write lease, which even opening them to read would break.
@@ -129,6 +130,24 @@ pub fn read_list() -> LockList {
   }
 
   LockList.parse(lines.keys().join("\n"))
+}
+
+// Names each locked file's holders: those that were `seen` to hold it, and those in the list that
+// are `alive`. A file that's left with none keeps one lock, with no process.
+pub fn LockList.with_holders(self, seen: [HeldLock], alive: Set<Int>) -> LockList {
+  // No lock or lease is lost, whoever has ended.
+  claim result.leased == @leased
+  claim every file: FileId {
+    result.held.any(lock => lock.file == file)
+      == (seen.any(lock => lock.file == file) or @held.any(lock => lock.file == file))
+  }
+
+  named = seen + @held.filter(lock => lock.process is some(id) and alive.has(id))
+  with_name = Set.of(named.map(lock => lock.file))
+  unnamed = @held
+    .filter(lock => not with_name.has(lock.file))
+    .map(lock => HeldLock { ..lock, process: none })
+  LockList { ..self, held: Set.of(named + unnamed).keys() }
 }
 
 // `ids` are the names that the list may have for one file.

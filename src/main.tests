@@ -289,6 +289,8 @@ test "an abandoned job isn't running because I copied its best checkpoint over a
 }
 
 fn hold_lock(path: Str, process: Int = 77) {
+  (status_path, status) = samples.live_status(process)
+  write_file(status_path, status)
   write_file(path, "")
   line = main_host().run_function(() => samples.lock_line(system.any_path(path), process) catch _ {
     panic("it was just written")

@@ -1,15 +1,15 @@
-// Finds locked files that have been deleted, from what /proc shows of each process's open files.
-// The lock list only has their inode numbers. None of those files is opened.
+// Finds who holds each lock, and the names of locked files that have been deleted, from what /proc
+// shows of each process's open files. None of those files is opened.
 import exec { any_argument }
 import io
 import system { Stat }
 import ./locks { FileId, HeldLock, LockList }
 
 // `folder` is the one in which the file had this name.
-pub data DeletedLock { folder: Stat, name: Text, is_folder: Bool, lock: HeldLock }
+pub data DeletedLock { folder: Stat, name: Text, is_folder: Bool, file: FileId }
 
 // An open file that holds a lock. `thread` is the folder in /proc that shows it.
-data Descriptor { thread: Text, number: Text, lock: HeldLock }
+pub data Descriptor { thread: Text, number: Text, lock: HeldLock }
 
 fn Descriptor.link(self) -> Text { "{@thread}/fd/{@number}" }
 
@@ -87,16 +87,19 @@ fn Descriptor.deleted_lock(self, target: Str) -> DeletedLock? {
 
   // With the dot, the lookup stops short of any file that isn't a folder.
   is_folder = io.stat(system.any_path("{@link()}/.")) is not none
-  DeletedLock { folder: try folder.stat(), name, is_folder, lock: @lock }
+  DeletedLock { folder: try folder.stat(), name, is_folder, file: @lock.file }
 }
 
-// Fails if a lock's line isn't understood, or readlink can't be run.
-pub fn deleted_locks() -> List<DeletedLock> {
+// Fails if a lock's line isn't understood.
+pub fn all_locked_descriptors() -> List<Descriptor> {
   // The survey may have inherited a locked file from the shell that started it.
   own_threads = names_in("/proc/self/task")
   others = names_in("/proc").filter(id => not own_threads.has(id)).filter_map(id => id.to_int())
-  descriptors = others.flat_map(process => locked_descriptors(process))
+  others.flat_map(process => locked_descriptors(process))
+}
 
+// Fails if a lock's line isn't understood, or readlink can't be run.
+pub fn deleted_locks(descriptors: [Descriptor]) -> List<DeletedLock> {
   var found = List<DeletedLock>()
   for batch in descriptors.chunks(links_per_batch) {
     for index, target in read_links(batch.map(descriptor => descriptor.link())) {

@@ -24,7 +24,12 @@ fn answer_one_link() {
   Exec.register("readlink", Script { steps: [:stdout("{target}\u{0}")] })
 }
 
-fn holders() -> List<Int?> { deleted_locks().map(deleted => deleted.lock.process) }
+// The processes whose locked files are found to be deleted.
+fn holders() -> List<Int?> {
+  descriptors = all_locked_descriptors()
+  by_file = Map.of(descriptors, each => (each.lock.file, each.lock.process))
+  deleted_locks(descriptors).map(deleted => by_file[deleted.file])
+}
 
 test "a process that can't be looked at is passed over" {
   for process in [70, 71] { add_holder(process) }
@@ -54,7 +59,7 @@ test "a folder is found as its process sees it" {
   io.make_folders("/container/jobs/a")
   file_details.make_symlink("/container", "/proc/70/task/70/root")
   answer_one_link()
-  expect deleted_locks().first()?.folder == io.stat("/container/jobs/a")
+  expect deleted_locks(all_locked_descriptors()).first()?.folder == io.stat("/container/jobs/a")
 }
 
 test "a lease isn't a lock" {

@@ -39,6 +39,13 @@ fn live_thread(process: Int) -> Text? {
   none
 }
 
+fn is_the_survey(process: Int) -> Bool { list_details("/proc/self/task").has("{process}") }
+
+// A process that can't be looked at, such as another user's, hasn't been seen to end.
+pub fn is_another_live_process(process: Int) -> Bool {
+  (not is_the_survey(process) and live_thread(process) is not none) catch _ { true }
+}
+
 // The link's target is only looked up. Another user's links can't be, and then show nothing.
 fn leads_to(link: Str, file: Stat) -> Bool {
   target = io.stat(system.any_path(link)) catch _ { return false }
@@ -108,7 +115,7 @@ pub fn use_of(id: Int, file: Stat, folder: Stat, inner_ids: InnerIds) -> PidUse 
 fn use_by(process: Int, file: Stat, folder: Stat) -> PidUse {
   {
     // The survey may have been started in the folder, but it wrote nothing.
-    if list_details("/proc/self/task").has("{process}") { return :unused }
+    if is_the_survey(process) { return :unused }
     thread = live_thread(process) else return :unused
 
     // This comes before the dates, since the clock may have been set after the file was written.

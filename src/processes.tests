@@ -70,3 +70,9 @@ test "a program in a container is found by the id that it has there, if it's in 
   add_process(FakeProcess { id: 123, inner_ids: [30, 7] })
   expect use_if_written(0, id: each(7, 30, 123)) == :in_use(123)
 }
+
+test "a process is alive while any thread is, or if it can't be looked at" {
+  add_process(FakeProcess { states: each("S", "T", "ZS") })
+  Fs.denied = each([], ["/proc/123/task"], ["/proc/123/task/123/status"])
+  expect is_another_live_process(123) and not is_another_live_process(77)
+}

@@ -93,6 +93,7 @@ test "the report matches a simple model" (world: [WorkFolder; 4]) {
 }
 
 test "the report of a stalled job says who's in the way" {
+  add_process(FakeProcess { id: 77 })
   var world = [WorkFolder { is_held: [false; 2], saves: [none; 2] }; 4]
   world[2] = WorkFolder { is_held: [true; 2], saves: [Saves { iterations: [2, 2] }, none] }
   expect report_of(world) == """

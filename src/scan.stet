@@ -371,15 +371,14 @@ fn counts_for(deleted: DeletedLock, folder: system.Stat) -> Bool {
 }
 
 // Each file has an entry of its own, even if several had the same name.
-fn deleted_lock_files(deleted: [DeletedLock], folder: system.Stat) -> List<LockFile> {
-  var files = Map<(Text, FileId), List<HeldLock>>()
-  for each in deleted {
-    if counts_for(each, folder) {
-      files.get_or_insert((each.name, each.lock.file), []).push(each.lock)
-    }
-  }
-
-  files.map(((name, _), holders) => LockFile { name, holders, is_deleted: true })
+fn deleted_lock_files(
+  deleted: [DeletedLock],
+  folder: system.Stat,
+  lock_list: LockList,
+) -> List<LockFile> {
+  files = deleted.filter(each => counts_for(each, folder)).map(each => (each.name, each.file))
+  Set.of(files)
+    .map(((name, file)) => LockFile { name, holders: lock_list.locks_on([file]), is_deleted: true })
 }
 
 type Scanner {
@@ -409,7 +408,7 @@ fn Scanner.scan_tree(edit self, folder: io.Folder) fails io.Error {
 
   (listed, subfolders, links) =
     scan_folder(folder, stat, @lock_list, @inner_ids, @mount_device_of(folder), @reads_lines)
-  lock_files = listed.lock_files + deleted_lock_files(@deleted_locks, stat)
+  lock_files = listed.lock_files + deleted_lock_files(@deleted_locks, stat, @lock_list)
   seen = FolderScan { ..listed, lock_files }
   if seen != FolderScan {} { @folders[folder.name] = seen }
   @links.extend(links)
@@ -552,10 +551,14 @@ fn reassign_damaged(pass: Pass) -> Pass {
 pub fn make_pass(roots: [Path], reads_lines: Bool = true) -> PassResult {
   claim if succeeds { invents_no_job(result.folders) }
 
+  listed = locks.read_list()
+  descriptors = open_files.all_locked_descriptors()
+  alive = Set.of(listed.held.filter_map(lock => lock.process))
+    .filter(id => processes.is_another_live_process(id))
   var scanner = Scanner {
-    lock_list: locks.read_list(),
+    lock_list: listed.with_holders(descriptors.map(descriptor => descriptor.lock), alive),
     inner_ids: processes.read_inner_ids(),
-    deleted_locks: open_files.deleted_locks(),
+    deleted_locks: open_files.deleted_locks(descriptors),
     mounts: locks.read_mounts(),
     reads_lines,
   }

@@ -6,6 +6,8 @@ import ./samples { lock_line, lucas_lehmer_file }
 
 fn work_disk() -> FakeDisk {
   var disk = FakeDisk.new()
+  (status_path, status) = samples.live_status(77)
+  disk.write_file(status_path, status)
   disk.write_file("/proc/locks", "")
   disk.write_file("/proc/self/mountinfo", "31 1 0:35 /home /here rw - btrfs /dev/sda2 rw\n")
   disk.write_file("work/a/p9941", lucas_lehmer_file(9941, 500))

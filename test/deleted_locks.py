@@ -116,8 +116,7 @@ watcher = TreeWatcher("moved")
 after = survey(wait="1ms")
 assert states(after) == states(before), after
 assert [line for line in after if "locked by" in line] == [
-    line.replace(": locked by an unnamed process", f": locked by process {me}")
-    .replace(": locked by", ": deleted, but locked by")
+    line.replace(": locked by", ": deleted, but locked by")
     for line in before if "locked by" in line
 ], after
 
@@ -142,7 +141,8 @@ def in_another_thread(wait):
     ctypes.CDLL(None).pthread_exit(None)
 
 
-# The holder needn't be the process that took the lock, or still have its main thread.
+# The holder needn't be the process that took the lock, or still have its main thread. The one that
+# took it is named too, since the lock list names it and it's alive.
 new_jobs()
 for hold, state in [(lambda wait: wait(), "S"), (in_another_thread, "Z")]:
     file = open_file("work/a/mprime.pid")
@@ -160,7 +160,7 @@ for hold, state in [(lambda wait: wait(), "S"), (in_another_thread, "Z")]:
     while open(f"/proc/{child}/stat").read().rsplit(")")[-1].split()[0] != state:
         time.sleep(0.01)
     lines = [line for line in survey(wait="1ms") if "mprime.pid" in line]
-    assert lines == [f"mprime.pid: deleted, but locked by process {child}"], lines
+    assert lines == [f"mprime.pid: deleted, but locked by process {child}, process {me}"], lines
     os.close(release)
     os.waitpid(child, 0)
 

@@ -93,7 +93,7 @@ expect_lines(
     "M607 Lucas-Lehmer: stalled",
     f"boinc_lockfile: locked by process {me}",
     "M1279 Lucas-Lehmer: stalled",
-    "p1279.lock: locked by an unnamed process",
+    f"p1279.lock: locked by process {me}",
     "M2203 Lucas-Lehmer: stalled",
     "M2281 Lucas-Lehmer: abandoned, duplicated in 2 folders",
     "mprime.lock: leftover lock file, not held",
