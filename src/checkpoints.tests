@@ -116,3 +116,16 @@ test "an unknown version isn't judged by the layout of the known ones" {
   expect contents_of(each_sample()[..4] + [9, 0, 0, 0] + rest)
     == :unidentified(:unsupported_version)
 }
+
+fn expect_end_at(candidate: Candidate, bits: Int) {
+  expect is_valid(prp_file(candidate, u32(bits)))
+  expect condition_of(prp_file(candidate, u32(bits + 3))) == :damaged(:impossible_value)
+}
+
+test "an iteration past the end of its test is impossible" {
+  power_of_three = Candidate { k: 1, b: 3, n: 1000, c: -2 }
+  expect_end_at(power_of_three, 1585)
+  expect condition_of(prp_file(power_of_three, 1990)) == :damaged(:impossible_value)
+  expect_end_at(Candidate { k: 2, b: 5, n: 1_000_000, c: -1 }, 2_321_930)
+  expect is_valid(lucas_lehmer_file(9941, 9942))
+}

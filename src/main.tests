@@ -1266,3 +1266,21 @@ test "a zeroed PRP checkpoint joins its backup's job, and a second test keeps it
     expect full_report().join("\n").starts_with("{first_job}\n\n{second_job}\n\n2 jobs: ")
   })
 }
+
+test "a checkpoint past the end of its test isn't recommended" with scenarios {
+  (iteration, is_possible) = each((3000, false), (2326, false), (2323, true))
+  with_tool(() => {
+    candidate = Candidate { k: 2, b: 5, n: 1000, c: -1 }
+    write_file("work/a/p2_1000", prp_file(candidate, 2000))
+    write_file("work/b/p2_1000", prp_file(candidate, u32(iteration)))
+    lines = full_report()
+    expect lines[1]
+      == if is_possible {
+        "  Resume from work/b/p2_1000, at iteration 2,323 (100.0%)."
+      } else {
+        "  Resume from work/a/p2_1000, at iteration 2,000 (86.0%)."
+      }
+
+    expect lines.has("    p2_1000: damaged, it holds an impossible value") == not is_possible
+  })
+}
