@@ -1,3 +1,4 @@
+import big { Nat }
 import system { FakeDisk }
 import ./samples { lucas_lehmer_file, mersenne, prp_file }
 
@@ -128,4 +129,28 @@ test "an iteration past the end of its test is impossible" {
   expect condition_of(prp_file(power_of_three, 1990)) == :damaged(:impossible_value)
   expect_end_at(Candidate { k: 2, b: 5, n: 1_000_000, c: -1 }, 2_321_930)
   expect is_valid(lucas_lehmer_file(9941, 9942))
+}
+
+type SmallExponent = Int where 1 <= it <= 2000
+
+test "in any base, a test ends at the exact number of bits in k*b^n" (
+  k: jobs.Multiplier,
+  b: jobs.Base,
+  n: SmallExponent,
+) {
+  bits = Nat.from_u64(u64(b)).pow(n).mul(Nat.from_u64(u64(k))).bit_length()
+  expect_end_at(Candidate { k, b, n, c: 1 }, bits)
+}
+
+// These lengths come from logarithms with 80 digits. The first three are within a double's rounding
+// of the next length, and the others are near the largest iteration that a file can hold.
+test "so it does for candidates that are too large to work out" {
+  expect_end_at(Candidate { k: 1, b: 3, n: 171_928_773, c: 2 }, 272_500_658)
+  expect_end_at(Candidate { k: 1, b: 3, n: 397_573_379, c: 2 }, 630_138_897)
+  expect_end_at(Candidate { k: (1 << 53) - 1, b: 4, n: 2_000_000_000, c: 1 }, 4_000_000_053)
+  expect_end_at(Candidate { k: 1 << 53, b: 3, n: 2_709_822_600, c: 1 }, 4_294_967_258)
+  expect_end_at(Candidate { k: 1, b: 0xffff_ffff, n: 134_217_727, c: 2 }, 4_294_967_264)
+  expect is_valid(
+    prp_file(Candidate { k: 1 << 53, b: 0xffff_ffff, n: 0xffff_ffff, c: 1 }, 0xffff_ffff)
+  )
 }
