@@ -28,7 +28,8 @@
 - "Leave it running" is only said of a copy that saved, between the passes, a checkpoint as far along as the best. A backup that was already in any folder doesn't count.
 - If several copies saved one that far along, none is picked over the others, since it may only be a mirror.
 - Nor is a lone leader that holds no lock in the second pass picked over other running copies, if any copy holds one. I'm told to check it and each running copy that holds a lock, or if there's none, each other folder shown that does, even one that only has the job in its queue. A .pid file that's in doubt counts as a lock for the other copies, but not for the leader.
-- A checkpoint is also damaged if it's cut short, has extra bytes or an empty residue, or has an iteration that its candidate is too small for.
+- A checkpoint is also damaged if it's cut short, or has extra bytes or an empty residue.
+- In a base other than 2, an iteration that's 1 over the number of bits in k\*b^n may be valid or damaged, and one that's 2 over is damaged.
 - A held lock on any file in a folder, or on the folder, counts for every job there, unless the part before its first dot begins with `p` and a digit, and is shared with a checkpoint (p9941.lock beside p9941). Then it only counts for those checkpoints' jobs.
 - A pipe or a device can be locked like any file. A lock on a subfolder only counts for the folder above if it's named like a lock file.
 - A lock's line names those seen to hold it through an open file first, and then the rest from the lock list. One in the list that can't be looked at counts as alive, unless /proc hides it altogether.

@@ -70,6 +70,8 @@ It reads Lucas-Lehmer (version 1) and PRP (versions 1 to 7) save files in the la
 
 The checksum is a 32-bit sum of the iteration, the test's settings and the residues. It can't show that the arithmetic was right, and it doesn't cover the candidate. So if a file's name up to its first dot is `p` and digits alone, as in p9941.bu or p0009941, that number has to be the exponent in its header. If it isn't, the file belongs to no job and is listed apart, which leaves the exit code alone. A file with any other name, or with damage to the k, b or c of k\*b^n+c, can still be recommended for another number.
 
+An iteration up to the number of bits in k\*b^n is possible, and one that's more than 2 over it makes the checkpoint damaged. In base 2, so does any that's over it.
+
 A damaged PRP checkpoint's base and residue type may be damaged too. If a pass finds valid PRP checkpoints of its candidate, in any folders, and none has those settings, it belongs to the job of the first that's found. **So a real second test whose checkpoints are all damaged is shown under the first.**
 
 ## Results and queues
@@ -95,7 +97,7 @@ The compiler checks that the program takes no lock, changes no file and runs not
 **Checkpoints,** for a file that doesn't change while it's read:
 - It's called valid just when its header and residues are whole, nothing follows them, its checksum is right and its iteration is within its candidate's limit. Its job and iteration are then those in its bytes. One of an unknown version is always reported as that.
 - This is agreement with src/layout.stet, which may not be mprime's real layout.
-- An iteration past the end of its test should make it damaged. For base 2, the limit is proved to be the number of bits in k\*2^n. For other bases it's only tested, and is loose: a checkpoint at 129% can be called valid.
+- For base 2, the limit on its iteration is the number of bits in k\*2^n. For other bases the limit is only tested.
 
 **Locks and folders:**
 - If the lock list is understood, a file counts as write-leased just when a line of it says so. It counts as locked just when a line says so or an open file is seen to hold its lock, whichever processes have ended. That real lists are read whole and understood is only tested. The kernel gives no snapshot of a long list, so a lock could be missed if others are being dropped by the dozen.

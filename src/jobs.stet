@@ -48,7 +48,11 @@ pub fn Candidate.max_iteration(self) -> Int {
   // In base 2, it's the number of bits in k * 2^n.
   claim if @b == 2 { result > @n and (@k >> (result - @n - 1)) == 1 }
 
-  @k.bit_width() + @n * (@b - 1).bit_width()
+  if @b == 2 { return @k.bit_width() + @n }
+
+  // This is the number of bits in k * b^n, or one more. Rounding down could give one too few, since
+  // the logarithm isn't exact.
+  (@approximate_bits().round().to_int() else panic("a candidate has under 2^38 bits")) + 1
 }
 
 // About how many iterations the whole test takes.
