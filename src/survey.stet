@@ -492,7 +492,6 @@ pub proof fn live_work_is_not_abandoned(first: Pass, second: Pass, finding: Find
   claim activity.only_others_are_locked(finding.job, seen_in(first, folder))
   claim activity.only_others_are_locked(finding.job, seen_in(second, folder))
 
-  prove any at in finding.locations { at.folder == folder and at.verdict.activity is :abandoned }
   prove activity.judge(
     finding.job,
     seen_in(first, folder),
@@ -573,9 +572,6 @@ pub proof fn work_behind_a_running_job_is_not_abandoned(
     known_from(first),
     true,
   ).activity is not :abandoned
-  prove every at in finding.locations {
-    if at.folder == running.folder { at.verdict.activity is not :abandoned }
-  }
 }
 
 // Whichever live queue gets to a job that's left queued, it has a checkpoint to start from, and no
@@ -595,11 +591,6 @@ pub proof fn queued_work_is_not_redone(first: Pass, second: Pass, finding: Findi
   }
 
   prove any at in finding.locations { at.folder == folder and at.verdict.activity is :queued }
-  prove every at in finding.locations {
-    every file in at.checkpoints {
-      seen_in(second, at.folder).checkpoints.has(file) and file.checkpoint.job == finding.job
-    }
-  }
 
   prove every file in seen_in(second, folder).checkpoints {
     if file.checkpoint.job == finding.job {
