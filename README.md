@@ -110,7 +110,7 @@ The compiler checks that the program takes no lock, changes no file and runs not
 - Just the jobs with a checkpoint in either pass are reported, once each, whatever the queues and results say. Each is shown with the folders that held it, those that list it in their queue and either run another job or hold or may hold a lock for it, and no other. It's called duplicated just when the second pass saw it in two folders or more.
 - A damaged PRP checkpoint never adds a job, if both passes find a valid PRP checkpoint of its candidate. A valid checkpoint is never moved to another job.
 - A job's state in each folder is the one in the table of states.
-- A copy that held a lock in the first pass and holds none in the second is unknown, even with a .pid file in doubt. No other copy is stopped for it.
+- A copy that held a lock in the first pass and holds none in the second is unknown, even with a .pid file in doubt. So it's never the copy that you're told to leave running.
 - As a whole, a job takes the first of running, unknown, stalled, queued and abandoned that any copy has, unless it's finished.
 - It's finished just when every copy is abandoned and a result matches its candidate and test. Whatever its state, if a result matches, the path and line of one that does are given.
 - With only lock files that are leftovers or in doubt, a job is never stalled or queued, and is only running if a valid checkpoint is ahead of one from the first pass.
@@ -125,7 +125,7 @@ The compiler checks that the program takes no lock, changes no file and runs not
 
 ## What's only tested
 - Walking the given folders and their subfolders, each once, handing each scan the lock list and its mount's device, and keeping its result. A model test goes from a simulated disk to the report, and others fail each disk call of either pass in turn. Btrfs's device numbers are only tested on that disk.
-- Which processes are named as a lock's holders.
+- Finding the open files that hold a lock, and which processes are named as its holders.
 - Finding the locks on deleted files, and recording each under its name in its folder. Once it's recorded, the proofs cover it like any other. A holder that's another user's, or in a container, is only tested on a simulated disk.
 - Reading the id in a .pid file, and telling from /proc whether the file is in use, in doubt or a leftover. Once that's recorded, the proofs cover it. A process that's another user's, or in a container, is only tested on a simulated disk.
 - Which job a damaged checkpoint is shown under, and that moving it there changes nothing else.

@@ -467,7 +467,7 @@ pub proof fn running_takes_new_work(first: Pass, second: Pass, finding: Finding)
 }
 
 // A copy that has let go of its lock may have quit, whatever else is in its folder. So it's never
-// called running, and no other copy is stopped for it.
+// called running, or picked as the copy to leave running.
 pub proof fn a_copy_that_quit_is_not_running(
   first: Pass,
   second: Pass,
