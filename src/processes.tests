@@ -76,3 +76,9 @@ test "a process is alive while any thread is, or if it can't be looked at" {
   Fs.denied = each([], ["/proc/123/task"], ["/proc/123/task/123/status"])
   expect is_another_live_process(123) and not is_another_live_process(77)
 }
+
+test "a boot time at either end of the range of numbers leaves the file in doubt" {
+  add_process(FakeProcess { folder: "elsewhere", started: 1 })
+  Fs.write_file("/proc/stat", "btime {each(Int.min_value(), Int.max_value())}\n")
+  expect use_if_written(0) == :in_doubt(123)
+}
