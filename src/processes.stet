@@ -75,7 +75,8 @@ fn start_time(process: Int) -> Int? {
 const date_slack_seconds = 2
 
 fn started_after(process: Int, file: Stat) -> Bool {
-  start_time(process) is some(started) and started - date_slack_seconds > file.modified.seconds
+  start_time(process)?.checked_sub(date_slack_seconds) is some(earliest)
+    and earliest > file.modified.seconds
 }
 
 // For each id inside a container, the ids outside it of the processes that have that one.
