@@ -73,3 +73,11 @@ test "without readlink, locks aren't taken to be free" {
   add_holder(70)
   expect holders() fails exec.RunError { .. }
 }
+
+test "an answer from readlink is only used if it has one name for each link" {
+  for process in [70, 71] { add_holder(process) }
+  names = "{target}\u{0}".repeat(each(0..5))
+  Exec.register_once("readlink", Script { steps: [:stdout(names)] }, ["-z"])
+  Exec.register("readlink", Script { steps: [:stdout(target)] }, ["-n"])
+  expect holders() == [70, 71]
+}
