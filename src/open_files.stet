@@ -60,7 +60,8 @@ fn read_links(links: [Text]) -> List<Text?> {
   options = exec.Start { input: :inherit, input_permit: exec.any_input() }
   batch = exec.run("readlink -z -- {any_argument(links)}", options)
   if batch.output_if_ok()?.strip_suffix([0]) is some(targets) {
-    return targets.split(0).map(target => some(system.decode_file_name(target)))
+    paths = targets.split(0).map(target => some(system.decode_file_name(target)))
+    if paths.size == links.size { return paths }
   }
 
   // A file may have been closed, and the output doesn't say which. BusyBox also has no -z.
