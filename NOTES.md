@@ -1,26 +1,19 @@
 # Notes
 
-## Open questions
-- Should the survey name itself if the lock list does, as after `flock -F work/lock prime-survey work`? It doesn't, since it will have ended by the time I look for it. If nothing else holds that lock, it's held by `an unnamed process`.
-
 ## Rules that must always hold
 1. The survey never takes a lock, even briefly, and never changes my files.
 2. A leftover lock file alone never makes a job look running, or even stalled or queued.
-3. The checkpoint that I'm told to resume is the furthest valid one for that exact candidate and test, whatever the files' dates.
-4. I'm never told to resume a damaged checkpoint, or to start over while there's a valid one.
-5. Work is never called abandoned if its lock is held, if it advanced, or if its folder couldn't be read in full.
-6. Every job in my folders is reported, and one that's in several folders is called duplicated. But a PRP test whose checkpoints are all damaged is shown under another PRP test of its candidate, if one has a valid checkpoint.
-7. A checkpoint that's named for one exponent is never recommended for another.
-8. A job is never called abandoned while a process that I can look at holds its lock, even on a deleted file.
-9. I'm never told to leave a copy that holds no lock running and stop one that holds a lock.
-10. A job is only called finished on a result that matches its candidate and test, and never if any copy is locked, advanced or unread.
-11. I'm never told to leave a job queued where it would start behind its best checkpoint.
-12. No queue or result changes which checkpoint is best, or drops a job from the report.
-13. A job is never called abandoned while the program that wrote its .pid file is still working in its folder, if I can look at that program.
-14. In a folder with no .pid file, no .pid file changes a copy's state.
-15. A copy that held a lock in the first pass and holds none in the second is never called running. A .pid file that's in use counts as a held lock, and one that's in doubt doesn't.
-16. A job is never called abandoned or finished while it's in the queue of a folder where another job is running.
-17. A damaged PRP checkpoint never adds a job to the report, if both passes find a valid PRP checkpoint of its candidate.
+3. The checkpoint that I'm told to resume is the furthest valid one for that exact candidate and test, whatever the files' dates, the queues and the results say. It's never damaged or named for another exponent, and I'm never told to start over while there's a valid one.
+4. A job is never called abandoned or finished if, in any of its folders:
+   - it advanced, or the folder couldn't be read in full;
+   - its lock is held, even on a deleted file if I can look at the process that holds it;
+   - the program that wrote its .pid file is still working there, if I can look at that program; or
+   - it's in the queue while another job is running there.
+5. A job is only called finished on a result that matches its candidate and test.
+6. Every job in my folders is reported, whatever the queues and results say, and one that's in several folders is called duplicated. But a damaged PRP checkpoint never adds a job if both passes find a valid PRP checkpoint of its candidate, so a test whose checkpoints are all damaged is shown under that one's.
+7. A copy that held a lock in the first pass and holds none in the second is never called running. A .pid file that's in use counts as a held lock, and one that's in doubt doesn't.
+8. I'm never told to leave a copy that holds no lock running and stop one that holds a lock.
+9. I'm never told to leave a job queued where it would start behind its best checkpoint.
 
 ## Other rules
 - The exact candidate and test are k, b, n and c of k\*b^n+c, the kind of test, and for PRP its base and residue type.
