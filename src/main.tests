@@ -213,8 +213,8 @@ test "a file that the first pass caught half saved isn't listed as damaged" with
 
 // Runs the survey, and changes the disk between its passes.
 fn survey_while(folders: Str, change: fn()) -> CommandResult {
-  process = start_command("-w 10s {folders}")
-  wait(5s)
+  process = start_command("--wait 1s {folders}")
+  wait(500ms)
   change()
   exit_code = process.wait_for_exit(1m) else panic("the survey ends")
   CommandResult { exit_code, stdout: process.stdout(), stderr: process.stderr() }
@@ -1282,5 +1282,104 @@ test "a checkpoint past the end of its test isn't recommended" with scenarios {
       }
 
     expect lines.has("    p2_1000: damaged, it holds an impossible value") == not is_possible
+  })
+}
+
+test "the report has one job in each state, in the order of the states" with scenarios {
+  with_tool(() => {
+    write_file("work/a/p521", lucas_lehmer_file(521, 100))
+    write_file("work/a/p607", lucas_lehmer_file(607, 100))
+    write_file("work/a/results.txt", "M521 is prime!")
+    write_file("work/b/p1279", lucas_lehmer_file(1279, 100))
+    write_file("work/b/p2203", lucas_lehmer_file(2203, 100))
+    write_lines("work/b/worktodo.txt", ["Test=2203", "Test=1279"])
+    write_file("work/c/p2281", lucas_lehmer_file(2281, 200))
+    for folder in ["b", "d"] { hold_lock("work/{folder}/lock", 123) }
+
+    result = survey_while("work", () => {
+      write_file("work/c/p2281", lucas_lehmer_file(2281, 100))
+      write_file("work/d/p9941", lucas_lehmer_file(9941, 100))
+    })
+
+    expect result.exit_code == 0
+    expect result.stderr == "prime-survey: found 5 checkpoints; looking again in 1s (see --wait)\n"
+    expect result.stdout.lines().filter(line => line.starts_with("M")) == [
+      "M9941 Lucas-Lehmer: running",
+      "M2281 Lucas-Lehmer: unknown",
+      "M2203 Lucas-Lehmer: stalled",
+      "M1279 Lucas-Lehmer: queued",
+      "M607 Lucas-Lehmer: abandoned",
+      "M521 Lucas-Lehmer: finished",
+    ]
+    expect result.stdout.contains("work/d: running (it saved its first valid checkpoint)")
+    expect result.stdout.contains("work/c: unknown (its checkpoints changed without advancing)")
+    expect result.stdout.lines().last()
+      == "6 jobs: 1 running, 1 unknown, 1 stalled, 1 queued, 1 abandoned, 1 finished; 0 duplicated."
+  })
+}
+
+test "a lock that's dropped beside a .pid file in doubt is the reason, even with no save"
+    with scenarios {
+  with_tool(() => {
+    start_process(FakeProcess { id: 50, folder: "home" })
+    write_file("work/a/p9941", lucas_lehmer_file(9941, 9000))
+    write_file("work/a/mprime.pid", "50\n")
+    hold_lock("work/a/lock", 123)
+    result = survey_while("work", () => write_file("/proc/locks", ""))
+    expect result.exit_code == 0
+    expect result.stdout.lines()[..6] == [
+      "M9941 Lucas-Lehmer: unknown",
+      "  Resume from work/a/p9941, at iteration 9,000 (90.5%); check that it isn't running first.",
+      "  work/a: unknown (only the first pass saw a lock for it)",
+      "    p9941: iteration 9,000 (90.5%)",
+      "    lock: leftover lock file, not held",
+      "    mprime.pid: not locked, and process 50 is alive but may not have written it",
+    ]
+  })
+}
+
+test "a queued job whose only checkpoint is damaged has none to resume" with scenarios {
+  with_tool(() => {
+    expect advice_for_queued([("p9941", none)]) == "No valid checkpoint was found."
+    expect full_report().has("    p9941: damaged, it has bytes after its end")
+  })
+}
+
+test "the advice names every queued folder that isn't ready" with scenarios {
+  with_tool(() => {
+    write_file("work/old/p9941", lucas_lehmer_file(9941, 9000))
+    for folder in ["a", "b", "c"] {
+      hold_lock("work/{folder}/lock", 123)
+      write_lines("work/{folder}/worktodo.txt", ["Test=2281", "Test=9941"])
+    }
+
+    expect full_report()[..2] == [
+      "M9941 Lucas-Lehmer: queued",
+      "  Resume from work/old/p9941, at iteration 9,000 (90.5%); "
+        + "put it in place in work/a and work/b and work/c before its turn comes.",
+    ]
+  })
+}
+
+test "a damaged PRP checkpoint gets a job of its own once the valid one is removed" with scenarios {
+  with_tool(() => {
+    write_file("work/a/p9941", flipped(prp_of_9941(9000), at: 60))
+    write_file("work/b/p9941", prp_of_9941(8000))
+    result = survey_while("work", () => remove("work/b/p9941"))
+    expect result.exit_code == 0
+    expect result.stdout == """
+      M9941 PRP (base 3, residue type 1): unknown
+        No valid checkpoint was found.
+        work/a: unknown (its checkpoints changed without advancing)
+        work/b: unknown (its checkpoints changed without advancing)
+
+      M9941 PRP (base 7, residue type 1): unknown
+        No valid checkpoint was found.
+        work/a: unknown (its checkpoints changed without advancing)
+          p9941: damaged, its checksum is wrong
+
+      2 jobs: 0 running, 2 unknown, 0 stalled, 0 queued, 0 abandoned, 0 finished; 0 duplicated.
+
+      """
   })
 }

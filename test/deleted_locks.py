@@ -45,6 +45,14 @@ for take_lock in TAKE_LOCK:
     )
     os.close(file)
 
+# The lock counts for the folder that has that path now, even if it was removed and made again.
+file = open_file("work/a/lock")
+fcntl.flock(file, fcntl.LOCK_EX)
+shutil.rmtree("work/a")
+save("work/a/p9941", 9941, 9000)
+expect_lines(survey(wait="1s"), "M9941 Lucas-Lehmer: stalled", f"lock: deleted, but locked by process {me}")
+os.close(file)
+
 # Each file that has had the name gets a line.
 files = []
 for is_deleted in [True, True, False]:

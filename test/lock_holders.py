@@ -57,6 +57,10 @@ commands = 'exec 9> work/a/lock; flock 9; echo $$; "$0" -w 1ms work; exit'
 shell, *report = subprocess.check_output(["sh", "-c", commands, PROGRAM], text=True).splitlines()
 expect_lines(report, f"    lock: locked by process {shell}")
 
+# Nor does it name itself if it alone holds the lock.
+report = subprocess.check_output(["flock", "-F", "work/a/lock", PROGRAM, "--wait", "1s", "work"], text=True)
+expect_lines(report.splitlines(), "M9941 Lucas-Lehmer: stalled", "    lock: locked by an unnamed process")
+
 # Knowing who holds a .pid file also tells that a backup's is only a copy.
 save("work/old/p2281", 2281, 2000)
 with script("exec 9>mprime.pid; flock -n 9; echo $$ >&9; cp mprime.pid ../old"):
