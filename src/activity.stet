@@ -2,8 +2,8 @@
 import ./checkpoints { Checkpoint }
 import ./jobs { Job }
 import ./names
+import ./passes { CheckpointFile, FolderScan, LockFile }
 import ./queues
-import ./scan { CheckpointFile, FolderScan, LockFile }
 
 // A job that's in several folders takes the first of these that it has in any of them. Only a
 // whole job can be finished.

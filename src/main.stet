@@ -85,7 +85,7 @@ fn run(options: Options) -> u8 {
   io.with_stdout(add => add(report.render(findings, unidentified)))
 
   scans = first.folders.values() + second.folders.values()
-  errors = scans.flat_map(folder => folder.errors + folder.pid_errors)
+  errors = scans.flat_map(folder => folder.all_errors())
   for error in Set.of(errors) { Log.line("prime-survey: couldn't read {error}") }
 
   links = first.skipped_links + second.skipped_links

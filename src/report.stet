@@ -2,8 +2,8 @@
 import error
 import system
 import ./activity { Activity }
+import ./passes { CheckpointFile, LockFile, UnidentifiedFile }
 import ./results
-import ./scan { CheckpointFile, LockFile, UnidentifiedFile }
 import ./survey { Finding, Location }
 
 fn describe_condition(file: CheckpointFile) -> Text {

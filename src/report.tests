@@ -3,6 +3,7 @@ import exec { FakeExec, FakeStreams, Script, Scripts }
 import system { FakeDisk }
 import ./samples { FakeProcess, add_process, lock_line, lucas_lehmer_file }
 import ./jobs
+import ./scan
 
 with Fs, Disk, FileInfo, FileControl = FakeDisk.new()
 with Exec, Scripts = FakeExec.new(), Net = FakeStreams.new()
@@ -19,7 +20,7 @@ data Saves { iterations: [Iteration?; 2] }
 // `is_held` is for each pass, and `saves` for each exponent.
 data WorkFolder { is_held: [Bool; 2], saves: [Saves?; 2] }
 
-fn pass_over(world: [WorkFolder; 4], pass: Int) -> scan.Pass {
+fn pass_over(world: [WorkFolder; 4], pass: Int) -> passes.Pass {
   var lock_list = ""
   for index, folder in folders {
     Fs.write_file("{folder}/run.lock", "77\n")

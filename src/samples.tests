@@ -4,7 +4,7 @@ import io
 import system
 import ./checkpoints { Checkpoint, Condition }
 import ./jobs { Candidate, Job }
-import ./scan { CheckpointFile }
+import ./passes { CheckpointFile }
 
 pub fn mersenne(n: jobs.Exponent) -> Candidate { Candidate { k: 1, b: 2, n, c: -1 } }
 

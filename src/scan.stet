@@ -3,82 +3,15 @@ import file_details
 import io
 import system
 import unix { FileInfo }
-import ./checkpoints { Checkpoint, Flaw }
-import ./jobs { Candidate, Job }
+import ./checkpoints
+import ./corrections
 import ./locks { Device, FileId, HeldLock, LockList }
 import ./names
 import ./open_files { DeletedLock }
+import ./passes { CheckpointFile, FolderScan, LockFile, Pass, PassResult, UnidentifiedFile }
 import ./processes { InnerIds, PidUse }
-import ./queues { Queue }
-import ./results { ResultsFile }
-
-pub data CheckpointFile { name: Text, path: Text, checkpoint: Checkpoint }
-  where names.fits(name, checkpoint.job.candidate.n)
-
-// Returns none for a damaged checkpoint.
-pub fn CheckpointFile.iteration(self) -> u32? {
-  if @checkpoint.condition is :valid(iteration) { iteration } else { none }
-}
-
-pub data UnidentifiedFile { path: Text, flaw: Flaw }
-
-// A file that's locked, or is named like a lock file. With no holders and no use, it's a leftover.
-pub data LockFile {
-  name: Text,
-  holders: List<HeldLock>,
-  is_deleted: Bool = false,
-  pid_use: PidUse = :unused,
-}
-
-pub fn LockFile.is_held(self) -> Bool { not @holders.is_empty() or @pid_use is :in_use(_) }
-
-pub fn LockFile.may_be_held(self) -> Bool { @is_held() or @pid_use is :in_doubt(_) }
-
-// What one pass saw directly in one folder.
-pub data FolderScan {
-  checkpoints: List<CheckpointFile> = [],
-  unidentified: List<UnidentifiedFile> = [],
-  lock_files: List<LockFile> = [],
-  results: List<ResultsFile> = [],
-  queue: Queue? = none,
-  errors: List<io.Error> = [],
-
-  // These are apart from `errors`, since a .pid file mustn't change a job in the folders below.
-  pid_errors: List<io.Error> = [],
-}
-
-// A checkpoint of an unknown version may be valid and advancing, just as an unreadable one may.
-pub fn FolderScan.is_complete(self) -> Bool {
-  @errors.is_empty()
-    and @pid_errors.is_empty()
-    and @unidentified.all(file => file.flaw is not :unsupported_version)
-}
-
-// The folders in which a pass saw anything, by path.
-pub type Pass = Map<Text, FolderScan>
-
-// The links that may hide more folders are kept apart, so that they can't change a job's state.
-pub data PassResult { folders: Pass, skipped_links: List<Text> }
-
-// What may have kept a pass from a folder of which it has no record.
-pub fn errors_above(pass: Pass, folder: Str) -> List<io.Error> {
-  var errors = List<io.Error>()
-  for above, seen in pass {
-    if not seen.errors.is_empty() and is_below(folder, above) { errors.extend(seen.errors) }
-  }
-
-  errors
-}
-
-// Compares paths as a pass spells them. A root may end in a slash, and "." adds no prefix.
-fn is_below(folder: Str, above: Str) -> Bool {
-  above == "." or folder.starts_with("{above.trim_suffix("/")}/")
-}
-
-fn FolderScan.add_error(edit self, error: io.Error) {
-  // A running job renames and removes its files at any time.
-  if error.reason is not :missing { @errors.push(error) }
-}
+import ./queues
+import ./results
 
 fn id_of(stat: system.Stat) -> FileId {
   FileId { device: Device.of_stat(stat.device), inode: u64.wrap(stat.inode) }
@@ -130,7 +63,7 @@ fn Visit.note_lock_file(edit self, name: Str, stat: system.Stat) {
   var pid_use = PidUse.unused
   if names.is_pid_file(name) and holders.is_empty() {
     pid_use = @read_pid_file(name, stat) catch error {
-      if error.reason is not :missing { @seen.pid_errors.push(error) }
+      @seen.add_pid_error(error)
       return
     }
   }
@@ -431,125 +364,10 @@ fn is_link_loop(link: Str, error: io.Error) -> Bool {
   error.reason is :invalid and own is not none
 }
 
-fn LockFile.users(self) -> List<Int> {
-  if @pid_use is :in_use(id) { [id] } else { @holders.filter_map(lock => lock.process) }
-}
-
-// A backup of a live folder has a .pid file too, which names a process that's using the original.
-fn rule_out_copies(edit pass: Pass) {
-  lock_files = pass.values().flat_map(folder => folder.lock_files)
-  originals = Set.of(lock_files.flat_map(file => file.users().map(id => (file.name, id))))
-  for _, edit folder in pass {
-    for edit file in folder.lock_files {
-      if file.pid_use is :in_doubt(id) and originals.has((file.name, id)) { file.pid_use = :unused }
-    }
-  }
-}
-
-pub spec fn has_valid_checkpoint(pass: Pass, job: Job) -> Bool {
-  any _, folder in pass {
-    any file in folder.checkpoints {
-      file.checkpoint.job == job and file.checkpoint.condition is :valid(_)
-    }
-  }
-}
-
-pub spec fn has_valid_prp(pass: Pass, candidate: Candidate) -> Bool {
-  any job: Job {
-    job.candidate == candidate and job.test is :prp(_, _) and has_valid_checkpoint(pass, job)
-  }
-}
-
-// If a candidate has a valid PRP checkpoint, none of its PRP jobs rests on damaged ones alone.
-pub spec fn invents_no_job(pass: Pass) -> Bool {
-  every _, folder in pass {
-    every file in folder.checkpoints {
-      job = file.checkpoint.job
-      if job.test is :prp(_, _) and has_valid_prp(pass, job.candidate) {
-        has_valid_checkpoint(pass, job)
-      }
-    }
-  }
-}
-
-// The PRP jobs that have a valid checkpoint, in the order in which those were found.
-fn valid_prp_jobs(pass: Pass) -> List<Job> {
-  claim every job: Job {
-    result.has(job) == (job.test is :prp(_, _) and has_valid_checkpoint(pass, job))
-  }
-
-  files = pass.values().flat_map(folder => folder.checkpoints)
-  valid =
-    files.filter(file => file.checkpoint.job.test is :prp(_, _) and file.iteration() is not none)
-  Set.of(valid.map(file => file.checkpoint.job)).keys()
-}
-
-// A damaged PRP checkpoint's base and residue type may be damaged too. If no valid checkpoint of
-// its candidate has them, it goes to the job of the first valid one.
-fn CheckpointFile.reassigned(self, valid: Map<Candidate, List<Job>>) -> CheckpointFile {
-  job = @checkpoint.job
-  likely = valid.get(job.candidate) else []
-  if job.test is :lucas_lehmer or likely.has(job) { return self }
-  test = likely.first()?.test else return self
-  CheckpointFile { ..self, checkpoint: Checkpoint { ..@checkpoint, job: Job { ..job, test } } }
-}
-
-fn FolderScan.reassigned(self, valid: Map<Candidate, List<Job>>) -> FolderScan {
-  claim every file in @checkpoints { result.checkpoints.has(file.reassigned(valid)) }
-  claim every now in result.checkpoints { @checkpoints.any(file => now == file.reassigned(valid)) }
-
-  FolderScan { ..self, checkpoints: @checkpoints.map(file => file.reassigned(valid)) }
-}
-
-fn reassign_damaged(pass: Pass) -> Pass {
-  claim invents_no_job(result)
-
-  // A valid checkpoint keeps the job in its header, so it's never recommended for another.
-  claim every path, folder in pass {
-    every file in folder.checkpoints {
-      if file.checkpoint.condition is :valid(_) {
-        result.get(path) is some(now) and now.checkpoints.has(file)
-      }
-    }
-  }
-
-  valid = valid_prp_jobs(pass).group_by(job => job.candidate)
-  prove every job: Job {
-    (valid.get(job.candidate) is some(likely) and likely.has(job))
-      == (job.test is :prp(_, _) and has_valid_checkpoint(pass, job))
-  }
-
-  prove every candidate, likely in valid { likely.size > 0 and likely[0].candidate == candidate }
-  prove every _, folder in pass {
-    every file in folder.checkpoints {
-      if file.checkpoint.condition is :valid(_) { file.reassigned(valid) == file }
-    }
-  }
-
-  settled = Map.of(pass.keys(), path => (path, pass[path].reassigned(valid)))
-  prove every path, folder in pass {
-    settled.get(path) is some(now) and identical(now, folder.reassigned(valid))
-  }
-
-  prove every path, folder in pass {
-    every file in folder.checkpoints {
-      if file.checkpoint.condition is :valid(_) {
-        settled.get(path) is some(now) and now.checkpoints.has(file)
-      }
-    }
-  }
-
-  prove every job: Job {
-    has_valid_checkpoint(settled, job) == has_valid_checkpoint(pass, job)
-  }
-
-  settled
-}
-
 // Fails without the lock list, the mount table or readlink. Any error in a folder is recorded.
 // Without `reads_lines`, queues and results are opened like any file, but their lines aren't read.
 pub fn make_pass(roots: [Path], reads_lines: Bool = true) -> PassResult {
-  claim if succeeds { invents_no_job(result.folders) }
+  claim if succeeds { corrections.invents_no_job(result.folders) }
 
   listed = locks.read_list()
   descriptors = open_files.all_locked_descriptors()
@@ -570,7 +388,7 @@ pub fn make_pass(roots: [Path], reads_lines: Bool = true) -> PassResult {
     }
   }
 
-  rule_out_copies(edit scanner.folders)
+  corrections.rule_out_copies(edit scanner.folders)
   skipped_links = scanner.links.filter(link => may_hide_folder(link, scanner.visited))
-  PassResult { folders: reassign_damaged(scanner.folders), skipped_links }
+  PassResult { folders: corrections.reassign_damaged(scanner.folders), skipped_links }
 }

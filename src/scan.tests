@@ -1,7 +1,6 @@
 import exec { FakeExec, FakeStreams, Scripts }
 import file_details
 import system { FakeDisk }
-import ./jobs
 import ./samples { lock_line, lucas_lehmer_file }
 
 fn work_disk() -> FakeDisk {
@@ -141,17 +140,11 @@ test "a folder whose mount can't be told isn't scanned as if it had no locks" {
     == [FolderScan { errors: [io.Error { path: "work", reason: :denied }] }]
 }
 
-test "a file that has gone since the listing doesn't make its folder incomplete" {
-  var seen = FolderScan {}
-  seen.add_error(io.Error { path: "work/a/p9941.write", reason: :missing })
-  expect seen.is_complete()
-}
-
 test "a failure only casts doubt on the folders below it" {
   file_details.chmod("work/old", 0)
   pass = scan_work()
-  expect errors_above(pass, "work/old/b").map(error => error.reason) == [:denied]
-  expect errors_above(pass, each("work/older/b", "work/new", "work")).is_empty()
+  expect passes.errors_above(pass, "work/old/b").map(error => error.reason) == [:denied]
+  expect passes.errors_above(pass, each("work/older/b", "work/new", "work")).is_empty()
 }
 
 test "results files are recorded in the order of the survey, if the pass reads lines" {
@@ -189,48 +182,4 @@ test "a checkpoint is still found under the name of a file of lines" {
   path = "work/{each(files_of_lines)}"
   Fs.write_file(path, lucas_lehmer_file(9941, 900))
   expect checkpoint_paths(scan_work()).first() == path
-}
-
-type Digit = u32 where it < 3
-
-// `settings` are the base and residue type in the header. With none, the test is Lucas-Lehmer.
-data SavedTest { folder: Digit, is_mersenne: Bool, settings: (Digit, Digit)?, is_damaged: Bool }
-
-fn SavedTest.job(self) -> jobs.Job {
-  (base, residue_type) = @settings
-    else return jobs.Job { candidate: samples.mersenne(521), test: :lucas_lehmer }
-  jobs.Job {
-    candidate: jobs.Candidate { k: 1, b: 2, n: 521, c: if @is_mersenne { -1 } else { 1 } },
-    test: :prp(base, residue_type),
-  }
-}
-
-fn SavedTest.contents(self) -> List<u8> {
-  var file = match @job().test {
-    :prp(base, residue_type) => samples.prp_file(@job().candidate, 5, base, residue_type)
-    :lucas_lehmer => lucas_lehmer_file(521, 5)
-  }
-
-  if @is_damaged { file[48] ^= 1 }
-  file
-}
-
-test "the job that each checkpoint belongs to matches a simple model" (files: List<SavedTest>) {
-  found = files.sorted_by(file => file.folder)
-  io.make_folders("tests")
-  for index, file in found {
-    Fs.write_file("tests/{file.folder}/save{index.zero_pad(9)}", file.contents())
-  }
-
-  valid =
-    found.filter(file => file.settings is not none and not file.is_damaged).map(file => file.job())
-  expected = found.map(file => {
-    own = file.job()
-    if file.settings is none or valid.has(own) { return own }
-    valid.first_where(job => job.candidate == own.candidate) else own
-  })
-
-  recorded = make_pass(["tests"]).folders.values().flat_map(folder => folder.checkpoints)
-  expect recorded.map(file => file.checkpoint.job) == expected
-  expect recorded.map(file => file.iteration() is none) == found.map(file => file.is_damaged)
 }

@@ -1,11 +1,12 @@
 // Gathers each job's copies from every folder, and picks the checkpoint to resume.
 import ./activity { Activity, Known, Verdict }
 import ./checkpoints { Checkpoint }
+import ./corrections
 import ./jobs { Job }
 import ./names
+import ./passes { CheckpointFile, FolderScan, LockFile, Pass }
 import ./queues
 import ./results { ResultsFile }
-import ./scan { CheckpointFile, FolderScan, LockFile, Pass }
 
 // One job in one folder, with the files that the second pass saw.
 pub data Location {
@@ -189,7 +190,7 @@ fn known_from(first: Pass) -> Known {
 
 // A folder that a pass has no record of was empty, unless the pass couldn't get that far.
 spec fn seen_in(pass: Pass, folder: Text) -> FolderScan {
-  pass.get(folder) else FolderScan { errors: scan.errors_above(pass, folder) }
+  pass.get(folder) else FolderScan { errors: passes.errors_above(pass, folder) }
 }
 
 // The pass saw a checkpoint of this job in this folder, whether valid or damaged.
@@ -265,8 +266,8 @@ fn locate_jobs(first: Pass, second: Pass, known: Known) -> Map<Job, List<Locatio
     }
 
     spec before = locations
-    earlier = first.get(folder) else FolderScan { errors: scan.errors_above(first, folder) }
-    later = second.get(folder) else FolderScan { errors: scan.errors_above(second, folder) }
+    earlier = first.get(folder) else FolderScan { errors: passes.errors_above(first, folder) }
+    later = second.get(folder) else FolderScan { errors: passes.errors_above(second, folder) }
     is_busy = activity.has_running_job(earlier, later, known)
     present = jobs_in_folder(earlier, later, surveyed, is_busy)
     prove every job: Job {
@@ -421,13 +422,14 @@ pub proof fn best_is_not_named_for_another(first: Pass, second: Pass, finding: F
 
 // A damaged PRP checkpoint adds no job, if both passes find a valid one of its candidate.
 pub proof fn damage_adds_no_job(first: Pass, second: Pass, finding: Finding) {
-  require scan.invents_no_job(first), scan.invents_no_job(second)  // as make_pass claims
+  // as make_pass claims
+  require corrections.invents_no_job(first), corrections.invents_no_job(second)
   require findings(first, second).has(finding), finding.job.test is :prp(_, _)
-  require scan.has_valid_prp(first, finding.job.candidate)
-  require scan.has_valid_prp(second, finding.job.candidate)
+  require corrections.has_valid_prp(first, finding.job.candidate)
+  require corrections.has_valid_prp(second, finding.job.candidate)
 
-  claim scan.has_valid_checkpoint(first, finding.job)
-    or scan.has_valid_checkpoint(second, finding.job)
+  claim corrections.has_valid_checkpoint(first, finding.job)
+    or corrections.has_valid_checkpoint(second, finding.job)
 }
 
 // If every lock file is or may be a leftover, no job is stalled or queued, and only real progress
