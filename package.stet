@@ -6,4 +6,4 @@ limits src/main.stet
   may read anything
   may run readlink -z -- *, readlink -n -- *
   only src/open_files may use programs
-  only src/open_files, src/processes, src/scan may use system.any_path
+  only src/links, src/open_files, src/processes may use system.any_path

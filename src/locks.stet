@@ -1,5 +1,6 @@
 // The kernel's list of locks. Reading it says who holds a file without touching the file's lock.
 import io
+import system
 
 // A file as the kernel's list names it.
 pub data FileId { device: Device, inode: u64 }
@@ -20,6 +21,10 @@ pub fn Device.of_stat(number: Int) -> Device {
     major: ((bits >> 8) & 0xfff) | ((bits >> 32) & 0xffff_f000),
     minor: (bits & 0xff) | ((bits >> 12) & 0xffff_ff00),
   }
+}
+
+pub fn FileId.of_stat(stat: system.Stat) -> FileId {
+  FileId { device: Device.of_stat(stat.device), inode: u64.wrap(stat.inode) }
 }
 
 // In the kernel's list, `process` is the one that took the lock, which may have ended since, and an

@@ -1,6 +1,8 @@
 import exec { FakeExec, FakeStreams, Scripts }
 import file_details
 import system { FakeDisk }
+import unix
+import ./passes { LockFile, UnidentifiedFile }
 import ./samples { lock_line, lucas_lehmer_file }
 
 fn work_disk() -> FakeDisk {
