@@ -1,5 +1,5 @@
 import io
-import ./locks { Device, FileId, HeldLock }
+import ./locks { Device, FileId, Holder }
 import ./samples { mersenne, scanned_file }
 
 const our_job = Job { candidate: mersenne(9941), test: :lucas_lehmer }
@@ -7,7 +7,7 @@ const other_job = Job { candidate: mersenne(11213), test: :lucas_lehmer }
 
 fn held(name: Str = "lockfile") -> LockFile {
   file = FileId { device: Device { major: 8, minor: 1 }, inode: 2 }
-  LockFile { name, holders: [HeldLock { file, process: 77 }] }
+  LockFile { name, holders: [Holder { file, process: 77 }] }
 }
 
 fn leftover() -> LockFile { LockFile { name: "lockfile", holders: [] } }

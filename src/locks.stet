@@ -27,12 +27,18 @@ pub fn FileId.of_stat(stat: system.Stat) -> FileId {
   FileId { device: Device.of_stat(stat.device), inode: u64.wrap(stat.inode) }
 }
 
-// In the kernel's list, `process` is the one that took the lock, which may have ended since, and an
-// OFD or a remote lock has none. `with_holders` puts that right.
-pub data HeldLock { file: FileId, process: Int? }
+// `taker` is the process that took the lock, which may have ended since. An OFD or a remote lock
+// has none.
+pub data ListedLock { file: FileId, taker: Int? }
 
 // `leased` are the files with a write lease, which even opening them to read would break.
-pub data LockList { held: List<HeldLock> = [], leased: Set<FileId> = Set() }
+pub data LockList { held: List<ListedLock> = [], leased: Set<FileId> = Set() }
+
+// A live process that holds a lock on the file. It has no id if none could be named.
+pub data Holder { file: FileId, process: Int? }
+
+// The lock list, once each lock's holders have been found.
+pub data Locks { holders: List<Holder>, leased: Set<FileId> }
 
 pub data UnknownLine { file: Text, line: Text }
 
@@ -102,8 +108,8 @@ pub fn LockList.parse(text: Str) -> LockList {
       [_, "LEASE" | "DELEG", ..] => {}
       [_, "POSIX" | "FLOCK" | "OFDLCK", _, _, pid, id, _, _] => {
         file = parse_file_id(id) else fail unknown
-        process = pid.to_int() else fail unknown
-        list.held.push(HeldLock { file, process: if process > 0 { process } else { none } })
+        taker = pid.to_int() else fail unknown
+        list.held.push(ListedLock { file, taker: if taker > 0 { taker } else { none } })
       }
       else => fail unknown
     }
@@ -137,32 +143,35 @@ pub fn read_list() -> LockList {
   LockList.parse(lines.keys().join("\n"))
 }
 
-// Names each locked file's holders: those that were `seen` to hold it, and those in the list that
-// are `alive`. A file that's left with none keeps one lock, with no process.
-pub fn LockList.with_holders(self, seen: [HeldLock], alive: Set<Int>) -> LockList {
+// Names each locked file's holders: those that were `seen` to hold it, and the takers that are
+// `alive`. A file that's left with none gets one holder, with no process.
+pub fn LockList.with_holders(self, seen: [Holder], alive: Set<Int>) -> Locks {
   // No lock or lease is lost, whoever has ended.
   claim result.leased == @leased
   claim every file: FileId {
-    result.held.any(lock => lock.file == file)
-      == (seen.any(lock => lock.file == file) or @held.any(lock => lock.file == file))
+    result.holders.any(holder => holder.file == file)
+      == (seen.any(holder => holder.file == file) or @held.any(lock => lock.file == file))
   }
 
-  named = seen + @held.filter(lock => lock.process is some(id) and alive.has(id))
-  with_name = Set.of(named.map(lock => lock.file))
+  live_takers = @held
+    .filter(lock => lock.taker is some(id) and alive.has(id))
+    .map(lock => Holder { file: lock.file, process: lock.taker })
+  named = seen + live_takers
+  with_name = Set.of(named.map(holder => holder.file))
   unnamed = @held
     .filter(lock => not with_name.has(lock.file))
-    .map(lock => HeldLock { ..lock, process: none })
-  LockList { ..self, held: Set.of(named + unnamed).keys() }
+    .map(lock => Holder { file: lock.file, process: none })
+  Locks { holders: Set.of(named + unnamed).keys(), leased: @leased }
 }
 
 // `ids` are the names that the list may have for one file.
-pub fn LockList.locks_on(self, ids: [FileId]) -> List<HeldLock> {
-  claim every lock in result { @held.has(lock) and ids.has(lock.file) }
-  claim every lock in @held {
-    if ids.has(lock.file) { result.has(lock) }
+pub fn Locks.holders_of(self, ids: [FileId]) -> List<Holder> {
+  claim every holder in result { @holders.has(holder) and ids.has(holder.file) }
+  claim every holder in @holders {
+    if ids.has(holder.file) { result.has(holder) }
   }
 
-  @held.filter(lock => ids.has(lock.file))
+  @holders.filter(holder => ids.has(holder.file))
 }
 
 // Each mount's device, by the mount's id. The lock list names a file by this device, while stat

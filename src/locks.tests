@@ -1,13 +1,13 @@
 const lock_file = FileId { device: Device { major: 259, minor: 26 }, inode: 4711 }
 
-fn holders(text: Str) -> List<Int?> {
-  LockList.parse(text).locks_on([lock_file]).map(lock => lock.process)
+fn takers(text: Str) -> List<Int?> {
+  LockList.parse(text).held.filter(lock => lock.file == lock_file).map(lock => lock.taker)
 }
 
 test "each kind of lock is held" {
-  expect holders("1: POSIX  ADVISORY  WRITE 1966 103:1a:4711 0 EOF\n") == [1966]
-  expect holders("1: FLOCK  ADVISORY  READ 7 103:1a:4711 0 EOF\n") == [7]
-  expect holders("1: OFDLCK ADVISORY  WRITE -1 103:1a:4711 128 191\n") == [none]
+  expect takers("1: POSIX  ADVISORY  WRITE 1966 103:1a:4711 0 EOF\n") == [1966]
+  expect takers("1: FLOCK  ADVISORY  READ 7 103:1a:4711 0 EOF\n") == [7]
+  expect takers("1: OFDLCK ADVISORY  WRITE -1 103:1a:4711 128 191\n") == [none]
 }
 
 test "any file's lock is read, beside a waiter and a lease" (major: u32, minor: u32, inode: u64) {
@@ -19,7 +19,7 @@ test "any file's lock is read, beside a waiter and a lease" (major: u32, minor: 
     2: LEASE  ACTIVE    WRITE 9 {id} 0 EOF
     """
   expect LockList.parse(text)
-    == LockList { held: [HeldLock { file, process: 7 }], leased: Set.of([file]) }
+    == LockList { held: [ListedLock { file, taker: 7 }], leased: Set.of([file]) }
 }
 
 test "a lock on another file or another disk isn't this file's" {
@@ -30,7 +30,7 @@ test "a lock on another file or another disk isn't this file's" {
     "259:1a:4711",
     "103:1a:18446744073709551615",
   )
-  expect holders("1: POSIX  ADVISORY  WRITE 1966 {id} 0 EOF\n").is_empty()
+  expect takers("1: POSIX  ADVISORY  WRITE 1966 {id} 0 EOF\n").is_empty()
 }
 
 test "waiters and leases hold no lock" {
@@ -42,7 +42,7 @@ test "waiters and leases hold no lock" {
     "1: LEASE  ACTIVE    READ 8 103:1a:4711 0 EOF\n",
     "1: DELEG  ACTIVE    WRITE 8 103:1a:4711 0 EOF\n",
   )
-  expect holders(text).is_empty()
+  expect takers(text).is_empty()
 }
 
 test "a line that isn't understood is refused" {

@@ -3,13 +3,13 @@
 import exec { any_argument }
 import io
 import system { Stat }
-import ./locks { FileId, HeldLock, LockList }
+import ./locks { FileId, Holder, LockList }
 
 // `folder` is the one in which the file had this name.
 pub data DeletedLock { folder: Stat, name: Text, is_folder: Bool, file: FileId }
 
 // An open file that holds a lock. `thread` is the folder in /proc that shows it.
-pub data Descriptor { thread: Text, number: Text, lock: HeldLock }
+pub data Descriptor { thread: Text, number: Text, holder: Holder }
 
 fn Descriptor.link(self) -> Text { "{@thread}/fd/{@number}" }
 
@@ -41,7 +41,7 @@ fn locked_descriptors(process: Int) -> List<Descriptor> {
     numbers = names_in("{thread}/fdinfo")
     for number in numbers {
       file = locked_file(thread, number) else continue
-      found.push(Descriptor { thread, number, lock: HeldLock { file, process } })
+      found.push(Descriptor { thread, number, holder: Holder { file, process } })
     }
 
     // Threads share their open files, but a main thread that has ended shows none.
@@ -77,18 +77,18 @@ fn Descriptor.deleted_lock(self, target: Str) -> DeletedLock? {
   name = try shown.strip_suffix(" (deleted)")
 
   // The number may have gone to another file before its link was read.
-  if locked_file(@thread, @number) != @lock.file { return none }
+  if locked_file(@thread, @number) != @holder.file { return none }
 
   // A process in a container has paths from its own root, and one in a chroot from ours.
   folder = try (open_folder("{@thread}/root{path}/") else open_folder("{path}/"))
 
   // A name may really end in those words, unless they make it too long to look up.
   namesake = folder.stat(shown) catch _ { none }
-  if namesake is some(stat) and u64.wrap(stat.inode) == @lock.file.inode { return none }
+  if namesake is some(stat) and u64.wrap(stat.inode) == @holder.file.inode { return none }
 
   // With the dot, the lookup stops short of any file that isn't a folder.
   is_folder = io.stat(system.any_path("{@link()}/.")) is not none
-  DeletedLock { folder: try folder.stat(), name, is_folder, file: @lock.file }
+  DeletedLock { folder: try folder.stat(), name, is_folder, file: @holder.file }
 }
 
 // Fails if a lock's line isn't understood.

@@ -27,7 +27,7 @@ fn answer_one_link() {
 // The processes whose locked files are found to be deleted.
 fn holders() -> List<Int?> {
   descriptors = all_locked_descriptors()
-  by_file = Map.of(descriptors, each => (each.lock.file, each.lock.process))
+  by_file = Map.of(descriptors, each => (each.holder.file, each.holder.process))
   deleted_locks(descriptors).map(deleted => by_file[deleted.file])
 }
 

@@ -1,7 +1,7 @@
 // What a pass over the folders records.
 import io
 import ./checkpoints { Checkpoint, Flaw }
-import ./locks { HeldLock }
+import ./locks { Holder }
 import ./names
 import ./processes { PidUse }
 import ./queues { Queue }
@@ -20,7 +20,7 @@ pub data UnidentifiedFile { path: Text, flaw: Flaw }
 // A file that's locked, or is named like a lock file. With no holders and no use, it's a leftover.
 pub data LockFile {
   name: Text,
-  holders: List<HeldLock>,
+  holders: List<Holder>,
   is_deleted: Bool = false,
   pid_use: PidUse = :unused,
 }

@@ -30,10 +30,10 @@ fn Walk.scan_tree(edit self, folder: io.Folder, context: Context) fails io.Error
 fn read_context(reads_lines: Bool) -> Context {
   listed = locks.read_list()
   descriptors = open_files.all_locked_descriptors()
-  alive = Set.of(listed.held.filter_map(lock => lock.process))
+  alive = Set.of(listed.held.filter_map(lock => lock.taker))
     .filter(id => processes.is_another_live_process(id))
   Context {
-    lock_list: listed.with_holders(descriptors.map(descriptor => descriptor.lock), alive),
+    locks: listed.with_holders(descriptors.map(descriptor => descriptor.holder), alive),
     inner_ids: processes.read_inner_ids(),
     deleted_locks: open_files.deleted_locks(descriptors),
     mounts: locks.read_mounts(),

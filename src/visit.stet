@@ -3,7 +3,7 @@ import io
 import system
 import unix { FileInfo }
 import ./checkpoints
-import ./locks { Device, FileId, HeldLock, LockList }
+import ./locks { Device, FileId, Holder, Locks }
 import ./names
 import ./open_files { DeletedLock }
 import ./passes { CheckpointFile, FolderScan, LockFile, UnidentifiedFile }
@@ -13,7 +13,7 @@ import ./results
 
 // What's the same for every folder in one pass.
 pub data Context {
-  lock_list: LockList,
+  locks: Locks,
   inner_ids: InnerIds,
   deleted_locks: List<DeletedLock>,
   mounts: locks.Mounts,
@@ -45,7 +45,7 @@ fn Visit.ids_of(self, stat: system.Stat) -> List<FileId> {
 }
 
 fn Visit.note_locks(edit self, name: Str, stat: system.Stat) {
-  holders = @context.lock_list.locks_on(@ids_of(stat))
+  holders = @context.locks.holders_of(@ids_of(stat))
   if names.looks_like_lock(name) or not holders.is_empty() {
     @seen.lock_files.push(LockFile { name, holders })
   }
@@ -55,7 +55,7 @@ fn Visit.note_locks(edit self, name: Str, stat: system.Stat) {
 fn Visit.open(self, name: Str, stat: system.Stat) -> io.File {
   claim if succeeds { result.name == @folder.name_of(name) }
 
-  if @ids_of(stat).any(id => @context.lock_list.leased.has(id)) { fail @folder.error(name, :busy) }
+  if @ids_of(stat).any(id => @context.locks.leased.has(id)) { fail @folder.error(name, :busy) }
   @folder.open(name)
 }
 
@@ -67,7 +67,7 @@ fn Visit.read_pid_file(self, name: Str, stat: system.Stat) -> PidUse {
 
 // Only a .pid file that isn't locked is even opened.
 fn Visit.note_lock_file(edit self, name: Str, stat: system.Stat) {
-  holders = @context.lock_list.locks_on(@ids_of(stat))
+  holders = @context.locks.holders_of(@ids_of(stat))
   var pid_use = PidUse.unused
   if names.is_pid_file(name) and holders.is_empty() {
     pid_use = @read_pid_file(name, stat) catch error {
@@ -113,12 +113,10 @@ fn Visit.note_entry(edit self, name: Str) {
   claim before io.Folder.open(_, opened) {
     opened == name
       and last io.Folder.stat(_, name) returned some(stat)
-      and (every id in old @context.lock_list.leased {
-        not is_same_file(id, stat, old @mount_device)
-      })
+      and (every id in old @context.locks.leased { not is_same_file(id, stat, old @mount_device) })
       and if names.looks_like_lock(name) {
-        name.ends_with(".pid") and every lock in old @context.lock_list.held {
-          not is_same_file(lock.file, stat, old @mount_device)
+        name.ends_with(".pid") and every holder in old @context.locks.holders {
+          not is_same_file(holder.file, stat, old @mount_device)
         }
       }
   }
@@ -138,8 +136,8 @@ fn Visit.note_entry(edit self, name: Str) {
     any io.Folder.stat(_, asked) returned found {
       asked == name
         and if found is some(stat) and stat.kind is :file {
-          Visit.read_pid_file(_, name, _) called or any lock in old @context.lock_list.held {
-            is_same_file(lock.file, stat, old @mount_device)
+          Visit.read_pid_file(_, name, _) called or any holder in old @context.locks.holders {
+            is_same_file(holder.file, stat, old @mount_device)
           }
         }
     }
@@ -175,15 +173,15 @@ spec fn is_same_file(id: FileId, stat: system.Stat, mount_device: Device?) -> Bo
     and (id.device == Device.of_stat(stat.device) or mount_device == id.device)
 }
 
-spec fn has_holder(seen: FolderScan, name: Str, lock: HeldLock) -> Bool {
-  any file in seen.lock_files { file.name == name and file.holders.has(lock) }
+spec fn has_holder(seen: FolderScan, name: Str, holder: Holder) -> Bool {
+  any file in seen.lock_files { file.name == name and file.holders.has(holder) }
 }
 
 // A lookup of this name found the file that the lock is on.
-spec fn was_found_locked(name: Str, lock: HeldLock, mount_device: Device?) -> Bool {
+spec fn was_found_locked(name: Str, holder: Holder, mount_device: Device?) -> Bool {
   any io.Folder.stat(_, asked) returned some(stat) {
     asked == name
-      and is_same_file(lock.file, stat, mount_device)
+      and is_same_file(holder.file, stat, mount_device)
       and stat.kind is not :link
       and (stat.kind is not :folder or names.looks_like_lock(name))
   }
@@ -195,14 +193,14 @@ fn scan_entries(
   mount_device: Device?,
   context: Context,
 ) -> Listing {
-  // A file's holders are just the locks that the list has on that file, whatever it's named.
+  // A file's holders are just those that were found for that file, whatever it's named.
   claim if succeeds {
     every name: Text {
-      every lock: HeldLock {
-        has_holder(result.seen, name, lock)
-          == (context.lock_list.held.has(lock)
-            and (was_found_locked(name, lock, mount_device)
-              or (name == "." and is_same_file(lock.file, own_stat, mount_device))))
+      every holder: Holder {
+        has_holder(result.seen, name, holder)
+          == (context.locks.holders.has(holder)
+            and (was_found_locked(name, holder, mount_device)
+              or (name == "." and is_same_file(holder.file, own_stat, mount_device))))
       }
     }
   }
@@ -294,11 +292,11 @@ fn scan_entries(
 
     invariant identical(visit.context, context) and visit.mount_device == mount_device
     invariant every each: Text {
-      every lock: HeldLock {
-        has_holder(visit.seen, each, lock)
-          == (context.lock_list.held.has(lock)
-            and (was_found_locked(each, lock, mount_device)
-              or (each == "." and is_same_file(lock.file, own_stat, mount_device))))
+      every holder: Holder {
+        has_holder(visit.seen, each, holder)
+          == (context.locks.holders.has(holder)
+            and (was_found_locked(each, holder, mount_device)
+              or (each == "." and is_same_file(holder.file, own_stat, mount_device))))
       }
     }
 
@@ -320,7 +318,7 @@ fn deleted_lock_files(folder: system.Stat, context: Context) -> List<LockFile> {
   deleted = context.deleted_locks.filter(each => counts_for(each, folder))
   Set.of(deleted.map(each => (each.name, each.file))).map(((name, file)) => LockFile {
     name,
-    holders: context.lock_list.locks_on([file]),
+    holders: context.locks.holders_of([file]),
     is_deleted: true,
   })
 }
