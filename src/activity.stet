@@ -1,8 +1,9 @@
 // Decides whether a job is being worked on in one folder, from what the two passes saw there.
 import ./checkpoints { Checkpoint }
 import ./jobs { Job }
+import ./lock_files { LockFile, LockState }
 import ./names
-import ./passes { CheckpointFile, FolderScan, LockFile }
+import ./passes { CheckpointFile, FolderScan }
 import ./queues
 
 // A job that's in several folders takes the first of these that it has in any of them. Only a
@@ -27,18 +28,17 @@ pub table Verdict | activity: Activity | reason: Str {
 pub type Known = Set<Checkpoint>
 
 type Progress = advanced | first_saved | unreadable | changed | unchanged
-type LockState = held | in_doubt | gone | free
 
-table verdict_of(progress: Progress, lock: LockState) -> Verdict {
-  _            | :gone     => :lock_gone
-  :advanced    | _         => :advanced
-  :unreadable  | _         => :unreadable
-  :changed     | _         => :changed
-  _            | :in_doubt => :lock_in_doubt
-  :first_saved | :held     => :started
-  :first_saved | :free     => :changed
-  :unchanged   | :held     => :stuck
-  :unchanged   | :free     => :idle
+table verdict_of(has_let_go: Bool, progress: Progress, lock: LockState) -> Verdict {
+  true | _            | _         => :lock_gone
+  _    | :advanced    | _         => :advanced
+  _    | :unreadable  | _         => :unreadable
+  _    | :changed     | _         => :changed
+  _    | _            | :in_doubt => :lock_in_doubt
+  _    | :first_saved | :held     => :started
+  _    | :first_saved | :free     => :changed
+  _    | :unchanged   | :held     => :stuck
+  _    | :unchanged   | :free     => :idle
 }
 
 pub fn files_of(job: Job, folder: FolderScan) -> List<CheckpointFile> {
@@ -54,41 +54,32 @@ fn covers(lock: LockFile, job: Job, folder: FolderScan) -> Bool {
 }
 
 pub fn lock_files_of(job: Job, folder: FolderScan) -> List<LockFile> {
-  claim result.any(file => file.is_held()) == has_held_lock(job, folder)
-  claim result.any(file => file.may_be_held()) == may_have_lock(job, folder)
+  claim lock_files.state_of(result, _ => true) == lock_by_the_rules(job, folder)
 
   folder.lock_files.filter(lock => covers(lock, job, folder))
 }
 
-fn is_locked(job: Job, folder: FolderScan) -> Bool {
-  claim result == has_held_lock(job, folder)
+fn lock_state(job: Job, folder: FolderScan) -> LockState {
+  claim result == lock_by_the_rules(job, folder)
 
-  folder.lock_files.any(lock => lock.is_held() and covers(lock, job, folder))
-}
-
-fn may_be_locked(job: Job, folder: FolderScan) -> Bool {
-  claim result == may_have_lock(job, folder)
-
-  folder.lock_files.any(lock => lock.may_be_held() and covers(lock, job, folder))
+  lock_files.state_of(folder.lock_files, lock => covers(lock, job, folder))
 }
 
 // The folder's queue lists the job, and a lock is or may be held for it. If the job has no
 // checkpoint there, that can only be a lock for the whole folder.
 pub fn is_in_live_queue(job: Job, folder: FolderScan) -> Bool {
-  claim result == (queues.is_listed(job, folder.queue) and may_have_lock(job, folder))
+  claim result
+    == (queues.is_listed(job, folder.queue) and lock_by_the_rules(job, folder) is not :free)
 
-  folder.queue?.lists(job) == true and may_be_locked(job, folder)
+  folder.queue?.lists(job) == true and lock_state(job, folder) is not :free
 }
 
-fn lock_state(job: Job, first: FolderScan, second: FolderScan) -> LockState {
-  if is_locked(job, second) { return :held }
-  if is_locked(job, first) { return :gone }
-  if may_be_locked(job, second) {
-    :in_doubt
-  } else if may_be_locked(job, first) {
-    :gone
-  } else {
-    :free
+// The job's lock was stronger in the first pass than it is `now`, so its program may have quit.
+fn has_let_go(job: Job, first: FolderScan, now: LockState) -> Bool {
+  match now {
+    :held => false
+    :in_doubt => lock_state(job, first) is :held
+    :free => lock_state(job, first) is not :free
   }
 }
 
@@ -176,11 +167,11 @@ fn progress_of(job: Job, first: FolderScan, second: FolderScan, known: Known) ->
 }
 
 spec fn has_only_leftover_locks(folder: FolderScan) -> Bool {
-  every lock in folder.lock_files { lock.holders.size == 0 and lock.pid_use is :unused }
+  every lock in folder.lock_files { lock.hold is :leftover }
 }
 
 pub spec fn may_have_only_leftovers(folder: FolderScan) -> Bool {
-  every lock in folder.lock_files { lock.holders.size == 0 and lock.pid_use is not :in_use(_) }
+  every lock in folder.lock_files { lock.hold is :leftover | :in_doubt(_) }
 }
 
 pub spec fn got_further(job: Job, first: FolderScan, second: FolderScan) -> Bool {
@@ -215,7 +206,7 @@ spec fn is_numbered(lock: LockFile) -> Bool { lock.name.bytes is ['p', '0'..='9'
 // this job's.
 pub spec fn only_others_are_locked(job: Job, folder: FolderScan) -> Bool {
   every lock in folder.lock_files {
-    if lock.holders.size > 0 or lock.pid_use is not :unused {
+    if lock.hold is not :leftover {
       is_numbered(lock)
         and (any file in folder.checkpoints { names.stem(file.name) == names.stem(lock.name) })
         and every file in folder.checkpoints {
@@ -233,16 +224,16 @@ spec fn is_for(lock: LockFile, job: Job, folder: FolderScan) -> Bool {
   }
 }
 
-pub spec fn has_held_lock(job: Job, folder: FolderScan) -> Bool {
-  any lock in folder.lock_files {
-    (lock.holders.size > 0 or lock.pid_use is :in_use(_)) and is_for(lock, job, folder)
+pub spec fn lock_by_the_rules(job: Job, folder: FolderScan) -> LockState {
+  is_held = any lock in folder.lock_files {
+    lock.hold is :locked(_) | :deleted_but_locked(_) | :in_use(_) and is_for(lock, job, folder)
   }
-}
 
-pub spec fn may_have_lock(job: Job, folder: FolderScan) -> Bool {
-  any lock in folder.lock_files {
-    (lock.holders.size > 0 or lock.pid_use is not :unused) and is_for(lock, job, folder)
+  is_in_doubt = any lock in folder.lock_files {
+    lock.hold is :in_doubt(_) and is_for(lock, job, folder)
   }
+
+  if is_held { :held } else if is_in_doubt { :in_doubt } else { :free }
 }
 
 spec fn has_valid_checkpoint(job: Job, folder: FolderScan) -> Bool {
@@ -287,19 +278,20 @@ pub spec fn activity_by_the_rules(
   second: FolderScan,
   known: Known,
 ) -> Activity {
-  is_held = has_held_lock(job, second)
-  if has_held_lock(job, first) and not is_held { return :unknown }
-  if may_have_lock(job, first) and not may_have_lock(job, second) { return :unknown }
+  then = lock_by_the_rules(job, first)
+  now = lock_by_the_rules(job, second)
+  if then is :held and now is not :held { return :unknown }
+  if then is not :free and now is :free { return :unknown }
   if stood_still(job, first, second) {
-    if not may_have_lock(job, second) { return :abandoned }
-    if not is_held { return :unknown }
+    if now is :free { return :abandoned }
+    if now is :in_doubt { return :unknown }
     return if queues.is_waiting(job, second.queue) { :queued } else { :stalled }
   }
 
   has_new_best = was_read_in_full(first)
     and was_read_in_full(second)
     and passed_them_all(job, first, second, known)
-    and (is_held or has_valid_checkpoint(job, first))
+    and (now is :held or has_valid_checkpoint(job, first))
   if has_new_best or advanced_in_place(job, first, second, known) { :running } else { :unknown }
 }
 
@@ -334,7 +326,8 @@ pub fn judge(job: Job, first: FolderScan, second: FolderScan, known: Known) -> V
     result.activity is :abandoned
   }
 
-  verdict = verdict_of(progress_of(job, first, second, known), lock_state(job, first, second))
+  lock = lock_state(job, second)
+  verdict = verdict_of(has_let_go(job, first, lock), progress_of(job, first, second, known), lock)
   if verdict is :stuck and second.queue?.has_waiting(job) == true { :waiting } else { verdict }
 }
 

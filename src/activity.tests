@@ -7,10 +7,10 @@ const other_job = Job { candidate: mersenne(11213), test: :lucas_lehmer }
 
 fn held(name: Str = "lockfile") -> LockFile {
   file = FileId { device: Device { major: 8, minor: 1 }, inode: 2 }
-  LockFile { name, holders: [Holder { file, process: 77 }] }
+  LockFile { name, hold: :locked([Holder { file, process: 77 }]) }
 }
 
-fn leftover() -> LockFile { LockFile { name: "lockfile", holders: [] } }
+fn leftover() -> LockFile { LockFile { name: "lockfile", hold: :leftover } }
 
 fn folder_at(iteration: u32?, lock: LockFile) -> FolderScan {
   FolderScan { checkpoints: [scanned_file("p9941", our_job, iteration)], lock_files: [lock] }
@@ -96,7 +96,7 @@ test "a folder that wasn't read in full isn't abandoned, but may be seen to run"
 }
 
 test "a .pid file that's in doubt only lets a job be running if it advanced" {
-  lock = LockFile { name: "mprime.pid", holders: [], pid_use: :in_doubt(123) }
+  lock = LockFile { name: "mprime.pid", hold: :in_doubt(123) }
   expect judge_alone(our_job, folder_at(5, lock), folder_at(6, lock)) == :advanced
   expect judge_alone(our_job, each(FolderScan {}, folder_at(5, lock)), folder_at(5, lock))
     == :lock_in_doubt

@@ -1,19 +1,15 @@
 // Corrects what a pass recorded of each folder, in the two ways that take knowing all the others.
 import ./checkpoints { Checkpoint }
 import ./jobs { Candidate, Job }
-import ./passes { CheckpointFile, FolderScan, LockFile, Pass }
-
-fn users_of(file: LockFile) -> List<Int> {
-  if file.pid_use is :in_use(id) { [id] } else { file.holders.filter_map(lock => lock.process) }
-}
+import ./passes { CheckpointFile, FolderScan, Pass }
 
 // A backup of a live folder has a .pid file too, which names a process that's using the original.
 pub fn rule_out_copies(edit pass: Pass) {
   lock_files = pass.values().flat_map(folder => folder.lock_files)
-  originals = Set.of(lock_files.flat_map(file => users_of(file).map(id => (file.name, id))))
+  originals = Set.of(lock_files.flat_map(file => file.users().map(id => (file.name, id))))
   for _, edit folder in pass {
     for edit file in folder.lock_files {
-      if file.pid_use is :in_doubt(id) and originals.has((file.name, id)) { file.pid_use = :unused }
+      if file.hold is :in_doubt(id) and originals.has((file.name, id)) { file.hold = :leftover }
     }
   }
 }

@@ -1,9 +1,8 @@
 // What a pass over the folders records.
 import io
 import ./checkpoints { Checkpoint, Flaw }
-import ./locks { Holder }
+import ./lock_files { LockFile }
 import ./names
-import ./processes { PidUse }
 import ./queues { Queue }
 import ./results { ResultsFile }
 
@@ -16,18 +15,6 @@ pub fn CheckpointFile.iteration(self) -> u32? {
 }
 
 pub data UnidentifiedFile { path: Text, flaw: Flaw }
-
-// A file that's locked, or is named like a lock file. With no holders and no use, it's a leftover.
-pub data LockFile {
-  name: Text,
-  holders: List<Holder>,
-  is_deleted: Bool = false,
-  pid_use: PidUse = :unused,
-}
-
-pub fn LockFile.is_held(self) -> Bool { not @holders.is_empty() or @pid_use is :in_use(_) }
-
-pub fn LockFile.may_be_held(self) -> Bool { @is_held() or @pid_use is :in_doubt(_) }
 
 // What one pass saw directly in one folder.
 pub data FolderScan {

@@ -2,9 +2,7 @@
 // reused and folders get copied, so a live process with that id needn't be the one that wrote it.
 import io
 import system { Stat }
-
-// A file is in doubt if that process is alive, and nothing shows whether it wrote the file.
-pub type PidUse = unused | in_use(Int) | in_doubt(Int)
+import ./lock_files { Hold }
 
 const max_pid_bytes = 32
 const blanks = ascii_set(" \r\n")
@@ -98,7 +96,7 @@ pub fn read_inner_ids() -> InnerIds {
 }
 
 // `file` is the .pid file that has this id, and `folder` the one that it's in.
-pub fn use_of(id: Int, file: Stat, folder: Stat, inner_ids: InnerIds) -> PidUse {
+pub fn use_of(id: Int, file: Stat, folder: Stat, inner_ids: InnerIds) -> Hold {
   // A live process with that id is never enough by itself.
   claim if result is :in_use(_) { is_working_there(_, _, _) returned true }
 
@@ -113,15 +111,15 @@ pub fn use_of(id: Int, file: Stat, folder: Stat, inner_ids: InnerIds) -> PidUse 
   use_by(id, file, folder)
 }
 
-fn use_by(process: Int, file: Stat, folder: Stat) -> PidUse {
+fn use_by(process: Int, file: Stat, folder: Stat) -> Hold {
   {
     // The survey may have been started in the folder, but it wrote nothing.
-    if is_the_survey(process) { return :unused }
-    thread = live_thread(process) else return :unused
+    if is_the_survey(process) { return :leftover }
+    thread = live_thread(process) else return :leftover
 
     // This comes before the dates, since the clock may have been set after the file was written.
     if is_working_there(thread, file, folder) { return :in_use(process) }
-    if started_after(process, file) { :unused } else { :in_doubt(process) }
+    if started_after(process, file) { :leftover } else { :in_doubt(process) }
   } catch _ {
     :in_doubt(process)
   }

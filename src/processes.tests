@@ -16,7 +16,7 @@ test "an id is decimal digits, with only spaces and line ends around them" {
 }
 
 // What work/a/mprime.pid comes to, if it was written this many seconds after the machine started.
-fn use_if_written(seconds: Int, id: Int = 123) -> PidUse {
+fn use_if_written(seconds: Int, id: Int = 123) -> Hold {
   Fs.write_file("work/a/mprime.pid", "{id}\n")
   date = FileTime.from_seconds(boot_time + seconds)
   file_details.set_times("work/a/mprime.pid", date, date)
@@ -38,13 +38,13 @@ test "so is one elsewhere that has it open" {
 
 test "a zombie isn't, and nor is a process that has gone" {
   add_process(FakeProcess { states: each("Z", "X", "ZX") })
-  expect use_if_written(0, id: each(123, 77, 0)) == :unused
+  expect use_if_written(0, id: each(123, 77, 0)) == :leftover
 }
 
 test "nor is a thread, or the survey itself" {
   add_process(FakeProcess { states: "SS" })
   for name in ["124", "self"] { file_details.make_symlink("/proc/123", "/proc/{name}") }
-  expect use_if_written(0, id: each(123, 124)) == :unused
+  expect use_if_written(0, id: each(123, 124)) == :leftover
 }
 
 test "a process elsewhere, or another user's, can only be ruled out by starting too late" {
@@ -54,7 +54,7 @@ test "a process elsewhere, or another user's, can only be ruled out by starting 
     Fs.denied = ["/proc/123/task/123/cwd", "/proc/123/task/123/fd"]
   }
 
-  expect use_if_written(each(-1_000_000, 497)) == :unused
+  expect use_if_written(each(-1_000_000, 497)) == :leftover
   expect use_if_written(each(498, 500, 1_000_000)) == :in_doubt(123)
 }
 
@@ -66,7 +66,7 @@ test "a process of which too little is shown is in doubt" {
 
 test "a program in a container is found by the id that it has there, if it's in the folder" {
   add_process(FakeProcess { id: 50, inner_ids: [7], folder: "elsewhere" })
-  expect use_if_written(0, id: 7) == :unused
+  expect use_if_written(0, id: 7) == :leftover
   add_process(FakeProcess { id: 123, inner_ids: [30, 7] })
   expect use_if_written(0, id: each(7, 30, 123)) == :in_use(123)
 }

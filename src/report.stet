@@ -2,7 +2,9 @@
 import error
 import system
 import ./activity { Activity }
-import ./passes { CheckpointFile, LockFile, UnidentifiedFile }
+import ./lock_files { LockFile }
+import ./locks { Holder }
+import ./passes { CheckpointFile, UnidentifiedFile }
 import ./results
 import ./survey { Finding, Location }
 
@@ -23,21 +25,24 @@ fn describe_condition(file: CheckpointFile) -> Text {
   }
 }
 
-fn describe_lock(lock: LockFile) -> Text {
-  if lock.pid_use is :in_use(id) { return "not locked, but in use by process {id}" }
-  if lock.pid_use is :in_doubt(id) {
-    return "not locked, and process {id} is alive but may not have written it"
-  }
-
-  if lock.holders.is_empty() { return "leftover lock file, not held" }
-  holders = lock.holders.map(held => if held.process is some(id) {
+fn describe_holders(holders: [Holder]) -> Text {
+  names = holders.map(holder => if holder.process is some(id) {
     "process {id}"
   } else {
     "an unnamed process"
   })
 
-  deleted = if lock.is_deleted { "deleted, but " } else { "" }
-  "{deleted}locked by {Set.of(holders).keys().join(", ")}"
+  Set.of(names).keys().join(", ")
+}
+
+fn describe_lock(lock: LockFile) -> Text {
+  match lock.hold {
+    :locked(holders) => "locked by {describe_holders(holders)}"
+    :deleted_but_locked(holders) => "deleted, but locked by {describe_holders(holders)}"
+    :in_use(id) => "not locked, but in use by process {id}"
+    :in_doubt(id) => "not locked, and process {id} is alive but may not have written it"
+    :leftover => "leftover lock file, not held"
+  }
 }
 
 fn location_heading(location: Location) -> Text {
@@ -93,8 +98,8 @@ fn advice(finding: Finding) -> Text {
   claim result.starts_with("Leave it running") == (finding.leaders().size > 0)
   claim if finding.leaders() is [leader]
       and finding.locations.count(at => at.verdict.activity is :running) > 1
-      and (leader.holds_lock()
-        or finding.locations.all(at => at == leader or not at.may_hold_lock())) {
+      and (leader.lock_state() is :held
+        or finding.locations.all(at => at == leader or at.lock_state() is :free)) {
     result.starts_with("Leave it running in {leader.folder}, and stop the others;")
   }
 
@@ -105,8 +110,8 @@ fn advice(finding: Finding) -> Text {
 
   // Nor is one that holds a lock stopped in favor of one that holds none.
   claim if result.starts_with("Leave it running in ")
-      and finding.locations.any(at => at.holds_lock()) {
-    finding.leaders() is [leader] and leader.holds_lock()
+      and finding.locations.any(at => at.lock_state() is :held) {
+    finding.leaders() is [leader] and leader.lock_state() is :held
   }
 
   // A job is left queued just when each of its queued folders is ready.

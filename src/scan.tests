@@ -2,7 +2,8 @@ import exec { FakeExec, FakeStreams, Scripts }
 import file_details
 import system { FakeDisk }
 import unix
-import ./passes { LockFile, UnidentifiedFile }
+import ./lock_files { LockFile }
+import ./passes { UnidentifiedFile }
 import ./samples { lock_line, lucas_lehmer_file }
 
 fn work_disk() -> FakeDisk {
@@ -28,6 +29,10 @@ fn checkpoint_paths(pass: Pass) -> List<Text> {
   pass.values().flat_map(folder => folder.checkpoints.map(file => file.path))
 }
 
+fn holders_of(file: LockFile) -> List<Int?> {
+  if file.hold is :locked(holders) { holders.map(holder => holder.process) } else { [] }
+}
+
 test "checkpoints are found at any depth, whatever their names" {
   expect checkpoint_paths(scan_work()) == ["work/a/p9941", "work/old/b/renamed.dat"]
 }
@@ -43,16 +48,17 @@ test "a folder that's named twice, or by a link, is scanned once" {
 }
 
 test "a lock file is only held if the kernel lists it" {
-  expect scan_work()["work/a"].lock_files == [LockFile { name: "lockfile", holders: [] }]
+  expect scan_work()["work/a"].lock_files == [LockFile { name: "lockfile", hold: :leftover }]
   Fs.write_file("/proc/locks", lock_line("work/a/lockfile", 77))
-  expect scan_work()["work/a"].lock_files[0].holders.map(lock => lock.process) == [77]
+  expect holders_of(scan_work()["work/a"].lock_files[0]) == [77]
 }
 
 test "a lock on any other file, or on the folder, is seen too" {
   name = each("p9941", "worktodo.txt", ".")
   Fs.write_file("/proc/locks", lock_line(system.any_path("work/a/{name}"), 77))
   folder = scan_work()["work/a"]
-  expect folder.lock_files.filter(file => file.holders.size == 1).map(file => file.name) == [name]
+  expect folder.lock_files.filter(file => holders_of(file).size == 1).map(file => file.name)
+    == [name]
   expect folder.checkpoints.size == 1
 }
 
@@ -64,7 +70,7 @@ test "a lock file may be a pipe or a folder" {
   }
 
   Fs.write_file("/proc/locks", lock_line("work/a/run.lock", 77))
-  expect scan_work()["work/a"].lock_files.map(file => (file.name, file.holders.size))
+  expect scan_work()["work/a"].lock_files.map(file => (file.name, holders_of(file).size))
     == [("lockfile", 0), ("run.lock", 1)]
 }
 
@@ -108,7 +114,7 @@ test "on Btrfs, a lock is listed under the mount's device and not the subvolume'
       """,
   )
   pass = make_pass(["work/a"]).folders
-  expect pass["work/a"].lock_files[0].holders.map(lock => lock.process) == [77]
+  expect holders_of(pass["work/a"].lock_files[0]) == [77]
 }
 
 test "there's no pass without a mount table that's understood" {

@@ -3,8 +3,9 @@ import ./activity { Activity, Known, Verdict }
 import ./checkpoints { Checkpoint }
 import ./corrections
 import ./jobs { Job }
+import ./lock_files { LockFile, LockState }
 import ./names
-import ./passes { CheckpointFile, FolderScan, LockFile, Pass }
+import ./passes { CheckpointFile, FolderScan, Pass }
 import ./queues
 import ./results { ResultsFile }
 
@@ -17,9 +18,7 @@ pub data Location {
   lock_files: List<LockFile>,
 }
 
-pub fn Location.holds_lock(self) -> Bool { @lock_files.any(file => file.is_held()) }
-
-pub fn Location.may_hold_lock(self) -> Bool { @lock_files.any(file => file.may_be_held()) }
+pub fn Location.lock_state(self) -> LockState { lock_files.state_of(@lock_files, _ => true) }
 
 pub data Finding {
   job: Job,
@@ -96,17 +95,17 @@ pub fn Finding.contenders(self) -> List<Location> {
   claim if result.size == 1 { result == @leaders() }
   claim (result.size == 1)
     == (@leaders() is [leader]
-      and (leader.holds_lock()
-        or @locations.all(at => at == leader or not at.may_hold_lock())
+      and (leader.lock_state() is :held
+        or @locations.all(at => at == leader or at.lock_state() is :free)
         or @locations.count(at => at.verdict.activity is :running) == 1))
 
   leaders = @leaders()
   running = @locations.filter(at => at.verdict.activity is :running)
-  if leaders.size != 1 or leaders[0].holds_lock() or running.size == 1 { return leaders }
+  if leaders.size != 1 or leaders[0].lock_state() is :held or running.size == 1 { return leaders }
 
   // If none of those holds one, "stop the others" could still cost a stalled copy that does.
-  rivals = if running.any(at => at.holds_lock()) { running } else { @locations }
-  rivals.filter(at => at == leaders[0] or at.may_hold_lock())
+  rivals = if running.any(at => at.lock_state() is :held) { running } else { @locations }
+  rivals.filter(at => at == leaders[0] or at.lock_state() is not :free)
 }
 
 // The job has a checkpoint here that it could start from, and all such are as far along as `best`.
@@ -230,8 +229,7 @@ spec fn are_faithful(
     is_shown(job, at.folder, first, second, known)
       and at.verdict == activity.judge_beside_others(job, earlier, later, known, is_busy)
       and at.new_saves == activity.new_saves(job, earlier, later, known)
-      and at.holds_lock() == activity.has_held_lock(job, later)
-      and at.may_hold_lock() == activity.may_have_lock(job, later)
+      and at.lock_state() == activity.lock_by_the_rules(job, later)
       and at.checkpoints == later.checkpoints.filter(file => file.checkpoint.job == job)
   }
 }
@@ -477,8 +475,8 @@ pub proof fn a_copy_that_quit_is_not_running(
   at: Location,
 ) {
   require findings(first, second).has(finding), finding.locations.has(at)
-  require activity.has_held_lock(finding.job, seen_in(first, at.folder))
-  require not activity.has_held_lock(finding.job, seen_in(second, at.folder))
+  require activity.lock_by_the_rules(finding.job, seen_in(first, at.folder)) is :held
+  require activity.lock_by_the_rules(finding.job, seen_in(second, at.folder)) is not :held
 
   claim at.verdict.activity is :unknown
   claim not finding.leaders().has(at)

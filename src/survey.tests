@@ -67,7 +67,7 @@ test "a job is shown with its own lock files, as the second pass saw them" {
   ])
   var second = copy first
   second["a"].lock_files =
-    ["p0_.lock", "p1_.lock", "lock"].map(name => LockFile { name, holders: [] })
+    ["p0_.lock", "p1_.lock", "lock"].map(name => LockFile { name, hold: :leftover })
   expect findings(first, second)[0].locations[0].lock_files.map(lock => lock.name)
     == ["p0_.lock", "lock"]
 }

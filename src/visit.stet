@@ -3,11 +3,12 @@ import io
 import system
 import unix { FileInfo }
 import ./checkpoints
+import ./lock_files { Hold, Holders, LockFile }
 import ./locks { Device, FileId, Holder, Locks }
 import ./names
 import ./open_files { DeletedLock }
-import ./passes { CheckpointFile, FolderScan, LockFile, UnidentifiedFile }
-import ./processes { InnerIds, PidUse }
+import ./passes { CheckpointFile, FolderScan, UnidentifiedFile }
+import ./processes { InnerIds }
 import ./queues
 import ./results
 
@@ -44,13 +45,6 @@ fn Visit.ids_of(self, stat: system.Stat) -> List<FileId> {
   if @mount_device is some(device) { [id, FileId { ..id, device }] } else { [id] }
 }
 
-fn Visit.note_locks(edit self, name: Str, stat: system.Stat) {
-  holders = @context.locks.holders_of(@ids_of(stat))
-  if names.looks_like_lock(name) or not holders.is_empty() {
-    @seen.lock_files.push(LockFile { name, holders })
-  }
-}
-
 // Opening a file would break its write lease.
 fn Visit.open(self, name: Str, stat: system.Stat) -> io.File {
   claim if succeeds { result.name == @folder.name_of(name) }
@@ -59,24 +53,27 @@ fn Visit.open(self, name: Str, stat: system.Stat) -> io.File {
   @folder.open(name)
 }
 
-fn Visit.read_pid_file(self, name: Str, stat: system.Stat) -> PidUse {
+fn Visit.read_pid_file(self, name: Str, stat: system.Stat) -> Hold {
   file = @open(name, stat)
-  id = processes.read_id(file) else return :unused
+  id = processes.read_id(file) else return :leftover
   processes.use_of(id, file.stat(), @own_stat, @context.inner_ids)
 }
 
-// Only a .pid file that isn't locked is even opened.
-fn Visit.note_lock_file(edit self, name: Str, stat: system.Stat) {
-  holders = @context.locks.holders_of(@ids_of(stat))
-  var pid_use = PidUse.unused
-  if names.is_pid_file(name) and holders.is_empty() {
-    pid_use = @read_pid_file(name, stat) catch error {
-      @seen.add_pid_error(error)
-      return
+// Records any kind of file that's locked, or is named like a lock file. Only a .pid file that isn't
+// locked is even opened.
+fn Visit.note_lock(edit self, name: Str, stat: system.Stat) {
+  hold: Hold = match Holders.of(@context.locks.holders_of(@ids_of(stat))) {
+    some(holders) => :locked(holders)
+    none if not names.looks_like_lock(name) => return
+    none if stat.kind is :file and names.is_pid_file(name) => @read_pid_file(
+      name, stat,
+    ) catch error {
+      return @seen.add_pid_error(error)
     }
+    none => :leftover
   }
 
-  @seen.lock_files.push(LockFile { name, holders, pid_use })
+  @seen.lock_files.push(LockFile { name, hold })
 }
 
 fn Visit.note_checkpoint(edit self, name: Str, file: io.File) {
@@ -145,16 +142,16 @@ fn Visit.note_entry(edit self, name: Str) {
 
   stat = @folder.stat(name) else return
   match stat.kind {
-    :file if names.looks_like_lock(name) => @note_lock_file(name, stat)
+    :file if names.looks_like_lock(name) => @note_lock(name, stat)
     :file => {
-      @note_locks(name, stat)
+      @note_lock(name, stat)
       file = @open(name, stat)
       @note_checkpoint(name, file)
       if @context.reads_lines { @note_queue_or_results(name, file) }
     }
     :folder => {
       // A lock on any other subfolder is only for the jobs inside it.
-      if names.looks_like_lock(name) { @note_locks(name, stat) }
+      if names.looks_like_lock(name) { @note_lock(name, stat) }
       @subfolders.push(name)
     }
     :link => if may_affect_jobs(name) {
@@ -163,7 +160,7 @@ fn Visit.note_entry(edit self, name: Str) {
     } else {
       @links.push(@folder.name_of(name))
     }
-    :pipe | :socket | :char_device | :block_device | :unknown => @note_locks(name, stat)
+    :pipe | :socket | :char_device | :block_device | :unknown => @note_lock(name, stat)
   }
 }
 
@@ -174,7 +171,9 @@ spec fn is_same_file(id: FileId, stat: system.Stat, mount_device: Device?) -> Bo
 }
 
 spec fn has_holder(seen: FolderScan, name: Str, holder: Holder) -> Bool {
-  any file in seen.lock_files { file.name == name and file.holders.has(holder) }
+  any file in seen.lock_files {
+    file.name == name and file.hold is :locked(holders) and holders.has(holder)
+  }
 }
 
 // A lookup of this name found the file that the lock is on.
@@ -234,13 +233,14 @@ fn scan_entries(
   // What's found of each .pid file's process is kept, and no other file is given one.
   claim if succeeds {
     every processes.use_of(_, _, _, _) returned found {
-      result.seen.lock_files.any(file => file.pid_use == found)
+      result.seen.lock_files.any(file => file.hold == found)
     }
   }
 
   claim if succeeds {
     every file in result.seen.lock_files {
-      file.pid_use is :unused or (file.name.ends_with(".pid") and file.holders.size == 0)
+      file.hold is :locked(_) | :leftover
+        or (file.hold is :in_use(_) | :in_doubt(_) and file.name.ends_with(".pid"))
     }
   }
 
@@ -272,7 +272,7 @@ fn scan_entries(
   }
 
   var visit = Visit { folder, own_stat, mount_device, context }
-  visit.note_locks(".", own_stat)
+  visit.note_lock(".", own_stat)
 
   // Each name is looked up by itself, so that one bad entry, such as a dead mount, hides no others.
   listed = folder.list_names()
@@ -287,7 +287,7 @@ fn scan_entries(
     }
 
     invariant every processes.use_of(_, _, _, _) returned found {
-      visit.seen.lock_files.any(file => file.pid_use == found)
+      visit.seen.lock_files.any(file => file.hold == found)
     }
 
     invariant identical(visit.context, context) and visit.mount_device == mount_device
@@ -316,10 +316,10 @@ fn counts_for(deleted: DeletedLock, folder: system.Stat) -> Bool {
 // Each file has an entry of its own, even if several had the same name.
 fn deleted_lock_files(folder: system.Stat, context: Context) -> List<LockFile> {
   deleted = context.deleted_locks.filter(each => counts_for(each, folder))
-  Set.of(deleted.map(each => (each.name, each.file))).map(((name, file)) => LockFile {
-    name,
-    holders: context.locks.holders_of([file]),
-    is_deleted: true,
+  Set.of(deleted.map(each => (each.name, each.file))).map(((name, file)) => {
+    holders =
+      Holders.of(context.locks.holders_of([file])) else panic("an open file showed its lock")
+    LockFile { name, hold: :deleted_but_locked(holders) }
   })
 }
 
