@@ -4,7 +4,7 @@ import ./jobs { Job }
 import ./lock_files { LockFile, LockState }
 import ./names
 import ./passes { CheckpointFile, FolderScan }
-import ./queues
+import ./queues { Turn }
 
 // A job that's in several folders takes the first of these that it has in any of them. Only a
 // whole job can be finished.
@@ -27,18 +27,35 @@ pub table Verdict | activity: Activity | reason: Str {
 // may only have been moved or copied, so it's no sign of work.
 pub type Known = Set<Checkpoint>
 
+// One folder, as the two passes saw it. It's busy if any job is running there.
+pub data Observation {
+  first: read FolderScan,
+  second: read FolderScan,
+  known: read Known,
+  is_busy: Bool,
+}
+
 type Progress = advanced | first_saved | unreadable | changed | unchanged
 
-table verdict_of(has_let_go: Bool, progress: Progress, lock: LockState) -> Verdict {
-  true | _            | _         => :lock_gone
-  _    | :advanced    | _         => :advanced
-  _    | :unreadable  | _         => :unreadable
-  _    | :changed     | _         => :changed
-  _    | _            | :in_doubt => :lock_in_doubt
-  _    | :first_saved | :held     => :started
-  _    | :first_saved | :free     => :changed
-  _    | :unchanged   | :held     => :stuck
-  _    | :unchanged   | :free     => :idle
+// The whole rule for one copy of a job. The first row that fits decides.
+table verdict_of(
+  has_let_go: Bool,
+  progress: Progress,
+  lock: LockState,
+  turn: Turn,
+  is_busy: Bool,
+) -> Verdict {
+  true | _            | _         | _                | _    => :lock_gone
+  _    | :advanced    | _         | _                | _    => :advanced
+  _    | :unreadable  | _         | _                | _    => :unreadable
+  _    | :changed     | _         | _                | _    => :changed
+  _    | _            | :in_doubt | _                | _    => :lock_in_doubt
+  _    | :first_saved | :held     | _                | _    => :started
+  _    | :first_saved | :free     | _                | _    => :changed
+  _    | :unchanged   | :held     | :later           | _    => :waiting
+  _    | :unchanged   | :held     | _                | _    => :stuck
+  _    | :unchanged   | :free     | :first or :later | true => :behind_another
+  _    | :unchanged   | :free     | _                | _    => :idle
 }
 
 pub fn files_of(job: Job, folder: FolderScan) -> List<CheckpointFile> {
@@ -63,15 +80,6 @@ fn lock_state(job: Job, folder: FolderScan) -> LockState {
   claim result == lock_by_the_rules(job, folder)
 
   lock_files.state_of(folder.lock_files, lock => covers(lock, job, folder))
-}
-
-// The folder's queue lists the job, and a lock is or may be held for it. If the job has no
-// checkpoint there, that can only be a lock for the whole folder.
-pub fn is_in_live_queue(job: Job, folder: FolderScan) -> Bool {
-  claim result
-    == (queues.is_listed(job, folder.queue) and lock_by_the_rules(job, folder) is not :free)
-
-  folder.queue?.lists(job) == true and lock_state(job, folder) is not :free
 }
 
 // The job's lock was stronger in the first pass than it is `now`, so its program may have quit.
@@ -166,12 +174,12 @@ fn progress_of(job: Job, first: FolderScan, second: FolderScan, known: Known) ->
   if not has_new_best { :changed } else if valid.is_empty() { :first_saved } else { :advanced }
 }
 
-spec fn has_only_leftover_locks(folder: FolderScan) -> Bool {
-  every lock in folder.lock_files { lock.hold is :leftover }
+pub spec fn no_lock_is_held(folder: FolderScan) -> Bool {
+  every lock in folder.lock_files { lock.hold is :leftover | :in_doubt(_) }
 }
 
-pub spec fn may_have_only_leftovers(folder: FolderScan) -> Bool {
-  every lock in folder.lock_files { lock.hold is :leftover | :in_doubt(_) }
+spec fn no_lock_is_in_doubt(folder: FolderScan) -> Bool {
+  every lock in folder.lock_files { lock.hold is not :in_doubt(_) }
 }
 
 pub spec fn got_further(job: Job, first: FolderScan, second: FolderScan) -> Bool {
@@ -295,78 +303,81 @@ pub spec fn activity_by_the_rules(
   if has_new_best or advanced_in_place(job, first, second, known) { :running } else { :unknown }
 }
 
-pub fn judge(job: Job, first: FolderScan, second: FolderScan, known: Known) -> Verdict {
-  // A job is only unknown if it meets none of the rules for the other states.
-  claim result.activity == activity_by_the_rules(job, first, second, known)
+pub spec fn any_job_runs(first: FolderScan, second: FolderScan, known: Known) -> Bool {
+  any job: Job { activity_by_the_rules(job, first, second, known) is :running }
+}
+
+// If the job has no checkpoint in the folder, the lock can only be one for the whole folder.
+pub spec fn is_listed_under_lock(job: Job, folder: FolderScan) -> Bool {
+  queues.is_listed(job, folder.queue) and lock_by_the_rules(job, folder) is not :free
+}
+
+// A program that's running one job may go on to any in its queue, even if it locks nothing.
+pub spec fn is_listed_beside_running_job(job: Job, folder: Observation) -> Bool {
+  queues.is_listed(job, folder.second.queue) and folder.is_busy
+}
+
+pub fn Observation.judge(self, job: Job) -> Verdict {
+  // A job is only unknown if it meets none of the rules for the other states. Another job's
+  // progress only ever turns abandoned into unknown.
+  spec alone = activity_by_the_rules(job, @first, @second, @known)
+  spec if_idle = if is_listed_beside_running_job(job, self) { Activity.unknown } else { :abandoned }
+  claim result.activity == if alone is :abandoned { if_idle } else { alone }
 
   // With no lock that's really held, a job isn't stalled or queued, and only progress makes it
   // running.
-  claim if may_have_only_leftovers(second) { result.activity is not (:stalled | :queued) }
-  claim if may_have_only_leftovers(second) and result.activity is :running {
-    got_further(job, first, second)
+  claim if no_lock_is_held(@second) { result.activity is not (:stalled | :queued) }
+  claim if no_lock_is_held(@second) and result.activity is :running {
+    got_further(job, @first, @second)
   }
 
   // Whatever is locked, it takes a new checkpoint to be running.
   claim if result.activity is :running {
-    any now in second.checkpoints {
-      is_new(now, job, second, known) and now.checkpoint.condition is :valid(_)
+    any now in @second.checkpoints {
+      is_new(now, job, @second, @known) and now.checkpoint.condition is :valid(_)
     }
   }
 
   // A job is only abandoned if nothing speaks against that, and leftover lock files don't.
   claim if result.activity is :abandoned {
-    stood_still(job, first, second)
-      and only_others_are_locked(job, first)
-      and only_others_are_locked(job, second)
+    stood_still(job, @first, @second)
+      and only_others_are_locked(job, @first)
+      and only_others_are_locked(job, @second)
   }
 
-  claim if stood_still(job, first, second)
-      and has_only_leftover_locks(first)
-      and has_only_leftover_locks(second) {
-    result.activity is :abandoned
+  claim if stood_still(job, @first, @second)
+      and no_lock_is_held(@first)
+      and no_lock_is_held(@second)
+      and no_lock_is_in_doubt(@first)
+      and no_lock_is_in_doubt(@second) {
+    result.activity == if_idle
   }
 
-  lock = lock_state(job, second)
-  verdict = verdict_of(has_let_go(job, first, lock), progress_of(job, first, second, known), lock)
-  if verdict is :stuck and second.queue?.has_waiting(job) == true { :waiting } else { verdict }
+  lock = lock_state(job, @second)
+  progress = progress_of(job, @first, @second, @known)
+  turn = @second.queue?.turn_of(job) else :unlisted
+  verdict_of(has_let_go(job, @first, lock), progress, lock, turn, @is_busy)
 }
 
-pub spec fn any_job_runs(first: FolderScan, second: FolderScan, known: Known) -> Bool {
-  any job: Job { activity_by_the_rules(job, first, second, known) is :running }
+// The folder may be going to work on the job, even if it has no checkpoint of it.
+pub fn Observation.awaits(self, job: Job) -> Bool {
+  claim result == (is_listed_under_lock(job, @second) or is_listed_beside_running_job(job, self))
+
+  @second.queue?.lists(job) == true and (@is_busy or lock_state(job, @second) is not :free)
 }
 
-pub fn has_running_job(first: FolderScan, second: FolderScan, known: Known) -> Bool {
-  claim result == any_job_runs(first, second, known)
+pub fn observe(first: FolderScan, second: FolderScan, known: Known) -> Observation {
+  claim identical(result, Observation {
+    first,
+    second,
+    known,
+    is_busy: any_job_runs(first, second, known),
+  })
 
+  // Whether a job is running doesn't depend on the others, so each can be judged as if alone.
+  alone = Observation { first, second, known, is_busy: false }
   unseen = second.checkpoints.filter(file => not known.has(file.checkpoint))
-  Set.of(unseen.map(file => file.checkpoint.job))
-    .any(job => judge(job, first, second, known).activity is :running)
-}
-
-// A program that's running one job may go on to any in its queue, even if it locks nothing.
-// `is_busy` says whether any job is running in the folder.
-pub fn is_in_busy_queue(job: Job, folder: FolderScan, is_busy: Bool) -> Bool {
-  claim result == (is_busy and queues.is_listed(job, folder.queue))
-
-  is_busy and folder.queue?.lists(job) == true
-}
-
-pub fn judge_beside_others(
-  job: Job,
-  first: FolderScan,
-  second: FolderScan,
-  known: Known,
-  is_busy: Bool,
-) -> Verdict {
-  // Another job's progress only ever turns abandoned into unknown.
-  spec alone = activity_by_the_rules(job, first, second, known)
-  claim result.activity
-    == if alone is :abandoned and is_in_busy_queue(job, second, is_busy) { :unknown } else { alone }
-
-  verdict = judge(job, first, second, known)
-  if verdict is :idle and is_in_busy_queue(job, second, is_busy) {
-    :behind_another
-  } else {
-    verdict
-  }
+  is_busy = Set.of(unseen.map(file => file.checkpoint.job))
+    .any(job => alone.judge(job).activity is :running)
+  Observation { ..alone, is_busy }
 }

@@ -22,7 +22,7 @@ fn adding(folder: FolderScan, name: Str, job: Job, iteration: u32) -> FolderScan
 
 // Judges the only folder of a survey.
 fn judge_alone(job: Job, first: FolderScan, second: FolderScan) -> Verdict {
-  judge(job, first, second, Set.of(first.checkpoints.map(file => file.checkpoint)))
+  observe(first, second, Set.of(first.checkpoints.map(file => file.checkpoint))).judge(job)
 }
 
 test "a job that advances is running, with or without a lock" {

@@ -8,6 +8,9 @@ pub const file_name = "worktodo.txt"
 // it's shared between the copies of a folder's scan.
 pub data Queue { is_ever_first: Frozen<Map<Pattern, Bool>> }
 
+// A job's turn is `first` if any section starts with it.
+pub type Turn = first | later | unlisted
+
 pub spec fn is_listed(job: Job, queue: Queue?) -> Bool {
   queue is some(found) and any pattern, _ in found.is_ever_first { jobs.matches(pattern, job) }
 }
@@ -27,10 +30,12 @@ pub fn Queue.lists(self, job: Job) -> Bool {
   job.patterns().any(pattern => @is_ever_first.has(pattern))
 }
 
-pub fn Queue.has_waiting(self, job: Job) -> Bool {
-  claim result == is_waiting(job, self)
+pub fn Queue.turn_of(self, job: Job) -> Turn {
+  claim (result is not :unlisted) == is_listed(job, self)
+  claim (result is :later) == is_waiting(job, self)
 
-  @lists(job) and job.patterns().all(pattern => @is_ever_first.get(pattern) != true)
+  firsts = job.patterns().filter_map(pattern => @is_ever_first.get(pattern))
+  if firsts.is_empty() { :unlisted } else if firsts.has(true) { :first } else { :later }
 }
 
 pub fn read_file(file: io.File) -> Queue {

@@ -40,7 +40,7 @@ test "work that doesn't list the job still comes first" {
     each("test=9941", "Pfactor=1,2,9941,-1,74,2", "ECM2=1,2,9941,-1", "7="),
   )
   expect not queue_of(line).lists(each(lucas_lehmer, prp))
-  expect queue_of("{line}\nTest=9941").has_waiting(lucas_lehmer)
+  expect queue_of("{line}\nTest=9941").turn_of(lucas_lehmer) is :later
 }
 
 test "other lines are neither work nor the start of a section" {
@@ -51,8 +51,8 @@ test "other lines are neither work nor the start of a section" {
       [u8(0xe9), '='][..],
     ),
   ])
-  expect not queue_of(concat([line, "\nTest=9941"])).has_waiting(lucas_lehmer)
-  expect queue_of(concat(["Test=521\n", line, "\nTest=9941"])).has_waiting(lucas_lehmer)
+  expect queue_of(concat([line, "\nTest=9941"])).turn_of(lucas_lehmer) is :first
+  expect queue_of(concat(["Test=521\n", line, "\nTest=9941"])).turn_of(lucas_lehmer) is :later
 }
 
 table Line   | text: Str                  | is_work: Bool | is_ours: Bool {
@@ -71,5 +71,6 @@ test "a job is waiting if it's listed, and no section starts with it" (lines: Li
     .split_where(line => line is :heading)
     .any(section => section.first_where(line => line.is_work)?.is_ours == true)
   expect queue.lists(prp) == is_listed
-  expect queue.has_waiting(prp) == (is_listed and not is_first)
+  expect queue.turn_of(prp)
+    == if is_first { :first } else if is_listed { :later } else { :unlisted }
 }

@@ -1,5 +1,5 @@
 // Gathers each job's copies from every folder, and picks the checkpoint to resume.
-import ./activity { Activity, Known, Verdict }
+import ./activity { Activity, Known, Observation, Verdict }
 import ./checkpoints { Checkpoint }
 import ./corrections
 import ./jobs { Job }
@@ -197,20 +197,23 @@ spec fn saw(pass: Pass, job: Job, folder: Text) -> Bool {
   any file in seen_in(pass, folder).checkpoints { file.checkpoint.job == job }
 }
 
-spec fn runs_a_job(folder: Text, first: Pass, second: Pass, known: Known) -> Bool {
-  activity.any_job_runs(seen_in(first, folder), seen_in(second, folder), known)
+spec fn observed(folder: Text, first: Pass, second: Pass, known: Known) -> Observation {
+  earlier = seen_in(first, folder)
+  later = seen_in(second, folder)
+  Observation {
+    first: earlier,
+    second: later,
+    known,
+    is_busy: activity.any_job_runs(earlier, later, known),
+  }
 }
 
 // The folder held a checkpoint of this job in either pass, or may be going to work on it.
 spec fn is_shown(job: Job, folder: Text, first: Pass, second: Pass, known: Known) -> Bool {
   saw(first, job, folder)
     or saw(second, job, folder)
-    or activity.is_in_live_queue(job, seen_in(second, folder))
-    or activity.is_in_busy_queue(
-      job,
-      seen_in(second, folder),
-      runs_a_job(folder, first, second, known),
-    )
+    or activity.is_listed_under_lock(job, seen_in(second, folder))
+    or activity.is_listed_beside_running_job(job, observed(folder, first, second, known))
 }
 
 // Each location is a different folder that holds or awaits this job. Its state and its files are
@@ -225,9 +228,8 @@ spec fn are_faithful(
   locations.size > 0 and locations.all_distinct(at => at.folder) and every at in locations {
     earlier = seen_in(first, at.folder)
     later = seen_in(second, at.folder)
-    is_busy = runs_a_job(at.folder, first, second, known)
     is_shown(job, at.folder, first, second, known)
-      and at.verdict == activity.judge_beside_others(job, earlier, later, known, is_busy)
+      and at.verdict == observed(at.folder, first, second, known).judge(job)
       and at.new_saves == activity.new_saves(job, earlier, later, known)
       and at.lock_state() == activity.lock_by_the_rules(job, later)
       and at.checkpoints == later.checkpoints.filter(file => file.checkpoint.job == job)
@@ -266,8 +268,8 @@ fn locate_jobs(first: Pass, second: Pass, known: Known) -> Map<Job, List<Locatio
     spec before = locations
     earlier = first.get(folder) else FolderScan { errors: passes.errors_above(first, folder) }
     later = second.get(folder) else FolderScan { errors: passes.errors_above(second, folder) }
-    is_busy = activity.has_running_job(earlier, later, known)
-    present = jobs_in_folder(earlier, later, surveyed, is_busy)
+    observation = activity.observe(earlier, later, known)
+    present = jobs_in_folder(observation, surveyed)
     prove every job: Job {
       present.has(job) == (surveyed.has(job) and is_shown(job, folder, first, second, known))
     }
@@ -288,7 +290,7 @@ fn locate_jobs(first: Pass, second: Pass, known: Known) -> Map<Job, List<Locatio
 
       locations.get_or_insert(job, []).push(Location {
         folder,
-        verdict: activity.judge_beside_others(job, earlier, later, known, is_busy),
+        verdict: observation.judge(job),
         checkpoints: activity.files_of(job, later),
         new_saves: activity.new_saves(job, earlier, later, known),
         lock_files: activity.lock_files_of(job, later),
@@ -318,26 +320,17 @@ fn all_jobs(first: Pass, second: Pass) -> List<Job> {
   jobs_of(all_checkpoints(first) + all_checkpoints(second))
 }
 
-fn jobs_in_folder(
-  earlier: FolderScan,
-  later: FolderScan,
-  surveyed: [Job],
-  is_busy: Bool,
-) -> List<Job> {
+fn jobs_in_folder(folder: Observation, surveyed: [Job]) -> List<Job> {
   claim result.all_distinct(job => job)
   claim every job: Job {
     result.has(job)
-      == (earlier.checkpoints.any(file => file.checkpoint.job == job)
-        or later.checkpoints.any(file => file.checkpoint.job == job)
-        or (surveyed.has(job)
-          and (activity.is_in_live_queue(job, later)
-            or activity.is_in_busy_queue(job, later, is_busy))))
+      == (folder.first.checkpoints.any(file => file.checkpoint.job == job)
+        or folder.second.checkpoints.any(file => file.checkpoint.job == job)
+        or (surveyed.has(job) and folder.awaits(job)))
   }
 
-  awaited = surveyed.filter(
-    job => activity.is_in_live_queue(job, later) or activity.is_in_busy_queue(job, later, is_busy)
-  )
-  Set.of(jobs_of(earlier.checkpoints + later.checkpoints) + awaited).keys()
+  awaited = surveyed.filter(job => folder.awaits(job))
+  Set.of(jobs_of(folder.first.checkpoints + folder.second.checkpoints) + awaited).keys()
 }
 
 pub fn findings(first: Pass, second: Pass) -> List<Finding> {
@@ -353,7 +346,7 @@ pub fn findings(first: Pass, second: Pass) -> List<Finding> {
     }
   }
 
-  // No queue or result adds a job, but each is shown with every live or busy queue that lists it.
+  // No queue or result adds a job, but each is shown with every folder that awaits it.
   claim every finding in result {
     any folder: Text {
       saw(first, finding.job, folder) or saw(second, finding.job, folder)
@@ -434,9 +427,7 @@ pub proof fn damage_adds_no_job(first: Pass, second: Pass, finding: Finding) {
 // makes one running.
 pub proof fn leftover_locks_prove_nothing(first: Pass, second: Pass, finding: Finding) {
   require findings(first, second).has(finding)
-  require every at in finding.locations {
-    activity.may_have_only_leftovers(seen_in(second, at.folder))
-  }
+  require every at in finding.locations { activity.no_lock_is_held(seen_in(second, at.folder)) }
 
   claim finding.activity() is not (:stalled | :queued)
   claim if finding.activity() is :running {
@@ -457,12 +448,7 @@ pub proof fn running_takes_new_work(first: Pass, second: Pass, finding: Finding)
   }
 
   prove any at in finding.locations {
-    activity.judge(
-      finding.job,
-      seen_in(first, at.folder),
-      seen_in(second, at.folder),
-      known_from(first),
-    ).activity is :running
+    observed(at.folder, first, second, known_from(first)).judge(finding.job).activity is :running
   }
 }
 
@@ -492,12 +478,7 @@ pub proof fn live_work_is_not_abandoned(first: Pass, second: Pass, finding: Find
   claim activity.only_others_are_locked(finding.job, seen_in(first, folder))
   claim activity.only_others_are_locked(finding.job, seen_in(second, folder))
 
-  prove activity.judge(
-    finding.job,
-    seen_in(first, folder),
-    seen_in(second, folder),
-    known_from(first),
-  ).activity is :abandoned
+  prove observed(folder, first, second, known_from(first)).judge(finding.job).activity is :abandoned
 }
 
 // A copy that's left running isn't redoing work: it has a new checkpoint that no other is ahead of.
@@ -543,7 +524,7 @@ pub proof fn awaited_work_is_not_finished(
   folder: Text,
 ) {
   require findings(first, second).has(finding)
-  require activity.is_in_live_queue(finding.job, seen_in(second, folder))
+  require activity.is_listed_under_lock(finding.job, seen_in(second, folder))
 
   claim finding.activity() is not (:abandoned | :finished)
 }
@@ -563,22 +544,17 @@ pub proof fn work_behind_a_running_job_is_not_abandoned(
   claim finding.locations.any(at => at.folder == running.folder)
   claim finding.activity() is not (:abandoned | :finished)
 
-  prove runs_a_job(running.folder, first, second, known_from(first))
+  prove observed(running.folder, first, second, known_from(first)).is_busy
   prove is_shown(finding.job, running.folder, first, second, known_from(first))
-  prove activity.judge_beside_others(
-    finding.job,
-    seen_in(first, running.folder),
-    seen_in(second, running.folder),
-    known_from(first),
-    true,
-  ).activity is not :abandoned
+  prove observed(running.folder, first, second, known_from(first)).judge(finding.job).activity
+    is not :abandoned
 }
 
 // Whichever live queue gets to a job that's left queued, it has a checkpoint to start from, and no
 // valid checkpoint is ahead of any that it could pick.
 pub proof fn queued_work_is_not_redone(first: Pass, second: Pass, finding: Finding, folder: Text) {
   require findings(first, second).has(finding), can_stay_queued(finding)
-  require activity.is_in_live_queue(finding.job, seen_in(second, folder))
+  require activity.is_listed_under_lock(finding.job, seen_in(second, folder))
 
   claim any file in seen_in(second, folder).checkpoints {
     names.is_starting_point(file.name) and is_best(file, finding.job, all_checkpoints(second))
