@@ -2,6 +2,7 @@
 import error
 import system
 import ./activity { Activity }
+import ./advice { Advice, Caution, Choice }
 import ./lock_files { LockFile }
 import ./locks { Holder }
 import ./passes { CheckpointFile, UnidentifiedFile }
@@ -60,22 +61,6 @@ fn location_lines(location: Location) -> List<Text> {
   lines
 }
 
-// Resuming beside a live process would do the work twice, so the advice says what's in the way.
-fn caution(finding: Finding, best: CheckpointFile) -> Text {
-  claim result.is_empty() == (finding.activity() is :abandoned | :finished)
-
-  match finding.activity() {
-    :running => "; stop the running copy first"
-    :unknown => "; check that it isn't running first"
-    :stalled => "; check the process that holds the lock first"
-    :queued =>
-      "; put it in place in {folder_list(finding.unready_locations(best))} before its turn comes"
-    :abandoned | :finished => ""
-  }
-}
-
-fn folder_list(locations: [Location]) -> Text { locations.map(at => at.folder).join(" and ") }
-
 fn describe_place(file: CheckpointFile) -> Text {
   claim result.starts_with("{file.path}, ") and result.ends_with(describe_condition(file))
 
@@ -84,75 +69,60 @@ fn describe_place(file: CheckpointFile) -> Text {
 
 fn describe_result(place: results.Place) -> Text { "{place.path}, line {place.line}" }
 
-fn advice(finding: Finding) -> Text {
-  spec is_finished = finding.activity() is :finished
-  claim result.starts_with("Nothing to resume") == is_finished
-  claim if is_finished and finding.first_result is some(place) {
-    result == "Nothing to resume; its result is in {describe_result(place)}"
+fn describe_caution(caution: Caution?) -> Text {
+  claim result.is_empty() == (caution is none)
+
+  match caution {
+    none => ""
+    some(:stop_running_copy) => "; stop the running copy first"
+    some(:check_not_running) => "; check that it isn't running first"
+    some(:check_lock_holder) => "; check the process that holds the lock first"
+    some(:put_in_place(folders)) =>
+      "; put it in place in {folders.join(" and ")} before its turn comes"
+  }
+}
+
+fn describe_choice(choice: Choice) -> Text {
+  claim match choice {
+    :sole_copy => result.is_empty()
+    :stop_all_but(folder) => result == " in {folder}, and stop the others"
+    :check_which(_) => result.starts_with(", and check ")
   }
 
-  claim (result == "No valid checkpoint was found") == (finding.best is none and not is_finished)
+  match choice {
+    :sole_copy => ""
+    :stop_all_but(folder) => " in {folder}, and stop the others"
+    :check_which(folders) => ", and check which of {folders.join(" and ")} is doing the work"
+  }
+}
 
-  // Only a leader is left running, and a lone one is picked over other running copies, unless only
-  // other copies hold locks, or may.
-  claim result.starts_with("Leave it running") == (finding.leaders().size > 0)
-  claim if finding.leaders() is [leader]
-      and finding.locations.count(at => at.verdict.activity is :running) > 1
-      and (leader.lock_state() is :held
-        or finding.locations.all(at => at == leader or at.lock_state() is :free)) {
-    result.starts_with("Leave it running in {leader.folder}, and stop the others;")
+fn describe_advice(given: Advice) -> Text {
+  // The words are those of the advice that was decided, and name its checkpoint or its result.
+  claim match given {
+    :nothing_to_resume(place) =>
+      result == "Nothing to resume; its result is in {describe_result(place)}"
+    :no_valid_checkpoint => result == "No valid checkpoint was found"
+    :resume(best, caution) =>
+      result == "Resume from {describe_place(best)}{describe_caution(caution)}"
+    :leave_queued(best) =>
+      result == "Leave it queued; its best checkpoint is {describe_place(best)}"
+    :leave_running(best, choice) => result
+      == "Leave it running{describe_choice(choice)}; its best checkpoint is {describe_place(best)}"
   }
 
-  // No copy is stopped in favor of one that's no further on, since that may only be its mirror.
-  claim if result.starts_with("Leave it running in ") {
-    finding.best is some(best) and finding.locations.count(at => survey.keeps_up(at, best)) == 1
+  match given {
+    :nothing_to_resume(place) => "Nothing to resume; its result is in {describe_result(place)}"
+    :no_valid_checkpoint => "No valid checkpoint was found"
+    :resume(best, caution) => "Resume from {describe_place(best)}{describe_caution(caution)}"
+    :leave_queued(best) => "Leave it queued; its best checkpoint is {describe_place(best)}"
+    :leave_running(best, choice) =>
+      "Leave it running{describe_choice(choice)}; its best checkpoint is {describe_place(best)}"
   }
-
-  // Nor is one that holds a lock stopped in favor of one that holds none.
-  claim if result.starts_with("Leave it running in ")
-      and finding.locations.any(at => at.lock_state() is :held) {
-    finding.leaders() is [leader] and leader.lock_state() is :held
-  }
-
-  // A job is left queued just when each of its queued folders is ready.
-  claim result.starts_with("Leave it queued") == survey.can_stay_queued(finding)
-
-  // The checkpoint that's named is the best one.
-  claim if finding.best is some(best) and not is_finished {
-    if finding.leaders().is_empty() and not survey.can_stay_queued(finding) {
-      result == "Resume from {describe_place(best)}{caution(finding, best)}"
-    } else {
-      result.ends_with("; its best checkpoint is {describe_place(best)}")
-    }
-  }
-
-  if finding.activity() is :finished and finding.first_result is some(found) {
-    return "Nothing to resume; its result is in {describe_result(found)}"
-  }
-
-  best = finding.best else return "No valid checkpoint was found"
-  place = describe_place(best)
-
-  // The first word tells this advice from a finished job's.
-  prove not "Resume from {place}{caution(finding, best)}".starts_with("Nothing to resume")
-  if finding.activity() is :queued and finding.unready_locations(best).is_empty() {
-    return "Leave it queued; its best checkpoint is {place}"
-  }
-
-  running = finding.locations.count(at => at.verdict.activity is :running)
-  contenders = finding.contenders()
-  others: Text = match contenders {
-    [] => return "Resume from {place}{caution(finding, best)}"
-    [leader] => if running > 1 { " in {leader.folder}, and stop the others" } else { "" }
-    else => ", and check which of {folder_list(contenders)} is doing the work"
-  }
-
-  "Leave it running{others}; its best checkpoint is {place}"
 }
 
 fn finding_lines(finding: Finding) -> List<Text> {
   // The heading and the advice come first, and no folder is left out.
-  claim result.size >= 2 and result[1] == "  {advice(finding)}."
+  claim result.size >= 2 and result[1] == "  {describe_advice(advice.advise(finding))}."
   claim result.first()
     == if finding.is_duplicated() {
       "{finding.job}: {finding.activity().name}, duplicated in {finding.folder_count()} folders"
@@ -174,7 +144,7 @@ fn finding_lines(finding: Finding) -> List<Text> {
 
   var heading: List<Text> = [
     "{finding.job}: {finding.activity().name}{duplicated}",
-    "  {advice(finding)}.",
+    "  {describe_advice(advice.advise(finding))}.",
   ]
   if finding.activity() is not :finished and finding.first_result is some(place) {
     heading.push("  A result is already in {describe_result(place)}.")

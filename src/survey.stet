@@ -1,5 +1,6 @@
 // Gathers each job's copies from every folder, and picks the checkpoint to resume.
 import ./activity { Activity, Known, Observation, Verdict }
+import ./advice
 import ./checkpoints { Checkpoint }
 import ./corrections
 import ./jobs { Job }
@@ -65,78 +66,6 @@ spec fn has_two_copies(locations: [Location]) -> Bool {
       locations[i].checkpoints.size > 0 and locations[j].checkpoints.size > 0
     }
   }
-}
-
-// This copy is running, and has itself saved a checkpoint that's as far along as `best`.
-pub spec fn keeps_up(at: Location, best: CheckpointFile) -> Bool {
-  at.verdict.activity is :running
-    and any file in at.new_saves { file.iteration() == best.iteration() }
-}
-
-// The copies that are worth leaving to run.
-pub fn Finding.leaders(self) -> List<Location> {
-  claim result.size
-    == if @best is some(best) { @locations.count(at => keeps_up(at, best)) } else { 0 }
-  claim every at in result {
-    @locations.has(at) and @best is some(best) and keeps_up(at, best)
-  }
-
-  best = @best else return []
-  @locations.filter(
-    at => at.verdict.activity is :running
-      and at.new_saves.any(file => file.iteration() == best.iteration())
-  )
-}
-
-// The copies that may be doing the leading work. If a lone leader holds no lock, its checkpoint may
-// only have been copied in, so the running copies that hold one are named with it.
-pub fn Finding.contenders(self) -> List<Location> {
-  claim result.is_empty() == @leaders().is_empty()
-  claim if result.size == 1 { result == @leaders() }
-  claim (result.size == 1)
-    == (@leaders() is [leader]
-      and (leader.lock_state() is :held
-        or @locations.all(at => at == leader or at.lock_state() is :free)
-        or @locations.count(at => at.verdict.activity is :running) == 1))
-
-  leaders = @leaders()
-  running = @locations.filter(at => at.verdict.activity is :running)
-  if leaders.size != 1 or leaders[0].lock_state() is :held or running.size == 1 { return leaders }
-
-  // If none of those holds one, "stop the others" could still cost a stalled copy that does.
-  rivals = if running.any(at => at.lock_state() is :held) { running } else { @locations }
-  rivals.filter(at => at == leaders[0] or at.lock_state() is not :free)
-}
-
-// The job has a checkpoint here that it could start from, and all such are as far along as `best`.
-pub spec fn is_ready(at: Location, best: CheckpointFile) -> Bool {
-  (any file in at.checkpoints { names.is_starting_name(file.name) })
-    and every file in at.checkpoints {
-      if names.is_starting_name(file.name) {
-        file.checkpoint.condition is :valid(iteration) and best.iteration() == iteration
-      }
-    }
-}
-
-pub spec fn can_stay_queued(finding: Finding) -> Bool {
-  finding.activity() is :queued and finding.best is some(best) and every at in finding.locations {
-    if at.verdict.activity is :queued { is_ready(at, best) }
-  }
-}
-
-// The queued folders in which the job would start behind `best`.
-pub fn Finding.unready_locations(self, best: CheckpointFile) -> List<Location> {
-  claim result == @locations.filter(at => at.verdict.activity is :queued and not is_ready(at, best))
-
-  @locations.filter(at => at.verdict.activity is :queued and not at.can_start_from(best))
-}
-
-fn Location.can_start_from(self, best: CheckpointFile) -> Bool {
-  claim result == is_ready(self, best)
-
-  furthest = best.iteration() else return false
-  starts = @checkpoints.filter(file => names.is_starting_point(file.name))
-  not starts.is_empty() and starts.all(file => file.iteration() == furthest)
 }
 
 // `best` is a valid checkpoint of this job that none of `files` is ahead of. It's only none if the
@@ -465,7 +394,7 @@ pub proof fn a_copy_that_quit_is_not_running(
   require activity.lock_by_the_rules(finding.job, seen_in(second, at.folder)) is not :held
 
   claim at.verdict.activity is :unknown
-  claim not finding.leaders().has(at)
+  claim not advice.leaders(finding).has(at)
 }
 
 // A job isn't called abandoned or finished if any folder that held it changed, was locked or wasn't
@@ -485,7 +414,7 @@ pub proof fn live_work_is_not_abandoned(first: Pass, second: Pass, finding: Find
 pub proof fn leader_is_not_behind(first: Pass, second: Pass, finding: Finding) {
   require findings(first, second).has(finding)
 
-  claim every at in finding.leaders() {
+  claim every at in advice.leaders(finding) {
     any file in at.new_saves {
       activity.is_new(file, finding.job, seen_in(second, at.folder), known_from(first))
         and is_best(file, finding.job, all_checkpoints(second))
@@ -553,7 +482,7 @@ pub proof fn work_behind_a_running_job_is_not_abandoned(
 // Whichever live queue gets to a job that's left queued, it has a checkpoint to start from, and no
 // valid checkpoint is ahead of any that it could pick.
 pub proof fn queued_work_is_not_redone(first: Pass, second: Pass, finding: Finding, folder: Text) {
-  require findings(first, second).has(finding), can_stay_queued(finding)
+  require findings(first, second).has(finding), advice.can_stay_queued(finding)
   require activity.is_listed_under_lock(finding.job, seen_in(second, folder))
 
   claim any file in seen_in(second, folder).checkpoints {
@@ -577,7 +506,7 @@ pub proof fn queued_work_is_not_redone(first: Pass, second: Pass, finding: Findi
   }
 
   best = finding.best else return
-  at = finding.locations.first_where(each => each.folder == folder and is_ready(each, best))
+  at = finding.locations.first_where(each => each.folder == folder and advice.is_ready(each, best))
     else return
   start = at.checkpoints.first_where(
     each => each.iteration() == best.iteration() and names.is_starting_point(each.name)
