@@ -1,13 +1,9 @@
 // Gathers each job's copies from every folder, and picks the checkpoint to resume.
 import ./activity { Activity, Known, Observation, Verdict }
-import ./advice
 import ./checkpoints { Checkpoint }
-import ./corrections
 import ./jobs { Job }
 import ./lock_files { LockFile, LockState }
-import ./names
 import ./passes { CheckpointFile, FolderScan, Pass }
-import ./queues
 import ./results { ResultsFile }
 
 // One job in one folder, with the files that the second pass saw.
@@ -70,7 +66,7 @@ spec fn has_two_copies(locations: [Location]) -> Bool {
 
 // `best` is a valid checkpoint of this job that none of `files` is ahead of. It's only none if the
 // job has no valid checkpoint.
-spec fn is_best(best: CheckpointFile?, job: Job, files: [CheckpointFile]) -> Bool {
+pub spec fn is_best(best: CheckpointFile?, job: Job, files: [CheckpointFile]) -> Bool {
   match best {
     none => every file in files {
       if file.checkpoint.job == job { file.checkpoint.condition is :damaged(_) }
@@ -94,7 +90,7 @@ fn best_checkpoint(job: Job, files: [CheckpointFile]) -> CheckpointFile? {
     .max_by(file => file.iteration() else panic("only valid checkpoints are left"))
 }
 
-fn all_checkpoints(pass: Pass) -> List<CheckpointFile> {
+pub fn all_checkpoints(pass: Pass) -> List<CheckpointFile> {
   claim every _, folder in pass {
     every file in folder.checkpoints { result.has(file) }
   }
@@ -108,7 +104,7 @@ fn all_checkpoints(pass: Pass) -> List<CheckpointFile> {
 
 fn all_results(pass: Pass) -> List<ResultsFile> { pass.values().flat_map(folder => folder.results) }
 
-fn known_from(first: Pass) -> Known {
+pub fn known_from(first: Pass) -> Known {
   claim every checkpoint: Checkpoint {
     result.has(checkpoint) == any file in all_checkpoints(first) { file.checkpoint == checkpoint }
   }
@@ -117,16 +113,16 @@ fn known_from(first: Pass) -> Known {
 }
 
 // A folder that a pass has no record of was empty, unless the pass couldn't get that far.
-spec fn seen_in(pass: Pass, folder: Text) -> FolderScan {
+pub spec fn seen_in(pass: Pass, folder: Text) -> FolderScan {
   pass.get(folder) else FolderScan { errors: passes.errors_above(pass, folder) }
 }
 
 // The pass saw a checkpoint of this job in this folder, whether valid or damaged.
-spec fn saw(pass: Pass, job: Job, folder: Text) -> Bool {
+pub spec fn saw(pass: Pass, job: Job, folder: Text) -> Bool {
   any file in seen_in(pass, folder).checkpoints { file.checkpoint.job == job }
 }
 
-spec fn observed(folder: Text, first: Pass, second: Pass, known: Known) -> Observation {
+pub spec fn observed(folder: Text, first: Pass, second: Pass, known: Known) -> Observation {
   earlier = seen_in(first, folder)
   later = seen_in(second, folder)
   Observation {
@@ -138,7 +134,7 @@ spec fn observed(folder: Text, first: Pass, second: Pass, known: Known) -> Obser
 }
 
 // The folder held a checkpoint of this job in either pass, or may be going to work on it.
-spec fn is_shown(job: Job, folder: Text, first: Pass, second: Pass, known: Known) -> Bool {
+pub spec fn is_shown(job: Job, folder: Text, first: Pass, second: Pass, known: Known) -> Bool {
   saw(first, job, folder)
     or saw(second, job, folder)
     or activity.is_listed_under_lock(job, seen_in(second, folder))
@@ -313,203 +309,4 @@ pub fn findings(first: Pass, second: Pass) -> List<Finding> {
     best: best_checkpoint(job, files),
     first_result: results.first_result(results_files, job),
   })
-}
-
-// A job is called duplicated just when the second pass saw it in two folders.
-pub proof fn duplicates_are_named(first: Pass, second: Pass, finding: Finding) {
-  require findings(first, second).has(finding)
-
-  claim finding.is_duplicated() == any one: Text {
-    any other: Text {
-      one != other and saw(second, finding.job, one) and saw(second, finding.job, other)
-    }
-  }
-
-  prove finding.locations.all_distinct(at => at.folder)
-  prove every at in finding.locations {
-    (at.checkpoints.size > 0) == saw(second, finding.job, at.folder)
-  }
-}
-
-// A checkpoint that's named for one exponent is never recommended for another.
-pub proof fn best_is_not_named_for_another(first: Pass, second: Pass, finding: Finding) {
-  require findings(first, second).has(finding)
-
-  claim if finding.best is some(best) {
-    not names.is_named_for_another(best.name, finding.job.candidate.n)
-  }
-}
-
-// A damaged PRP checkpoint adds no job, if both passes find a valid one of its candidate.
-pub proof fn damage_adds_no_job(first: Pass, second: Pass, finding: Finding) {
-  // as make_pass claims
-  require corrections.invents_no_job(first), corrections.invents_no_job(second)
-  require findings(first, second).has(finding), finding.job.test is :prp(_, _)
-  require corrections.has_valid_prp(first, finding.job.candidate)
-  require corrections.has_valid_prp(second, finding.job.candidate)
-
-  claim corrections.has_valid_checkpoint(first, finding.job)
-    or corrections.has_valid_checkpoint(second, finding.job)
-}
-
-// If every lock file is or may be a leftover, no job is stalled or queued, and only real progress
-// makes one running.
-pub proof fn leftover_locks_prove_nothing(first: Pass, second: Pass, finding: Finding) {
-  require findings(first, second).has(finding)
-  require every at in finding.locations { activity.no_lock_is_held(seen_in(second, at.folder)) }
-
-  claim finding.activity() is not (:stalled | :queued)
-  claim if finding.activity() is :running {
-    any at in finding.locations {
-      activity.got_further(finding.job, seen_in(first, at.folder), seen_in(second, at.folder))
-    }
-  }
-}
-
-// Moving, renaming and copying the checkpoints that I already had never makes a job look running.
-pub proof fn running_takes_new_work(first: Pass, second: Pass, finding: Finding) {
-  require findings(first, second).has(finding), finding.activity() is :running
-
-  claim any now in all_checkpoints(second) {
-    now.checkpoint.job == finding.job
-      and now.checkpoint.condition is :valid(_)
-      and every then in all_checkpoints(first) { then.checkpoint != now.checkpoint }
-  }
-
-  prove any at in finding.locations {
-    observed(at.folder, first, second, known_from(first)).judge(finding.job).activity is :running
-  }
-}
-
-// A copy that has let go of its lock may have quit, whatever else is in its folder. So it's never
-// called running, or picked as the copy to leave running.
-pub proof fn a_copy_that_quit_is_not_running(
-  first: Pass,
-  second: Pass,
-  finding: Finding,
-  at: Location,
-) {
-  require findings(first, second).has(finding), finding.locations.has(at)
-  require activity.lock_by_the_rules(finding.job, seen_in(first, at.folder)) is :held
-  require activity.lock_by_the_rules(finding.job, seen_in(second, at.folder)) is not :held
-
-  claim at.verdict.activity is :unknown
-  claim not advice.leaders(finding).has(at)
-}
-
-// A job isn't called abandoned or finished if any folder that held it changed, was locked or wasn't
-// all read.
-pub proof fn live_work_is_not_abandoned(first: Pass, second: Pass, finding: Finding, folder: Text) {
-  require findings(first, second).has(finding), finding.activity() is :abandoned | :finished
-  require saw(first, finding.job, folder) or saw(second, finding.job, folder)
-
-  claim activity.stood_still(finding.job, seen_in(first, folder), seen_in(second, folder))
-  claim activity.only_others_are_locked(finding.job, seen_in(first, folder))
-  claim activity.only_others_are_locked(finding.job, seen_in(second, folder))
-
-  prove observed(folder, first, second, known_from(first)).judge(finding.job).activity is :abandoned
-}
-
-// A copy that's left running isn't redoing work: it has a new checkpoint that no other is ahead of.
-pub proof fn leader_is_not_behind(first: Pass, second: Pass, finding: Finding) {
-  require findings(first, second).has(finding)
-
-  claim every at in advice.leaders(finding) {
-    any file in at.new_saves {
-      activity.is_new(file, finding.job, seen_in(second, at.folder), known_from(first))
-        and is_best(file, finding.job, all_checkpoints(second))
-    }
-  }
-
-  prove every at in finding.locations {
-    every file in at.new_saves {
-      activity.is_new(file, finding.job, seen_in(second, at.folder), known_from(first))
-    }
-  }
-
-  prove every at in finding.locations {
-    every file in at.new_saves { all_checkpoints(second).has(file) }
-  }
-}
-
-// A job is finished just when every copy is abandoned, and some folder has a result that matches
-// it.
-pub proof fn finished_takes_a_result(first: Pass, second: Pass, finding: Finding) {
-  require findings(first, second).has(finding)
-
-  claim (finding.activity() is :finished)
-    == (finding.locations.all(at => at.verdict.activity is :abandoned) and any _, folder in second {
-      any file in folder.results {
-        any pattern, _ in file.first_lines { jobs.matches(pattern, finding.job) }
-      }
-    })
-}
-
-// Nor is it finished while a live queue lists it.
-pub proof fn awaited_work_is_not_finished(
-  first: Pass,
-  second: Pass,
-  finding: Finding,
-  folder: Text,
-) {
-  require findings(first, second).has(finding)
-  require activity.is_listed_under_lock(finding.job, seen_in(second, folder))
-
-  claim finding.activity() is not (:abandoned | :finished)
-}
-
-// Nor is it abandoned or finished while it's in the queue of a folder where any job is running.
-pub proof fn work_behind_a_running_job_is_not_abandoned(
-  first: Pass,
-  second: Pass,
-  finding: Finding,
-  other: Finding,
-  running: Location,
-) {
-  require findings(first, second).has(finding), findings(first, second).has(other)
-  require other.locations.has(running), running.verdict.activity is :running
-  require queues.is_listed(finding.job, seen_in(second, running.folder).queue)
-
-  claim finding.locations.any(at => at.folder == running.folder)
-  claim finding.activity() is not (:abandoned | :finished)
-
-  prove observed(running.folder, first, second, known_from(first)).is_busy
-  prove is_shown(finding.job, running.folder, first, second, known_from(first))
-  prove observed(running.folder, first, second, known_from(first)).judge(finding.job).activity
-    is not :abandoned
-}
-
-// Whichever live queue gets to a job that's left queued, it has a checkpoint to start from, and no
-// valid checkpoint is ahead of any that it could pick.
-pub proof fn queued_work_is_not_redone(first: Pass, second: Pass, finding: Finding, folder: Text) {
-  require findings(first, second).has(finding), advice.can_stay_queued(finding)
-  require activity.is_listed_under_lock(finding.job, seen_in(second, folder))
-
-  claim any file in seen_in(second, folder).checkpoints {
-    names.is_starting_point(file.name) and is_best(file, finding.job, all_checkpoints(second))
-  }
-
-  claim every file in seen_in(second, folder).checkpoints {
-    if file.checkpoint.job == finding.job and names.is_starting_name(file.name) {
-      is_best(file, finding.job, all_checkpoints(second))
-    }
-  }
-
-  prove any at in finding.locations { at.folder == folder and at.verdict.activity is :queued }
-
-  prove every file in seen_in(second, folder).checkpoints {
-    if file.checkpoint.job == finding.job {
-      all_checkpoints(second).has(file) and every at in finding.locations {
-        if at.folder == folder { at.checkpoints.has(file) }
-      }
-    }
-  }
-
-  best = finding.best else return
-  at = finding.locations.first_where(each => each.folder == folder and advice.is_ready(each, best))
-    else return
-  start = at.checkpoints.first_where(
-    each => each.iteration() == best.iteration() and names.is_starting_point(each.name)
-  ) else return
-  prove seen_in(second, folder).checkpoints.has(start) and start.checkpoint.job == finding.job
 }
