@@ -6,4 +6,5 @@ limits src/main.stet
   may read anything
   may run readlink -z -- *, readlink -n -- *
   only src/open_files may use programs
-  only src/links, src/open_files, src/processes may use system.any_path
+  only src/links, src/open_files, src/proc may use system.any_path
+  only src/open_files, src/processes may use src/proc.stet

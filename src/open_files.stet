@@ -1,9 +1,12 @@
 // Finds who holds each lock, and the names of locked files that have been deleted, from what /proc
 // shows of each process's open files. None of those files is opened.
+// Whatever can't be looked at is passed over, since every process is searched, and most are other
+// users' and have nothing to do with any job. The lock list still shows that a file is locked.
 import exec { any_argument }
 import io
 import system { Stat }
 import ./locks { FileId, Holder, LockList }
+import ./proc
 
 // `folder` is the one in which the file had this name.
 pub data DeletedLock { folder: Stat, name: Text, is_folder: Bool, file: FileId }
@@ -13,22 +16,13 @@ pub data Descriptor { thread: Text, number: Text, holder: Holder }
 
 fn Descriptor.link(self) -> Text { "{@thread}/fd/{@number}" }
 
-// A process may be another user's, and may end or close a file at any time. So whatever can't be
-// looked at is passed over.
-fn names_in(folder: Str) -> List<Text> {
-  io.list_names(system.any_path(folder)) catch _ { [] }
-}
-
 fn open_folder(path: Str) -> io.Folder? {
   io.Folder.open_to_read(system.any_path(path)) catch _ { none }
 }
 
 // A descriptor's details include its own lines of the lock list.
 fn locked_file(thread: Str, number: Str) -> FileId? {
-  details = io.read(system.any_path("{thread}/fdinfo/{number}")).utf8_lossy() catch _ {
-    return none
-  }
-
+  details = proc.read_text("{thread}/fdinfo/{number}") catch _ { return none }
   lines = details.lines().filter_map(line => line.strip_prefix("lock:"))
   LockList.parse(lines.join("\n")).held.first()?.file
 }
@@ -36,9 +30,9 @@ fn locked_file(thread: Str, number: Str) -> FileId? {
 // Each lock is given as this process's. Its line names none, or one that may have ended since.
 fn locked_descriptors(process: Int) -> List<Descriptor> {
   var found = List<Descriptor>()
-  for id in names_in("/proc/{process}/task") {
-    thread = "/proc/{process}/task/{id}"
-    numbers = names_in("{thread}/fdinfo")
+  threads = proc.threads_of(process) catch _ { [] }
+  for thread in threads {
+    numbers = proc.list_names("{thread}/fdinfo") catch _ { continue }
     for number in numbers {
       file = locked_file(thread, number) else continue
       found.push(Descriptor { thread, number, holder: Holder { file, process } })
@@ -80,30 +74,30 @@ fn Descriptor.deleted_lock(self, target: Str) -> DeletedLock? {
   if locked_file(@thread, @number) != @holder.file { return none }
 
   // A process in a container has paths from its own root, and one in a chroot from ours.
-  folder = try (open_folder("{@thread}/root{path}/") else open_folder("{path}/"))
+  folder = try (open_folder(proc.full_path("{@thread}/root{path}/")) else open_folder("{path}/"))
 
   // A name may really end in those words, unless they make it too long to look up.
   namesake = folder.stat(shown) catch _ { none }
   if namesake is some(stat) and u64.wrap(stat.inode) == @holder.file.inode { return none }
 
   // With the dot, the lookup stops short of any file that isn't a folder.
-  is_folder = io.stat(system.any_path("{@link()}/.")) is not none
+  is_folder = proc.stat("{@link()}/.") is not none
   DeletedLock { folder: try folder.stat(), name, is_folder, file: @holder.file }
 }
 
 // Fails if a lock's line isn't understood.
 pub fn all_locked_descriptors() -> List<Descriptor> {
   // The survey may have inherited a locked file from the shell that started it.
-  own_threads = names_in("/proc/self/task")
-  others = names_in("/proc").filter(id => not own_threads.has(id)).filter_map(id => id.to_int())
-  others.flat_map(process => locked_descriptors(process))
+  own_ids = proc.own_ids() catch _ { [] }
+  listed = proc.process_ids() catch _ { [] }
+  listed.filter(id => not own_ids.has(id)).flat_map(process => locked_descriptors(process))
 }
 
 // Fails if a lock's line isn't understood, or readlink can't be run.
 pub fn deleted_locks(descriptors: [Descriptor]) -> List<DeletedLock> {
   var found = List<DeletedLock>()
   for batch in descriptors.chunks(links_per_batch) {
-    for index, target in read_links(batch.map(descriptor => descriptor.link())) {
+    for index, target in read_links(batch.map(descriptor => proc.full_path(descriptor.link()))) {
       path = target else continue
       deleted = batch[index].deleted_lock(path) catch io.Error(_) { continue }
       if deleted is some(lock) { found.push(lock) }

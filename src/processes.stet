@@ -1,8 +1,11 @@
 // Tells whether a .pid file is in use, from what /proc shows of the process that it names. Ids are
 // reused and folders get copied, so a live process with that id needn't be the one that wrote it.
+// A process that a file or a lock names may be doing a job, so a failure to look at it never counts
+// as its having ended. That could have live work called abandoned.
 import io
 import system { Stat }
 import ./lock_files { Hold }
+import ./proc
 
 const max_pid_bytes = 32
 const blanks = ascii_set(" \r\n")
@@ -12,22 +15,14 @@ pub fn read_id(file: io.File) -> Int? {
   contents.trim_chars(blanks).parse_digits(10)
 }
 
-// A process's name can hold any bytes.
-fn read_details(path: Str) -> Text { io.read(system.any_path(path)).utf8_lossy() }
-
-fn list_details(path: Str) -> List<Text> {
-  io.list_names(system.any_path(path)) catch io.Error { reason: :missing, .. } { [] }
-}
-
 fn value_of(details: Str, label: Str) -> Str? {
   details.lines().filter_map(line => line.strip_prefix(label)).first()?.trim()
 }
 
 // Returns a thread's folder in /proc. A main thread that ends before the others is a zombie.
 fn live_thread(process: Int) -> Text? {
-  for id in list_details("/proc/{process}/task") {
-    thread = "/proc/{process}/task/{id}"
-    status = read_details("{thread}/status") catch io.Error { reason: :missing, .. } { continue }
+  for thread in proc.threads_of(process) {
+    status = proc.read_text("{thread}/status") catch io.Error { reason: :missing, .. } { continue }
 
     // /proc also answers to the id of any thread.
     if value_of(status, "Tgid:")?.to_int() != process { return none }
@@ -37,22 +32,22 @@ fn live_thread(process: Int) -> Text? {
   none
 }
 
-fn is_the_survey(process: Int) -> Bool { list_details("/proc/self/task").has("{process}") }
+fn is_the_survey(process: Int) -> Bool { proc.own_ids().has(process) }
 
 // A process that can't be looked at, such as another user's, hasn't been seen to end.
 pub fn is_another_live_process(process: Int) -> Bool {
   (not is_the_survey(process) and live_thread(process) is not none) catch _ { true }
 }
 
-// The link's target is only looked up. Another user's links can't be, and then show nothing.
+// Another user's links can't be looked up. They show nothing, so the file isn't known to be in use.
 fn leads_to(link: Str, file: Stat) -> Bool {
-  target = io.stat(system.any_path(link)) catch _ { return false }
+  target = proc.stat(link) catch _ { return false }
   target?.is_same_file(file) == true
 }
 
 fn is_working_there(thread: Str, file: Stat, folder: Stat) -> Bool {
   if leads_to("{thread}/cwd", folder) { return true }
-  numbers = list_details("{thread}/fd") catch _ { return false }
+  numbers = proc.list_names("{thread}/fd") catch _ { return false }
   numbers.any(number => leads_to("{thread}/fd/{number}", file))
 }
 
@@ -61,10 +56,10 @@ const ticks_per_second = 100
 
 // In seconds since 1970, rounded down.
 fn start_time(process: Int) -> Int? {
-  boot = try value_of(read_details("/proc/stat"), "btime ")?.to_int()
+  boot = try value_of(proc.read_text("stat"), "btime ")?.to_int()
 
   // It's the 20th field after the name, which is in parentheses and may have more of them.
-  details = read_details("/proc/{process}/stat")
+  details = proc.read_text("{process}/stat")
   ticks = try details.cut_last(')').1?.words().get(19)?.to_int()
   boot.checked_add(ticks / ticks_per_second)
 }
@@ -80,12 +75,13 @@ fn started_after(process: Int, file: Stat) -> Bool {
 // For each id inside a container, the ids outside it of the processes that have that one.
 pub type InnerIds = Map<Int, List<Int>>
 
-// Whatever can't be looked at is passed over.
+// This searches every process, and not one that a file names, so it passes over any that can't be
+// looked at.
 pub fn read_inner_ids() -> InnerIds {
   var inner_ids: InnerIds = Map()
-  listed = list_details("/proc") catch _ { [] }
-  for process in listed.filter_map(name => name.to_int()) {
-    status = read_details("/proc/{process}/status") catch _ { continue }
+  listed = proc.process_ids() catch _ { [] }
+  for process in listed {
+    status = proc.read_text("{process}/status") catch _ { continue }
     ids = value_of(status, "NSpid:") else continue
     for id in ids.words().filter_map(word => word.to_int()) {
       if id != process { inner_ids.get_or_insert(id, []).push(process) }
