@@ -120,6 +120,10 @@ pub proof fn work_in_a_locked_queue_is_not_abandoned_or_finished(
   require activity.is_listed_under_lock(finding.job, seen_in(second, folder))
 
   claim finding.activity() is not (:abandoned | :finished)
+
+  prove is_shown(finding.job, folder, first, second, known_from(first))
+  prove observed(folder, first, second, known_from(first)).judge(finding.job).activity
+    is not :abandoned
 }
 
 // A job isn't called abandoned or finished while it's in the queue of a folder where any job runs.
@@ -203,6 +207,13 @@ pub proof fn queued_work_is_not_redone(first: Pass, second: Pass, finding: Findi
     if file.checkpoint.job == finding.job and names.is_starting_name(file.name) {
       is_best(file, finding.job, all_checkpoints(second))
     }
+  }
+
+  prove is_shown(finding.job, folder, first, second, known_from(first))
+  prove observed(folder, first, second, known_from(first)).judge(finding.job).activity
+    is not :abandoned
+  prove any at in finding.locations {
+    at.folder == folder and at.verdict.activity is not :abandoned
   }
 
   prove any at in finding.locations { at.folder == folder and at.verdict.activity is :queued }

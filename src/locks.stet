@@ -161,7 +161,14 @@ pub fn LockList.with_holders(self, seen: [Holder], alive: Set<Int>) -> Locks {
   unnamed = @held
     .filter(lock => not with_name.has(lock.file))
     .map(lock => Holder { file: lock.file, process: none })
-  Locks { holders: Set.of(named + unnamed).keys(), leased: @leased }
+  holders = named + unnamed
+  prove every holder in holders {
+    seen.has(holder) or @held.any(lock => lock.file == holder.file)
+  }
+
+  prove every holder in seen { holders.has(holder) }
+  prove every lock in @held { holders.any(holder => holder.file == lock.file) }
+  Locks { holders: Set.of(holders).keys(), leased: @leased }
 }
 
 // `ids` are the names that the list may have for one file.

@@ -93,6 +93,8 @@ pub fn read_inner_ids() -> InnerIds {
 
 // `file` is the .pid file that has this id, and `folder` the one that it's in.
 pub fn use_of(id: Int, file: Stat, folder: Stat, inner_ids: InnerIds) -> Hold {
+  claim result is :in_use(_) | :in_doubt(_) | :leftover
+
   // A live process with that id is never enough by itself.
   claim if result is :in_use(_) { is_working_there(_, _, _) returned true }
 

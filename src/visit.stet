@@ -62,18 +62,24 @@ fn Visit.read_pid_file(self, name: Str, stat: system.Stat) -> Hold {
 // Records any kind of file that's locked, or is named like a lock file. Only a .pid file that isn't
 // locked is even opened.
 fn Visit.note_lock(edit self, name: Str, stat: system.Stat) {
-  hold: Hold = match Holders.of(@context.locks.holders_of(@ids_of(stat))) {
-    some(holders) => :locked(holders)
-    none if not names.looks_like_lock(name) => return
-    none if stat.kind is :file and names.is_pid_file(name) => @read_pid_file(
-      name, stat,
-    ) catch error {
-      return @seen.add_pid_error(error)
+  claim every each: Text {
+    every holder: Holder {
+      has_holder(@seen, each, holder)
+        == (has_holder(old @seen, each, holder)
+          or (each == name
+            and @context.locks.holders.has(holder)
+            and is_same_file(holder.file, stat, @mount_device)))
     }
-    none => :leftover
   }
 
-  @seen.lock_files.push(LockFile { name, hold })
+  if Holders.of(@context.locks.holders_of(@ids_of(stat))) is some(holders) {
+    @seen.lock_files.push(LockFile { name, hold: :locked(holders) })
+  } else if stat.kind is :file and names.is_pid_file(name) {
+    hold = @read_pid_file(name, stat) catch error { return @seen.add_pid_error(error) }
+    @seen.lock_files.push(LockFile { name, hold })
+  } else if names.looks_like_lock(name) {
+    @seen.lock_files.push(LockFile { name, hold: :leftover })
+  }
 }
 
 fn Visit.note_checkpoint(edit self, name: Str, file: io.File) {
@@ -176,6 +182,12 @@ spec fn has_holder(seen: FolderScan, name: Str, holder: Holder) -> Bool {
   }
 }
 
+// Only a .pid file is taken to name a process.
+spec fn suits_its_name(file: LockFile) -> Bool {
+  file.hold is :locked(_) | :leftover
+    or (file.hold is :in_use(_) | :in_doubt(_) and file.name.ends_with(".pid"))
+}
+
 // A lookup of this name found the file that the lock is on.
 spec fn was_found_locked(name: Str, holder: Holder, mount_device: Device?) -> Bool {
   any io.Folder.stat(_, asked) returned some(stat) {
@@ -238,10 +250,7 @@ fn scan_entries(
   }
 
   claim if succeeds {
-    every file in result.seen.lock_files {
-      file.hold is :locked(_) | :leftover
-        or (file.hold is :in_use(_) | :in_doubt(_) and file.name.ends_with(".pid"))
-    }
+    every file in result.seen.lock_files { suits_its_name(file) }
   }
 
   // A failure to read one is recorded, unless it has gone.
@@ -290,6 +299,7 @@ fn scan_entries(
       visit.seen.lock_files.any(file => file.hold == found)
     }
 
+    invariant every file in visit.seen.lock_files { suits_its_name(file) }
     invariant identical(visit.context, context) and visit.mount_device == mount_device
     invariant every each: Text {
       every holder: Holder {
