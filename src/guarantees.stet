@@ -209,7 +209,6 @@ pub proof fn queued_work_is_not_redone(first: Pass, second: Pass, finding: Findi
     }
   }
 
-  prove is_shown(finding.job, folder, first, second, known_from(first))
   prove observed(folder, first, second, known_from(first)).judge(finding.job).activity
     is not :abandoned
   prove any at in finding.locations {

@@ -166,7 +166,6 @@ pub fn LockList.with_holders(self, seen: [Holder], alive: Set<Int>) -> Locks {
     seen.has(holder) or @held.any(lock => lock.file == holder.file)
   }
 
-  prove every holder in seen { holders.has(holder) }
   prove every lock in @held { holders.any(holder => holder.file == lock.file) }
   Locks { holders: Set.of(holders).keys(), leased: @leased }
 }
