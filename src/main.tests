@@ -1,18 +1,11 @@
 // These tests run the real main on a simulated machine.
-import file_details
-import io
 import system
 import server/scenarios { CommandResult, main_host, run_command, start_command, wait, write_file }
 import ./jobs { Candidate }
 import ./samples { FakeProcess, lucas_lehmer_file, prp_file }
-
-fn with_tool(scene: fn()) {
-  scenarios.run(
-    main,
-    autostart: false,
-    files: [("/proc/locks", ""), ("/proc/self/mountinfo", ""), ("work/notes", "")],
-    scene,
-  )
+import ./scenes/machine {
+  advice_after, deny, full_report, hold_lock, link, move, remove, report_while_the_first_runs,
+  set_mode, start_process, survey_while, with_tool, write_lines, write_queue_of_three,
 }
 
 test "the report of abandoned work" with scenarios {
@@ -81,7 +74,7 @@ test "an unreadable file makes the survey incomplete" with scenarios {
   with_tool(() => {
     write_file("work/p9941", lucas_lehmer_file(9941, 200))
     write_file("work/p9941.bu", lucas_lehmer_file(9941, 100))
-    main_host().edit_disk(disk => { disk.denied = ["work/p9941"] })
+    deny(["work/p9941"])
     result = run_command("-w 1s work")
     expect result.exit_code == 1
     expect result.stdout.starts_with("M9941 Lucas-Lehmer: unknown\n")
@@ -113,12 +106,13 @@ test "of two running copies, only the one that's ahead should go on" with scenar
       write_file("work/{folder}/p9941", lucas_lehmer_file(9941, 100))
     }
 
-    process = start_command("-w 10s work")
-    wait(5s)
-    write_file("work/a/p9941", lucas_lehmer_file(9941, 200))
-    write_file("work/b/p9941", lucas_lehmer_file(9941, 300))
-    expect process.wait_for_exit(1m) == 0
-    expect process.stdout().contains("Leave it running in work/b, and stop the others;")
+    result = survey_while("work", () => {
+      write_file("work/a/p9941", lucas_lehmer_file(9941, 200))
+      write_file("work/b/p9941", lucas_lehmer_file(9941, 300))
+    })
+
+    expect result.exit_code == 0
+    expect result.stdout.contains("Leave it running in work/b, and stop the others;")
   })
 }
 
@@ -132,23 +126,6 @@ test "a checkpoint of an unknown version keeps its folder from being called aban
     expect result.stdout.starts_with("M9941 PRP (base 3, residue type 1): unknown\n")
     expect result.stdout.contains("work/p9941: its version isn't supported")
   })
-}
-
-// Surveys a folder whose files change between the passes, and returns the line of advice.
-fn advice_after(earlier: [(Str, u32)], later: [(Str, u32)]) -> Text {
-  for (name, iteration) in earlier {
-    write_file("work/{name}", lucas_lehmer_file(9941, iteration))
-  }
-
-  process = start_command("-w 10s work")
-  wait(5s)
-  main_host().edit_disk(disk => { disk.denied = [] })
-  for (name, iteration) in later {
-    write_file("work/{name}", lucas_lehmer_file(9941, iteration))
-  }
-
-  _ = process.wait_for_exit(1m)
-  process.stdout().lines()[1].trim()
 }
 
 const resume_the_backup =
@@ -173,10 +150,17 @@ test "nor because it was copied in, or became readable" with scenarios {
   with_tool(() => {
     if each(false, true) {
       write_file("work/p9941.bu2", lucas_lehmer_file(9941, 9000))
-      main_host().edit_disk(disk => { disk.denied = ["work/p9941.bu2"] })
+      deny(["work/p9941.bu2"])
     }
 
-    expect advice_after([("p9941", 5)], [("p9941", 6), ("p9941.bu2", 9000)]) == resume_the_backup
+    write_file("work/p9941", lucas_lehmer_file(9941, 5))
+    result = survey_while("work", () => {
+      deny([])
+      write_file("work/p9941", lucas_lehmer_file(9941, 6))
+      write_file("work/p9941.bu2", lucas_lehmer_file(9941, 9000))
+    })
+
+    expect result.stdout.lines()[1].trim() == resume_the_backup
   })
 }
 
@@ -202,33 +186,10 @@ test "a file that the first pass caught half saved isn't listed as damaged" with
   with_tool(() => {
     write_file("work/p9941.bu", lucas_lehmer_file(9941, 100))
     write_file("work/p9941", "")
-    process = start_command("-w 10s work")
-    wait(5s)
-    write_file("work/p9941", lucas_lehmer_file(9941, 200))
-    expect process.wait_for_exit(1m) == 0
-    expect process.stdout().starts_with("M9941 Lucas-Lehmer: running\n")
-    expect not process.stdout().contains("can't be told")
-  })
-}
-
-// Runs the survey, and changes the disk between its passes.
-fn survey_while(folders: Str, change: fn()) -> CommandResult {
-  process = start_command("--wait 1s {folders}")
-  wait(500ms)
-  change()
-  exit_code = process.wait_for_exit(1m) else panic("the survey ends")
-  CommandResult { exit_code, stdout: process.stdout(), stderr: process.stderr() }
-}
-
-fn move(from: Str, to: Str) {
-  main_host().run_function(() => {
-    io.rename(system.any_path(from), system.any_path(to)) catch _ { panic("it can be moved") }
-  })
-}
-
-fn remove(path: Str) {
-  main_host().run_function(() => {
-    io.remove_tree(system.any_path(path)) catch _ { panic("it can be removed") }
+    result = survey_while("work", () => write_file("work/p9941", lucas_lehmer_file(9941, 200)))
+    expect result.exit_code == 0
+    expect result.stdout.starts_with("M9941 Lucas-Lehmer: running\n")
+    expect not result.stdout.contains("can't be told")
   })
 }
 
@@ -288,18 +249,6 @@ test "an abandoned job isn't running because I copied its best checkpoint over a
   })
 }
 
-fn hold_lock(path: Str, process: Int = 77) {
-  (status_path, status) = samples.live_status(process)
-  write_file(status_path, status)
-  write_file(path, "")
-  line = main_host().run_function(() => samples.lock_line(system.any_path(path), process) catch _ {
-    panic("it was just written")
-  })
-
-  held = scenarios.read_file("/proc/locks") else panic("the machine has a lock list")
-  write_file("/proc/locks", held + line)
-}
-
 test "a stalled job isn't running because I renamed its folder" with scenarios {
   with_tool(() => {
     write_file("work/a/p9941", lucas_lehmer_file(9941, 100))
@@ -314,8 +263,8 @@ test "nor because the folder above it became readable" with scenarios {
     write_file("work/p11213", lucas_lehmer_file(11213, 100))
     write_file("work/a/b/p9941", lucas_lehmer_file(9941, 100))
     hold_lock("work/a/b/run.lock")
-    main_host().edit_disk(disk => { disk.denied = ["work/a"] })
-    result = survey_while("work", () => main_host().edit_disk(disk => { disk.denied = [] }))
+    deny(["work/a"])
+    result = survey_while("work", () => deny([]))
     expect result.stdout.lines()[0] == "M9941 Lucas-Lehmer: unknown"
   })
 }
@@ -408,14 +357,6 @@ test "leading zeros don't matter, and a name with no exponent is trusted" with s
   })
 }
 
-fn link(path: Str, target: Str) {
-  main_host().run_function(() => {
-    file_details.make_symlink(system.any_path(target), system.any_path(path)) catch _ {
-      panic("it can be made")
-    }
-  })
-}
-
 fn link_warnings(result: CommandResult) -> List<Text> {
   result.stderr.lines().filter(line => line.contains("link")).map(line => copy line)
 }
@@ -505,9 +446,7 @@ test "each link is named once, safely, even if its target can't be looked at" wi
     write_file("disk/now/notes", "")
     link("work/a b\n", "../disk/now")
     link("work/{system.decode_file_name([0xe9])}", "../disk/now")
-    if each(false, true) {
-      main_host().edit_disk(disk => { disk.denied = ["disk", "disk/now"] })
-    }
+    if each(false, true) { deny(["disk", "disk/now"]) }
 
     result = run_command("work")
     expect link_warnings(result) == [warning_of(`work/a b\u{a}`), warning_of(`work/\x{e9}`)]
@@ -541,8 +480,6 @@ test "I'm not told to stop a locked job for a checkpoint that I copied in" with 
   })
 }
 
-fn write_lines(path: Str, lines: [Str]) { write_file(path, lines.join("\n") + "\n") }
-
 test "a job whose result is in any folder is finished" with scenarios {
   with_tool(() => {
     write_file("work/old/p9941", lucas_lehmer_file(9941, 9000))
@@ -569,13 +506,6 @@ test "a job whose result is in any folder is finished" with scenarios {
 
       """
   })
-}
-
-// The report of a survey in which everything can be read, and nothing changes.
-fn full_report() -> List<Text> {
-  result = run_command("work")
-  expect result.exit_code == 0
-  result.stdout.lines().map(line => copy line)
 }
 
 test "only a whole result for the same number and test finishes a job" with scenarios {
@@ -672,25 +602,11 @@ test "a result doesn't finish a job that has a locked copy" with scenarios {
   })
 }
 
-fn write_queue_of_three(before_second: Str = "") {
-  write_file("work/a/p9941", lucas_lehmer_file(9941, 100))
-  write_file("work/a/p2281", lucas_lehmer_file(2281, 100))
-  write_file(
-    "work/a/worktodo.txt",
-    "[Worker #1]\nTest=N/A,9941,74,1\n{before_second}DoubleCheck=2281,74,1\nTest=9949\n",
-  )
-  hold_lock("work/a/mprime.pid")
-}
-
-fn report_while_the_first_runs() -> Text {
-  result = survey_while("work", () => write_file("work/a/p9941", lucas_lehmer_file(9941, 200)))
-  expect result.exit_code == 0
-  result.stdout
-}
-
 test "a job that's waiting its turn is queued" with scenarios {
   with_tool(() => {
     write_queue_of_three()
+    hold_lock("work/a/mprime.pid")
+    remove("work/old")  // M9949 is still in the queue, but that adds no job.
     expect report_while_the_first_runs().ends_with("""
       M2281 Lucas-Lehmer: queued
         Leave it queued; its best checkpoint is work/a/p2281, at iteration 100 (4.3%).
@@ -708,6 +624,7 @@ test "a worker's first job is stalled, and one in an idle queue with no lock is 
     with scenarios {
   with_tool(() => {
     write_queue_of_three("[Worker #2]\n")
+    hold_lock("work/a/mprime.pid")
     expect report_while_the_first_runs().contains("M2281 Lucas-Lehmer: stalled\n")
     write_queue_of_three()
     write_file("/proc/locks", "")
@@ -720,6 +637,7 @@ test "a queued job isn't left to start behind its own backup" with scenarios {
   name = each("p2281.bu", "saved", "P2281", "p")
   with_tool(() => {
     write_queue_of_three()
+    hold_lock("work/a/mprime.pid")
     write_file("work/a/{name}", lucas_lehmer_file(2281, 2000))
     expect report_while_the_first_runs().contains(
       "M2281 Lucas-Lehmer: queued\n  Resume from work/a/{name}, at iteration 2,000 (87.6%); "
@@ -776,6 +694,7 @@ test "it's ready if every starting name is as far along as the best" with scenar
 test "a running job with a result keeps its advice" with scenarios {
   with_tool(() => {
     write_queue_of_three()
+    hold_lock("work/a/mprime.pid")
     write_file("work/done/results.txt", "M9941 is prime!")
     expect report_while_the_first_runs().lines()[..3] == [
       "M9941 Lucas-Lehmer: running",
@@ -879,12 +798,6 @@ test "I'm not told to stop a live queue for a copy that holds no lock" with scen
   })
 }
 
-fn start_process(process: FakeProcess) {
-  main_host().run_function(() => {
-    samples.add_process(process) catch _ { panic("it can be shown") }
-  })
-}
-
 // Process 123 works in work/a, which has p9941 at iteration 9,000.
 fn start_program(name: Str = "mprime.pid", contents: Str = "123\n", states: Str = "S") {
   start_process(FakeProcess { states })
@@ -907,21 +820,10 @@ test "a live program's .pid file counts as its lock" with scenarios {
   })
 }
 
-fn write_unlocked_queue() {
-  write_file("work/a/p9941", lucas_lehmer_file(9941, 100))
-  write_file("work/a/p2281", lucas_lehmer_file(2281, 100))
-  write_lines("work/a/worktodo.txt", ["Test=9941", "Test=2281", "Test=9949"])
-  write_file("work/old/p9949", lucas_lehmer_file(9949, 9000))
-}
-
-fn write_queue_with_pid_file() {
-  start_program()
-  write_unlocked_queue()
-}
-
 test "the jobs in its queue are queued" with scenarios {
   with_tool(() => {
-    write_queue_with_pid_file()
+    start_program()
+    write_queue_of_three()
     text = report_while_the_first_runs()
     expect text.contains(
       "M2281 Lucas-Lehmer: queued\n"
@@ -1004,12 +906,6 @@ test "a .pid file that's named after a checkpoint is only for that job" with sce
   })
 }
 
-fn set_mode(path: Str, mode: u8) {
-  main_host().run_function(() => {
-    file_details.chmod(system.any_path(path), mode) catch _ { panic("it's there") }
-  })
-}
-
 test "one that's unreadable or leased leaves its folder unread, but not those below"
     with scenarios {
   with_tool(() => {
@@ -1036,8 +932,8 @@ test "one that's unreadable or leased leaves its folder unread, but not those be
 
 test "a .pid file that may be a leftover makes no job stalled, queued or abandoned" with scenarios {
   with_tool(() => {
-    write_queue_with_pid_file()
-    remove("/proc/123")
+    write_queue_of_three()
+    write_file("work/a/mprime.pid", "123\n")
     start_process(FakeProcess { folder: "home" })
     text = report_while_the_first_runs()
     expect text.contains("""
@@ -1148,7 +1044,7 @@ fn expect_two_jobs_behind_the_first() {
 
 test "jobs that wait behind a running one are unknown, though nothing is locked" with scenarios {
   with_tool(() => {
-    write_unlocked_queue()
+    write_queue_of_three()
     expect_two_jobs_behind_the_first()
   })
 }
@@ -1157,7 +1053,7 @@ test "so they are if the program's .pid file was written over, or passes for a c
     with scenarios {
   (folder, id) = each(("work/a", "124\n"), ("work/other", "123\n"))
   with_tool(() => {
-    write_unlocked_queue()
+    write_queue_of_three()
     start_process(FakeProcess { folder })
     write_file("{folder}/mprime.pid", "123\n")
     write_file("work/a/mprime.pid", id)
@@ -1167,7 +1063,7 @@ test "so they are if the program's .pid file was written over, or passes for a c
 
 test "so they are if the running job has a lock of its own, even on its first save" with scenarios {
   with_tool(() => {
-    write_unlocked_queue()
+    write_queue_of_three()
     if each(false, true) {
       write_file("work/a/p9941", lucas_lehmer_file(9941, 100) + [0])
     }
@@ -1179,7 +1075,7 @@ test "so they are if the running job has a lock of its own, even on its first sa
 
 test "nor does a result finish a job that waits behind a running one" with scenarios {
   with_tool(() => {
-    write_unlocked_queue()
+    write_queue_of_three()
     write_file("work/old/results.txt", "M9949 is prime!")
     expect report_while_the_first_runs().contains("""
       M9949 Lucas-Lehmer: unknown
@@ -1191,7 +1087,7 @@ test "nor does a result finish a job that waits behind a running one" with scena
 
 test "a job only waits behind another if that one runs, and the queue lists it" with scenarios {
   with_tool(() => {
-    write_unlocked_queue()
+    write_queue_of_three()
     expect full_report().last()
       == "3 jobs: 0 running, 0 unknown, 0 stalled, 0 queued, 3 abandoned, 0 finished; 0 duplicated."
     write_lines("work/a/worktodo.txt", ["Test=9941"])
@@ -1202,7 +1098,7 @@ test "a job only waits behind another if that one runs, and the queue lists it" 
 
 test "with a lock for the folder, the jobs behind a running one are queued" with scenarios {
   with_tool(() => {
-    write_unlocked_queue()
+    write_queue_of_three()
     hold_lock("work/a/lock")
     expect report_while_the_first_runs().lines().last()
       == "3 jobs: 1 running, 0 unknown, 0 stalled, 2 queued, 0 abandoned, 0 finished; 0 duplicated."

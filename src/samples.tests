@@ -84,11 +84,6 @@ pub fn lock_line(path: Path, process: Int) -> Text {
   "1: FLOCK  ADVISORY  WRITE {process} {device}:{stat.inode} 0 EOF\n"
 }
 
-// The path and contents of the one file in /proc that it takes to show that a process is alive.
-pub fn live_status(process: Int) -> (Text, Text) {
-  ("/proc/{process}/task/{process}/status", "State:\tS (sleeping)\nTgid:\t{process}\n")
-}
-
 // A checkpoint as a pass records it. It's damaged if it has no iteration.
 pub fn scanned_file(name: Str, job: Job, iteration: u32?) -> CheckpointFile {
   condition: Condition = if iteration is some(at) { :valid(at) } else { :damaged(:wrong_checksum) }

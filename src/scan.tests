@@ -4,12 +4,10 @@ import system { FakeDisk }
 import unix
 import ./lock_files { LockFile }
 import ./passes { UnidentifiedFile }
-import ./samples { lock_line, lucas_lehmer_file }
+import ./samples { FakeProcess, add_process, lock_line, lucas_lehmer_file }
 
 fn work_disk() -> FakeDisk {
   var disk = FakeDisk.new()
-  (status_path, status) = samples.live_status(77)
-  disk.write_file(status_path, status)
   disk.write_file("/proc/locks", "")
   disk.write_file("/proc/self/mountinfo", "31 1 0:35 /home /here rw - btrfs /dev/sda2 rw\n")
   disk.write_file("work/a/p9941", lucas_lehmer_file(9941, 500))
@@ -27,6 +25,11 @@ fn scan_work() -> Pass { make_pass(["work"]).folders }
 
 fn checkpoint_paths(pass: Pass) -> List<Text> {
   pass.values().flat_map(folder => folder.checkpoints.map(file => file.path))
+}
+
+fn hold_lock(path: Path) {
+  add_process(FakeProcess { id: 77 })
+  Fs.write_file("/proc/locks", lock_line(path, 77))
 }
 
 fn holders_of(file: LockFile) -> List<Int?> {
@@ -49,13 +52,13 @@ test "a folder that's named twice, or by a link, is scanned once" {
 
 test "a lock file is only held if the kernel lists it" {
   expect scan_work()["work/a"].lock_files == [LockFile { name: "lockfile", hold: :leftover }]
-  Fs.write_file("/proc/locks", lock_line("work/a/lockfile", 77))
+  hold_lock("work/a/lockfile")
   expect holders_of(scan_work()["work/a"].lock_files[0]) == [77]
 }
 
 test "a lock on any other file, or on the folder, is seen too" {
   name = each("p9941", "worktodo.txt", ".")
-  Fs.write_file("/proc/locks", lock_line(system.any_path("work/a/{name}"), 77))
+  hold_lock(system.any_path("work/a/{name}"))
   folder = scan_work()["work/a"]
   expect folder.lock_files.filter(file => holders_of(file).size == 1).map(file => file.name)
     == [name]
@@ -69,13 +72,13 @@ test "a lock file may be a pipe or a folder" {
     io.make_folders("work/a/run.lock")
   }
 
-  Fs.write_file("/proc/locks", lock_line("work/a/run.lock", 77))
+  hold_lock("work/a/run.lock")
   expect scan_work()["work/a"].lock_files.map(file => (file.name, holders_of(file).size))
     == [("lockfile", 0), ("run.lock", 1)]
 }
 
 test "a lock on a work folder isn't a lock in the folder above" {
-  Fs.write_file("/proc/locks", lock_line("work/a", 77))
+  hold_lock("work/a")
   expect not scan_work().has("work")
 }
 
@@ -104,6 +107,7 @@ test "there's no pass without the lock list" {
 }
 
 test "on Btrfs, a lock is listed under the mount's device and not the subvolume's" {
+  add_process(FakeProcess { id: 77 })
   FileInfo.id_of.answer_next(:ok(unix.FileIdentity { mount: 31, created: none }))
   inode = io.stat("work/a/lockfile")?.inode else panic("the test made this file")
   Fs.write_file(
@@ -123,7 +127,7 @@ test "there's no pass without a mount table that's understood" {
 }
 
 test "whichever call of the disk fails, the pass is unchanged, or fails, or says where it's short" {
-  Fs.write_file("/proc/locks", lock_line("work/a/lockfile", 77))
+  hold_lock("work/a/lockfile")
   whole = scan_work()
   var calls = 0
   while Fs.failing_calls.is_empty() {
