@@ -144,7 +144,7 @@ test "in any base, a test ends at the exact number of bits in k*b^n" (
 
 // These lengths come from logarithms with 80 digits. The first three are within a double's rounding
 // of the next length, and the others are near the largest iteration that a file can hold.
-test "so it does for candidates that are too large to work out" {
+test "a test ends at the exact number of bits, even for a candidate that's too large to work out" {
   expect_end_at(Candidate { k: 1, b: 3, n: 171_928_773, c: 2 }, 272_500_658)
   expect_end_at(Candidate { k: 1, b: 3, n: 397_573_379, c: 2 }, 630_138_897)
   expect_end_at(Candidate { k: (1 << 53) - 1, b: 4, n: 2_000_000_000, c: 1 }, 4_000_000_053)

@@ -146,7 +146,8 @@ test "a backup isn't the running copy's work because a save renamed it" with sce
   })
 }
 
-test "nor because it was copied in, or became readable" with scenarios {
+test "a backup isn't the running copy's work because it was copied in, or became readable"
+    with scenarios {
   with_tool(() => {
     if each(false, true) {
       write_file("work/p9941.bu2", lucas_lehmer_file(9941, 9000))
@@ -258,7 +259,7 @@ test "a stalled job isn't running because I renamed its folder" with scenarios {
   })
 }
 
-test "nor because the folder above it became readable" with scenarios {
+test "a stalled job isn't running because the folder above it became readable" with scenarios {
   with_tool(() => {
     write_file("work/p11213", lucas_lehmer_file(11213, 100))
     write_file("work/a/b/p9941", lucas_lehmer_file(9941, 100))
@@ -345,7 +346,7 @@ test "a checkpoint whose header has another exponent than its name belongs to no
   })
 }
 
-test "leading zeros don't matter, and a name with no exponent is trusted" with scenarios {
+test "a checkpoint's name may have leading zeros, or no exponent" with scenarios {
   with_tool(() => {
     write_file("work/a/p0009941", lucas_lehmer_file(9941, 100))
     write_file("work/a/saved", lucas_lehmer_file(9941, 9000))
@@ -382,7 +383,7 @@ test "a link to a folder outside the survey makes it incomplete" with scenarios 
   })
 }
 
-test "naming the link as a folder completes the survey" with scenarios {
+test "naming a link as a folder completes the survey" with scenarios {
   with_tool(() => {
     link_to_another_disk()
     link("work/again", "../work")
@@ -676,14 +677,14 @@ test "a queued folder isn't ready if the job could start behind, or from a damag
   })
 }
 
-test "nor if no checkpoint has a starting name" with scenarios {
+test "a queued folder isn't ready if no checkpoint has a starting name" with scenarios {
   name = each("p9941_old", "p9941-1", "p9941 2", "p9941É", "p_9941")
   with_tool(() => {
     expect advice_for_queued([(name, 9000)]) == advice_to_put_in_place(name)
   })
 }
 
-test "it's ready if every starting name is as far along as the best" with scenarios {
+test "a queued folder is ready if every starting name is as far along as the best" with scenarios {
   name = each("p0009941", "p8C89933", "p9941_OLD")
   with_tool(() => {
     expect advice_for_queued([("p9941", 9000), (name, 9000), ("p9941_old", 5), ("p9941.bu", none)])
@@ -820,7 +821,7 @@ test "a live program's .pid file counts as its lock" with scenarios {
   })
 }
 
-test "the jobs in its queue are queued" with scenarios {
+test "a live program's .pid file makes the jobs in its queue queued" with scenarios {
   with_tool(() => {
     start_program()
     write_queue_of_three()
@@ -844,7 +845,8 @@ fn expect_leftover(name: Str = "mprime.pid") {
   expect lines[4] == "    {name}: leftover lock file, not held"
 }
 
-test "a program that has ended leaves a leftover, even as a zombie" with scenarios {
+test "the .pid file of a program that has ended is a leftover, even if it's a zombie"
+    with scenarios {
   with_tool(() => {
     start_program(states: "Z")
     if each(false, true) { remove("/proc/123") }
@@ -852,7 +854,7 @@ test "a program that has ended leaves a leftover, even as a zombie" with scenari
   })
 }
 
-test "one that ends during the wait leaves its job unknown" with scenarios {
+test "a .pid file whose program ends during the wait leaves its job unknown" with scenarios {
   with_tool(() => {
     start_program()
     result = survey_while("work", () => remove("/proc/123"))
@@ -868,7 +870,7 @@ test "a .pid file with anything but an id is a leftover" with scenarios {
   })
 }
 
-test "an id in another lock file means nothing" with scenarios {
+test "an id means nothing in a lock file that isn't a .pid file" with scenarios {
   name = each("mprime.lock", "pid", "mprime.pid.lock")
   with_tool(() => {
     start_program(name)
@@ -906,7 +908,7 @@ test "a .pid file that's named after a checkpoint is only for that job" with sce
   })
 }
 
-test "one that's unreadable or leased leaves its folder unread, but not those below"
+test "an unreadable or leased .pid file leaves its folder unread, but not those below"
     with scenarios {
   with_tool(() => {
     start_program()
@@ -1018,7 +1020,8 @@ test "a lone copy that saved and quit is unknown, even with a .pid file in doubt
   })
 }
 
-test "one that saved and never held a lock is running" with scenarios {
+test "a copy that saved and never held a lock is running, even with a .pid file in doubt"
+    with scenarios {
   with_tool(() => {
     expect report_after_last_save(none, has_other_copy: each(false, true))[2]
       == "  work/a: running (a checkpoint advanced)"
@@ -1049,7 +1052,7 @@ test "jobs that wait behind a running one are unknown, though nothing is locked"
   })
 }
 
-test "so they are if the program's .pid file was written over, or passes for a copy"
+test "jobs behind a running one are unknown if its .pid file was written over, or passes for a copy"
     with scenarios {
   (folder, id) = each(("work/a", "124\n"), ("work/other", "123\n"))
   with_tool(() => {
@@ -1061,7 +1064,8 @@ test "so they are if the program's .pid file was written over, or passes for a c
   })
 }
 
-test "so they are if the running job has a lock of its own, even on its first save" with scenarios {
+test "jobs behind a running one are unknown if it has a lock of its own, even on its first save"
+    with scenarios {
   with_tool(() => {
     write_queue_of_three()
     if each(false, true) {
@@ -1073,7 +1077,7 @@ test "so they are if the running job has a lock of its own, even on its first sa
   })
 }
 
-test "nor does a result finish a job that waits behind a running one" with scenarios {
+test "a result doesn't finish a job that waits behind a running one" with scenarios {
   with_tool(() => {
     write_queue_of_three()
     write_file("work/old/results.txt", "M9949 is prime!")

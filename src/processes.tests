@@ -24,24 +24,24 @@ fn use_if_written(seconds: Int, id: Int = 123) -> Hold {
   use_of(id, file, io.stat("work/a") else panic("it was just made"), read_inner_ids())
 }
 
-test "a live process in the folder is using the file, whatever its date" {
+test "a live process in the folder is using its .pid file, whatever the file's date" {
   add_process(FakeProcess { states: each("R", "S", "D", "T", "t", "ZS"), started: 500 })
   expect use_if_written(each(-1_000_000, 500, 1_000_000)) == :in_use(123)
 }
 
-test "so is one elsewhere that has it open" {
+test "a process elsewhere is using its .pid file if it has it open" {
   add_process(FakeProcess { folder: "elsewhere", started: 500 })
   io.make_folders("/proc/123/task/123/fd")
   file_details.make_symlink("/here/work/a/mprime.pid", "/proc/123/task/123/fd/3")
   expect use_if_written(each(0, 500)) == :in_use(123)
 }
 
-test "a zombie isn't, and nor is a process that has gone" {
+test "a .pid file is a leftover if it names a zombie, or a process that has gone" {
   add_process(FakeProcess { states: each("Z", "X", "ZX") })
   expect use_if_written(0, id: each(123, 77, 0)) == :leftover
 }
 
-test "nor is a thread, or the survey itself" {
+test "a .pid file is a leftover if it names a thread, or the survey itself" {
   add_process(FakeProcess { states: "SS" })
   for name in ["124", "self"] { file_details.make_symlink("/proc/123", "/proc/{name}") }
   expect use_if_written(0, id: each(123, 124)) == :leftover

@@ -145,7 +145,7 @@ test "no failure of the disk makes a job that stood still look as if it moved" {
   })
 }
 
-test "nor does one make the report say that a held lock is free" {
+test "no failure of the disk makes the report say that a held lock is free" {
   each_report_with_a_failure(report => {
     for line in report.lines() {
       if line.contains("work/a/b: ") {
