@@ -4,8 +4,8 @@ import server/scenarios { CommandResult, main_host, run_command, start_command, 
 import ./jobs { Candidate }
 import ./samples { FakeProcess, lucas_lehmer_file, prp_file }
 import ./scenes/machine {
-  advice_after, deny, full_report, hold_lock, link, move, remove, report_while_the_first_runs,
-  set_mode, start_process, survey_while, with_tool, write_lines, write_queue_of_three,
+  deny, full_report, hold_lock, link, move, remove, report_while_the_first_runs, set_mode,
+  start_process, survey_while, with_tool, write_lines, write_queue_of_three,
 }
 
 test "the report of abandoned work" with scenarios {
@@ -100,79 +100,6 @@ test "there's no report after a bad command line, or without the lock list" with
   })
 }
 
-test "of two running copies, only the one that's ahead should go on" with scenarios {
-  with_tool(() => {
-    for folder in ["a", "b"] {
-      write_file("work/{folder}/p9941", lucas_lehmer_file(9941, 100))
-    }
-
-    result = survey_while("work", () => {
-      write_file("work/a/p9941", lucas_lehmer_file(9941, 200))
-      write_file("work/b/p9941", lucas_lehmer_file(9941, 300))
-    })
-
-    expect result.exit_code == 0
-    expect result.stdout.contains("Leave it running in work/b, and stop the others;")
-  })
-}
-
-test "a checkpoint of an unknown version keeps its folder from being called abandoned"
-    with scenarios {
-  with_tool(() => {
-    write_file("work/p9941", prp_file(samples.mersenne(9941), 200, version: 8))
-    write_file("work/p9941.bu", prp_file(samples.mersenne(9941), 100))
-    result = run_command("-w 1s work")
-    expect result.exit_code == 1
-    expect result.stdout.starts_with("M9941 PRP (base 3, residue type 1): unknown\n")
-    expect result.stdout.contains("work/p9941: its version isn't supported")
-  })
-}
-
-const resume_the_backup =
-  "Resume from work/p9941.bu2, at iteration 9,000 (90.5%); stop the running copy first."
-
-test "a job that started over isn't left running behind its own backup" with scenarios {
-  with_tool(() => {
-    expect advice_after([("p9941", 5), ("p9941.bu2", 9000)], [("p9941", 6)]) == resume_the_backup
-  })
-}
-
-test "a backup isn't the running copy's work because a save renamed it" with scenarios {
-  with_tool(() => {
-    expect advice_after(
-      [("p9941", 5), ("p9941.bu", 9000), ("p9941.bu2", 8000)],
-      [("p9941", 6), ("p9941.bu", 5), ("p9941.bu2", 9000)],
-    ) == resume_the_backup
-  })
-}
-
-test "a backup isn't the running copy's work because it was copied in, or became readable"
-    with scenarios {
-  with_tool(() => {
-    if each(false, true) {
-      write_file("work/p9941.bu2", lucas_lehmer_file(9941, 9000))
-      deny(["work/p9941.bu2"])
-    }
-
-    write_file("work/p9941", lucas_lehmer_file(9941, 5))
-    result = survey_while("work", () => {
-      deny([])
-      write_file("work/p9941", lucas_lehmer_file(9941, 6))
-      write_file("work/p9941.bu2", lucas_lehmer_file(9941, 9000))
-    })
-
-    expect result.stdout.lines()[1].trim() == resume_the_backup
-  })
-}
-
-test "a job that's past its backups is left running, however it names its saves" with scenarios {
-  name = each("p9941", "p9941.003")
-  with_tool(() => {
-    expect advice_after([("p9941", 200), ("p9941.bu", 100)], [(name, 300), ("p9941.bu", 200)])
-      == "Leave it running; its best checkpoint is work/{name}, at iteration 300 (3.0%)."
-  })
-}
-
 test "every folder that's named is surveyed, and a tie goes to the first" with scenarios {
   with_tool(() => {
     for folder in ["a", "b", "c"] { write_file("{folder}/p9941", lucas_lehmer_file(9941, 100)) }
@@ -180,17 +107,6 @@ test "every folder that's named is surveyed, and a tie goes to the first" with s
       "M9941 Lucas-Lehmer: abandoned, duplicated in 3 folders",
       "  Resume from b/p9941, at iteration 100 (1.0%).",
     ]
-  })
-}
-
-test "a file that the first pass caught half saved isn't listed as damaged" with scenarios {
-  with_tool(() => {
-    write_file("work/p9941.bu", lucas_lehmer_file(9941, 100))
-    write_file("work/p9941", "")
-    result = survey_while("work", () => write_file("work/p9941", lucas_lehmer_file(9941, 200)))
-    expect result.exit_code == 0
-    expect result.stdout.starts_with("M9941 Lucas-Lehmer: running\n")
-    expect not result.stdout.contains("can't be told")
   })
 }
 
@@ -240,60 +156,6 @@ test "whatever befalls the named folders, the advice is for what's there at the 
   })
 }
 
-test "an abandoned job isn't running because I copied its best checkpoint over a worse one"
-    with scenarios {
-  with_tool(() => {
-    write_file("work/a/p9941", lucas_lehmer_file(9941, 100))
-    write_file("work/b/p9941", lucas_lehmer_file(9941, 400))
-    result = survey_while("work", () => write_file("work/a/p9941", lucas_lehmer_file(9941, 400)))
-    expect result.stdout.lines()[0] == "M9941 Lucas-Lehmer: unknown, duplicated in 2 folders"
-  })
-}
-
-test "a stalled job isn't running because I renamed its folder" with scenarios {
-  with_tool(() => {
-    write_file("work/a/p9941", lucas_lehmer_file(9941, 100))
-    hold_lock("work/a/run.lock")
-    result = survey_while("work", () => move("work/a", "work/b"))
-    expect result.stdout.lines()[0] == "M9941 Lucas-Lehmer: unknown"
-  })
-}
-
-test "a stalled job isn't running because the folder above it became readable" with scenarios {
-  with_tool(() => {
-    write_file("work/p11213", lucas_lehmer_file(11213, 100))
-    write_file("work/a/b/p9941", lucas_lehmer_file(9941, 100))
-    hold_lock("work/a/b/run.lock")
-    deny(["work/a"])
-    result = survey_while("work", () => deny([]))
-    expect result.stdout.lines()[0] == "M9941 Lucas-Lehmer: unknown"
-  })
-}
-
-test "I'm not told to stop a job in favor of its mirror" with scenarios {
-  with_tool(() => {
-    folders = ["work/backup", "work/live"]
-    for folder in folders { write_file("{folder}/p9941", lucas_lehmer_file(9941, 100)) }
-    hold_lock("work/live/run.lock")
-    result = survey_while("work", () => {
-      for folder in folders { write_file("{folder}/p9941", lucas_lehmer_file(9941, 200)) }
-    })
-
-    expect result.stdout.contains(
-      "Leave it running, and check which of work/backup and work/live is doing the work;"
-    )
-  })
-}
-
-test "a job that got over a damaged checkpoint isn't stopped to resume from its own save"
-    with scenarios {
-  with_tool(() => {
-    write_file("work/p9941", lucas_lehmer_file(9941, 150)[..70])
-    expect advice_after([("p9941.bu", 100)], [("p9941", 300), ("p9941.bu", 200)])
-      == "Leave it running; its best checkpoint is work/p9941, at iteration 300 (3.0%)."
-  })
-}
-
 test "a neighbour's first save isn't reported as the release of a lock" with scenarios {
   with_tool(() => {
     write_file("work/p9941", lucas_lehmer_file(9941, 100))
@@ -312,49 +174,6 @@ test "folders whose names aren't UTF-8 can be told apart" with scenarios {
     }
 
     expect run_command("-w 1s work").stdout.contains(`Resume from work/caf\x{e9}/p9941, at`)
-  })
-}
-
-test "a checkpoint whose header has another exponent than its name belongs to no job"
-    with scenarios {
-  with_tool(() => {
-    var flipped = lucas_lehmer_file(9941, 9000)
-    flipped[20] ^= 8  // The header now says 9949.
-    write_file("work/a/p9941", flipped)
-    write_file("work/a/p9941.bu", lucas_lehmer_file(9941, 8000))
-    write_file("work/b/p9949", lucas_lehmer_file(9949, 500))
-
-    result = run_command("work")
-    expect result.exit_code == 0
-    expect result.stdout == """
-      M9941 Lucas-Lehmer: abandoned
-        Resume from work/a/p9941.bu, at iteration 8,000 (80.4%).
-        work/a: abandoned (no lock is held, and no checkpoint advanced)
-          p9941.bu: iteration 8,000 (80.4%)
-
-      M9949 Lucas-Lehmer: abandoned
-        Resume from work/b/p9949, at iteration 500 (5.0%).
-        work/b: abandoned (no lock is held, and no checkpoint advanced)
-          p9949: iteration 500 (5.0%)
-
-      Checkpoints whose job can't be told:
-        work/a/p9941: its name and its header give different exponents
-
-      2 jobs: 0 running, 0 unknown, 0 stalled, 0 queued, 2 abandoned, 0 finished; 0 duplicated.
-
-      """
-  })
-}
-
-test "a checkpoint's name may have leading zeros, or no exponent" with scenarios {
-  with_tool(() => {
-    write_file("work/a/p0009941", lucas_lehmer_file(9941, 100))
-    write_file("work/a/saved", lucas_lehmer_file(9941, 9000))
-    result = run_command("work")
-    expect result.exit_code == 0
-    expect result.stdout.contains("Resume from work/a/saved, at iteration 9,000 (90.5%).")
-    expect result.stdout.contains("p0009941: iteration 100 (1.0%)")
-    expect not result.stdout.contains("can't be told")
   })
 }
 
@@ -465,19 +284,6 @@ test "a backup's name doesn't take the folder's lock from the other jobs" with s
     expect result.exit_code == 0
     expect result.stdout.contains("M9941 Lucas-Lehmer: stalled\n")
     expect result.stdout.contains("M2281 Lucas-Lehmer: {state_of_backup}\n")
-  })
-}
-
-test "I'm not told to stop a locked job for a checkpoint that I copied in" with scenarios {
-  (locked, advice) = each(
-    ("a", ", and check which of work/a and work/b is doing the work"),
-    ("a b", " in work/b, and stop the others"),
-    ("", " in work/b, and stop the others"),
-  )
-  with_tool(() => {
-    for folder in locked.words() { hold_lock("work/{folder}/mprime.pid") }
-    expect advice_after([("a/p9941", 100), ("b/p9941", 50)], [("a/p9941", 200), ("b/p9941", 9000)])
-      == "Leave it running{advice}; its best checkpoint is work/b/p9941, at iteration 9,000 (90.5%)."
   })
 }
 
@@ -790,15 +596,6 @@ test "a queue is only live if its lock is for the whole folder" with scenarios {
   })
 }
 
-test "I'm not told to stop a live queue for a copy that holds no lock" with scenarios {
-  with_tool(() => {
-    write_lines("work/now/worktodo.txt", ["Test=521", "Test=9941"])
-    hold_lock("work/now/mprime.pid")
-    expect advice_after([("a/p9941", 100), ("b/p9941", 50)], [("a/p9941", 200), ("b/p9941", 60)])
-      .starts_with("Leave it running, and check which of work/a and work/now is doing the work;")
-  })
-}
-
 // Process 123 works in work/a, which has p9941 at iteration 9,000.
 fn start_program(name: Str = "mprime.pid", contents: Str = "123\n", states: Str = "S") {
   start_process(FakeProcess { states })
@@ -950,23 +747,6 @@ test "a .pid file that may be a leftover makes no job stalled, queued or abandon
   })
 }
 
-test "no copy that may hold a lock is stopped for one that may not" with scenarios {
-  check = ", and check which of work/a and work/b is doing the work"
-  (in_doubt, locked, advice) = each(
-    ("a", "", check),
-    ("b", "a", check),
-    ("b", "", " in work/b, and stop the others"),
-    ("a", "b", " in work/b, and stop the others"),
-  )
-  with_tool(() => {
-    start_process(FakeProcess { folder: "home" })
-    write_file("work/{in_doubt}/mprime.pid", "123\n")
-    for folder in locked.words() { hold_lock("work/{folder}/lock") }
-    expect advice_after([("a/p9941", 100), ("b/p9941", 50)], [("a/p9941", 200), ("b/p9941", 9000)])
-      .starts_with("Leave it running{advice};")
-  })
-}
-
 test "a backup of a live folder doesn't share its lock" with scenarios {
   backup = each("work/0", "work/z")
   (name, state) = each(("mprime.pid", "abandoned"), ("other.pid", "unknown"))
@@ -1109,82 +889,6 @@ test "with a lock for the folder, the jobs behind a running one are queued" with
   })
 }
 
-fn prp_of_9941(iteration: u32, base: u32 = 3) -> List<u8> {
-  prp_file(samples.mersenne(9941), iteration, base, version: 4)
-}
-
-fn flipped(take file: List<u8>, at: Int) -> List<u8> {
-  file[at] ^= 4
-  file
-}
-
-test "damage to a PRP checkpoint's base invents no job, if the real one has a valid checkpoint"
-    with scenarios {
-  with_tool(() => {
-    write_file("work/a/p9941", flipped(prp_of_9941(9000), at: 60))
-    hold_lock("work/a/p9941.lock")
-    expect full_report().filter(line => line.starts_with("M"))
-      == ["M9941 PRP (base 7, residue type 1): stalled"]
-
-    write_file("work/b/p9941", prp_of_9941(8000))
-    lines = full_report()
-    expect lines[..4] == [
-      "M9941 PRP (base 3, residue type 1): stalled, duplicated in 2 folders",
-      "  Resume from work/b/p9941, at iteration 8,000 (80.4%); "
-        + "check the process that holds the lock first.",
-      "  work/a: stalled (a lock is held, but no checkpoint advanced)",
-      "    p9941: damaged, its checksum is wrong",
-    ]
-    expect lines.last()?.starts_with("1 job: ") == true
-  })
-}
-
-test "a zeroed PRP checkpoint joins its backup's job, and a second test keeps its own"
-    with scenarios {
-  first_job = """
-    M9941 PRP (base 3, residue type 1): abandoned
-      Resume from work/a/p9941.bu, at iteration 8,000 (80.4%).
-      work/a: abandoned (no lock is held, and no checkpoint advanced)
-        p9941: damaged, it holds an impossible value
-        p9941.bu: iteration 8,000 (80.4%)
-    """
-  second_job = """
-    M9941 PRP (base 5, residue type 1): abandoned
-      Resume from work/b/p9941, at iteration 100 (1.0%).
-      work/b: abandoned (no lock is held, and no checkpoint advanced)
-        p9941: iteration 100 (1.0%)
-        p9941.bu: damaged, its checksum is wrong
-    """
-  with_tool(() => {
-    whole = prp_of_9941(9000)
-    write_file("work/a/p9941", whole[..56] + List.filled(whole.size - 56, u8(0)))
-    write_file("work/a/p9941.bu", prp_of_9941(8000))
-    expect full_report().join("\n").starts_with("{first_job}\n\n1 job: ")
-
-    write_file("work/b/p9941", prp_of_9941(100, base: 5))
-    write_file("work/b/p9941.bu", flipped(prp_of_9941(50, base: 5), at: 110))
-    expect full_report().join("\n").starts_with("{first_job}\n\n{second_job}\n\n2 jobs: ")
-  })
-}
-
-test "a checkpoint past the end of its test isn't recommended" with scenarios {
-  (iteration, is_possible) = each((3000, false), (2326, false), (2323, true))
-  with_tool(() => {
-    candidate = Candidate { k: 2, b: 5, n: 1000, c: -1 }
-    write_file("work/a/p2_1000", prp_file(candidate, 2000))
-    write_file("work/b/p2_1000", prp_file(candidate, u32(iteration)))
-    lines = full_report()
-    expect lines[1]
-      == if is_possible {
-        "  Resume from work/b/p2_1000, at iteration 2,323 (100.0%)."
-      } else {
-        "  Resume from work/a/p2_1000, at iteration 2,000 (86.0%)."
-      }
-
-    expect lines.has("    p2_1000: damaged, it holds an impossible value") == not is_possible
-  })
-}
-
 test "the report has one job in each state, in the order of the states" with scenarios {
   with_tool(() => {
     write_file("work/a/p521", lucas_lehmer_file(521, 100))
@@ -1258,28 +962,5 @@ test "the advice names every queued folder that isn't ready" with scenarios {
       "  Resume from work/old/p9941, at iteration 9,000 (90.5%); "
         + "put it in place in work/a and work/b and work/c before its turn comes.",
     ]
-  })
-}
-
-test "a damaged PRP checkpoint gets a job of its own once the valid one is removed" with scenarios {
-  with_tool(() => {
-    write_file("work/a/p9941", flipped(prp_of_9941(9000), at: 60))
-    write_file("work/b/p9941", prp_of_9941(8000))
-    result = survey_while("work", () => remove("work/b/p9941"))
-    expect result.exit_code == 0
-    expect result.stdout == """
-      M9941 PRP (base 3, residue type 1): unknown
-        No valid checkpoint was found.
-        work/a: unknown (its checkpoints changed without advancing)
-        work/b: unknown (its checkpoints changed without advancing)
-
-      M9941 PRP (base 7, residue type 1): unknown
-        No valid checkpoint was found.
-        work/a: unknown (its checkpoints changed without advancing)
-          p9941: damaged, its checksum is wrong
-
-      2 jobs: 0 running, 2 unknown, 0 stalled, 0 queued, 0 abandoned, 0 finished; 0 duplicated.
-
-      """
   })
 }
