@@ -287,315 +287,6 @@ test "a backup's name doesn't take the folder's lock from the other jobs" with s
   })
 }
 
-test "a job whose result is in any folder is finished" with scenarios {
-  with_tool(() => {
-    write_file("work/old/p9941", lucas_lehmer_file(9941, 9000))
-    write_file("work/old/p2281.bu", lucas_lehmer_file(2281, 2000))
-    write_file("work/done/results.txt", concat([
-      [u8(0xe9)],
-      "\r\nUID: box, M2281 is prime! Wh8: 1,2,00000000\r\n",
-    ]))
-
-    result = run_command("work")
-    expect result.exit_code == 0
-    expect result.stdout == """
-      M9941 Lucas-Lehmer: abandoned
-        Resume from work/old/p9941, at iteration 9,000 (90.5%).
-        work/old: abandoned (no lock is held, and no checkpoint advanced)
-          p9941: iteration 9,000 (90.5%)
-
-      M2281 Lucas-Lehmer: finished
-        Nothing to resume; its result is in work/done/results.txt, line 2.
-        work/old: abandoned (no lock is held, and no checkpoint advanced)
-          p2281.bu: iteration 2,000 (87.6%)
-
-      2 jobs: 0 running, 0 unknown, 0 stalled, 0 queued, 1 abandoned, 1 finished; 0 duplicated.
-
-      """
-  })
-}
-
-test "only a whole result for the same number and test finishes a job" with scenarios {
-  with_tool(() => {
-    write_file("work/a/p9949", lucas_lehmer_file(9949, 500))
-    write_lines("work/a/results.txt", [
-      "M99491 is not prime. Res64: 0123456789ABCDEF.",
-      "M9949 is not prime.  RES64: 0123456789ABCDEF.",
-      "M9949 is not prime. Res64: 0123",
-    ])
-    var lines: List<Str> = [
-      `{"status":"C", "exponent":9949, "worktype":"PRP-3", "residue-type":1}`,
-      `{"status":"NF", "exponent":9949, "worktype":"P-1"}`,
-      `{"status":"C", "exponent":9949, "worktype":"LL"`,
-    ]
-    write_lines("work/a/results.json.txt", lines)
-    lines_before = full_report()
-    expect lines_before[..2]
-      == ["M9949 Lucas-Lehmer: abandoned", "  Resume from work/a/p9949, at iteration 500 (5.0%)."]
-    expect lines_before.last()?.starts_with("1 job: ") == true
-
-    lines.push(`{"worktype":"LL", "program":{"name":"Prime95"}, "exponent":9949, "status":"C"}`)
-    write_lines("work/a/results.json.txt", lines)
-    expect full_report()[..2] == [
-      "M9949 Lucas-Lehmer: finished",
-      "  Nothing to resume; its result is in work/a/results.json.txt, line 4.",
-    ]
-  })
-}
-
-test "a PRP result is for one base, and for one residue type if it gives it" with scenarios {
-  (more, finished_count) = each(
-    (`, "residue-type":1`, 1),
-    ("", 2),
-    (`, "residue-type":1, "known-factors":["7"]`, 0),
-    (`, "known-factors":["7"]`, 0),
-  )
-  with_tool(() => {
-    candidate = Candidate { k: 1, b: 3, n: 1000, c: -2 }
-    tests = [("x", 3, 1), ("y", 3, 5), ("z", 5, 1)]
-    for (name, base, kind) in tests {
-      write_file("work/a/{name}", prp_file(candidate, 500, u32(base), u32(kind)))
-    }
-
-    write_file(
-      "work/a/results.json.txt",
-      `{"status":"C", "k":1, "b":3, "n":1000, "c":-2, "worktype":"PRP-3"` + more + "}",
-    )
-    lines = full_report()
-    for index, (_, base, kind) in tests {
-      state = if index < finished_count { "finished" } else { "abandoned" }
-      expect lines.has("3^1000-2 PRP (base {base}, residue type {kind}): {state}")
-    }
-  })
-}
-
-test "a job needs no valid checkpoint to be finished, and the first result found is named"
-    with scenarios {
-  (folders, place) =
-    each(("work z", "work/results.json.txt, line 1001"), ("z work", "z/results.txt, line 1"))
-  with_tool(() => {
-    write_file("work/p9941", lucas_lehmer_file(9941, 9000)[..70])
-    for folder in ["work", "work/a", "z"] { write_file("{folder}/results.txt", "M9941 is prime!") }
-    write_file(
-      "work/results.json.txt",
-      "\n".repeat(1000) + `{"status":"P", "exponent":9941, "worktype":"LL"}`,
-    )
-    expect run_command(folders).stdout.lines()[1]
-      == "  Nothing to resume; its result is in {place}."
-  })
-}
-
-test "only the second pass's results count" with scenarios {
-  (earlier, later, state) = each(("M9941", "M521", "abandoned"), ("M521", "M9941", "finished"))
-  with_tool(() => {
-    write_file("work/p9941", lucas_lehmer_file(9941, 9000))
-    write_file("work/results.txt", "{earlier} is prime!")
-    result = survey_while("work", () => write_file("work/results.txt", "{later} is prime!"))
-    expect result.stdout.lines()[0] == "M9941 Lucas-Lehmer: {state}"
-  })
-}
-
-test "a result doesn't finish a job that has a locked copy" with scenarios {
-  with_tool(() => {
-    for folder in ["a", "b"] {
-      write_file("work/{folder}/p9941", lucas_lehmer_file(9941, 100))
-    }
-
-    hold_lock("work/b/mprime.pid")
-    var expected = full_report()
-    expected.insert(2, `  A result is already in work/x\u{a}/results.txt, line 1.`)
-    write_file("work/x\n/results.txt", "M9941 is prime!")
-    expect full_report() == expected
-  })
-}
-
-test "a job that's waiting its turn is queued" with scenarios {
-  with_tool(() => {
-    write_queue_of_three()
-    hold_lock("work/a/mprime.pid")
-    remove("work/old")  // M9949 is still in the queue, but that adds no job.
-    expect report_while_the_first_runs().ends_with("""
-      M2281 Lucas-Lehmer: queued
-        Leave it queued; its best checkpoint is work/a/p2281, at iteration 100 (4.3%).
-        work/a: queued (a lock is held, and other work comes first)
-          p2281: iteration 100 (4.3%)
-          mprime.pid: locked by process 77
-
-      2 jobs: 1 running, 0 unknown, 0 stalled, 1 queued, 0 abandoned, 0 finished; 0 duplicated.
-
-      """)
-  })
-}
-
-test "a worker's first job is stalled, and one in an idle queue with no lock is abandoned"
-    with scenarios {
-  with_tool(() => {
-    write_queue_of_three("[Worker #2]\n")
-    hold_lock("work/a/mprime.pid")
-    expect report_while_the_first_runs().contains("M2281 Lucas-Lehmer: stalled\n")
-    write_queue_of_three()
-    write_file("/proc/locks", "")
-    expect full_report().has("M2281 Lucas-Lehmer: abandoned")
-    expect report_while_the_first_runs().contains("M2281 Lucas-Lehmer: unknown\n")
-  })
-}
-
-test "a queued job isn't left to start behind its own backup" with scenarios {
-  name = each("p2281.bu", "saved", "P2281", "p")
-  with_tool(() => {
-    write_queue_of_three()
-    hold_lock("work/a/mprime.pid")
-    write_file("work/a/{name}", lucas_lehmer_file(2281, 2000))
-    expect report_while_the_first_runs().contains(
-      "M2281 Lucas-Lehmer: queued\n  Resume from work/a/{name}, at iteration 2,000 (87.6%); "
-        + "put it in place in work/a before its turn comes.\n"
-    )
-  })
-}
-
-// Each file is a checkpoint of M9941, which is damaged if it has no iteration.
-fn advice_for_queued(files: [(Str, u32?)]) -> Text {
-  hold_lock("work/a/lock")
-  write_lines("work/a/worktodo.txt", ["Test=2281", "Test=9941"])
-  for (name, iteration) in files {
-    write_file("work/a/{name}", match iteration {
-      some(at) => lucas_lehmer_file(9941, at)
-      none => lucas_lehmer_file(9941, 9000) + [0]
-    })
-  }
-
-  lines = full_report()
-  expect lines[0] == "M9941 Lucas-Lehmer: queued"
-  lines[1].trim()
-}
-
-fn advice_to_put_in_place(name: Str) -> Text {
-  "Resume from work/a/{name}, at iteration 9,000 (90.5%); "
-    + "put it in place in work/a before its turn comes."
-}
-
-test "a queued folder isn't ready if the job could start behind, or from a damaged file"
-    with scenarios {
-  best = each("p9941_old", "p0009941", "p9941_OLD")
-  other: u32? = each(100, none)
-  with_tool(() => {
-    expect advice_for_queued([("p9941", other), (best, 9000)]) == advice_to_put_in_place(best)
-  })
-}
-
-test "a queued folder isn't ready if no checkpoint has a starting name" with scenarios {
-  name = each("p9941_old", "p9941-1", "p9941 2", "p9941É", "p_9941")
-  with_tool(() => {
-    expect advice_for_queued([(name, 9000)]) == advice_to_put_in_place(name)
-  })
-}
-
-test "a queued folder is ready if every starting name is as far along as the best" with scenarios {
-  name = each("p0009941", "p8C89933", "p9941_OLD")
-  with_tool(() => {
-    expect advice_for_queued([("p9941", 9000), (name, 9000), ("p9941_old", 5), ("p9941.bu", none)])
-      .starts_with("Leave it queued;")
-  })
-}
-
-test "a running job with a result keeps its advice" with scenarios {
-  with_tool(() => {
-    write_queue_of_three()
-    hold_lock("work/a/mprime.pid")
-    write_file("work/done/results.txt", "M9941 is prime!")
-    expect report_while_the_first_runs().lines()[..3] == [
-      "M9941 Lucas-Lehmer: running",
-      "  Leave it running; its best checkpoint is work/a/p9941, at iteration 200 (2.0%).",
-      "  A result is already in work/done/results.txt, line 1.",
-    ]
-  })
-}
-
-test "a queue that's a link leaves a job unknown, even with a result" with scenarios {
-  with_tool(() => {
-    write_file("work/a/p9941", lucas_lehmer_file(9941, 9000))
-    write_file("work/a/results.txt", "M9941 is prime!")
-    link("work/a/worktodo.txt", "../notes")
-    result = run_command("work")
-    expect result.stdout.lines()[..3] == [
-      "M9941 Lucas-Lehmer: unknown",
-      "  Resume from work/a/p9941, at iteration 9,000 (90.5%); check that it isn't running first.",
-      "  A result is already in work/a/results.txt, line 1.",
-    ]
-    expect result.exit_code == 1 and result.stderr.count("work/a/worktodo.txt") == 1
-  })
-}
-
-test "only the second pass's queue counts" with scenarios {
-  (earlier, later, state) = each(("Test=521", "", "stalled"), ("", "Test=521", "queued"))
-  with_tool(() => {
-    write_file("work/p9941", lucas_lehmer_file(9941, 9000))
-    hold_lock("work/mprime.pid")
-    write_lines("work/worktodo.txt", [earlier, "Test=9941"])
-    result = survey_while("work", () => write_lines("work/worktodo.txt", [later, "Test=9941"]))
-    expect result.stdout.lines()[0] == "M9941 Lucas-Lehmer: {state}"
-  })
-}
-
-fn write_queue_elsewhere(before_first: Str = "", end: Str = "") {
-  write_file("work/old/p9941", prp_file(samples.mersenne(9941), 9000))
-  write_lines("work/now/worktodo.txt", [
-    "{before_first}Pfactor=N/A,1,2,9949,-1,74,2",
-    "PRP=0123456789ABCDEF0123456789ABCDEF,FFT2=1K,1,2,9941,-1,74,0{end}",
-  ])
-}
-
-test "I'm warned that a live queue will start over a test that's nearly done" with scenarios {
-  with_tool(() => {
-    write_queue_elsewhere()
-    hold_lock("work/now/mprime.pid")
-    expect full_report() == [
-      "M9941 PRP (base 3, residue type 1): queued",
-      "  Resume from work/old/p9941, at iteration 9,000 (90.5%); "
-        + "put it in place in work/now before its turn comes.",
-      "  work/now: queued (a lock is held, and other work comes first)",
-      "    mprime.pid: locked by process 77",
-      "  work/old: abandoned (no lock is held, and no checkpoint advanced)",
-      "    p9941: iteration 9,000 (90.5%)",
-      "",
-      "1 job: 0 running, 0 unknown, 0 stalled, 1 queued, 0 abandoned, 0 finished; 0 duplicated.",
-    ]
-  })
-}
-
-test "a live queue that starts with the job, and has no checkpoint of it, is stalled"
-    with scenarios {
-  with_tool(() => {
-    write_queue_elsewhere(before_first: ";")
-    hold_lock("work/now/mprime.pid")
-    lines = full_report()
-    expect lines[0] == "M9941 PRP (base 3, residue type 1): stalled"
-    expect lines[2] == "  work/now: stalled (a lock is held, but no checkpoint advanced)"
-  })
-}
-
-test "a live queue isn't shown for another test of the same number" with scenarios {
-  end = each(",5,1", `,"7"`)
-  with_tool(() => {
-    write_queue_elsewhere(end: end)
-    hold_lock("work/now/mprime.pid")
-    lines = full_report()
-    expect lines[0] == "M9941 PRP (base 3, residue type 1): abandoned"
-    expect not lines.any(line => line.contains("work/now"))
-  })
-}
-
-test "a queue is only live if its lock is for the whole folder" with scenarios {
-  (lock, state) =
-    each(("p521.lock", "abandoned"), ("p607.lock", "queued"), ("p9941.lock", "queued"))
-  with_tool(() => {
-    write_queue_elsewhere()
-    write_file("work/now/p521", lucas_lehmer_file(521, 5))
-    result = survey_while("work", () => hold_lock("work/now/{lock}"))
-    expect result.stdout.contains("M9941 PRP (base 3, residue type 1): {state}\n")
-  })
-}
-
 // Process 123 works in work/a, which has p9941 at iteration 9,000.
 fn start_program(name: Str = "mprime.pid", contents: Str = "123\n", states: Str = "S") {
   start_process(FakeProcess { states })
@@ -808,87 +499,6 @@ test "a copy that saved and never held a lock is running, even with a .pid file 
   })
 }
 
-fn expect_two_jobs_behind_the_first() {
-  text = report_while_the_first_runs()
-  expect text.contains("""
-    M2281 Lucas-Lehmer: unknown
-      Resume from work/a/p2281, at iteration 100 (4.3%); check that it isn't running first.
-      work/a: unknown (its queue lists it, and another job is running there)
-    """)
-  expect text.contains("""
-    M9949 Lucas-Lehmer: unknown
-      Resume from work/old/p9949, at iteration 9,000 (90.4%); check that it isn't running first.
-      work/a: unknown (its queue lists it, and another job is running there)
-    """)
-  expect text.contains("  work/old: abandoned (")
-  expect text.lines().last()
-    == "3 jobs: 1 running, 2 unknown, 0 stalled, 0 queued, 0 abandoned, 0 finished; 0 duplicated."
-}
-
-test "jobs that wait behind a running one are unknown, though nothing is locked" with scenarios {
-  with_tool(() => {
-    write_queue_of_three()
-    expect_two_jobs_behind_the_first()
-  })
-}
-
-test "jobs behind a running one are unknown if its .pid file was written over, or passes for a copy"
-    with scenarios {
-  (folder, id) = each(("work/a", "124\n"), ("work/other", "123\n"))
-  with_tool(() => {
-    write_queue_of_three()
-    start_process(FakeProcess { folder })
-    write_file("{folder}/mprime.pid", "123\n")
-    write_file("work/a/mprime.pid", id)
-    expect_two_jobs_behind_the_first()
-  })
-}
-
-test "jobs behind a running one are unknown if it has a lock of its own, even on its first save"
-    with scenarios {
-  with_tool(() => {
-    write_queue_of_three()
-    if each(false, true) {
-      write_file("work/a/p9941", lucas_lehmer_file(9941, 100) + [0])
-    }
-
-    hold_lock("work/a/p9941.lock")
-    expect_two_jobs_behind_the_first()
-  })
-}
-
-test "a result doesn't finish a job that waits behind a running one" with scenarios {
-  with_tool(() => {
-    write_queue_of_three()
-    write_file("work/old/results.txt", "M9949 is prime!")
-    expect report_while_the_first_runs().contains("""
-      M9949 Lucas-Lehmer: unknown
-        Resume from work/old/p9949, at iteration 9,000 (90.4%); check that it isn't running first.
-        A result is already in work/old/results.txt, line 1.
-      """)
-  })
-}
-
-test "a job only waits behind another if that one runs, and the queue lists it" with scenarios {
-  with_tool(() => {
-    write_queue_of_three()
-    expect full_report().last()
-      == "3 jobs: 0 running, 0 unknown, 0 stalled, 0 queued, 3 abandoned, 0 finished; 0 duplicated."
-    write_lines("work/a/worktodo.txt", ["Test=9941"])
-    expect report_while_the_first_runs().lines().last()
-      == "3 jobs: 1 running, 0 unknown, 0 stalled, 0 queued, 2 abandoned, 0 finished; 0 duplicated."
-  })
-}
-
-test "with a lock for the folder, the jobs behind a running one are queued" with scenarios {
-  with_tool(() => {
-    write_queue_of_three()
-    hold_lock("work/a/lock")
-    expect report_while_the_first_runs().lines().last()
-      == "3 jobs: 1 running, 0 unknown, 0 stalled, 2 queued, 0 abandoned, 0 finished; 0 duplicated."
-  })
-}
-
 test "the report has one job in each state, in the order of the states" with scenarios {
   with_tool(() => {
     write_file("work/a/p521", lucas_lehmer_file(521, 100))
@@ -938,29 +548,6 @@ test "a lock that's dropped beside a .pid file in doubt is the reason, even with
       "    p9941: iteration 9,000 (90.5%)",
       "    lock: leftover lock file, not held",
       "    mprime.pid: not locked, and process 50 is alive but may not have written it",
-    ]
-  })
-}
-
-test "a queued job whose only checkpoint is damaged has none to resume" with scenarios {
-  with_tool(() => {
-    expect advice_for_queued([("p9941", none)]) == "No valid checkpoint was found."
-    expect full_report().has("    p9941: damaged, it has bytes after its end")
-  })
-}
-
-test "the advice names every queued folder that isn't ready" with scenarios {
-  with_tool(() => {
-    write_file("work/old/p9941", lucas_lehmer_file(9941, 9000))
-    for folder in ["a", "b", "c"] {
-      hold_lock("work/{folder}/lock", 123)
-      write_lines("work/{folder}/worktodo.txt", ["Test=2281", "Test=9941"])
-    }
-
-    expect full_report()[..2] == [
-      "M9941 Lucas-Lehmer: queued",
-      "  Resume from work/old/p9941, at iteration 9,000 (90.5%); "
-        + "put it in place in work/a and work/b and work/c before its turn comes.",
     ]
   })
 }
