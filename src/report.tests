@@ -147,12 +147,13 @@ test "no failure of the disk makes a job that stood still look as if it moved" {
 
 test "no failure of the disk makes the report say that a held lock is free" {
   each_report_with_a_failure(report => {
-    for line in report.lines() {
-      if line.contains("work/a/b: ") {
-        expect not line.contains("released") and not line.contains("no lock is held")
-      }
-    }
-
+    // None of these says that the lock was let go, which a pass that fell short couldn't know.
+    verdicts = report.lines().filter_map(line => line.cut_text("work/a/b: ").1)
+    expect verdicts is [
+      "stalled (a lock is held, but no checkpoint advanced)"
+        | "unknown (only the first pass saw a lock for it)"
+        | "unknown (part of the folder couldn't be read)",
+    ]
     expect not report.contains("not held")
   })
 }

@@ -38,8 +38,21 @@ test "a neighbour's first save isn't reported as the release of a lock" with sce
     write_file("work/p9941", lucas_lehmer_file(9941, 100))
     hold_lock("work/p521.lock")
     result = survey_while("work", () => write_file("work/p521", lucas_lehmer_file(521, 5)))
-    expect not result.stdout.contains("released")
-    expect result.stdout.contains("work: unknown (only the first pass saw a lock for it)")
+
+    // The lock is still held, but has turned out to be the neighbour's.
+    expect result.stdout.lines()[..10] == [
+      "M521 Lucas-Lehmer: running",
+      "  Leave it running; its best checkpoint is work/p521, at iteration 5 (0.9%).",
+      "  work: running (it saved its first valid checkpoint)",
+      "    p521: iteration 5 (0.9%)",
+      "    p521.lock: locked by process 77",
+      "",
+      "M9941 Lucas-Lehmer: unknown",
+      "  Resume from work/p9941, at iteration 100 (1.0%); check that it isn't running first.",
+      "  work: unknown (only the first pass saw a lock for it)",
+      "    p9941: iteration 100 (1.0%)",
+    ]
+    expect not result.stdout.contains("not held")
   })
 }
 
