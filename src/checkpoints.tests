@@ -101,17 +101,6 @@ test "an unknown PRP version isn't guessed at" {
     == :unidentified(:unsupported_version)
 }
 
-test "in any base, a finished test is valid, and one of twice the length isn't" (
-  k: jobs.Multiplier,
-  b: jobs.Base,
-  n: u16,
-) {
-  candidate = Candidate { k, b, n: Int(n) + 1, c: 1 }
-  bits = candidate.approximate_bits().ceil().to_int() else panic("the exponent is small")
-  expect is_valid(prp_file(candidate, u32(bits)))
-  expect condition_of(prp_file(candidate, u32(2 * bits + 1))) == :damaged(:impossible_value)
-}
-
 test "an unknown version isn't judged by the layout of the known ones" {
   rest = List.filled(each(0, 100), u8(0))
   expect contents_of(each_sample()[..4] + [9, 0, 0, 0] + rest)
@@ -119,8 +108,10 @@ test "an unknown version isn't judged by the layout of the known ones" {
 }
 
 fn expect_end_at(candidate: Candidate, bits: Int) {
-  expect is_valid(prp_file(candidate, u32(bits)))
-  expect condition_of(prp_file(candidate, u32(bits + 3))) == :damaged(:impossible_value)
+  for last in [bits - 1, bits] { expect is_valid(prp_file(candidate, u32(last))) }
+  for past in [bits + 2, bits + 3] {
+    expect condition_of(prp_file(candidate, u32(past))) == :damaged(:impossible_value)
+  }
 }
 
 test "an iteration past the end of its test is impossible" {
@@ -131,15 +122,16 @@ test "an iteration past the end of its test is impossible" {
   expect is_valid(lucas_lehmer_file(9941, 9942))
 }
 
-type SmallExponent = Int where 1 <= it <= 2000
-
 test "in any base, a test ends at the exact number of bits in k*b^n" (
   k: jobs.Multiplier,
   b: jobs.Base,
-  n: SmallExponent,
+  n_less_one: u16,
 ) {
+  n = Int(n_less_one) + 1
+  candidate = Candidate { k, b, n, c: 1 }
   bits = Nat.from_u64(u64(b)).pow(n).mul(Nat.from_u64(u64(k))).bit_length()
-  expect_end_at(Candidate { k, b, n, c: 1 }, bits)
+  expect_end_at(candidate, bits)
+  expect condition_of(prp_file(candidate, u32(2 * bits + 1))) == :damaged(:impossible_value)
 }
 
 // These lengths come from logarithms with 80 digits. The first three are within a double's rounding
