@@ -9,25 +9,19 @@ import signal
 import sys
 import time
 
-from fixtures import expect_lines, save, survey, write
+from fixtures import expect_lines, flock, hold, lock_bytes, open_file, posix_lock, save, survey, write_lease
 
 # The kernel lists locks by processor, newest first. So the neighbour's go ahead of the jobs'.
 PROCESSORS = os.sched_getaffinity(0)
 FIRST_PROCESSOR = {min(PROCESSORS)}
 
 
-def new_file(path):
-    write(path, b"")
-    return os.open(path, os.O_RDWR)
-
-
 def take_and_drop_locks(count):
     os.sched_setaffinity(0, FIRST_PROCESSOR)
-    database = new_file("elsewhere/database")
+    database = open_file("elsewhere/database")
     deadline = time.monotonic() + 60
     while time.monotonic() < deadline:
-        for index in range(count):
-            fcntl.lockf(database, fcntl.LOCK_EX, 1, 2 * index)
+        lock_bytes(database, count)
         fcntl.lockf(database, fcntl.LOCK_UN)
 
 
@@ -45,9 +39,9 @@ def busy_neighbour(count):
 def add_job(job, take_lock):
     os.sched_setaffinity(0, FIRST_PROCESSOR)
     save(f"work/{job}/save", 1000 + job, 5)
-    take_lock(new_file(f"work/{job}/lock"), fcntl.LOCK_EX)
+    hold(f"work/{job}/lock", take_lock)
     if job % 3 == 0:
-        fcntl.fcntl(new_file(f"work/leased/{job}"), fcntl.F_SETLEASE, fcntl.F_WRLCK)
+        hold(f"work/leased/{job}", write_lease)
     os.sched_setaffinity(0, PROCESSORS)
 
 
@@ -57,7 +51,7 @@ draw = random.Random(1)
 jobs = 0
 for _ in range(10):
     for _ in range(draw.randint(10, 40)):
-        add_job(jobs, draw.choice([fcntl.flock, fcntl.lockf]))
+        add_job(jobs, draw.choice([flock, posix_lock]))
         jobs += 1
 
     with busy_neighbour(draw.choice([1, 2, 5, 20])):

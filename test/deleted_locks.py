@@ -1,25 +1,21 @@
 #!/usr/bin/env python3
 """A lock that's really held still counts once its file is deleted."""
 import ctypes
-import fcntl
 import itertools
 import os
 import shutil
-import struct
 import subprocess
 import threading
-import time
 
-from fixtures import PROGRAM, expect_lines, save, survey, write
+from fixtures import (
+    PROGRAM, expect_lines, flock, hold, ofd_lock, open_file, posix_lock, save, survey,
+    wait_for_state, write,
+)
 from watchers import TreeWatcher
 
 me = os.getpid()
 
-TAKE_LOCK = [
-    lambda file: fcntl.flock(file, fcntl.LOCK_SH),
-    lambda file: fcntl.lockf(file, fcntl.LOCK_SH),
-    lambda file: fcntl.fcntl(file, fcntl.F_OFD_SETLK, struct.pack("hhqqq", fcntl.F_RDLCK, 0, 0, 0, 0)),
-]
+TAKE_LOCK = [flock, posix_lock, ofd_lock]
 
 
 def new_jobs():
@@ -28,14 +24,9 @@ def new_jobs():
     save("work/b/p2281", 2281, 100)
 
 
-def open_file(path):
-    return os.open(path, os.O_RDWR | os.O_CREAT)
-
-
 new_jobs()
 for take_lock in TAKE_LOCK:
-    file = open_file("work/a/mprime.pid")
-    take_lock(file)
+    file = hold("work/a/mprime.pid", take_lock, shared=True)
     os.remove("work/a/mprime.pid")
     expect_lines(
         survey(wait="1ms"),
@@ -46,8 +37,7 @@ for take_lock in TAKE_LOCK:
     os.close(file)
 
 # The lock counts for the folder that has that path now, even if it was removed and made again.
-file = open_file("work/a/lock")
-fcntl.flock(file, fcntl.LOCK_EX)
+file = hold("work/a/lock")
 shutil.rmtree("work/a")
 save("work/a/p9941", 9941, 9000)
 expect_lines(survey(wait="1s"), "M9941 Lucas-Lehmer: stalled", f"lock: deleted, but locked by process {me}")
@@ -56,8 +46,7 @@ os.close(file)
 # Each file that has had the name gets a line.
 files = []
 for is_deleted in [True, True, False]:
-    files.append(open_file("work/a/mprime.pid"))
-    fcntl.flock(files[-1], fcntl.LOCK_EX)
+    files.append(hold("work/a/mprime.pid"))
     if is_deleted:
         os.remove("work/a/mprime.pid")
 lines = [line for line in survey(wait="1ms") if "mprime.pid" in line]
@@ -107,10 +96,7 @@ for index, (name, take_lock, delete) in enumerate(cases):
     save(f"{folder}/p607", 607, 5)
     if delete is os.rmdir:
         os.mkdir(f"{folder}/{name}")
-        files.append(os.open(f"{folder}/{name}", os.O_RDONLY))
-    else:
-        files.append(open_file(f"{folder}/{name}"))
-    take_lock(files[-1])
+    files.append(hold(f"{folder}/{name}", take_lock, shared=True))
 
 before = survey(wait="1ms")
 assert not any("deleted, " in line for line in before), before
@@ -152,21 +138,19 @@ def in_another_thread(wait):
 # The holder needn't be the process that took the lock, or still have its main thread. The one that
 # took it is named too, since the lock list names it and it's alive.
 new_jobs()
-for hold, state in [(lambda wait: wait(), "S"), (in_another_thread, "Z")]:
-    file = open_file("work/a/mprime.pid")
-    fcntl.flock(file, fcntl.LOCK_EX)
+for keep_open, state in [(lambda wait: wait(), "S"), (in_another_thread, "Z")]:
+    file = hold("work/a/mprime.pid")
     os.remove("work/a/mprime.pid")
     until_closed, release = os.pipe()
     child = os.fork()
     if child == 0:
         os.close(release)
         os.dup(file)
-        hold(lambda: os.read(until_closed, 1))
+        keep_open(lambda: os.read(until_closed, 1))
         os._exit(0)
 
     os.close(file)
-    while open(f"/proc/{child}/stat").read().rsplit(")")[-1].split()[0] != state:
-        time.sleep(0.01)
+    wait_for_state(child, state)
     lines = [line for line in survey(wait="1ms") if "mprime.pid" in line]
     assert lines == [f"mprime.pid: deleted, but locked by process {child}, process {me}"], lines
     os.close(release)

@@ -1,13 +1,11 @@
 #!/usr/bin/env python3
 """A lock's line names the live processes that hold it, whichever process took it."""
 import contextlib
-import fcntl
 import os
 import socket
-import struct
 import subprocess
 
-from fixtures import PROGRAM, expect_lines, save, survey
+from fixtures import PROGRAM, expect_lines, flock, hold, ofd_lock, open_file, save, survey, wait_for_state
 
 me = os.getpid()
 save("work/a/p9941", 9941, 9000)
@@ -32,22 +30,23 @@ with script("exec 9>lock; flock -n 9") as shell:
     expect_holder(f"process {shell}")
 
 # The process that took the lock has ended, and is first a zombie.
-with open("work/a/lock", "w") as file:
-    taker = os.fork()
-    if taker == 0:
-        fcntl.flock(file, fcntl.LOCK_EX)
-        os._exit(0)
-    os.waitid(os.P_PID, taker, os.WEXITED | os.WNOWAIT)
-    expect_holder(f"process {me}")
-    os.waitpid(taker, 0)
-    expect_holder(f"process {me}")
+file = open_file("work/a/lock")
+taker = os.fork()
+if taker == 0:
+    flock(file)
+    os._exit(0)
+wait_for_state(taker, "Z")
+expect_holder(f"process {me}")
+os.waitpid(taker, 0)
+expect_holder(f"process {me}")
+os.close(file)
 
 sender, receiver = socket.socketpair()
 with sender, receiver:
-    with open("work/a/lock", "w") as file:
-        fcntl.fcntl(file, fcntl.F_OFD_SETLK, struct.pack("hhqqq", fcntl.F_WRLCK, 0, 0, 0, 0))
-        expect_holder(f"process {me}")
-        socket.send_fds(sender, [b"x"], [file.fileno()])
+    file = hold("work/a/lock", ofd_lock)
+    expect_holder(f"process {me}")
+    socket.send_fds(sender, [b"x"], [file])
+    os.close(file)
 
     # No process has the file open while it's on its way through the socket.
     expect_holder("an unnamed process")

@@ -1,9 +1,8 @@
 #!/usr/bin/env python3
 """Surveys long results files and a long queue, whose folder's lock is really held."""
-import fcntl
 import os
 
-from fixtures import expect_lines, save, survey, write
+from fixtures import expect_lines, hold, save, survey, write
 from watchers import TreeWatcher
 
 count = 300_000
@@ -21,7 +20,7 @@ for exponent in [521, 607, 1279, 2203]:
 write_lines("work/done/results.txt", b"UID: box, M%d is not prime. Res64: 0123456789ABCDEF.", 521)
 write_lines("work/done/results.json.txt", b'{"status":"C", "exponent":%d, "worktype":"LL"}', 607)
 write_lines("work/now/worktodo.txt", b"Test=N/A,%d,74,1", 1279)
-fcntl.flock(os.open("work/now/worktodo.txt", os.O_RDONLY), fcntl.LOCK_EX)
+hold("work/now/worktodo.txt")
 
 # Opening this would hang the survey.
 os.mkfifo("work/old/results.txt")

@@ -2,7 +2,6 @@
 """Surveys folders whose .pid files name real processes."""
 import contextlib
 import ctypes
-import fcntl
 import os
 import shutil
 import signal
@@ -10,17 +9,14 @@ import subprocess
 import threading
 import time
 
-from fixtures import PROGRAM, expect_lines, header, save, survey, write
+from fixtures import (
+    PROGRAM, expect_lines, header, hold, save, survey, unbroken_lease, wait_for_state, write,
+)
 from watchers import TreeWatcher
 
 PID_FILE = "work/a/mprime.pid"
 LEFTOVER = "mprime.pid: leftover lock file, not held"
 PR_SET_NAME = 15
-
-
-def wait_for_state(process, state):
-    while open(f"/proc/{process}/stat", "rb").read().rsplit(b")")[-1].split()[0] != state:
-        time.sleep(0.01)
 
 
 @contextlib.contextmanager
@@ -71,7 +67,7 @@ with program(b"  %d\r\n") as process:
     assert PID_FILE in opened and not changed, (opened, changed)
 
     os.kill(process, signal.SIGSTOP)
-    wait_for_state(process, b"T")
+    wait_for_state(process, "T")
     expect_in_use(process)
 
     # This is how it looks once the clock has been set forward.
@@ -86,7 +82,7 @@ for contents in [b"-%d", b"%d mprime", b"%d" + b" " * 40]:
     with program(contents):
         expect_state("abandoned", LEFTOVER)
 
-with program(then=lambda: fcntl.flock(os.open("mprime.pid", os.O_RDWR), fcntl.LOCK_EX)) as process:
+with program(then=lambda: hold("mprime.pid")) as process:
     expect_state("stalled", f"mprime.pid: locked by process {process}")
 
 
@@ -96,9 +92,9 @@ def end_main_thread_on_signal():
 
 # A process outlives its main thread, but another thread's id isn't a process's.
 with program(then=end_main_thread_on_signal) as process:
-    wait_for_state(process, b"S")
+    wait_for_state(process, "S")
     ctypes.CDLL(None).tgkill(process, process, signal.SIGUSR1)
-    wait_for_state(process, b"Z")
+    wait_for_state(process, "Z")
     expect_in_use(process)
     [thread] = set(os.listdir(f"/proc/{process}/task")) - {str(process)}
     write(PID_FILE, thread.encode())
@@ -121,12 +117,8 @@ script = 'cd work/a; echo $$ > mprime.pid; exec "$0" -w 1ms .'
 assert LEFTOVER in subprocess.check_output(["sh", "-c", script, PROGRAM], text=True)
 
 with program() as process:
-    leased = os.open(PID_FILE, os.O_RDWR)
-    signal.signal(signal.SIGIO, lambda *_: fcntl.fcntl(leased, fcntl.F_SETLEASE, fcntl.F_UNLCK))
-    fcntl.fcntl(leased, fcntl.F_SETLEASE, fcntl.F_WRLCK)
-    expect_state("unknown", exit_code=1)
-    assert fcntl.fcntl(leased, fcntl.F_GETLEASE) == fcntl.F_WRLCK
-    os.close(leased)
+    with unbroken_lease(PID_FILE):
+        expect_state("unknown", exit_code=1)
 
     # Neither a pipe nor a huge file, which is sparse, holds up the survey.
     os.mkfifo("work/a/pipe.pid")

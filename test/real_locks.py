@@ -1,52 +1,42 @@
 #!/usr/bin/env python3
 """Surveys folders whose locks are really held, and watches what the survey does to them."""
-import fcntl
 import os
 import re
 import shutil
-import struct
 import subprocess
 
-from fixtures import expect_lines, save, survey, write
+from fixtures import expect_lines, hold, lock_bytes, ofd_lock, open_file, posix_lock, save, survey, write
 from watchers import TreeWatcher
 
 me = os.getpid()
 
-
-def open_lock(path):
-    write(path, b"%d\n" % me)
-    return os.open(path, os.O_RDWR)
-
-
 save("work/running/p521", 521, 100)
-fcntl.flock(open_lock("work/running/run.lock"), fcntl.LOCK_EX)
+hold("work/running/run.lock")
 
 save("work/posix/p607", 607, 100)
-fcntl.lockf(open_lock("work/posix/boinc_lockfile"), fcntl.LOCK_EX)
+hold("work/posix/boinc_lockfile", posix_lock)
 
 save("work/ofd/p1279", 1279, 100)
-whole_file = struct.pack("hhqqq", fcntl.F_WRLCK, 0, 0, 0, 0)
-fcntl.fcntl(open_lock("work/ofd/p1279.lock"), fcntl.F_OFD_SETLK, whole_file)
+hold("work/ofd/p1279.lock", ofd_lock)
 
 save("work/folder/p2203", 2203, 100)
-fcntl.flock(os.open("work/folder", os.O_RDONLY), fcntl.LOCK_EX)
+hold("work/folder")
 
 save("work/pipe/p4253", 4253, 100)
 os.mkfifo("work/pipe/control")
-fcntl.flock(os.open("work/pipe/control", os.O_RDWR), fcntl.LOCK_EX)
+hold("work/pipe/control")
 
 save("work/deleted/p4423", 4423, 100)
-fcntl.flock(open_lock("work/deleted/mprime.pid"), fcntl.LOCK_EX)
+hold("work/deleted/mprime.pid")
 os.remove("work/deleted/mprime.pid")
 
 # These make /proc/locks far longer than one read of it returns.
-crowded = open_lock("elsewhere/database")
-for offset in range(0, 4000, 2):
-    fcntl.lockf(crowded, fcntl.LOCK_EX, 1, offset)
+lock_bytes(open_file("elsewhere/database"), 2000)
 
 # This lock file is open, and names a live process, but nobody holds it.
 save("work/leftover/p2281", 2281, 100)
-open_lock("work/leftover/mprime.lock")
+write("work/leftover/mprime.lock", b"%d\n" % me)
+open_file("work/leftover/mprime.lock")
 
 # The furthest valid checkpoint is the oldest file, and a damaged one claims to be further still.
 save("work/old/p2281.bu", 2281, 2000)
