@@ -53,17 +53,41 @@ Ids are reused and folders get copied, so a live process with that id needn't be
 A file that's in doubt keeps its jobs, and those in its folder's queue, from being abandoned or finished. But it makes none stalled, queued or running. They're unknown, unless another lock is held, or a checkpoint advanced in a copy that held no lock in the first pass.
 
 ## Limits
-- The default wait is 31 minutes, since mprime saves every 30. A job that saves less often needs a longer `--wait`.
-- A job needs no lock to be running, so a checkpoint that's copied in from elsewhere during the wait looks just like a save. But you're never told to leave a copy with no lock running and stop one that holds a lock.
-- A job that was started during the wait and hasn't saved yet is called stalled.
-- **No real queue or results file has been tried,** only those that the tests make. Read the line that's named before you delete a finished job's checkpoints.
-- The survey doesn't know which name mprime loads. So a queued folder is ready even if its only checkpoint is p9941_OLD, which mprime may never look for.
+The survey only reads the checkpoints of Prime95/mprime, and only those of Lucas-Lehmer and PRP tests. Their layout, in src/layout.stet, was written from memory.
+
+Run it on the machine that does the work, and outside any container, since the system's lock list leaves out locks that are held elsewhere. The folders should be on a local disk, and not on Btrfs.
+
+### Live work that's called abandoned
+A job that saves during the wait is never called abandoned. One that doesn't may be, with no caution, in these cases:
+- Its program holds no lock, and has no .pid file. This includes a .pid file that was deleted, or written over by a second start, or that's kept in another folder than the checkpoints.
+- Its .pid file passes for a leftover. That happens if the process that wrote it has ended and left a child to do the work. It also happens if the program isn't seen in the folder, and either uses a .pid file of the same name in another one, or the clock has been set forward since it wrote the file.
+- Its lock file was moved out of the folder, as when a file manager puts it in the trash.
+- Its lock file was deleted, and the process is another user's, or only a memory mapping keeps the lock, or the file's path has over 4,095 bytes.
+- Its only checkpoint that can be read is in an old folder, and the survey can't tie the live folder to it. That folder may have no queue, or one that's saved as UTF-16. Or its queue, its .pid file or a checkpoint of a newer version can't be read, and then the exit code is 1.
+
+### Dead work that looks live
+- Any lock in a folder can count for its jobs, even an unrelated one, as with `flock work/survey.lock tmp/main work`. They then look stalled or queued.
+- A backup that's made with hard links, as by `cp -al`, shares the original's lock. On Btrfs so does a snapshot, and a leftover looks held if a locked file in another subvolume has its inode number.
+- A copy that saves, drops p9941.lock and quits still looks running if a second worker there holds p2281.lock and hasn't saved yet. You may be told to stop the live copy for it.
+- A checkpoint that's copied in from elsewhere during the wait looks just like a save, since a job needs no lock to be running.
+- Process ids are reused. A leftover .pid file looks held if an unrelated process has both its id and its folder, and may leave its jobs unknown if one only has its id. A lock's line may name an unrelated process too.
+- A link that's named like a checkpoint, such as p95, leaves the jobs beside it unknown, even if it leads to a folder.
+
+### Advice that wastes work
+- A healthy job may be caught in mid-save, with its best checkpoint still in p9941.write, or may have just written an interim file such as p9941.001. You're then told to stop it and resume from that file.
+- A double check is called finished if any folder has the first test's result. **Read the line that's named before you delete a finished job's checkpoints.**
+- A working job looks stalled if it doesn't save during the wait, as when it has only just started.
+- The survey doesn't know which name mprime loads. You're told to leave a job queued even if its only good checkpoint is p9941_OLD, or if an empty or badly cut p9941 is beside that one.
+- Two folders may go on with the same job. You aren't told to stop either if both queue it, if one runs it and the other queues it, or if one has only reached the other's earlier save. Nor are you told to check a stalled copy's process, if another copy is running.
+- You're told "No valid checkpoint was found" if the second pass can't read the only good one, as when it's being rewritten or its folder has been renamed. So survey an unknown job again before you start it over.
+- A better checkpoint is missed, with no warning, if it's only reached by a link with a name such as p9941.best.
+- The checksum can't show that the arithmetic was right, and it doesn't cover the candidate. A checkpoint can be recommended for another number if the k, b or c of k\*b^n+c is damaged, or if n is and the file's name doesn't give it.
+- A second PRP test of a number is shown under the first if all its checkpoints are damaged.
+
+### Slowness
+- Thousands of lock files in one folder take minutes. With a lock file beside each checkpoint, 1,000 took 3 seconds, and 3,000 took nearly 2 minutes.
+- If a file server takes a write lease during a pass, as Samba and NFS do, the survey breaks it by opening the file, and waits for up to 45 seconds. It also waits for a lease that another program is already breaking.
 - Queues and results take memory for their longest line, and about 75 bytes for each different job that they name.
-- **A lock on a deleted file is missed, with no warning, if its process can't be looked at,** as with another user's. That job may be called abandoned. The same goes if the process's open files don't show the lock, as when only a memory mapping keeps it, or if the file's path has over 4,095 bytes.
-- A .pid file is all that's known of a program that locks nothing, so its jobs may be called abandoned if that file is deleted. The same goes for a program that isn't seen in the folder, if the clock has been set forward since it wrote the file, or it also uses one of that name in another folder. And a leftover looks held if an unrelated process has both its id and its folder.
-- The folders should be local. If a Samba or NFS server takes a write lease during a pass, the survey breaks it by opening the file, and waits for up to 45 seconds.
-- They shouldn't be on Btrfs, where a leftover lock file looks held if a locked file in another subvolume has its inode number.
-- Only Prime95/mprime's checkpoints are read, and no real one has been tried (see below).
 
 ## Checkpoints
 It reads Lucas-Lehmer (version 1) and PRP (versions 1 to 7) save files in the layout of Prime95/mprime, under any name but a lock file's. Other work, such as P-1 and ECM, isn't surveyed. **The layout, in src/layout.stet, was written from memory and has only been tried on files that the tests make.** So don't delete a file just because it's called damaged.
