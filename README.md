@@ -1,56 +1,68 @@
 # Abandoned Prime Work
 
-`prime-survey` looks through prime search folders on Linux, tells running jobs from abandoned ones without touching their locks, and finds the best checkpoint for each.
+Years of searching for primes with Prime95/mprime can leave you with dozens of work folders, and weeks of unfinished calculation in them. This Linux program surveys those folders. It tells you which jobs are still running and which were abandoned, and finds the best checkpoint to resume each one from. It never changes a file or takes a lock, so it's safe to run beside live work.
 
-    stet build                  # writes tmp/main
-    tmp/main work               # takes 31 minutes; name as many folders as you like
-    tmp/main --wait 5s work     # a quick look, which will miss most progress
+**No real mprime file has been tried.** The survey has only read checkpoints, queues and results that its own tests wrote. So don't delete a file just because it's called damaged or finished.
 
-It reads /proc/locks and every checkpoint below the folders, waits, and reads them again, with each folder's queue and results. **Wait longer than your jobs go between saves,** or a working job looks stalled, or even abandoned if it holds no lock.
+## Try it
+You need Stet to build the program, and Python 3 to write some sample folders. Run these commands from the top of this checkout:
+
+    stet build
+    python3 test/make_example.py
+    tmp/main --wait 1s tmp/work
+
+The survey prints this report:
 
     M2281 Lucas-Lehmer: abandoned, duplicated in 2 folders
-      Resume from work/old/p2281.bu, at iteration 2,000 (87.6%).
-      work/leftover: abandoned (no lock is held, and no checkpoint advanced)
+      Resume from tmp/work/old/p2281.bu, at iteration 2,000 (87.6%).
+      tmp/work/laptop: abandoned (no lock is held, and no checkpoint advanced)
         p2281: iteration 100 (4.3%)
-        mprime.pid: leftover lock file, not held
-      work/old: abandoned (no lock is held, and no checkpoint advanced)
-        p2281: damaged, its checksum is wrong
+        lock: leftover lock file, not held
+      tmp/work/old: abandoned (no lock is held, and no checkpoint advanced)
+        p2281: damaged, it's cut short
         p2281.bu: iteration 2,000 (87.6%)
 
-| A job is | when |
+    M521 Lucas-Lehmer: finished
+      Nothing to resume; its result is in tmp/work/old/results.txt, line 1.
+      tmp/work/old: abandoned (no lock is held, and no checkpoint advanced)
+        p521: iteration 500 (95.9%)
+
+    2 jobs: 0 running, 0 unknown, 0 stalled, 0 queued, 1 abandoned, 1 finished; 1 duplicated.
+
+A *job* is one test of one candidate number, such as the Lucas-Lehmer test of M2281, which is 2^2281-1. A *checkpoint* is a file of its saved progress, and the job has a *copy* in each folder that's listed under it. Here nothing is working on M2281, and its furthest valid checkpoint is a backup in an old folder.
+
+## Survey your own folders
+Run `tmp/main FOLDER...`, with as many folders as you like. Their subfolders are surveyed too. The program needs `readlink` on the PATH, and calls itself `prime-survey` in its messages.
+
+The survey makes two *passes*. Each reads the checkpoints and the system's list of locks, and the second also reads each folder's queue and results. Between them it waits for 31 minutes, since mprime saves every 30. `--wait` changes that, as in `--wait 2h`. **Wait longer than your jobs go between saves,** or a working job looks stalled, or even abandoned if it holds no lock.
+
+The exit code is 0 for a full survey, and 2 if there's no report. It's 1 if something couldn't be read, or a link may hide a folder, and standard error then names it. Links aren't followed, so name such a link as a folder to survey it.
+
+## Act on the report
+Each job's first line gives its state, and each of its folders has a state too.
+
+| State | What it means |
 |-|-|
-| running | a valid checkpoint advanced, and its lock is still held if it had one; or its first one appeared while a lock was held |
-| stalled | a lock is held, but its checkpoints didn't change, in a folder that was read in full |
-| queued | it would be stalled, but its folder's queue lists it, and never as a section's first work |
-| abandoned | no lock was held in either pass, and its checkpoints didn't change, in a folder that was read in full, and it isn't in that folder's queue while another job is running there |
-| finished | it would be abandoned in every folder, and any folder has its result |
-| unknown | none of those holds: only the first pass saw its lock, its checkpoints changed without advancing, part of its folder couldn't be read, its .pid file is in doubt, or its queue lists it and another job is running there |
-| duplicated, as well | it has checkpoints in more than one folder |
+| running | A valid checkpoint advanced, and the lock is still held if there was one. Or the job's first valid checkpoint appeared while a lock was held. |
+| stalled | A lock is held and the folder was read in full, but the checkpoints didn't change. |
+| queued | The job would be stalled, but the folder's queue lists it, and other work always comes first. |
+| abandoned | No lock was held in either pass, the folder was read in full, and the checkpoints didn't change. Nor is the job in that folder's queue while another one is running there. |
+| finished | The job would be abandoned in every folder, and some folder has its result. |
+| unknown | None of those holds. Only the first pass saw a lock, or the checkpoints changed without advancing, or part of the folder couldn't be read, or its .pid file is in doubt, or its queue lists the job while another one is running there. |
 
-A checkpoint has advanced if it's ahead of the one that had its name, or, in a folder that was read in full, ahead of all the job's earlier ones there. One that the first pass saw anywhere is no sign of work, since it may only have been moved or copied.
+A job with checkpoints in more than one folder is also called *duplicated*.
 
-The exit code is 0 for a full survey, 1 if something couldn't be read or a link may hide a folder, and 2 if there's no report. Run it on the machine that does the work, and outside any container, since /proc/locks doesn't list locks that are held elsewhere.
+The second line is the advice. The survey only reports, so it's up to you to carry that out.
 
-Links below the folders aren't followed. If one leads to a folder that the survey doesn't otherwise cover, it's named on standard error and the exit code is 1, but no job's state changes. Name the link as a folder to survey it.
+| Advice | What to do |
+|-|-|
+| `Resume from` a file | Start the job from that checkpoint, which is the furthest valid one. Unless the job is abandoned, the line ends with what to do first, such as stopping a copy that's behind, or putting the file in a folder that has the job in its queue. |
+| `Leave it running` | Let it go on, since it has saved the best checkpoint itself. If several copies are running, the line says which to keep, or which to check. |
+| `Leave it queued` | Let it wait, since each folder where it's queued already has a checkpoint that's as far along as the best. |
+| `Nothing to resume` | Read the result that's named, and check that it's the one for this test. |
+| `No valid checkpoint was found` | The job has to start over, unless you have a checkpoint that the survey didn't read. |
 
-A lock's line names each process that's seen to hold it through an open file, and any that the lock list names, if it's still alive. **The list's id may have been reused,** so that one may be an unrelated process. The survey never names itself. If that leaves none, the lock is still held, by `an unnamed process`.
-
-A held lock on a deleted file counts as if the file still had its name, and shows as `mprime.pid: deleted, but locked by process 123`. The survey finds these in what /proc shows of other processes' open files, and never opens them. It gets their names from `readlink`, which has to be on the PATH.
-
-## .pid files
-A program may only write its process id to a file, and lock nothing. So each pass reads every regular file whose name ends in `.pid`, unless it's locked. It gives an id if it has at most 32 bytes, which are decimal digits, perhaps with spaces and line ends around them. One that's unreadable or write-leased leaves its folder unread.
-
-Ids are reused and folders get copied, so a live process with that id needn't be the one that wrote the file. The first row that fits decides:
-
-| The process | The file is | Its line |
-|-|-|-|
-| has ended, or is a zombie | a leftover | `leftover lock file, not held` |
-| has the folder as its working directory, or has the file open, even if it's stopped | a held lock | `not locked, but in use by process 123` |
-| started over 2 seconds after the file's date | a leftover | `leftover lock file, not held` |
-| uses or locks another surveyed file of that name, so that this is a copy | a leftover | `leftover lock file, not held` |
-| is any other, such as one that works from elsewhere, or another user's | in doubt | `not locked, and process 123 is alive but may not have written it` |
-
-A file that's in doubt keeps its jobs, and those in its folder's queue, from being abandoned or finished. But it makes none stalled, queued or running. They're unknown, unless another lock is held, or a checkpoint advanced in a copy that held no lock in the first pass.
+If a job that isn't finished has a result, the next line says where that is.
 
 ## Limits
 The survey only reads the checkpoints of Prime95/mprime, and only those of Lucas-Lehmer and PRP tests. Their layout, in src/layout.stet, was written from memory.
@@ -89,48 +101,24 @@ A job that saves during the wait is never called abandoned. One that doesn't may
 - If a file server takes a write lease during a pass, as Samba and NFS do, the survey breaks it by opening the file, and waits for up to 45 seconds. It also waits for a lease that another program is already breaking.
 - Queues and results take memory for their longest line, and about 75 bytes for each different job that they name.
 
-## Checkpoints
-It reads Lucas-Lehmer (version 1) and PRP (versions 1 to 7) save files in the layout of Prime95/mprime, under any name but a lock file's. Other work, such as P-1 and ECM, isn't surveyed. **The layout, in src/layout.stet, was written from memory and has only been tried on files that the tests make.** So don't delete a file just because it's called damaged.
-
-The checksum is a 32-bit sum of the iteration, the test's settings and the residues. It can't show that the arithmetic was right, and it doesn't cover the candidate. So if a file's name up to its first dot is `p` and digits alone, as in p9941.bu or p0009941, that number has to be the exponent in its header. If it isn't, the file belongs to no job and is listed apart, which leaves the exit code alone. A file with any other name, or with damage to the k, b or c of k\*b^n+c, can still be recommended for another number.
-
-An iteration up to the number of bits in k\*b^n is possible, and one that's more than 2 over it makes the checkpoint damaged. In base 2, so does any that's over it.
-
-A damaged PRP checkpoint's base and residue type may be damaged too. If a pass finds valid PRP checkpoints of its candidate, in any folders, and none has those settings, it belongs to the job of the first that's found. **So a real second test whose checkpoints are all damaged is shown under the first.**
-
-## Results and queues
-The second pass reads these files in each folder, and silently skips lines that it doesn't understand. They add no job to the report. One that's unreadable, write-leased or a link leaves its folder unread, as such a checkpoint does.
-
-| File | What counts |
-|-|-|
-| results.txt | `M9941 is prime!`, or `M9941 is not prime. Res64: ` and 16 hex digits, at a line's start or after a space. These are Lucas-Lehmer results. |
-| results.json.txt | A line that's one JSON object, with `status` "C" or "P", `worktype` "LL" or "PRP-" and the base, and either `exponent` or `k`, `b`, `n` and `c`. For PRP, `residue-type` has to match if it's given. With `known-factors`, it matches nothing. |
-| worktodo.txt | `Test=` or `DoubleCheck=` and an exponent. `PRP=` or `PRPDC=` and k,b,n,c, then perhaps two ignored fields, then perhaps the base and residue type, without which any match. With quoted factors, it matches nothing. An assignment id, an `FFT2=` field or both may come first. |
-
-A finished job's advice is `Nothing to resume; its result is in work/done/results.txt, line 2.` Any other job with a result keeps its advice, and the next line says where the result is.
-
-A queue's sections start at its top and at each `[Worker #N]`. Any line that begins with letters or digits and then `=` is work. A folder whose queue lists a job, and which holds a lock for the whole folder or has a .pid file in doubt for it, is shown under that job even with no checkpoint of it.
-
-So is a folder whose queue lists a job, and in which another job is running. Where the job would have been abandoned there, it's `unknown (its queue lists it, and another job is running there)`. This counts as no lock, and makes nothing stalled, queued or duplicated. **It only helps if a job saves during the wait.**
-
-A job's starting names are `p`, a digit, and then only digits, capitals and underscores. A queued folder is ready if the job has a checkpoint there with such a name, and all that it has with such names are valid and as far along as the best. If all its queued folders are ready, a queued job's advice is to leave it queued. Otherwise it names the folders in which to put the best checkpoint before its turn comes.
-
 ## What's proved
-The compiler checks that the program takes no lock, changes no file and runs nothing but `readlink`, whose own behavior is only tested. The rest is proved for runs that finish.
+The compiler checks that the program takes no lock, changes no file and runs nothing but `readlink`, whose own behavior is only tested. The rest is proved for runs that finish. Some of its terms are explained under [Details](#details).
 
-**Checkpoints,** for a file that doesn't change while it's read:
-- It's called valid just when its header and residues are whole, nothing follows them, its checksum is right and its iteration is within its candidate's limit. Its job and iteration are then those in its bytes. One of an unknown version is always reported as that.
+### Checkpoints
+These hold for a file that doesn't change while it's read.
+- A checkpoint is called valid just when its header and residues are whole, nothing follows them, its checksum is right and its iteration is within its candidate's limit. Its job and iteration are then those in its bytes. One of an unknown version is always reported as that.
 - This is agreement with src/layout.stet, which may not be mprime's real layout.
 - For base 2, the limit on its iteration is the number of bits in k\*2^n. For other bases the limit is only tested.
 
-**Locks and folders:**
+### Locks and folders
 - If the lock list is understood, a file counts as write-leased just when a line of it says so. It counts as locked just when a line says so or an open file is seen to hold its lock, whichever processes have ended. That real lists are read whole and understood is only tested. The kernel gives no snapshot of a long list, so a lock could be missed if others are being dropped by the dozen.
 - In each folder that's scanned, a file is given just those of these locks that are on its inode, on its device or its mount's.
 - A file that's named like a lock file is never opened, unless it's a .pid file that isn't locked. Nor is any file that the list showed as write-leased when the pass began.
 - Every other regular file in a scanned folder is examined. Just the checkpoints that are found are recorded, under their own names, and any that's named for another exponent is listed apart. A failure to read a file is recorded, unless it has gone.
 - A failure to read a .pid file is recorded too, and no other kind of file is taken to name a process.
 
-**The report,** given what the two passes recorded. A .pid file that's in use counts as a held lock here. Telling which are in use is only tested, so it isn't proved that a live program's jobs are never called abandoned (see Limits).
+### The report
+These hold given what the two passes recorded. A .pid file that's in use counts as a held lock here. Telling which are in use is only tested, so it isn't proved that a live program's jobs are never called abandoned (see [Limits](#limits)).
 - Just the jobs with a checkpoint in either pass are reported, once each, whatever the queues and results say. Each is shown with the folders that held it, those that list it in their queue and either run another job or hold or may hold a lock for it, and no other. It's called duplicated just when the second pass saw it in two folders or more.
 - A damaged PRP checkpoint never adds a job, if both passes find a valid PRP checkpoint of its candidate. A valid checkpoint is never moved to another job.
 - A job's state in each folder is the one in the table of states.
@@ -148,16 +136,77 @@ The compiler checks that the program takes no lock, changes no file and runs not
 - What's printed is the report of the two passes, with each job's heading, advice and folders. The exit code is then 0 just when neither pass recorded anything as unread, or a link that may hide a folder.
 
 ## What's only tested
-- Walking the given folders and their subfolders, each once, handing each scan the lock list and its mount's device, and keeping its result. A model test goes from a simulated disk to the report, and others fail each disk call of either pass in turn. Btrfs's device numbers are only tested on that disk.
-- Finding the open files that hold a lock, and which processes are named as its holders.
-- Finding the locks on deleted files, and recording each under its name in its folder. Once it's recorded, the proofs cover it like any other. A holder that's another user's, or in a container, is only tested on a simulated disk.
-- Reading the id in a .pid file, and telling from /proc whether the file is in use, in doubt or a leftover. Once that's recorded, the proofs cover it. A process that's another user's, or in a container, is only tested on a simulated disk.
-- Which job a damaged checkpoint is shown under, and that moving it there changes nothing else.
-- That a .pid file changes no state in a folder that has none.
-- Reading queues and results: which files are read, which job each line names, its line number, which work comes first in a section, and that the result named is the first one.
-- Which folders count as unread because one above them couldn't be read.
-- Which names look like lock files or checkpoints, what's done about links, and the wait between the passes.
-- Telling a running copy's own saves from a backup that was copied in meanwhile.
-- The rest of the report: which copies it says to check, the wording of the cautions, the reasons, the lines for single files, the percentages, the counts, and escaping odd characters as each line is printed.
+The tests cover these jobs, and no proof does:
+- The survey walks the given folders and their subfolders, each once, hands each scan the lock list and its mount's device, and keeps its result. A model test goes from a simulated disk to the report, and others fail each disk call of either pass in turn.
+- It finds the open files that hold a lock, and names their processes. It also finds the locks on deleted files, and records each under its name in its folder.
+- It reads the id in a .pid file, and tells from /proc whether the file is in use, in doubt or a leftover. A .pid file changes no state in a folder that has none.
+- It chooses the job that a damaged checkpoint is shown under, and moving it there changes nothing else.
+- It reads queues and results. That covers which files are read, which job each line names, its line number, which work comes first in a section, and that the result named is the first one.
+- It counts a folder as unread if one above it couldn't be read.
+- It tells which names look like lock files or checkpoints, warns of links, and waits between the passes.
+- It tells a running copy's own saves from a backup that was copied in meanwhile.
+- It writes the rest of the report. That covers which copies it says to check, the wording of the cautions, the reasons, the lines for single files, the percentages, the counts, and escaping odd characters.
 
-The scripts in test/ run the built program on real flock, POSIX and OFD locks (on deleted files too, and after the process that took one has ended), a real lease, .pid files that name real processes, a list of 2,000 locks, lists that keep changing, 6,000 checkpoints and one of 512 MiB. They run it under a seccomp filter that kills it at any lock call, and test/real_locks.py also watches by inotify that it changes nothing and opens no other lock file than an unlocked .pid file. They fail if those can't be set up, and use strace as well where it works.
+Once a deleted file's lock or a .pid file is recorded, the proofs cover it like any other lock. Btrfs, containers and other users' processes are only tested on a simulated disk.
+
+The scripts in test/ run the built program on real flock, POSIX and OFD locks, including those on deleted files and those whose taker has ended. They also try a real lease, .pid files that name real processes, a list of 2,000 locks, lists that keep changing, 6,000 checkpoints, one of 512 MiB, and the example above. A seccomp filter kills the program at any lock call, and test/real_locks.py watches by inotify that it changes nothing and opens no lock file but an unlocked .pid file. The scripts fail if those can't be set up, and use strace as well where it works.
+
+## Details
+### Checkpoints
+The survey reads Lucas-Lehmer (version 1) and PRP (versions 1 to 7) save files, under any name but a lock file's. Other work, such as P-1 and ECM, isn't surveyed.
+
+A checkpoint is damaged if it's cut short, has extra bytes or an empty residue, or has the wrong checksum. That's a 32-bit sum of the iteration, the test's settings and the residues. It's also damaged if its iteration is over the number of bits in k\*b^n, though in a base other than 2, one that's just 1 over may pass.
+
+If a file's name up to its first dot is `p` and digits alone, as in p9941.bu or p0009941, that number has to be the exponent in its header. If it isn't, the file belongs to no job and is listed apart, which leaves the exit code alone.
+
+A damaged PRP checkpoint's base and residue type may be damaged too. If a pass finds valid PRP checkpoints of its candidate, in any folders, and none has those settings, it belongs to the job of the first that's found.
+
+A checkpoint has advanced if it's ahead of the one that had its name. In a folder that was read in full, it has also advanced if it's ahead of all the job's earlier ones there. One that the first pass saw anywhere is no sign of work, since it may only have been moved or copied.
+
+### Locks and links
+A lock's line names each process that's seen to hold it through an open file, and any that the lock list, /proc/locks, names and that's still alive. The survey never names itself. If that leaves none, the lock is still held, by `an unnamed process`.
+
+A held lock on a deleted file counts as if the file still had its name, and shows as `mprime.pid: deleted, but locked by process 123`. The survey finds these in what /proc shows of other processes' open files, and never opens them. It gets their names from `readlink`.
+
+A link that leads to a folder which the survey doesn't otherwise cover is named on standard error, but changes no job's state.
+
+### .pid files
+A program may only write its process id to a file, and lock nothing. So each pass reads every regular file whose name ends in `.pid`, unless it's locked. The file gives an id if it has at most 32 bytes, which are decimal digits, perhaps with spaces and line ends around them. One that's unreadable or write-leased leaves its folder unread.
+
+Ids are reused and folders get copied, so a live process with that id needn't be the one that wrote the file. The first row that fits decides:
+
+| The process | The file is | Its line |
+|-|-|-|
+| has ended, or is a zombie | a leftover | `leftover lock file, not held` |
+| has the folder as its working directory, or has the file open, even if it's stopped | a held lock | `not locked, but in use by process 123` |
+| started over 2 seconds after the file's date | a leftover | `leftover lock file, not held` |
+| uses or locks another surveyed file of that name, so that this is a copy | a leftover | `leftover lock file, not held` |
+| is any other, such as one that works from elsewhere, or another user's | in doubt | `not locked, and process 123 is alive but may not have written it` |
+
+A file that's in doubt keeps its jobs, and those in its folder's queue, from being abandoned or finished. But it makes none stalled, queued or running. They're unknown, unless another lock is held, or a checkpoint advanced in a copy that held no lock in the first pass.
+
+### Results and queues
+The second pass reads these files in each folder, and silently skips lines that it doesn't understand. They add no job to the report. One that's unreadable, write-leased or a link leaves its folder unread, as such a checkpoint does.
+
+| File | What counts |
+|-|-|
+| results.txt | `M9941 is prime!`, or `M9941 is not prime. Res64: ` and 16 hex digits, at a line's start or after a space. These are Lucas-Lehmer results. |
+| results.json.txt | A line that's one JSON object, with `status` "C" or "P", `worktype` "LL" or "PRP-" and the base, and either `exponent` or `k`, `b`, `n` and `c`. For PRP, `residue-type` has to match if it's given. With `known-factors`, it matches nothing. |
+| worktodo.txt | `Test=` or `DoubleCheck=` and an exponent. `PRP=` or `PRPDC=` and k,b,n,c, then perhaps two ignored fields, then perhaps the base and residue type, without which any match. With quoted factors, it matches nothing. An assignment id, an `FFT2=` field or both may come first. |
+
+A queue's sections start at its top and at each `[Worker #N]`. Any line that begins with letters or digits and then `=` is work. A job is only queued if it's never a section's first work.
+
+A folder whose queue lists a job is shown under that job, even with no checkpoint of it, if it holds a lock for the whole folder or has a .pid file in doubt for it. It's also shown if another job is running there. Where the job would have been abandoned in that folder, it's then `unknown (its queue lists it, and another job is running there)`. This counts as no lock, and makes nothing stalled, queued or duplicated.
+
+A job's *starting names* are `p`, a digit, and then only digits, capitals and underscores. A queued folder is *ready* if the job has a checkpoint there with such a name, and all that it has with such names are valid and as far along as the best. If all its queued folders are ready, a queued job's advice is to leave it queued. Otherwise it names the folders in which to put the best checkpoint before its turn comes.
+
+## Changing the program
+NOTES.md has the rules that must always hold, and the smaller ones that this page leaves out. A change has to pass `stet prove --thorough` and `stet test --thorough --scripts`.
+
+A survey goes through the modules in src/ in this order:
+1. `scan` makes a pass. It learns who holds what from `locks`, `open_files` and `processes`, has `visit` record each folder, and then applies `corrections`. The records are in `passes` and `lock_files`.
+2. `activity` compares the two passes, and gives each copy its verdict from one table.
+3. `survey` gathers each job's copies and picks its best checkpoint, and `advice` decides what to do about it. `guarantees` has the proofs that span these steps.
+4. `report` puts that into words.
+
+The tests that run the whole program on a simulated machine are in src/main.tests and src/scenes/.

@@ -9,7 +9,7 @@ import time
 
 from watchers import forbid_locks
 
-PROGRAM = os.environ["PROGRAM"]
+PROGRAM = os.environ.get("PROGRAM")  # make_example.py runs without it.
 
 
 def header(exponent, iteration, word_count, word_sum):
