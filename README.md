@@ -57,7 +57,7 @@ The second line is the advice. The survey only reports, so it's up to you to car
 | Advice | What to do |
 |-|-|
 | `Resume from` a file | Start the job from that checkpoint, which is the furthest valid one. Unless the job is abandoned, the line ends with what to do first, such as stopping a copy that's behind, or putting the file in a folder that has the job in its queue. |
-| `Leave it running` | Let it go on, since it has saved the best checkpoint itself. If several copies are running, the line says which to keep, or which to check. |
+| `Leave it running` | Let it go on, since it has just saved a checkpoint that's as far along as any. If several copies are running, the line says which to keep, or which to check. |
 | `Leave it queued` | Let it wait, since each folder where it's queued already has a checkpoint that's as far along as the best. |
 | `Nothing to resume` | Read the result that's named, and check that it's the one for this test. |
 | `No valid checkpoint was found` | The job has to start over, unless you have a checkpoint that the survey didn't read. |
@@ -70,7 +70,7 @@ The survey only reads the checkpoints of Prime95/mprime, and only those of Lucas
 Run it on the machine that does the work, and outside any container, since the system's lock list leaves out locks that are held elsewhere. The folders should be on a local disk, and not on Btrfs.
 
 ### Live work that's called abandoned
-A job that saves during the wait is never called abandoned. One that doesn't may be, with no caution, in these cases:
+A job whose checkpoints change during the wait is never called abandoned. A live one that doesn't save in that time may be, with no caution, in these cases:
 - Its program holds no lock, and has no .pid file. This includes a .pid file that was deleted, or written over by a second start, or that's kept in another folder than the checkpoints.
 - Its .pid file passes for a leftover. That happens if the process that wrote it has ended and left a child to do the work. It also happens if the program isn't seen in the folder, and either uses a .pid file of the same name in another one, or the clock has been set forward since it wrote the file.
 - Its lock file was moved out of the folder, as when a file manager puts it in the trash.
@@ -90,7 +90,7 @@ A job that saves during the wait is never called abandoned. One that doesn't may
 - A double check is called finished if any folder has the first test's result. **Read the line that's named before you delete a finished job's checkpoints.**
 - A working job looks stalled if it doesn't save during the wait, as when it has only just started.
 - The survey doesn't know which name mprime loads. You're told to leave a job queued even if its only good checkpoint is p9941_OLD, or if an empty or badly cut p9941 is beside that one.
-- Two folders may go on with the same job. You aren't told to stop either if both queue it, if one runs it and the other queues it, or if one has only reached the other's earlier save. Nor are you told to check a stalled copy's process, if another copy is running.
+- Two folders may go on with the same job. You aren't told to stop either if both queue it, if one runs it and the other queues it, or if one has only reached the other's earlier save. And if one copy is running, you may not be told to check the process of another that's stalled.
 - You're told "No valid checkpoint was found" if the second pass can't read the only good one, as when it's being rewritten or its folder has been renamed. So survey an unknown job again before you start it over.
 - A better checkpoint is missed, with no warning, if it's only reached by a link with a name such as p9941.best.
 - The checksum can't show that the arithmetic was right, and it doesn't cover the candidate. A checkpoint can be recommended for another number if the k, b or c of k\*b^n+c is damaged, or if n is and the file's name doesn't give it.
